@@ -6,7 +6,7 @@ pub data Allowances {
 }
 
 // In UTF-8, an Arabic-Indic digit is this byte and then one from 0xA0 to 0xA9.
-const digit_lead: u8 = 0xD9
+pub const digit_lead: u8 = 0xD9
 
 // The text with each Arabic-Indic digit replaced by its Western one.
 pub spec fn with_western_digits(text: [u8]) -> [u8] {
@@ -52,4 +52,24 @@ pub fn Allowances.normalize(self, text: [u8]) -> List<u8> {
   }
 
   normal
+}
+
+// Allowing digits doesn't let anything else through. Texts without them still have to be the same.
+pub proof fn only_digits_are_forgiven(allowances: Allowances, output: [u8], expected: [u8]) {
+  require has_no_arabic_digit(output), has_no_arabic_digit(expected)
+  claim allowances.is_correct(output, expected) == (output == expected)
+
+  is_already_western(output)
+  is_already_western(expected)
+}
+
+pub spec fn has_no_arabic_digit(text: [u8]) -> Bool {
+  every at in 1..text.size { not (text[at - 1] == 0xD9 and 0xA0 <= text[at] <= 0xA9) }
+}
+
+proof fn is_already_western(text: [u8]) {
+  require has_no_arabic_digit(text)
+  claim with_western_digits(text) == text
+
+  if text.size > 0 { is_already_western(text[..text.size - 1]) }
 }

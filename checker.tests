@@ -1,0 +1,37 @@
+const exact = Allowances { arabic_indic_digits: false }
+const any_digits = Allowances { arabic_indic_digits: true }
+
+fn check(
+  expected: [u8],
+  output: [u8],
+  allowances: Allowances = exact,
+  chunk_size: Size = 4096,
+) -> Report {
+  var checker = Checker.new(expected, allowances)
+  for chunk in output.chunks(chunk_size) { checker.push(chunk) }
+  checker.finish()
+}
+
+test "correct output passes, in chunks of any size" {
+  text = each("", "\n", "one\ntwo\n", "no newline", "المجموع: ٤٢\n")
+  expect check(text, text, each(exact, any_digits), each(1..5)).passed
+}
+
+test "small differences fail" {
+  output = each("", "Sum: 42", "Sum: 42\n\n", "Sum: 42\r\n", "Sum: 42 \n", "sum: 42\n", "Sum: 4")
+  expect not check("Sum: 42\n", output, each(exact, any_digits)).passed
+}
+
+test "Arabic-Indic digits pass only if they're allowed, and have the right value" {
+  chunk_size = each(1..4)
+  expect check("42\n", "٤٢\n", any_digits, chunk_size).passed
+  expect check("٤2\n", "4٢\n", any_digits, chunk_size).passed
+  expect not check("42\n", "٤٢\n", exact, chunk_size).passed
+  expect not check("42\n", "٤٣\n", any_digits, chunk_size).passed
+  expect not check("42\n", "۴۲\n", any_digits, chunk_size).passed
+}
+
+test "half a digit at the end is a difference" {
+  expect not check("4", ['4', 0xD9], any_digits).passed
+  expect check(['4', 0xD9], ['4', 0xD9], any_digits).passed
+}
