@@ -1,0 +1,28 @@
+#!/bin/sh
+# Tests the runner that's given as $1, with shell commands for students' programs.
+set -eu
+runner=$1
+folder=$(mktemp -d)
+trap 'rm -r "$folder"' EXIT
+expected=$folder/expected.txt
+
+# Runs the runner, and compares its exit code with $1 and what it prints with standard input.
+check() {
+  wanted=$1
+  shift
+  status=0
+  timeout 60 "$runner" "$@" > "$folder/printed" 2>&1 < /dev/null || status=$?
+  diff -u - "$folder/printed"
+  [ "$status" = "$wanted" ] || { echo "exit code $status, and not $wanted: $*"; exit 1; }
+}
+
+seq 3 > "$expected"
+echo 'Passed.' | check 0 "$expected" seq 3
+echo 'Passed.' | check 0 --arabic-digits "$expected" printf '١\n٢\n٣\n'
+check 1 "$expected" printf '1\n٢\n3\n' <<END
+Not passed.
+END
+
+echo 'runner: ./absent: No such file or directory' | check 2 "$expected" ./absent
+echo 'runner: absent.txt: No such file or directory' | check 2 absent.txt seq 3
+echo 'usage: runner [--arabic-digits] EXPECTED_FILE PROGRAM [ARGUMENT...]' | check 2 "$expected"
