@@ -73,3 +73,18 @@ proof fn is_already_western(text: [u8]) {
 
   if text.size > 0 { is_already_western(text[..text.size - 1]) }
 }
+
+// Output that's more than twice as long as the expected text is never correct.
+pub proof fn correct_output_is_short(allowances: Allowances, output: [u8], expected: [u8]) {
+  claim if allowances.is_correct(output, expected) { output.size <= 2 * expected.size }
+
+  at_most_halves(output)
+  at_most_halves(expected)
+}
+
+proof fn at_most_halves(text: [u8]) {
+  claim with_western_digits(text).size <= text.size <= 2 * with_western_digits(text).size
+
+  if text.size >= 1 { at_most_halves(text[..text.size - 1]) }
+  if text.size >= 2 { at_most_halves(text[..text.size - 2]) }
+}

@@ -1,28 +1,72 @@
 // Compares a student program's output with the expected text as it runs. Make a Checker for each
 // run, push the output into it as it arrives, and then finish it.
 
-import ./allowances { Allowances }
+import ./allowances { Allowances, correct_output_is_short }
 import ./judge { Judge }
+import ./runaway { Signal, Watch }
 
-pub data Report { passed: Bool }
+// A value for `spare_bytes` that leaves room for plenty of debugging output.
+export const usual_spare_bytes = 65_536
 
-pub type Checker { judge: Judge, expected: ProofOnly<List<u8>> }
-  claim @judge.target == @judge.allowances.normal_form(@expected)
-
-// Begins to check one run. The checker keeps its own copy of the expected text.
-export fn Checker.new(expected: [u8], allowances: Allowances) -> Checker {
-  claim result.expected == expected and result.judge.allowances == allowances
-  claim result.judge.output.size == 0
-
-  Checker { judge: Judge.new(expected, allowances), expected: proof_only(expected) }
+pub data Report {
+  passed: Bool,
+  // Why the output was cut off, or `keep_going` if it wasn't.
+  signal: Signal,
 }
 
-// Takes the next bytes of output. They may end anywhere, and needn't be valid UTF-8.
-export fn Checker.push(edit self, chunk: [u8]) {
-  claim @judge.output == old @judge.output + chunk
+pub type Checker { judge: Judge, watch: Watch, expected: ProofOnly<List<u8>> }
+  claim @judge.target == @judge.allowances.normal_form(@expected)
+  claim @watch.longest_correct == 2 * @expected.size
+  claim @watch.admitted <= @judge.output.size
+  claim if @watch.signal is :keep_going { @watch.admitted == @judge.output.size }
+
+// Begins to check one run. The checker keeps its own copy of the expected text. Output is cut off,
+// at the latest, when it exceeds twice that text's size plus `spare_bytes`.
+export fn Checker.new(expected: [u8], allowances: Allowances, spare_bytes: u32) -> Checker {
+  claim result.expected == expected and result.judge.allowances == allowances
+  claim result.watch.spare_bytes == spare_bytes and result.judge.output.size == 0
+
+  Checker {
+    judge: Judge.new(expected, allowances),
+    watch: Watch.new(expected.size, spare_bytes),
+    expected: proof_only(expected),
+  }
+}
+
+// Takes the next bytes of output. They may end anywhere, and needn't be valid UTF-8. Once this has
+// signaled a cut, it gives the same signal for any later output, and keeps none of it.
+export fn Checker.push(edit self, chunk: [u8]) -> Signal {
+  claim @judge.output == old @judge.output + chunk and result == @watch.signal
   claim @expected == old @expected and @judge.allowances == old @judge.allowances
+  claim @watch.spare_bytes == old @watch.spare_bytes
+
+  // Endless output is always cut off.
+  claim if @judge.output.size > 2 * @expected.size + @watch.spare_bytes {
+    result is not :keep_going
+  }
+
+  // Output is never cut off while it could still turn out to be correct.
+  claim every rest: [u8] {
+    if @judge.allowances.is_correct(@judge.output + rest, @expected) { result is :keep_going }
+  }
+
+  // After a cut, only the judge hears of more output, and all that it changes is a position.
+  claim if old @watch.signal is not :keep_going {
+    identical(self, Checker { ..old self, judge: @judge })
+  }
 
   @judge.push(chunk)
+  _ = @watch.admit(chunk)
+
+  prove every rest: [u8] {
+    if @judge.allowances.is_correct(@judge.output + rest, @expected) {
+      @watch.signal is :keep_going
+    }
+  } by {
+    correct_output_is_short(@judge.allowances, @judge.output + rest, @expected)
+  }
+
+  @watch.signal
 }
 
 // Ends the output, and frees the checker.
@@ -30,5 +74,5 @@ export fn Checker.finish(take self) -> Report {
   // Correct output always passes, and nothing else does.
   claim result.passed == @judge.allowances.is_correct(@judge.output, @expected)
 
-  Report { passed: @judge.passes() }
+  Report { passed: @judge.passes(), signal: @watch.signal }
 }

@@ -7,8 +7,8 @@ fn check(
   allowances: Allowances = exact,
   chunk_size: Size = 4096,
 ) -> Report {
-  var checker = Checker.new(expected, allowances)
-  for chunk in output.chunks(chunk_size) { checker.push(chunk) }
+  var checker = Checker.new(expected, allowances, usual_spare_bytes)
+  for chunk in output.chunks(chunk_size) { _ = checker.push(chunk) }
   checker.finish()
 }
 
@@ -34,4 +34,20 @@ test "Arabic-Indic digits pass only if they're allowed, and have the right value
 test "half a digit at the end is a difference" {
   expect not check("4", ['4', 0xD9], any_digits).passed
   expect check(['4', 0xD9], ['4', 0xD9], any_digits).passed
+}
+
+test "an exercise may ask for repetition, even in digits that double its size" {
+  var checker = Checker.new("7".repeat(5000), any_digits, 0)
+  expect checker.push("٧".repeat(5000)) == :keep_going
+  expect checker.finish().passed
+}
+
+test "a cut is final, and the output fails" {
+  var checker = Checker.new("go\n", exact, usual_spare_bytes)
+  expect checker.push("go\n") == :keep_going
+  expect checker.push("go\n".repeat(1000)) == :repeating
+  expect checker.push("something else\n") == :repeating
+
+  report = checker.finish()
+  expect not report.passed and report.signal == :repeating
 }

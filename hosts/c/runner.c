@@ -2,6 +2,7 @@
 // It exits with 0 if the output passes, 1 if it doesn't, and 2 if it couldn't be checked.
 #define _POSIX_C_SOURCE 200809L
 #include <errno.h>
+#include <signal.h>
 #include <spawn.h>
 #include <stdio.h>
 #include <stdlib.h>
@@ -66,7 +67,8 @@ int main(int argc, char **argv) {
   size_t expected_size;
   uint8_t *expected = read_file(argv[first], &expected_size);
   checker_Checker checker;
-  checker_Checker_new((checker_Bytes){expected, expected_size}, &allowances, &checker);
+  checker_Checker_new((checker_Bytes){expected, expected_size}, &allowances,
+                      checker_usual_spare_bytes, &checker);
   free(expected);
 
   pid_t student;
@@ -76,12 +78,19 @@ int main(int argc, char **argv) {
     ssize_t size = read(output, chunk, sizeof chunk);
     if (size == 0) break;
     if (size < 0) die("reading the program's output", errno);
-    checker_Checker_push(&checker, (checker_Bytes){chunk, (size_t)size});
+
+    checker_Signal signal = checker_Checker_push(&checker, (checker_Bytes){chunk, (size_t)size});
+    if (signal != checker_Signal_keep_going) {
+      kill(student, SIGKILL);
+      break;
+    }
   }
   close(output);
   waitpid(student, NULL, 0);
 
   checker_Report report = checker_Checker_finish((checker_CheckerTaken){&checker});
+  if (report.signal == checker_Signal_repeating) puts("Stopped: the output keeps repeating.");
+  if (report.signal == checker_Signal_too_long) puts("Stopped: the output is far too long.");
   puts(report.passed ? "Passed." : "Not passed.");
   return report.passed ? PASSED : FAILED;
 }

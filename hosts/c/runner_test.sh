@@ -22,6 +22,14 @@ echo 'Passed.' | check 0 --arabic-digits "$expected" printf '١\n٢\n٣\n'
 check 1 "$expected" printf '1\n٢\n3\n' <<END
 Not passed.
 END
+check 1 "$expected" yes again <<END
+Stopped: the output keeps repeating.
+Not passed.
+END
+check 1 "$expected" seq 1000000000000 <<END
+Stopped: the output is far too long.
+Not passed.
+END
 
 echo 'runner: ./absent: No such file or directory' | check 2 "$expected" ./absent
 echo 'runner: absent.txt: No such file or directory' | check 2 absent.txt seq 3
