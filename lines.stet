@@ -1,0 +1,86 @@
+// Lines of text, and how closely two of them resemble each other.
+
+import ./allowances { Allowances }
+
+// A line without its newline. Two lines match if they have the same key.
+pub data Line { text: List<u8>, key: List<u8> }
+
+pub fn Line.new(take text: List<u8>, allowances: Allowances) -> Line {
+  Line { key: allowances.normalize(text), text }
+}
+
+pub fn Line.matches(self, other: Line) -> Bool { @key == other.key }
+
+// A last line needs no newline, and a newline at the end doesn't begin another.
+pub fn split_lines(text: [u8], allowances: Allowances) -> List<Line> {
+  var lines = text.split('\n').map(line => Line(line, allowances))
+  if text.is_empty() or text.ends_with("\n") { _ = lines.pop() }
+  lines
+}
+
+// A student's program can print any bytes at all.
+pub type Symbol = character(Char) | stray_byte(u8)
+
+pub fn symbols(text: [u8]) -> List<Symbol> {
+  var found = List<Symbol>(), at = 0
+  while at < text.size {
+    if text.decode_char(at) is some((character, size)) {
+      found.push(:character(character))
+      at += size
+    } else {
+      found.push(:stray_byte(text[at]))
+      at += 1
+    }
+  }
+
+  found
+}
+
+// Returns the column of the first difference, counting characters from 1.
+pub fn Line.first_difference(self, other: Line) -> Int {
+  symbols(@key).common_prefix(symbols(other.key)).size + 1
+}
+
+// Returns whether one line could well be an attempt at the other.
+pub fn Line.resembles(self, other: Line) -> Bool {
+  @likeness(other) >= 60 or differ_only_in_numbers(@sample(), other.sample())
+}
+
+// Returns the percentage of the two lines' characters that they share, in order.
+pub fn Line.likeness(self, other: Line) -> Int {
+  ours = @sample()
+  theirs = other.sample()
+  if ours == theirs { return 100 }
+  200 * longest_common_subsequence(ours, theirs) / (ours.size + theirs.size)
+}
+
+// Resemblance takes quadratic time, so it's judged by the start of a line.
+const sample_size = 160
+
+// A line in the wrong case or the wrong digits still resembles the right one, even if it fails.
+fn Line.sample(self) -> List<Symbol> {
+  start = @text.first_items(sample_size).lower_ascii()
+  symbols(Allowances { arabic_indic_digits: true }.normalize(start))
+}
+
+fn differ_only_in_numbers(ours: [Symbol], theirs: [Symbol]) -> Bool {
+  ours.any(is_digit)
+    and theirs.any(is_digit)
+    and ours.filter(symbol => not is_digit(symbol)) == theirs.filter(symbol => not is_digit(symbol))
+}
+
+fn is_digit(symbol: Symbol) -> Bool { symbol is :character('0'..='9') }
+
+fn longest_common_subsequence(ours: [Symbol], theirs: [Symbol]) -> Int {
+  // The answer for the part of ours that's done, and each prefix of theirs.
+  var longest = List.filled(theirs.size + 1, 0)
+  for our in ours {
+    var diagonal = 0
+    for at, their in theirs {
+      best = if our == their { diagonal + 1 } else { max(longest[at], longest[at + 1]) }
+      diagonal = replace(edit longest[at + 1], best)
+    }
+  }
+
+  longest[theirs.size]
+}

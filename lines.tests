@@ -1,0 +1,45 @@
+const exact = Allowances { arabic_indic_digits: false }
+const any_digits = Allowances { arabic_indic_digits: true }
+
+fn line(text: [u8]) -> Line { Line(text, exact) }
+
+fn split(text: Str) -> Text {
+  split_lines(text, exact).map(each_line => "[{each_line.text.utf8_lossy()}]").join("")
+}
+
+test split {
+  ""         => ""
+  "\n"       => "[]"
+  "a"        => "[a]"
+  "a\n"      => "[a]"
+  "a\n\n"    => "[a][]"
+  "a\r\n\nb" => "[a\r][][b]"
+}
+
+test "a column counts characters, and passes over allowed differences" {
+  expect line("cat").first_difference(line("cut")) == 2
+  expect line("cat").first_difference(line("cat ")) == 4
+  expect line("مرحبا").first_difference(line("مرهبا")) == 3
+  expect line([0xFF, 0xA0, 'a']).first_difference(line([0xFF, 0xA0, 'b'])) == 3
+  expect line("٤٢ cats").first_difference(line("42 bats")) == 1
+  expect Line("٤٢ cats".bytes, any_digits).first_difference(Line("42 bats".bytes, any_digits)) == 4
+}
+
+fn resemble(a: Str, b: Str) -> Bool { line(a).resembles(line(b)) }
+
+test resemble {
+  "Hello, World!", "helo wrld"      => true
+  "YES", "yes"                      => true
+  "n = 5", "n = 1234567"            => true
+  "42", "٤٢"                        => true
+  "8", "125"                        => true
+  "أهلا وسهلا", "اهلا و سهلا"       => true
+  "Enter a number:", "The sum is 5" => false
+  "أدخل رقما", "المجموع"            => false
+  "5", ""                           => false
+}
+
+test "likeness is a percentage, whichever line comes first" (a: [u8], b: [u8]) {
+  expect 0 <= line(a).likeness(line(b)) <= 100
+  expect line(a).likeness(line(b)) == line(b).likeness(line(a))
+}
