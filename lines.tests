@@ -1,5 +1,4 @@
-const exact = Allowances { arabic_indic_digits: false }
-const any_digits = Allowances { arabic_indic_digits: true }
+import ./helpers { any_digits, exact }
 
 fn line(text: [u8]) -> Line { Line(text, exact) }
 

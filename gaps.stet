@@ -1,0 +1,155 @@
+// Names the slips in a stretch of output that differs from the expected lines.
+
+import ./hints { Hint, Slip }
+import ./lines { Line }
+
+// How many lines ahead the checker looks for its place.
+pub const lookahead = 4
+
+// A number of lines in each of the two texts.
+pub data Offset { printed: Size, expected: Size }
+
+// Some printed lines, the expected lines that they stand in for, and how many lines come before.
+pub data Gap { printed: [Line], expected: [Line], start: Offset }
+
+// How the first printed line of a gap corresponds to the first expected one.
+type Pairing = same | misspelled
+
+// Returns the gap's slips, in order.
+pub fn Gap.hints(self) -> List<Hint> {
+  var hints = List<Hint>(), rest = @without_matching_tail()
+  while rest.find_pair() is some((offset, pairing)) {
+    hints.append(rest.before(offset).unpaired_hints())
+    rest = rest.after(offset)
+    if pairing is :misspelled { hints.push(rest.misspelling()) }
+    rest = rest.after(diagonal(1))
+  }
+
+  hints + rest.unpaired_hints()
+}
+
+fn diagonal(lines: Size) -> Offset { Offset { printed: lines, expected: lines } }
+
+fn Gap.size(self) -> Offset { Offset { printed: @printed.size, expected: @expected.size } }
+
+fn Gap.before(self, offset: Offset) -> Gap {
+  Gap { printed: @printed[..offset.printed], expected: @expected[..offset.expected], start: @start }
+}
+
+fn Gap.after(self, offset: Offset) -> Gap {
+  Gap {
+    printed: @printed[offset.printed..],
+    expected: @expected[offset.expected..],
+    start: Offset {
+      printed: @start.printed + offset.printed,
+      expected: @start.expected + offset.expected,
+    },
+  }
+}
+
+fn Gap.matches_at(self, printed: Size, expected: Size) -> Bool {
+  printed < @printed.size
+    and expected < @expected.size
+    and @printed[printed].matches(@expected[expected])
+}
+
+fn Gap.without_matching_tail(self) -> Gap {
+  var printed = @printed.size, expected = @expected.size
+  while printed > 0 and expected > 0 and @matches_at(printed - 1, expected - 1) {
+    printed -= 1
+    expected -= 1
+  }
+
+  @before(Offset { printed, expected })
+}
+
+// Finds the first printed line that corresponds to an expected one. It heads for the nearest match,
+// or else for the gap's end, by skipping lines on whichever side has further to go.
+fn Gap.find_pair(self) -> (Offset, Pairing)? {
+  var at = diagonal(0)
+  while at.printed < @printed.size and at.expected < @expected.size {
+    rest = @after(at)
+    if rest.matches_at(0, 0) { return (at, :same) }
+
+    goal = rest.nearest_match() else rest.size()
+    if rest.before(goal).begins_with_misspelling() { return (at, :misspelled) }
+    if goal.printed >= goal.expected { at.printed += 1 }
+    if goal.expected >= goal.printed { at.expected += 1 }
+  }
+
+  none
+}
+
+// Finds the matching lines, within the lookahead, that leave the fewest lines wrong. Lines that
+// match by chance, such as blank ones, are passed over if they'd put the rest far out of step.
+fn Gap.nearest_match(self) -> Offset? {
+  var best: Offset? = none, best_cost = lookahead + 1 + @imbalance()
+  for printed in 0..=lookahead {
+    for expected in 0..=lookahead {
+      if not @matches_at(printed, expected) { continue }
+      offset = Offset { printed, expected }
+      cost = max(printed, expected) + @after(offset).imbalance()
+      if cost < best_cost { (best, best_cost) = (offset, cost) }
+    }
+  }
+
+  best
+}
+
+// How many lines have to be missing or extra, at the least.
+fn Gap.imbalance(self) -> Int { (@printed.size - @expected.size).abs() }
+
+// If one side has a line to spare, its second line may be the better partner.
+fn Gap.begins_with_misspelling(self) -> Bool {
+  printed = @printed.first() else return false
+  expected = @expected.first() else return false
+  if not printed.resembles(expected) { return false }
+
+  if @printed.size > @expected.size {
+    printed.likeness(expected) >= @printed[1].likeness(expected)
+  } else if @expected.size > @printed.size {
+    printed.likeness(expected) >= printed.likeness(@expected[1])
+  } else {
+    true
+  }
+}
+
+// Explains lines that bear no resemblance to the expected ones. They only count as attempts at
+// those if there's one for each.
+fn Gap.unpaired_hints(self) -> List<Hint> {
+  var hints = List<Hint>()
+  if @printed.size == @expected.size {
+    for at in 0..@printed.size {
+      if not @matches_at(at, at) { hints.push(@after(diagonal(at)).misspelling()) }
+    }
+
+    return hints
+  }
+
+  if not @printed.is_empty() {
+    hints.push(@hint(:extra(@printed.size), @printed[0].text, []))
+  }
+
+  if not @expected.is_empty() {
+    unprinted = @after(Offset { printed: @printed.size, expected: 0 })
+    hints.push(unprinted.hint(:missing(@expected.size), [], @expected[0].text))
+  }
+
+  hints
+}
+
+fn Gap.misspelling(self) -> Hint {
+  column = @printed[0].first_difference(@expected[0])
+  @hint(:misspelled(column), @printed[0].text, @expected[0].text)
+}
+
+// Returns a hint about the gap's first lines.
+fn Gap.hint(self, slip: Slip, printed: [u8], expected: [u8]) -> Hint {
+  Hint {
+    slip,
+    output_line: @start.printed + 1,
+    expected_line: @start.expected + 1,
+    printed,
+    expected,
+  }
+}

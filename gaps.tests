@@ -1,0 +1,61 @@
+import ./helpers { lines_of, summary }
+
+fn slips(expected: Str, printed: Str) -> Text {
+  summary(
+    Gap { printed: lines_of(printed), expected: lines_of(expected), start: diagonal(0) }.hints()
+  )
+}
+
+test "a run of missing or extra lines is one hint" {
+  expect slips("a b c", "a b c") == ""
+  expect slips("a b c", "a c") == "missing(1) 2/2"
+  expect slips("a b c", "") == "missing(3) 1/1"
+  expect slips("a b c", "a x y b c") == "extra(2) 2/2"
+  expect slips("a b c", "a b b c") == "extra(1) 2/2"
+  expect slips("", "x") == "extra(1) 1/1"
+}
+
+test "a line that stands in for another is misspelled, however different it is" {
+  expect slips("one two three", "one twoo three") == "misspelled(4) 2/2"
+  expect slips("a b c d", "a x y d") == "misspelled(1) 2/2, misspelled(1) 3/3"
+}
+
+test "unrelated lines that aren't one for one are extra and missing" {
+  expect slips("a b c", "a x y z c") == "extra(3) 2/2, missing(1) 5/2"
+}
+
+test "a misspelling is told apart from the slip beside it" {
+  expect slips("apple banana", "debug aple banana") == "extra(1) 1/1, misspelled(3) 2/1"
+  expect slips("apple banana", "aple debug banana") == "misspelled(3) 1/1, extra(1) 2/2"
+  expect slips("line3 line4", "line4!") == "missing(1) 1/1, misspelled(6) 1/2"
+  expect slips("line4", "line3 line4!") == "extra(1) 1/1, misspelled(6) 2/1"
+}
+
+test "slips may come close together" {
+  expect slips("a b c d e f", "b x c e y")
+    == "missing(1) 1/1, extra(1) 2/3, missing(1) 4/4, misspelled(1) 5/6"
+  expect slips("1 2 3 4", "0 1 2 3") == "extra(1) 1/1, missing(1) 5/4"
+}
+
+test "a line that matches by chance doesn't pull the rest out of step" {
+  expect slips("a b c d e", "e v w x y").count("misspelled") == 5
+}
+
+test "a hint holds the lines that it's about" {
+  gap = Gap {
+    printed: lines_of("x y"),
+    expected: lines_of("cat p q r"),
+    start: Offset { printed: 10, expected: 20 },
+  }
+
+  expect gap.hints() == [
+    Hint { slip: :extra(2), output_line: 11, expected_line: 21, printed: "x".bytes, expected: [] },
+    Hint {
+      slip: :missing(4),
+      output_line: 13,
+      expected_line: 21,
+      printed: [],
+      expected: "cat".bytes,
+    },
+  ]
+}

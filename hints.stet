@@ -1,0 +1,20 @@
+// What the checker tells a student about one slip.
+
+pub type Slip =
+  // This many expected lines weren't printed. They belong just before `output_line`.
+  | missing(Int)
+  // This many lines shouldn't have been printed. They came just before `expected_line`.
+  | extra(Int)
+  // The line is in the right place, but is wrong from this column on. Columns count characters.
+  | misspelled(Int)
+
+// Lines and columns count from 1.
+pub data Hint {
+  slip: Slip,
+  output_line: Int,
+  expected_line: Int,
+  // The bytes of the line at `output_line`, without its newline. It's empty for missing lines.
+  printed: List<u8>,
+  // The bytes of the line at `expected_line`, without its newline. It's empty for extra lines.
+  expected: List<u8>,
+}
