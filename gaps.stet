@@ -13,7 +13,7 @@ pub data Offset { printed: Size, expected: Size }
 pub data Gap { printed: [Line], expected: [Line], start: Offset }
 
 // How the first printed line of a gap corresponds to the first expected one.
-type Pairing = same | misspelled
+type Pairing = same | swapped(Size) | misspelled
 
 // Returns the gap's slips, in order.
 pub fn Gap.hints(self) -> List<Hint> {
@@ -21,7 +21,15 @@ pub fn Gap.hints(self) -> List<Hint> {
   while rest.find_pair() is some((offset, pairing)) {
     hints.append(rest.before(offset).unpaired_hints())
     rest = rest.after(offset)
-    if pairing is :misspelled { hints.push(rest.misspelling()) }
+    match pairing {
+      :same => {}
+      :swapped(distance) => {
+        hints.push(rest.hint(:swapped(distance), rest.printed[0].text, rest.expected[0].text))
+        rest = rest.after(diagonal(distance))
+      }
+      :misspelled => hints.push(rest.misspelling())
+    }
+
     rest = rest.after(diagonal(1))
   }
 
@@ -70,6 +78,7 @@ fn Gap.find_pair(self) -> (Offset, Pairing)? {
   while at.printed < @printed.size and at.expected < @expected.size {
     rest = @after(at)
     if rest.matches_at(0, 0) { return (at, :same) }
+    if rest.swap_distance() is some(distance) { return (at, :swapped(distance)) }
 
     goal = rest.nearest_match() else rest.size()
     if rest.before(goal).begins_with_misspelling() { return (at, :misspelled) }
@@ -80,15 +89,28 @@ fn Gap.find_pair(self) -> (Offset, Pairing)? {
   none
 }
 
-// Finds the matching lines, within the lookahead, that leave the fewest lines wrong. Lines that
+// Finds the line that the first has changed places with, if the lines between them are right.
+fn Gap.swap_distance(self) -> Size? {
+  for distance in 1..=lookahead {
+    if @matches_at(0, distance) and @matches_at(distance, 0) { return distance }
+    if not @matches_at(distance, distance) { break }
+  }
+
+  none
+}
+
+// Finds the match or the swap, within the lookahead, that leaves the fewest lines wrong. Lines that
 // match by chance, such as blank ones, are passed over if they'd put the rest far out of step.
 fn Gap.nearest_match(self) -> Offset? {
   var best: Offset? = none, best_cost = lookahead + 1 + @imbalance()
   for printed in 0..=lookahead {
     for expected in 0..=lookahead {
-      if not @matches_at(printed, expected) { continue }
+      if printed >= @printed.size or expected >= @expected.size { break }
       offset = Offset { printed, expected }
-      cost = max(printed, expected) + @after(offset).imbalance()
+      rest = @after(offset)
+      if not rest.matches_at(0, 0) and rest.swap_distance() is none { continue }
+
+      cost = max(printed, expected) + rest.imbalance()
       if cost < best_cost { (best, best_cost) = (offset, cost) }
     }
   }

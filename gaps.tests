@@ -31,6 +31,23 @@ test "a misspelling is told apart from the slip beside it" {
   expect slips("line4", "line3 line4!") == "extra(1) 1/1, misspelled(6) 2/1"
 }
 
+test "two lines that change places within the lookahead are one hint" {
+  expect slips("a b c d", "a c b d") == "swapped(1) 2/2"
+  expect slips("a b c", "c b a") == "swapped(2) 1/1"
+  expect slips("a b c d e", "e b c d a") == "swapped(4) 1/1"
+  expect slips("a b c d", "b a d c") == "swapped(1) 1/1, swapped(1) 3/3"
+  expect slips("a b c", "x b a c") == "extra(1) 1/1, swapped(1) 2/1"
+  expect slips("line1 line2", "line2 line1") == "swapped(1) 1/1"
+}
+
+test "a swap doesn't hide a slip between its lines" {
+  expect slips("a b c", "c x a") == "missing(2) 1/1, extra(2) 2/4"
+}
+
+test "lines that change places from further away are each wrong" {
+  expect slips("a b c d e f", "f b c d e a") == "misspelled(1) 1/1, misspelled(1) 6/6"
+}
+
 test "slips may come close together" {
   expect slips("a b c d e f", "b x c e y")
     == "missing(1) 1/1, extra(1) 2/3, missing(1) 4/4, misspelled(1) 5/6"

@@ -5,6 +5,8 @@ pub type Slip =
   | missing(Int)
   // This many lines shouldn't have been printed. They came just before `expected_line`.
   | extra(Int)
+  // The line has changed places with the one that's this many lines further on.
+  | swapped(Int)
   // The line is in the right place, but is wrong from this column on. Columns count characters.
   | misspelled(Int)
 
