@@ -80,7 +80,7 @@ fn Gap.find_pair(self) -> (Offset, Pairing)? {
     if rest.matches_at(0, 0) { return (at, :same) }
     if rest.swap_distance() is some(distance) { return (at, :swapped(distance)) }
 
-    goal = rest.nearest_match() else rest.size()
+    goal = rest.nearest_match() else rest.match_in_step_with_end() else rest.size()
     if rest.before(goal).begins_with_misspelling() { return (at, :misspelled) }
     if goal.printed >= goal.expected { at.printed += 1 }
     if goal.expected >= goal.printed { at.expected += 1 }
@@ -116,6 +116,19 @@ fn Gap.nearest_match(self) -> Offset? {
   }
 
   best
+}
+
+// Supposes that the whole imbalance is one long run of missing or extra lines, and looks for a
+// match just after it.
+fn Gap.match_in_step_with_end(self) -> Offset? {
+  shorter = min(@printed.size, @expected.size)
+  for skipped in 0..min(lookahead + 1, shorter) {
+    printed = @printed.size - shorter + skipped
+    expected = @expected.size - shorter + skipped
+    if @matches_at(printed, expected) { return Offset { printed, expected } }
+  }
+
+  none
 }
 
 // How many lines have to be missing or extra, at the least.

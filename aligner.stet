@@ -1,0 +1,89 @@
+// Follows the output through the expected lines. After a slip it holds lines back until it has
+// regained its place, and then has them explained.
+
+import ./gaps { Gap, Offset, lookahead }
+import ./hints { Hint }
+import ./lines { Line }
+
+pub type Aligner {
+  expected: List<Line>,
+  // How many lines of each text have been matched or explained.
+  settled: Offset = Offset { printed: 0, expected: 0 },
+  // The lines that have been printed since the place was lost.
+  held: List<Line> = [],
+  pub readonly hints: List<Hint> = [],
+}
+  claim @settled.expected <= @expected.size
+
+pub fn Aligner.new(take expected: List<Line>) -> Aligner { Aligner { expected } }
+
+pub fn Aligner.push(edit self, take line: Line) {
+  if @held.is_empty() and @expected.get(@settled.expected) is some(next) and line.matches(next) {
+    @settled.printed += 1
+    @settled.expected += 1
+    return
+  }
+
+  @held.push(line)
+  if find_place(@held, @expected[@settled.expected..]) is some(passed) { @settle(passed) }
+}
+
+// Ends the output, and returns all the hints.
+pub fn Aligner.finish(take self) -> List<Hint> {
+  @settle(@expected.size - @settled.expected)
+  @hints
+}
+
+// Explains the held lines as an attempt at this many expected ones.
+fn Aligner.settle(edit self, passed: Size) {
+  require passed <= @expected.size - @settled.expected
+
+  expected = @expected[@settled.expected..@settled.expected + passed]
+  @hints.append(Gap { printed: @held, expected, start: @settled }.hints())
+  @settled.printed += @held.size
+  @settled.expected += passed
+  @held.clear()
+}
+
+// Looks for the last few held lines among the expected ones, and returns where they end there.
+fn find_place(held: [Line], expected: [Line]) -> Size? {
+  if held.size < lookahead or not is_time_to_search(held.size) { return none }
+  landmark = held[held.size - lookahead..]
+  if not is_distinctive(landmark) { return none }
+
+  // There's no going back, so a long jump forward has to wait for as many lines to be printed. If
+  // the lines fit in two places, later ones may tell which is right.
+  reach = min(2 * held.size, expected.size)
+  var place: Size? = none
+  for end in lookahead..reach + 1 {
+    if not all_match(landmark, expected[end - lookahead..end]) { continue }
+    if place is not none { return none }
+    place = end
+  }
+
+  place
+}
+
+// A search takes longer the more lines are held. Spacing them out keeps the total time linear, and
+// loses nothing where the lines go on matching.
+fn is_time_to_search(held_lines: Size) -> Bool { held_lines % (1 + held_lines / 64) == 0 }
+
+// A run of blank lines, or of "yes" and "no", would fit in too many places to tell where we are.
+fn is_distinctive(landmark: [Line]) -> Bool {
+  var different = 0
+  for at, line in landmark {
+    if not landmark[..at].any(earlier => earlier.matches(line)) { different += 1 }
+  }
+
+  different >= 3
+}
+
+fn all_match(printed: [Line], expected: [Line]) -> Bool {
+  require printed.size == expected.size
+
+  for at, line in printed {
+    if not line.matches(expected[at]) { return false }
+  }
+
+  true
+}
