@@ -2,7 +2,7 @@
 // regained its place, and then has them explained.
 
 import ./gaps { Gap, Offset, lookahead }
-import ./hints { Hint }
+import ./hints { Hint, Slip }
 import ./lines { Line }
 
 pub type Aligner {
@@ -28,10 +28,29 @@ pub fn Aligner.push(edit self, take line: Line) {
   if find_place(@held, @expected[@settled.expected..]) is some(passed) { @settle(passed) }
 }
 
-// Ends the output, and returns all the hints.
-pub fn Aligner.finish(take self) -> List<Hint> {
+// Ends the output, and returns all the hints. A slip in the last newline is only one of them if
+// both texts end on the same line, since otherwise it's part of a line that's missing or extra.
+pub fn Aligner.finish(take self, newline_slip: Slip? = none) -> List<Hint> {
   @settle(@expected.size - @settled.expected)
+  if newline_slip is some(slip) and not @hints.any(hint => unpairs_last_line(hint, @settled)) {
+    @hints.push(Hint {
+      slip,
+      output_line: @settled.printed,
+      expected_line: @settled.expected,
+      printed: [],
+      expected: [],
+    })
+  }
+
   @hints
+}
+
+fn unpairs_last_line(hint: Hint, end: Offset) -> Bool {
+  match hint.slip {
+    :missing(count) => hint.expected_line + count > end.expected
+    :extra(count) => hint.output_line + count > end.printed
+    :swapped(_) | :misspelled(_) | :missing_newline | :extra_newline => false
+  }
 }
 
 // Explains the held lines as an attempt at this many expected ones.

@@ -2,8 +2,10 @@
 // run, push the output into it as it arrives, and then finish it.
 
 import ./allowances { Allowances, correct_output_is_short }
+import ./hints { Hint }
 import ./judge { Judge }
 import ./runaway { Signal, Watch }
+import ./tutor { Tutor }
 
 // A value for `spare_bytes` that leaves room for plenty of debugging output.
 export const usual_spare_bytes = 65_536
@@ -12,13 +14,18 @@ pub data Report {
   passed: Bool,
   // Why the output was cut off, or `keep_going` if it wasn't.
   signal: Signal,
+  // Every slip, in order. It begins with those that `Checker.hints` has already given.
+  hints: List<Hint>,
 }
 
-pub type Checker { judge: Judge, watch: Watch, expected: ProofOnly<List<u8>> }
+pub type Checker { judge: Judge, watch: Watch, tutor: Tutor, expected: ProofOnly<List<u8>> }
   claim @judge.target == @judge.allowances.normal_form(@expected)
   claim @watch.longest_correct == 2 * @expected.size
   claim @watch.admitted <= @judge.output.size
   claim if @watch.signal is :keep_going { @watch.admitted == @judge.output.size }
+  // The tutor is the only part that stores lines, and it gets nothing after the cut.
+  claim @tutor.output == @judge.output[..@watch.admitted]
+  claim @tutor.output.size <= 2 * @expected.size + @watch.spare_bytes + 1
 
 // Begins to check one run. The checker keeps its own copy of the expected text. Output is cut off,
 // at the latest, when it exceeds twice that text's size plus `spare_bytes`.
@@ -29,6 +36,7 @@ export fn Checker.new(expected: [u8], allowances: Allowances, spare_bytes: u32) 
   Checker {
     judge: Judge.new(expected, allowances),
     watch: Watch.new(expected.size, spare_bytes),
+    tutor: Tutor.new(expected, allowances),
     expected: proof_only(expected),
   }
 }
@@ -56,7 +64,8 @@ export fn Checker.push(edit self, chunk: [u8]) -> Signal {
   }
 
   @judge.push(chunk)
-  _ = @watch.admit(chunk)
+  admitted = @watch.admit(chunk)
+  if admitted > 0 { @tutor.push(chunk[..admitted]) }
 
   prove every rest: [u8] {
     if @judge.allowances.is_correct(@judge.output + rest, @expected) {
@@ -69,10 +78,18 @@ export fn Checker.push(edit self, chunk: [u8]) -> Signal {
   @watch.signal
 }
 
+// Returns the hints so far, which later output can only add to. They're borrowed from the checker,
+// so they can't be used after its next push or its finish.
+export fn Checker.hints(self) -> [Hint] { @tutor.hints() }
+
 // Ends the output, and frees the checker.
 export fn Checker.finish(take self) -> Report {
   // Correct output always passes, and nothing else does.
   claim result.passed == @judge.allowances.is_correct(@judge.output, @expected)
 
-  Report { passed: @judge.passes(), signal: @watch.signal }
+  Report {
+    passed: @judge.passes(),
+    signal: @watch.signal,
+    hints: @tutor.finish(@watch.signal is not :keep_going),
+  }
 }

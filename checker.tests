@@ -1,4 +1,4 @@
-import ./helpers { any_digits, exact }
+import ./helpers { any_digits, exact, summary }
 
 fn check(
   expected: [u8],
@@ -49,4 +49,35 @@ test "a cut is final, and the output fails" {
 
   report = checker.finish()
   expect not report.passed and report.signal == :repeating
+}
+
+fn slips(expected: Str, output: Str) -> Text { summary(check(expected, output).hints) }
+
+test slips {
+  "a\nb\n", "a\nb"    => "missing_newline 2/2"
+  "a\nb", "a\nb\n"    => "extra_newline 2/2"
+  "a\nb\n", "b"       => "missing(1) 1/1, missing_newline 1/2"
+  "a\nbee\n", "a\nbe" => "misspelled(3) 2/2, missing_newline 2/2"
+  "a\nb", "a\n"       => "missing(1) 2/2"
+  "a\nb\n", "a\nb\nc" => "extra(1) 3/3"
+  "a\n", "a\n\n"      => "extra(1) 2/2"
+  "a\n", "a\r\n"      => "misspelled(2) 1/1"
+  "a", ""             => "missing(1) 1/1"
+  "", "a"             => "extra(1) 1/1"
+  "", ""              => ""
+}
+
+test "allowed digits aren't slips, and a hint shows them as they were printed" {
+  report = check("1\n2\n3 cats\n", "١\n٣ bats\n", any_digits, each(1, 100))
+  expect summary(report.hints) == "missing(1) 2/2, misspelled(3) 2/3"
+  expect report.hints[1].printed == "٣ bats".bytes
+}
+
+test "a loop that never ends is one run of extra lines" {
+  report = check("Number?\nBye\n", "Number?\n".repeat(1000))
+  expect summary(report.hints) == "extra(258) 2/2, missing(1) 260/2"  // 2,072 bytes in all
+}
+
+test "a line that was cut off isn't blamed for its newline" {
+  expect slips("ha\n", "ha".repeat(5000)) == "misspelled(3) 1/1"
 }

@@ -9,8 +9,12 @@ pub type Slip =
   | swapped(Int)
   // The line is in the right place, but is wrong from this column on. Columns count characters.
   | misspelled(Int)
+  // The last line should end with a newline, and doesn't.
+  | missing_newline
+  // The last line shouldn't end with a newline, and does.
+  | extra_newline
 
-// Lines and columns count from 1.
+// Lines and columns count from 1. A hint about a newline has neither line's bytes.
 pub data Hint {
   slip: Slip,
   output_line: Int,

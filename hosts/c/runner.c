@@ -92,5 +92,8 @@ int main(int argc, char **argv) {
   if (report.signal == checker_Signal_repeating) puts("Stopped: the output keeps repeating.");
   if (report.signal == checker_Signal_too_long) puts("Stopped: the output is far too long.");
   puts(report.passed ? "Passed." : "Not passed.");
-  return report.passed ? PASSED : FAILED;
+
+  int status = report.passed ? PASSED : FAILED;
+  checker_drop_Report(&report);
+  return status;
 }

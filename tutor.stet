@@ -1,0 +1,57 @@
+// Turns streamed output into hints, by gathering its bytes into lines for the aligner.
+
+import ./aligner { Aligner }
+import ./allowances { Allowances }
+import ./hints { Hint, Slip }
+import ./lines { Line, split_lines }
+
+pub type Tutor {
+  allowances: Allowances,
+  aligner: Aligner,
+  is_expected_unfinished: Bool,
+  // What has been printed since the last newline.
+  unfinished: List<u8> = [],
+  // All that it has been given. Only proofs have this, so it takes no memory.
+  pub readonly output: ProofOnly<List<u8>> = proof_only([]),
+}
+
+pub fn Tutor.new(expected: [u8], allowances: Allowances) -> Tutor {
+  claim result.output.size == 0
+
+  Tutor {
+    allowances,
+    aligner: Aligner(split_lines(expected, allowances)),
+    is_expected_unfinished: not expected.is_empty() and not expected.ends_with("\n"),
+  }
+}
+
+pub fn Tutor.push(edit self, chunk: [u8]) {
+  claim @output == old @output + chunk
+
+  for byte in chunk {
+    if byte == '\n' { @end_line() } else { @unfinished.push(byte) }
+  }
+
+  @output = proof_only(@output + chunk)
+}
+
+// Returns the hints so far, which later output can only add to.
+pub fn Tutor.hints(self) -> [Hint] { @aligner.hints }
+
+// Ends the output, and returns all the hints.
+pub fn Tutor.finish(take self, was_cut_off: Bool) -> List<Hint> {
+  is_unfinished = not @unfinished.is_empty()
+  if is_unfinished { @end_line() }
+  @aligner.finish(newline_slip(@is_expected_unfinished, is_unfinished, was_cut_off))
+}
+
+fn Tutor.end_line(edit self) {
+  @aligner.push(Line(replace(edit @unfinished, []), @allowances))
+}
+
+// A program that was cut off may have been about to print its newline.
+table newline_slip(is_expected_unfinished: Bool, is_unfinished: Bool, was_cut_off: Bool) -> Slip? {
+  false | true  | false => :missing_newline
+  true  | false | _     => :extra_newline
+  _     | _     | _     => none
+}
