@@ -1,0 +1,167 @@
+// Tries the rules in NOTES.md on generated texts, through the calls that a runner makes.
+
+import /allowances { Allowances }
+import /checker { Checker, Report, usual_spare_bytes }
+import /helpers { any_digits, exact, summary }
+import /hints { Hint }
+
+type ChunkSize = Int where 1 <= it <= 9
+
+// Also checks that a hint is never changed or withdrawn once it has been given.
+fn run(
+  expected: [u8],
+  output: [u8],
+  allowances: Allowances,
+  chunk_size: Size,
+  spare_bytes: u32 = usual_spare_bytes,
+) -> Report {
+  var checker = Checker.new(expected, allowances, spare_bytes), given = List<Hint>()
+  for chunk in output.chunks(chunk_size) {
+    _ = checker.push(chunk)
+    expect checker.hints().starts_with(given)
+    given = copy checker.hints()
+  }
+
+  report = checker.finish()
+  expect report.hints.starts_with(given)
+  report
+}
+
+// Few pieces, so that texts often nearly match. The last two bytes make a digit if they meet.
+const pieces: List<List<u8>> = ["\n".bytes, "1".bytes, "١".bytes, [0xD9], [0xA1]]
+
+// Returns every text of up to this many pieces.
+fn small_texts(most: Int) -> List<List<u8>> {
+  var texts: List<List<u8>> = [[]]
+  if most == 0 { return texts }
+  for rest in small_texts(most - 1) { texts.append(pieces.map(piece => piece + rest)) }
+  texts
+}
+
+test "every small output passes if it's correct, and otherwise gets a hint" {
+  set_time_limit(120s)
+  allowances = each(exact, any_digits)
+  spare_bytes = each(u32(0), 100)
+  texts = small_texts(3)
+  for expected in texts {
+    for output in texts {
+      is_correct = if allowances.arabic_indic_digits {
+        output.replace("١", "1") == expected.replace("١", "1")
+      } else {
+        output == expected
+      }
+
+      report = run(expected, output, allowances, 1, spare_bytes)
+      expect report.passed == is_correct and report.hints.is_empty() == is_correct
+    }
+  }
+}
+
+type Word = Int where 0 <= it <= 11
+type Position = Int where 0 <= it <= 40
+
+type Mistake =
+  | drop(Position)
+  | insert(Position, Word)
+  | change(Position, Word)
+  | swap(Position, Position)
+
+const words: List<Text> = ["", "a", "b", "c", "d", "e", "f", "g", "row 1", "row 2", "42", "نعم"]
+
+fn with_mistakes(take lines: List<Text>, mistakes: [Mistake]) -> List<Text> {
+  for mistake in mistakes {
+    size = lines.size
+    match mistake {
+      :insert(at, word) => lines.insert(at % (size + 1), words[word])
+      :drop(at) => if size > 0 { lines.remove(at % size) }
+      :change(at, word) => if size > 0 { lines[at % size] = words[word] }
+      :swap(a, b) => if size > 0 { lines.swap(a % size, b % size) }
+    }
+  }
+
+  lines
+}
+
+fn text_of(lines: [Text]) -> Text { lines.map(line => "{line}\n").join("") }
+
+// Does what a student would, and follows each hint to the letter, from the last to the first.
+fn corrected(take output: List<Text>, expected: [Text], hints: [Hint]) -> List<Text> {
+  for hint in reverse hints {
+    at = hint.output_line - 1
+    from = hint.expected_line - 1
+    if hint.slip is not :missing(_) { expect hint.printed == output[at].bytes }
+    if hint.slip is not :extra(_) { expect hint.expected == expected[from].bytes }
+    expect hint.printed != hint.expected or hint.slip is :missing(_) | :extra(_)
+
+    match hint.slip {
+      :missing(count) => for line in reverse expected[from..from + count] {
+        output.insert(at, line)
+      }
+      :extra(count) => output.remove_range(at, at + count)
+      :swapped(distance) => output.swap(at, at + distance)
+      :misspelled(_) => output[at] = expected[from]
+      :missing_newline | :extra_newline => panic("every line here has its newline")
+    }
+  }
+
+  output
+}
+
+test "following the hints gives the expected text, whatever the chunks" (
+  text: [Word; 30],
+  size: Position,
+  mistakes: List<Mistake>,
+  chunk_size: ChunkSize,
+) {
+  expected = text.first_items(size).map(word => words[word])
+  output = with_mistakes(expected, mistakes)
+  report = run(text_of(expected), text_of(output), exact, chunk_size)
+  expect corrected(output, expected, report.hints) == expected
+  expect report.hints.is_empty() == report.passed and report.passed == (output == expected)
+  expect report == run(text_of(expected), text_of(output), exact, 10_000)
+}
+
+test "any bytes give the same report whatever the chunks" (
+  expected: [u8],
+  output: [u8],
+  allowances: Allowances,
+  chunk_size: ChunkSize,
+  spare_bytes: u8,
+) {
+  report = run(expected, output, allowances, chunk_size, spare_bytes)
+  expect report == run(expected, output, allowances, 10_000, spare_bytes)
+  expect report.hints.is_empty() == report.passed
+}
+
+fn table_rows(count: Int) -> List<Text> { List.filled_by(count, at => "7 x {at} = {7 * at}") }
+
+fn slips(expected: [Text], output: [Text]) -> Text {
+  summary(run(text_of(expected), text_of(output), exact, 5).hints)
+}
+
+test "one slip among distinct lines is one hint, of the right kind and in the right place" {
+  expected = table_rows(each(1..=12))
+  for at in 0..expected.size {
+    place = "{at + 1}/{at + 1}"
+    expect slips(expected, with_mistakes(expected, [:drop(at)])) == "missing(1) {place}"
+    expect slips(expected, with_mistakes(expected, [:insert(at, 1)])) == "extra(1) {place}"
+    expect slips(expected, with_mistakes(expected, [:change(at, 1)])) == "misspelled(1) {place}"
+    for other in at + 1..min(at + 5, expected.size) {
+      expect slips(expected, with_mistakes(expected, [:swap(at, other)]))
+        == "swapped({other - at}) {place}"
+    }
+  }
+}
+
+test "two slips among distinct lines are no more than two hints" {
+  expected = table_rows(14)
+  first = each(0..12)
+  for second in 0..12 {
+    for a in [Mistake.drop(first), :insert(first, 1), :change(first, 1)] {
+      for b in [Mistake.drop(second), :insert(second, 2), :change(second, 2)] {
+        output = with_mistakes(expected, [a, b])
+        expect run(text_of(expected), text_of(output), exact, 50).hints.size <= 2
+      }
+    }
+  }
+}
