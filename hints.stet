@@ -1,14 +1,16 @@
 // What the checker tells a student about one slip.
 
+import ./lines { Symbol, symbols }
+
 pub type Slip =
   // This many expected lines weren't printed. They belong just before `output_line`.
-  | missing(Int)
+  | missing(Size)
   // This many lines shouldn't have been printed. They came just before `expected_line`.
-  | extra(Int)
+  | extra(Size)
   // The line has changed places with the one that's this many lines further on.
-  | swapped(Int)
+  | swapped(Size)
   // The line is in the right place, but is wrong from this column on. Columns count characters.
-  | misspelled(Int)
+  | misspelled(Size)
   // The last line should end with a newline, and doesn't.
   | missing_newline
   // The last line shouldn't end with a newline, and does.
@@ -17,10 +19,59 @@ pub type Slip =
 // Lines and columns count from 1. A hint about a newline has neither line's bytes.
 pub data Hint {
   slip: Slip,
-  output_line: Int,
-  expected_line: Int,
+  output_line: Size,
+  expected_line: Size,
   // The bytes of the line at `output_line`, without its newline. It's empty for missing lines.
   printed: List<u8>,
   // The bytes of the line at `expected_line`, without its newline. It's empty for extra lines.
   expected: List<u8>,
+}
+
+// Words the hint in English, as one line that's safe to send to a terminal.
+export fn Hint.message(self) -> Text {
+  column = if @slip is :misspelled(wrong) { wrong } else { 1 }
+  printed = quote(@printed, column)
+  expected = quote(@expected, column)
+  line = "Line {@output_line}"
+  source = "line {@expected_line} of the expected text"
+
+  match @slip {
+    :missing(1) => "{line}: missing line {expected} ({source})"
+    :missing(count) => "{line}: {count} missing lines, starting with {expected} ({source})"
+    :extra(1) => "{line}: extra line {printed}"
+    :extra(count) => "{line}: {count} extra lines, starting with {printed}"
+    :swapped(distance) =>
+      "{line}: swapped with line {@output_line + distance}, so {printed} comes before {expected}"
+    :misspelled(_) => "{line}, column {column}: misspelled, {printed} should be {expected}"
+    :missing_newline => "{line}: missing newline at the end"
+    :extra_newline => "{line}: extra newline at the end"
+  }
+}
+
+const excerpt_size = 60
+
+// Quotes a line, or if it's long, the part around the column.
+fn quote(line: [u8], column: Size) -> Text {
+  all = symbols(line)
+  start = if column <= excerpt_size { 0 } else { min(column - 1 - excerpt_size / 2, all.size) }
+  excerpt = all[start..].first_items(excerpt_size)
+  before = if start > 0 { "..." } else { "" }
+  after = if start + excerpt.size < all.size { "..." } else { "" }
+  "{before}\"{excerpt.map(escape).join("")}\"{after}"
+}
+
+fn escape(symbol: Symbol) -> Text {
+  match symbol {
+    :character('\t') => `\t`
+    :character('\r') => `\r`
+    :character('\\') => `\\`
+    :character(character) if is_hidden(character) => "\\u\{{Int(character).hex(4)}}"
+    :character(character) => "{character}"
+    :stray_byte(byte) => "\\x{Int(byte).hex(2)}"
+  }
+}
+
+// A student can't mend a difference that they can't see. Arabic keyboards type several of these.
+fn is_hidden(character: Char) -> Bool {
+  character.is_unsafe_to_print() or character is '\u{A0}' | '\u{200B}'..='\u{200F}' | '\u{FEFF}'
 }

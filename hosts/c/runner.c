@@ -1,5 +1,6 @@
-// A small runner. It launches a student's program and pushes its output into the checker.
-// It exits with 0 if the output passes, 1 if it doesn't, and 2 if it couldn't be checked.
+// A small runner. It launches a student's program and pushes its output into the checker,
+// printing each hint as it arrives. It exits with 0 if the output passes, 1 if it doesn't, and 2 if
+// it couldn't be checked.
 #define _POSIX_C_SOURCE 200809L
 #include <errno.h>
 #include <signal.h>
@@ -54,6 +55,16 @@ static int launch(char **command, pid_t *student) {
   return ends[0];
 }
 
+// Prints the hints that come after the first `*shown`, and counts them.
+static void show_new_hints(const checker_Hint *hints, size_t count, size_t *shown) {
+  for (; *shown < count; ++*shown) {
+    checker_Text message = checker_Hint_message(&hints[*shown]);
+    printf("%.*s\n", (int)message.size, message.data);
+    checker_drop_Text(&message);
+  }
+  fflush(stdout);
+}
+
 int main(int argc, char **argv) {
   checker_Allowances allowances = {
     .arabic_indic_digits = argc > 1 && strcmp(argv[1], "--arabic-digits") == 0,
@@ -73,6 +84,7 @@ int main(int argc, char **argv) {
 
   pid_t student;
   int output = launch(argv + first + 1, &student);
+  size_t shown = 0;
   for (;;) {
     uint8_t chunk[4096];
     ssize_t size = read(output, chunk, sizeof chunk);
@@ -84,11 +96,14 @@ int main(int argc, char **argv) {
       kill(student, SIGKILL);
       break;
     }
+    checker_HintSlice hints = checker_Checker_hints(&checker);
+    show_new_hints(hints.data, hints.size, &shown);
   }
   close(output);
   waitpid(student, NULL, 0);
 
   checker_Report report = checker_Checker_finish((checker_CheckerTaken){&checker});
+  show_new_hints(report.hints.data, report.hints.size, &shown);
   if (report.signal == checker_Signal_repeating) puts("Stopped: the output keeps repeating.");
   if (report.signal == checker_Signal_too_long) puts("Stopped: the output is far too long.");
   puts(report.passed ? "Passed." : "Not passed.");

@@ -20,14 +20,26 @@ seq 3 > "$expected"
 echo 'Passed.' | check 0 "$expected" seq 3
 echo 'Passed.' | check 0 --arabic-digits "$expected" printf '١\n٢\n٣\n'
 check 1 "$expected" printf '1\n٢\n3\n' <<END
+Line 2, column 1: misspelled, "٢" should be "2"
 Not passed.
 END
 check 1 "$expected" yes again <<END
+Line 1: 344 extra lines, starting with "again"
+Line 345: 3 missing lines, starting with "1" (line 1 of the expected text)
 Stopped: the output keeps repeating.
 Not passed.
 END
 check 1 "$expected" seq 1000000000000 <<END
+Line 4: 12773 extra lines, starting with "4"
 Stopped: the output is far too long.
+Not passed.
+END
+
+check 1 --arabic-digits examples/times_table.txt sh examples/student.sh <<END
+Line 2: missing line "7 x 1 = 7" (line 2 of the expected text)
+Line 6: swapped with line 7, so "7 x 7 = 49" comes before "7 x 6 = 42"
+Line 8: extra line "debug"
+Line 12, column 2: misspelled, "Dne" should be "Done"
 Not passed.
 END
 

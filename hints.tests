@@ -1,0 +1,32 @@
+fn message(slip: Slip, printed: [u8] = "cut", expected: [u8] = "cat") -> Text {
+  Hint { slip, output_line: 3, expected_line: 5, printed, expected }.message()
+}
+
+test "each slip is named and located" {
+  expect message(:missing(1)) == `Line 3: missing line "cat" (line 5 of the expected text)`
+  expect message(:missing(2))
+    == `Line 3: 2 missing lines, starting with "cat" (line 5 of the expected text)`
+  expect message(:extra(1)) == `Line 3: extra line "cut"`
+  expect message(:extra(2)) == `Line 3: 2 extra lines, starting with "cut"`
+  expect message(:swapped(2)) == `Line 3: swapped with line 5, so "cut" comes before "cat"`
+  expect message(:misspelled(2)) == `Line 3, column 2: misspelled, "cut" should be "cat"`
+  expect message(:missing_newline) == "Line 3: missing newline at the end"
+  expect message(:extra_newline) == "Line 3: extra newline at the end"
+}
+
+test "Arabic is shown as it is, and what can't be seen is spelled out" {
+  expect quote("المجموع ٤٢", 1) == `"المجموع ٤٢"`
+  expect quote("a\t\r\\\u{1B}\u{200F}\u{FEFF}", 1) == `"a\t\r\\\u{001b}\u{200f}\u{feff}"`
+  expect quote([0xD9, 'a', 0], 1) == `"\xd9a\u{0000}"`
+}
+
+test "a long line is cut down to the part that's wrong" {
+  expect quote("x".repeat(60), 60) == "\"{"x".repeat(60)}\""
+  expect quote("x".repeat(61), 1) == "\"{"x".repeat(60)}\"..."
+  expect quote("x".repeat(100) + "!" + "y".repeat(100), 101)
+    == "...\"{"x".repeat(30)}!{"y".repeat(29)}\"..."
+}
+
+test "no message can control a terminal" (hint: Hint) {
+  for character in hint.message().chars { expect not character.is_unsafe_to_print() }
+}
