@@ -10,3 +10,6 @@ compile() {
 
 compile runner
 sh hosts/c/runner_test.sh dist/runner
+
+compile load_test
+dist/load_test

@@ -1,0 +1,136 @@
+// Pushes endless and very large output into the built library, and counts the memory that it uses.
+#include <stdio.h>
+#include <stdlib.h>
+#include <string.h>
+#include <time.h>
+#include "checker.h"
+
+static void expect(bool is_true, const char *test, const char *what) {
+  if (is_true) return;
+  printf("FAILED: %s: %s\n", test, what);
+  exit(1);
+}
+
+// ---- An allocator that keeps each block's size in front of it ----
+
+typedef union { size_t size; max_align_t alignment; } Header;
+static size_t in_use, peak;
+
+static void *resize(void *block, size_t size) {
+  Header *header = block ? (Header *)block - 1 : NULL;
+  if (header) in_use -= header->size;
+  header = realloc(header, sizeof(Header) + size);
+  expect(header, "allocator", "there's memory left");
+  header->size = size;
+  in_use += size;
+  if (in_use > peak) peak = in_use;
+  return header + 1;
+}
+
+static void *allocate(size_t size) { return resize(NULL, size); }
+static void *allocate_zeros(size_t size) { return memset(allocate(size), 0, size); }
+
+static void release(void *block) {
+  if (!block) return;
+  Header *header = (Header *)block - 1;
+  in_use -= header->size;
+  free(header);
+}
+
+static const checker_Allocator counting = {allocate, allocate_zeros, resize, release};
+
+// ---- Students' programs. Each writes its nth piece of output, and returns the size. ----
+
+enum { PIECE_SIZE = 64, LARGE = 100000 };
+typedef int Program(char *piece, long n);
+
+static int same_line(char *piece, long n) { return (void)n, sprintf(piece, "Enter a number:\n"); }
+static int same_word(char *piece, long n) { return (void)n, sprintf(piece, "ha"); }
+static int counter(char *piece, long n) { return sprintf(piece, "%ld\n", n); }
+static int one_long_line(char *piece, long n) { return sprintf(piece, "%ld ", n); }
+static int tiny_lines(char *piece, long n) { return (void)n, sprintf(piece, rand() % 20 ? "\n" : "x"); }
+static int table(char *piece, long n) { return sprintf(piece, "7 x %ld = %ld\n", n, 7 * n); }
+static int one_missing(char *piece, long n) { return n == LARGE / 2 ? 0 : table(piece, n); }
+static int half_missing(char *piece, long n) { return n < LARGE / 2 ? 0 : table(piece, n); }
+static int every_tenth_missing(char *piece, long n) { return n % 10 ? table(piece, n) : 0; }
+static int all_wrong(char *piece, long n) { return sprintf(piece, "7 x %ld = %ld\n", n, 7 * n + 1); }
+static int backward(char *piece, long n) { return table(piece, LARGE - 1 - n); }
+
+// Makes a checker that expects this many lines of the table.
+static void begin(checker_Checker *checker, long lines) {
+  char *text = malloc((size_t)lines * PIECE_SIZE);
+  expect(text, "begin", "there's memory left");
+  size_t size = 0;
+  for (long n = 0; n < lines; n++) size += (size_t)table(text + size, n);
+
+  peak = 0;
+  checker_Allowances allowances = {.arabic_indic_digits = true};
+  checker_Checker_new((checker_Bytes){(uint8_t *)text, size}, &allowances, checker_usual_spare_bytes,
+                      checker);
+  free(text);
+}
+
+static checker_Signal push(checker_Checker *checker, Program *program, long n) {
+  char piece[PIECE_SIZE];
+  size_t size = (size_t)program(piece, n);
+  return checker_Checker_push(checker, (checker_Bytes){(uint8_t *)piece, size});
+}
+
+// Returns the number of hints.
+static size_t end(checker_Checker *checker, const char *test, bool should_pass) {
+  checker_Report report = checker_Checker_finish((checker_CheckerTaken){checker});
+  size_t hints = report.hints.size;
+  expect(report.passed == should_pass, test, "the verdict is right");
+  expect((hints == 0) == should_pass, test, "there are hints only for a failure");
+  checker_drop_Report(&report);
+  expect(in_use == 0, test, "all memory is freed");
+  return hints;
+}
+
+// The runner here ignores the signal, and goes on pushing.
+static void test_endless(const char *test, Program *program, checker_Signal wanted) {
+  checker_Checker checker;
+  begin(&checker, 10);
+  long n = 0;
+  while (n < 100000 && push(&checker, program, n) == checker_Signal_keep_going) n++;
+
+  size_t at_cut = in_use, peak_at_cut = peak;
+  for (; n < 3000000; n++) expect(push(&checker, program, n) == wanted, test, "it's cut off");
+  expect(in_use == at_cut && peak == peak_at_cut, test, "memory doesn't grow after the cut");
+
+  end(&checker, test, false);
+  printf("%-20s peak %6zu KB\n", test, peak / 1000);
+  expect(peak < 8000000, test, "it needs under 8 MB");
+}
+
+static size_t test_large(const char *test, Program *program, bool should_pass) {
+  clock_t start = clock();
+  checker_Checker checker;
+  begin(&checker, LARGE);
+  for (long n = 0; n < LARGE; n++) {
+    expect(push(&checker, program, n) == checker_Signal_keep_going, test, "it isn't cut off");
+  }
+
+  size_t hints = end(&checker, test, should_pass);
+  printf("%-20s peak %6zu KB, %6zu hints, %.2f s\n", test, peak / 1000, hints,
+         (double)(clock() - start) / CLOCKS_PER_SEC);
+  return hints;
+}
+
+int main(void) {
+  checker_use_allocator(&counting);
+
+  test_endless("same line", same_line, checker_Signal_repeating);
+  test_endless("same word", same_word, checker_Signal_repeating);
+  test_endless("counter", counter, checker_Signal_too_long);
+  test_endless("one long line", one_long_line, checker_Signal_too_long);
+  test_endless("tiny lines", tiny_lines, checker_Signal_too_long);
+
+  test_large("correct", table, true);
+  test_large("backward", backward, false);
+  expect(test_large("one missing", one_missing, false) == 1, "one missing", "one hint");
+  expect(test_large("half missing", half_missing, false) == 1, "half missing", "one hint");
+  expect(test_large("every tenth missing", every_tenth_missing, false) == LARGE / 10, "every tenth",
+         "a hint for each");
+  expect(test_large("all wrong", all_wrong, false) == LARGE, "all wrong", "a hint for each");
+}
