@@ -1,7 +1,7 @@
 // Follows the output through the expected lines. After a slip it holds lines back until it has
 // regained its place, and then has them explained.
 
-import ./gaps { Gap, Offset, lookahead }
+import ./gaps { Gap, Offset, is_missing_line, lookahead }
 import ./hints { Hint, Slip }
 import ./lines { Line }
 
@@ -66,6 +66,10 @@ fn Aligner.settle(edit self, passed: Size) {
 
 // Looks for the last few held lines among the expected ones, and returns where they end there.
 fn find_place(held: [Line], expected: [Line]) -> Size? {
+  claim if result is some(end) {
+    1 <= end <= expected.size and held.size > 0 and held[held.size - 1].key == expected[end - 1].key
+  }
+
   if held.size < lookahead or not is_time_to_search(held.size) { return none }
   landmark = held[held.size - lookahead..]
   if not is_distinctive(landmark) { return none }
@@ -99,10 +103,46 @@ fn is_distinctive(landmark: [Line]) -> Bool {
 
 fn all_match(printed: [Line], expected: [Line]) -> Bool {
   require printed.size == expected.size
+  claim result == every at in 0..printed.size { printed[at].key == expected[at].key }
 
   for at, line in printed {
     if not line.matches(expected[at]) { return false }
   }
 
   true
+}
+
+// One missing line among distinct lines produces one hint, which points at that line. The library
+// never calls this, which is here to be proved.
+pub fn one_missing_line_is_one_hint(expected: [Line], printed: [Line], gone: Size) -> List<Hint> {
+  proved require gone < expected.size and printed.size == expected.size - 1
+  proved require every a in 0..expected.size {
+    every b in 0..expected.size { a == b or expected[a].key != expected[b].key }
+  }
+
+  proved require every at in 0..printed.size {
+    printed[at].key == expected[if at < gone { at } else { at + 1 }].key
+  }
+
+  claim result.size == 1 and is_missing_line(result[0], gone, gone)
+
+  var aligner = Aligner.new(expected)
+  for at, line in printed {
+    invariant aligner.expected == expected
+    invariant aligner.settled.printed + aligner.held.size == at
+    invariant aligner.held == printed[aligner.settled.printed..at]
+    invariant if aligner.hints.is_empty() {
+      aligner.settled.printed == min(at, gone) and aligner.settled.expected == min(at, gone)
+    } else {
+      aligner.hints.size == 1
+        and is_missing_line(aligner.hints[0], gone, gone)
+        and at >= gone
+        and aligner.held.is_empty()
+        and aligner.settled.expected == at + 1
+    }
+
+    aligner.push(line)
+  }
+
+  aligner.finish()
 }

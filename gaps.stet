@@ -17,6 +17,11 @@ type Pairing = same | swapped(Size) | misspelled
 
 // Returns the gap's slips, in order.
 pub fn Gap.hints(self) -> List<Hint> {
+  claim if @printed.is_empty() and @expected.is_empty() { result.is_empty() }
+  claim if @lacks_only_first_line() {
+    result.size == 1 and is_missing_line(result[0], @start.printed, @start.expected)
+  }
+
   var hints = List<Hint>(), rest = @without_matching_tail()
   while rest.find_pair() is some((offset, pairing)) {
     hints.append(rest.before(offset).unpaired_hints())
@@ -34,6 +39,18 @@ pub fn Gap.hints(self) -> List<Hint> {
   }
 
   hints + rest.unpaired_hints()
+}
+
+pub spec fn Gap.lacks_only_first_line(self) -> Bool {
+  @expected.size == @printed.size + 1
+    and every at in 0..@printed.size { @printed[at].key == @expected[at + 1].key }
+}
+
+// Whether the hint says that one line is missing, after this many lines of each text.
+pub spec fn is_missing_line(hint: Hint, printed: Int, expected: Int) -> Bool {
+  hint.slip is :missing(1)
+    and hint.output_line == printed + 1
+    and hint.expected_line == expected + 1
 }
 
 fn diagonal(lines: Size) -> Offset { Offset { printed: lines, expected: lines } }
@@ -62,6 +79,10 @@ fn Gap.matches_at(self, printed: Size, expected: Size) -> Bool {
 }
 
 fn Gap.without_matching_tail(self) -> Gap {
+  claim result.start == @start
+  claim result.printed.size <= @printed.size and result.expected.size <= @expected.size
+  claim if @lacks_only_first_line() { result.printed.size == 0 and result.expected.size == 1 }
+
   var printed = @printed.size, expected = @expected.size
   while printed > 0 and expected > 0 and @matches_at(printed - 1, expected - 1) {
     printed -= 1
