@@ -128,8 +128,6 @@ pub fn one_missing_line_is_one_hint(expected: [Line], printed: [Line], gone: Siz
 
   var aligner = Aligner.new(expected)
   for at, line in printed {
-    invariant aligner.expected == expected
-    invariant aligner.settled.printed + aligner.held.size == at
     invariant aligner.held == printed[aligner.settled.printed..at]
     invariant if aligner.hints.is_empty() {
       aligner.settled.printed == min(at, gone) and aligner.settled.expected == min(at, gone)

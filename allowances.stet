@@ -58,33 +58,13 @@ pub fn Allowances.normalize(self, text: [u8]) -> List<u8> {
 pub proof fn only_digits_are_forgiven(allowances: Allowances, output: [u8], expected: [u8]) {
   require has_no_arabic_digit(output), has_no_arabic_digit(expected)
   claim allowances.is_correct(output, expected) == (output == expected)
-
-  is_already_western(output)
-  is_already_western(expected)
 }
 
 pub spec fn has_no_arabic_digit(text: [u8]) -> Bool {
   every at in 1..text.size { not (text[at - 1] == 0xD9 and 0xA0 <= text[at] <= 0xA9) }
 }
 
-proof fn is_already_western(text: [u8]) {
-  require has_no_arabic_digit(text)
-  claim with_western_digits(text) == text
-
-  if text.size > 0 { is_already_western(text[..text.size - 1]) }
-}
-
 // Output that's more than twice as long as the expected text is never correct.
 pub proof fn correct_output_is_short(allowances: Allowances, output: [u8], expected: [u8]) {
   claim if allowances.is_correct(output, expected) { output.size <= 2 * expected.size }
-
-  at_most_halves(output)
-  at_most_halves(expected)
-}
-
-proof fn at_most_halves(text: [u8]) {
-  claim with_western_digits(text).size <= text.size <= 2 * with_western_digits(text).size
-
-  if text.size >= 1 { at_most_halves(text[..text.size - 1]) }
-  if text.size >= 2 { at_most_halves(text[..text.size - 2]) }
 }

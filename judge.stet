@@ -42,11 +42,7 @@ pub fn Judge.push(edit self, chunk: [u8]) {
   claim @output == old @output + chunk
   claim @allowances == old @allowances and @target == old @target
 
-  for at, byte in chunk {
-    invariant @output == old @output + chunk[..at]
-
-    @push_byte(byte)
-  }
+  for byte in chunk { @push_byte(byte) }
 }
 
 fn Judge.push_byte(edit self, byte: u8) {
