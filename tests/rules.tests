@@ -165,3 +165,12 @@ test "two slips among distinct lines are no more than two hints" {
     }
   }
 }
+
+test "one missing line is one hint with blank lines, allowed digits or no last newline" {
+  expected: List<Text> = ["1", "2", "", "3", "4", "5", "6", "7"]
+  gone = each(0..8)
+  ending = each("\n", "")
+  output = with_mistakes(expected, [:drop(gone)]).join("\n").replace("4", "٤") + ending
+  report = run(expected.join("\n") + ending, output, any_digits, 1)
+  expect summary(report.hints) == "missing(1) {gone + 1}/{gone + 1}"
+}
