@@ -13,3 +13,23 @@
 4. Endless output can't make the library's memory keep growing.
 5. Endless output is always cut off, and output that could still be correct never is.
 6. A student who fails gets at least one hint, and one who passes gets none.
+
+## Other rules
+- A line ends at LF. A CR is part of its line, and output needn't be valid UTF-8.
+- Allowed digits work both ways, so the expected text may use either kind.
+- Consecutive missing lines are one hint, and so are consecutive extra ones.
+- Two lines are swapped if they're at most four apart and those between them are right. A line that
+  has only moved is missing in one place and extra in another.
+- A wrong line is misspelled if it resembles the expected one (60% of their first 160 bytes'
+  characters, or all but their numbers), or if wrong lines stand in for expected ones one for one.
+  Otherwise the one is extra and the other missing.
+- A wrong last newline is a slip of its own, unless the last line is missing or extra. A line that
+  was cut off isn't blamed for lacking one.
+- Hints arrive once four lines, of which three differ, fit the expected text in just one place
+  nearby. After a long run of slips that takes more lines, and otherwise they arrive at the end.
+  A hint is never changed or withdrawn.
+- Repetition is looked for only past twice the expected text's size, in blocks of 2,048 bytes. A
+  block repeats if it's a cycle of at most 512 bytes.
+- Output that was cut off fails, and gets hints for what came before the cut.
+- A message quotes at most 60 characters of a line, and spells out control characters, direction
+  marks and invalid bytes.
