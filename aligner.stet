@@ -1,7 +1,7 @@
 // Follows the output through the expected lines. After a slip it holds lines back until it has
 // regained its place, and then has them explained.
 
-import ./gaps { Gap, Offset, is_missing_line, lookahead }
+import ./gaps { Gap, Offset, is_missing_line, is_run, lookahead }
 import ./hints { Hint, Slip }
 import ./lines { Line }
 
@@ -142,5 +142,42 @@ pub fn one_missing_line_is_one_hint(expected: [Line], printed: [Line], gone: Siz
     aligner.push(line)
   }
 
+  aligner.finish()
+}
+
+// Whether the longer text is the shorter with a run of 1 to 12 lines put in at `start`.
+spec fn has_one_more_run(longer: [Line], shorter: [Line], start: Int) -> Bool {
+  count = longer.size - shorter.size
+  1 <= count <= 12
+    and 0 <= start <= shorter.size
+    and (every at in 0..start { longer[at].key == shorter[at].key })
+    and every at in start..shorter.size { longer[at + count].key == shorter[at].key }
+}
+
+// Whether the texts agree on this many lines, and no more.
+spec fn first_differ_at(expected: [Line], printed: [Line], first: Int) -> Bool {
+  shorter = min(expected.size, printed.size)
+  0 <= first <= shorter
+    and (every at in 0..first { expected[at].key == printed[at].key })
+    and (first == shorter or expected[first].key != printed[first].key)
+}
+
+// One run of up to 12 added or missing lines is one hint, however the lines repeat. It counts the
+// whole run, and points at the first line where the texts differ. The library never calls this,
+// which is here to be proved.
+pub fn one_run_is_one_hint(
+  expected: [Line],
+  printed: [Line],
+  start: Size,
+  first: Size,
+) -> List<Hint> {
+  proved require has_one_more_run(printed, expected, start)
+    or has_one_more_run(expected, printed, start)
+  proved require first_differ_at(expected, printed, first)
+
+  claim result.size == 1 and is_run(result[0], printed.size - expected.size, first, first)
+
+  var aligner = Aligner.new(expected)
+  for line in printed { aligner.push(line) }
   aligner.finish()
 }

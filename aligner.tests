@@ -64,3 +64,10 @@ test "the missing-line proof's conditions can be met" {
   expect summary(one_missing_line_is_one_hint(lines_of("a b c"), lines_of("a c"), 1))
     == "missing(1) 2/2"
 }
+
+test "the one-run proof's conditions can be met" {
+  shorter = lines_of("a b c")
+  longer = lines_of("a b a b c")
+  expect summary(one_run_is_one_hint(shorter, longer, 0, 2)) == "extra(2) 3/3"
+  expect summary(one_run_is_one_hint(longer, shorter, 0, 2)) == "missing(2) 3/3"
+}

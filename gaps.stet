@@ -53,6 +53,16 @@ pub spec fn is_missing_line(hint: Hint, printed: Int, expected: Int) -> Bool {
     and hint.expected_line == expected + 1
 }
 
+// Whether the hint says that `surplus` lines are extra, or if that's negative, that as many are
+// missing, after this many lines of each text.
+pub spec fn is_run(hint: Hint, surplus: Int, printed: Int, expected: Int) -> Bool {
+  hint.output_line == printed + 1 and hint.expected_line == expected + 1 and match hint.slip {
+    :extra(count) => surplus > 0 and count == surplus
+    :missing(count) => surplus < 0 and count == -surplus
+    else => false
+  }
+}
+
 fn diagonal(lines: Size) -> Offset { Offset { printed: lines, expected: lines } }
 
 fn Gap.size(self) -> Offset { Offset { printed: @printed.size, expected: @expected.size } }

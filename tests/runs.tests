@@ -1,0 +1,62 @@
+// Tries the rule that one run of up to 12 added or missing lines is one hint, on texts whose lines
+// repeat, through the calls that a runner makes.
+
+import /checker { Checker, usual_spare_bytes }
+import /helpers { any_digits, summary }
+
+// Each character is a line, and a space is a blank one. The output has its 1s in Arabic-Indic.
+fn slips(expected: Str, output: Str) -> Text {
+  var checker = Checker.new(text_of(expected), any_digits, usual_spare_bytes)
+  _ = checker.push(text_of(output).replace("1", "١"))
+  summary(checker.finish().hints)
+}
+
+fn text_of(lines: Str) -> Text {
+  lines.char_list().map(line => "{line}\n").join("").replace(" ", "")
+}
+
+// The longer text is the shorter with one run put in. Either of them may be the expected one.
+fn expect_one_hint(shorter: Str, longer: Str) {
+  count = longer.size - shorter.size
+  line = shorter.bytes.common_prefix(longer.bytes).size + 1
+  expect slips(shorter, longer) == "extra({count}) {line}/{line}"
+  expect slips(longer, shorter) == "missing({count}) {line}/{line}"
+}
+
+test "any run that's left out of a repeating text, or printed twice, is one hint" {
+  set_time_limit(120s)
+  text = each(
+    "1234a1234b1234c1234d1234e1234f",
+    "123 a123 a123 b123 a123 a123 .",
+    "12345678a12345678b12345678c",
+    "123".repeat(9) + "a",
+    "123456789abc".repeat(3),
+    "1".repeat(14) + "234" + "1".repeat(14),
+  )
+
+  for start in 0..text.size {
+    for end in start + 1..=min(start + 12, text.size) {
+      expect_one_hint(text[..start] + text[end..], text)
+      expect_one_hint(text, text[..end] + text[start..])
+    }
+  }
+}
+
+type Piece = Int where 0 <= it <= 7
+type RunSize = Int where 1 <= it <= 12
+
+const pieces: List<Text> = ["1234", "1234a", "1234b", "123", "1", "a", "c", " "]
+
+fn joined(parts: [Piece]) -> Text { parts.map(part => pieces[part]).join("") }
+
+test "any run between any menus and answers is one hint" (
+  before: List<Piece>,
+  run: [Piece; 12],
+  size: RunSize,
+  after: List<Piece>,
+) {
+  expect_one_hint(
+    joined(before) + joined(after),
+    joined(before) + joined(run)[..size] + joined(after),
+  )
+}
