@@ -13,6 +13,10 @@
 4. Endless output can't make the library's memory keep growing.
 5. Endless output is always cut off, and output that could still be correct never is.
 6. A student who fails gets at least one hint, and one who passes gets none.
+7. One run of up to 12 added or missing lines, with nothing else wrong, is one hint, even where lines
+   repeat. It counts the whole run, and starts at the first line where the texts differ. Output that
+   was cut off is exempt.
+8. A hint, once given, is never changed or withdrawn.
 
 ## Other rules
 - A line ends at LF. A CR is part of its line, and output needn't be valid UTF-8.
@@ -25,9 +29,14 @@
   Otherwise the one is extra and the other missing.
 - A wrong last newline is a slip of its own, unless the last line is missing or extra. A line that
   was cut off isn't blamed for lacking one.
-- Hints arrive once four lines, of which three differ, fit the expected text in just one place
-  nearby. After a long run of slips that takes more lines, and otherwise they arrive at the end.
-  A hint is never changed or withdrawn.
+- Hints arrive once four lines, of which three differ, have fitted the expected text in just one place
+  nearby, and no other reading as one run of up to 12 lines still fits. After a long run of slips or
+  among repeating lines that takes more lines, and otherwise they arrive at the end.
+- Among distinct lines, the hint for one missing, extra or misspelled line, or one swap, has come
+  once 16 right lines have followed it.
+- With several slips among repeating lines, a run of up to 12 lines is preferred to the first place
+  that fitted if it explains more of the output, and no less of the expected text. So two menus that
+  are each printed twice are two hints.
 - Repetition is looked for only past twice the expected text's size, in blocks of 2,048 bytes. A
   block repeats if it's a cycle of at most 512 bytes.
 - Output that was cut off fails, and gets hints for what came before the cut.

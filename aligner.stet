@@ -4,6 +4,7 @@
 import ./gaps { Gap, Offset, is_missing_line, is_run, lookahead }
 import ./hints { Hint, Slip }
 import ./lines { Line }
+import ./places { Places }
 
 pub type Aligner {
   expected: List<Line>,
@@ -11,6 +12,8 @@ pub type Aligner {
   settled: Offset = Offset { printed: 0, expected: 0 },
   // The lines that have been printed since the place was lost.
   held: List<Line> = [],
+  // Where the held lines may have got to, once some of them have been recognized.
+  places: Places? = none,
   pub readonly hints: List<Hint> = [],
 }
   claim @settled.expected <= @expected.size
@@ -18,20 +21,15 @@ pub type Aligner {
 pub fn Aligner.new(take expected: List<Line>) -> Aligner { Aligner { expected } }
 
 pub fn Aligner.push(edit self, take line: Line) {
-  if @held.is_empty() and @expected.get(@settled.expected) is some(next) and line.matches(next) {
-    @settled.printed += 1
-    @settled.expected += 1
-    return
-  }
-
-  @held.push(line)
-  if find_place(@held, @expected[@settled.expected..]) is some(passed) { @settle(passed) }
+  @read(line)
+  while @places?.winner(@gap()) is some(place) { @settle(place) }
 }
 
 // Ends the output, and returns all the hints. A slip in the last newline is only one of them if
 // both texts end on the same line, since otherwise it's part of a line that's missing or extra.
 pub fn Aligner.finish(take self, newline_slip: Slip? = none) -> List<Hint> {
-  @settle(@expected.size - @settled.expected)
+  while @places is some(places) { @settle(places.best(@gap())) }
+  @settle(@gap().size())
   if newline_slip is some(slip) and not @hints.any(hint => unpairs_last_line(hint, @settled)) {
     @hints.push(Hint {
       slip,
@@ -53,15 +51,41 @@ fn unpairs_last_line(hint: Hint, end: Offset) -> Bool {
   }
 }
 
-// Explains the held lines as an attempt at this many expected ones.
-fn Aligner.settle(edit self, passed: Size) {
-  require passed <= @expected.size - @settled.expected
+// The held lines, and all that's still expected.
+fn Aligner.gap(self) -> Gap {
+  Gap { printed: @held, expected: @expected[@settled.expected..], start: @settled }
+}
 
-  expected = @expected[@settled.expected..@settled.expected + passed]
-  @hints.append(Gap { printed: @held, expected, start: @settled }.hints())
-  @settled.printed += @held.size
-  @settled.expected += passed
+// Matches a line or holds it, and gives no hints.
+fn Aligner.read(edit self, take line: Line) {
+  if @held.is_empty() and @expected.get(@settled.expected) is some(next) and line.matches(next) {
+    @settled.printed += 1
+    @settled.expected += 1
+    return
+  }
+
+  @held.push(line)
+  if @places is none and find_place(@held, @expected[@settled.expected..]) is some(passed) {
+    @places = Places(Offset { printed: @held.size, expected: passed })
+  }
+
+  if edit @places is some(places) {
+    places.follow(Gap { printed: @held, expected: @expected[@settled.expected..], start: @settled })
+  }
+}
+
+// Explains the lines before this place. Those held after it may have slips of their own, so they're
+// read again.
+fn Aligner.settle(edit self, place: Offset) {
+  require place.printed <= @held.size and place.expected <= @expected.size - @settled.expected
+
+  @hints.append(@gap().before(place).hints())
+  @settled.printed += place.printed
+  @settled.expected += place.expected
+  later = @held.split_off(place.printed)
   @held.clear()
+  @places = none
+  for line in take later { @read(line) }
 }
 
 // Looks for the last few held lines among the expected ones, and returns where they end there.

@@ -14,10 +14,43 @@ fn rows(first: Int, last: Int) -> Text {
   text
 }
 
-test "a hint is given as soon as four lines are right again" {
-  expect summary(fed("a b c d e f g", "a c d e").hints) == ""
-  expect summary(fed("a b c d e f g", "a c d e f").hints) == "missing(1) 2/2"
-  expect summary(fed("a b c d e f g", "b a c d e f").hints) == "swapped(1) 1/1"
+test "a hint is given as soon as the lines can't be a run of extra ones" {
+  expect summary(fed(rows(1, 30), rows(1, 1) + rows(3, 14)).hints) == ""
+  expect summary(fed(rows(1, 30), rows(1, 1) + rows(3, 15)).hints) == "missing(1) 2/2"
+  expect summary(fed(rows(1, 30), "row2 row1 " + rows(3, 13)).hints) == "swapped(1) 1/1"
+}
+
+test "among distinct lines, a slip's hint has come once 16 right lines have followed it" {
+  expected = rows(1, each(26, 60))
+  at = each(1..=6)
+  before = rows(1, at - 1)
+  place = "{at}/{at}"
+  after = rows(at + 1, at + 16)
+
+  expect summary(fed(expected, before + after).hints) == "missing(1) {place}"
+  expect summary(fed(expected, before + "x " + after).hints) == "misspelled(1) {place}"
+  expect summary(fed(expected, before + "x " + rows(at, at + 15)).hints) == "extra(1) {place}"
+  for other in at + 1..=at + 4 {
+    swapped = rows(other, other) + rows(at + 1, other - 1) + rows(at, at)
+    expect summary(fed(expected, before + swapped + rows(other + 1, other + 16)).hints)
+      == "swapped({other - at}) {place}"
+  }
+}
+
+test "a slip among the lines that were held back is found too" {
+  printed = rows(7, 18) + "u v w x y z " + rows(19, 34)
+  expect summary(fed(rows(1, 60), printed).hints) == "missing(6) 1/1, extra(6) 13/19"
+}
+
+test "a hint among menus needn't wait for the end" {
+  menu = "Add List Quit Choice "
+  expected = menu + "one " + menu + "two " + menu + "three " + menu + "four "
+  expect summary(fed(expected + menu, menu + expected).hints) == "extra(4) 5/5"
+}
+
+test "a block that has moved isn't taken for a repeat" {
+  expect slips(rows(1, 30), rows(7, 12) + rows(1, 6) + rows(13, 30))
+    == "missing(6) 1/1, extra(6) 7/13"
 }
 
 test "later slips are located in both texts" {

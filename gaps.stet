@@ -65,9 +65,9 @@ pub spec fn is_run(hint: Hint, surplus: Int, printed: Int, expected: Int) -> Boo
 
 fn diagonal(lines: Size) -> Offset { Offset { printed: lines, expected: lines } }
 
-fn Gap.size(self) -> Offset { Offset { printed: @printed.size, expected: @expected.size } }
+pub fn Gap.size(self) -> Offset { Offset { printed: @printed.size, expected: @expected.size } }
 
-fn Gap.before(self, offset: Offset) -> Gap {
+pub fn Gap.before(self, offset: Offset) -> Gap {
   Gap { printed: @printed[..offset.printed], expected: @expected[..offset.expected], start: @start }
 }
 
@@ -86,6 +86,17 @@ fn Gap.matches_at(self, printed: Size, expected: Size) -> Bool {
   printed < @printed.size
     and expected < @expected.size
     and @printed[printed].matches(@expected[expected])
+}
+
+// Moves on from an offset until the lines differ, or either side runs out.
+pub fn Gap.after_matches(self, offset: Offset) -> Offset {
+  var printed = offset.printed, expected = offset.expected
+  while @matches_at(printed, expected) {
+    printed += 1
+    expected += 1
+  }
+
+  Offset { printed, expected }
 }
 
 fn Gap.without_matching_tail(self) -> Gap {

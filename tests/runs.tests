@@ -60,3 +60,23 @@ test "any run between any menus and answers is one hint" (
     joined(before) + joined(run)[..size] + joined(after),
   )
 }
+
+// Shorter menus leave too few lines to regain the place between slips, so they get a best guess.
+test "each menu of three or more lines that's printed twice is a hint of its own" {
+  menu = "123456789ABC"[..each(3..=12)]
+  doubled = each(0..32)
+  var expected = "", output = "", hints = List<Text>()
+  for at, answer in ["a", "b", "c", "d", "e"] {
+    expected.add(menu)
+    output.add(menu)
+    if (doubled >> at) % 2 == 1 {
+      hints.push("extra({menu.size}) {output.size + 1}/{expected.size + 1}")
+      output.add(menu)
+    }
+
+    expected.add(answer)
+    output.add(answer)
+  }
+
+  expect slips(expected, output) == hints.join(", ")
+}
