@@ -4,7 +4,7 @@
 import ./gaps { Gap, Offset, is_missing_line, is_run, lookahead }
 import ./hints { Hint, Slip }
 import ./lines { Line }
-import ./places { Places }
+import ./places { Places, is_short_run }
 
 pub type Aligner {
   expected: List<Line>,
@@ -17,18 +17,96 @@ pub type Aligner {
   pub readonly hints: List<Hint> = [],
 }
   claim @settled.expected <= @expected.size
+  claim if @places is some(places) {
+    not @held.is_empty() and places.has_followed(Gap {
+      printed: @held,
+      expected: @expected[@settled.expected..],
+      start: @settled,
+    })
+  }
 
 pub fn Aligner.new(take expected: List<Line>) -> Aligner { Aligner { expected } }
 
 pub fn Aligner.push(edit self, take line: Line) {
+  claim @expected == old @expected
+  claim if (old self).is_expecting(line) {
+    @held.is_empty()
+      and @hints == old @hints
+      and @settled.printed == old @settled.printed + 1
+      and @settled.expected == old @settled.expected + 1
+  }
+
+  // While the slip could be one run, the lines are either held or explained as just that run.
+  claim every surplus: Int {
+    if not (old self).is_expecting(line)
+        and is_short_run(surplus)
+        and (old self).would_fit_run(line, surplus) {
+      (@held == old @held + [line] and @hints == old @hints and @settled == old @settled)
+        or @has_settled_run(old self, old @held.size + 1, surplus)
+    }
+  }
+
   @read(line)
-  while @places?.winner(@gap()) is some(place) { @settle(place) }
+  spec before = self
+  while @places?.winner(@gap()) is some(place) {
+    invariant @expected == before.expected
+    invariant if before.places is none { identical(self, before) }
+    invariant every surplus: Int {
+      if is_short_run(surplus) and before.gap().fits_run(surplus) {
+        identical(self, before) or @has_settled_run(before, before.held.size, surplus)
+      }
+    }
+
+    @settle(place)
+  }
+}
+
+spec fn Aligner.is_expecting(self, line: Line) -> Bool {
+  @held.is_empty() and @expected.get(@settled.expected) is some(next) and line.key == next.key
+}
+
+spec fn Aligner.would_fit_run(self, line: Line, surplus: Int) -> Bool {
+  @gap().fits_run(surplus)
+    and (@held.size < surplus
+      or (@expected.get(@settled.expected + @held.size - surplus) is some(next)
+        and line.key == next.key))
+}
+
+// Whether this many lines have been explained since `before`, as one run and then right lines.
+spec fn Aligner.has_settled_run(self, before: Aligner, lines: Int, surplus: Int) -> Bool {
+  @held.is_empty()
+    and lines >= surplus
+    and @settled.printed == before.settled.printed + lines
+    and @settled.expected == before.settled.expected + lines - surplus
+    and @hints.size == before.hints.size + 1
+    and is_run(@hints[@hints.size - 1], surplus, before.settled.printed, before.settled.expected)
 }
 
 // Ends the output, and returns all the hints. A slip in the last newline is only one of them if
 // both texts end on the same line, since otherwise it's part of a line that's missing or extra.
 pub fn Aligner.finish(take self, newline_slip: Slip? = none) -> List<Hint> {
-  while @places is some(places) { @settle(places.best(@gap())) }
+  spec before = old self
+  spec surplus = before.held.size - (before.expected.size - before.settled.expected)
+
+  claim if newline_slip is none and before.held.is_empty() and surplus == 0 {
+    result == before.hints
+  }
+
+  claim if newline_slip is none and is_short_run(surplus) and before.gap().fits_run(surplus) {
+    result.size == before.hints.size + 1
+      and is_run(result[result.size - 1], surplus, before.settled.printed, before.settled.expected)
+  }
+
+  while @places is some(places) {
+    invariant @expected == before.expected
+    invariant if before.places is none { identical(self, before) }
+    invariant if is_short_run(surplus) and before.gap().fits_run(surplus) {
+      identical(self, before) or @has_settled_run(before, before.held.size, surplus)
+    }
+
+    @settle(places.best(@gap()))
+  }
+
   @settle(@gap().size())
   if newline_slip is some(slip) and not @hints.any(hint => unpairs_last_line(hint, @settled)) {
     @hints.push(Hint {
@@ -58,6 +136,8 @@ fn Aligner.gap(self) -> Gap {
 
 // Matches a line or holds it, and gives no hints.
 fn Aligner.read(edit self, take line: Line) {
+  claim @expected == old @expected and @hints == old @hints
+
   if @held.is_empty() and @expected.get(@settled.expected) is some(next) and line.matches(next) {
     @settled.printed += 1
     @settled.expected += 1
@@ -78,6 +158,14 @@ fn Aligner.read(edit self, take line: Line) {
 // read again.
 fn Aligner.settle(edit self, place: Offset) {
   require place.printed <= @held.size and place.expected <= @expected.size - @settled.expected
+
+  spec surplus = place.printed - place.expected
+
+  claim @expected == old @expected
+  claim if old @held.is_empty() and place.expected == 0 { @hints == old @hints }
+  claim if place.printed == old @held.size and surplus != 0 and (old self).gap().fits_run(surplus) {
+    @has_settled_run(old self, place.printed, surplus)
+  }
 
   @hints.append(@gap().before(place).hints())
   @settled.printed += place.printed
@@ -150,23 +238,7 @@ pub fn one_missing_line_is_one_hint(expected: [Line], printed: [Line], gone: Siz
 
   claim result.size == 1 and is_missing_line(result[0], gone, gone)
 
-  var aligner = Aligner.new(expected)
-  for at, line in printed {
-    invariant aligner.held == printed[aligner.settled.printed..at]
-    invariant if aligner.hints.is_empty() {
-      aligner.settled.printed == min(at, gone) and aligner.settled.expected == min(at, gone)
-    } else {
-      aligner.hints.size == 1
-        and is_missing_line(aligner.hints[0], gone, gone)
-        and at >= gone
-        and aligner.held.is_empty()
-        and aligner.settled.expected == at + 1
-    }
-
-    aligner.push(line)
-  }
-
-  aligner.finish()
+  one_run_is_one_hint(expected, printed, gone, gone)
 }
 
 // Whether the longer text is the shorter with a run of 1 to 12 lines put in at `start`.
@@ -202,6 +274,24 @@ pub fn one_run_is_one_hint(
   claim result.size == 1 and is_run(result[0], printed.size - expected.size, first, first)
 
   var aligner = Aligner.new(expected)
-  for line in printed { aligner.push(line) }
+  spec surplus = printed.size - expected.size
+  for at, line in printed {
+    invariant aligner.expected == expected
+    invariant if aligner.hints.is_empty() {
+      aligner.settled.printed == min(at, first)
+        and aligner.settled.expected == min(at, first)
+        and aligner.held == printed[min(at, first)..at]
+    } else {
+      aligner.hints.size == 1
+        and is_run(aligner.hints[0], surplus, first, first)
+        and at >= first + max(surplus, 0)
+        and aligner.held.is_empty()
+        and aligner.settled.expected == at - surplus
+    }
+
+    prove aligner.hints.is_empty() == false or at < first or aligner.would_fit_run(line, surplus)
+    aligner.push(line)
+  }
+
   aligner.finish()
 }

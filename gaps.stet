@@ -18,8 +18,9 @@ type Pairing = same | swapped(Size) | misspelled
 // Returns the gap's slips, in order.
 pub fn Gap.hints(self) -> List<Hint> {
   claim if @printed.is_empty() and @expected.is_empty() { result.is_empty() }
-  claim if @lacks_only_first_line() {
-    result.size == 1 and is_missing_line(result[0], @start.printed, @start.expected)
+  claim if @is_one_run() {
+    result.size == 1
+      and is_run(result[0], @printed.size - @expected.size, @start.printed, @start.expected)
   }
 
   var hints = List<Hint>(), rest = @without_matching_tail()
@@ -41,9 +42,16 @@ pub fn Gap.hints(self) -> List<Hint> {
   hints + rest.unpaired_hints()
 }
 
-pub spec fn Gap.lacks_only_first_line(self) -> Bool {
-  @expected.size == @printed.size + 1
-    and every at in 0..@printed.size { @printed[at].key == @expected[at + 1].key }
+// Whether the lines printed so far are right, but for a run at the start. That's `surplus` extra
+// lines, or if it's negative, as many missing ones.
+pub spec fn Gap.fits_run(self, surplus: Int) -> Bool {
+  @printed.size - surplus <= @expected.size and every at in max(surplus, 0)..@printed.size {
+    @printed[at].key == @expected[at - surplus].key
+  }
+}
+
+spec fn Gap.is_one_run(self) -> Bool {
+  @printed.size != @expected.size and @fits_run(@printed.size - @expected.size)
 }
 
 // Whether the hint says that one line is missing, after this many lines of each text.
@@ -82,7 +90,7 @@ fn Gap.after(self, offset: Offset) -> Gap {
   }
 }
 
-fn Gap.matches_at(self, printed: Size, expected: Size) -> Bool {
+pub fn Gap.matches_at(self, printed: Size, expected: Size) -> Bool {
   printed < @printed.size
     and expected < @expected.size
     and @printed[printed].matches(@expected[expected])
@@ -90,6 +98,10 @@ fn Gap.matches_at(self, printed: Size, expected: Size) -> Bool {
 
 // Moves on from an offset until the lines differ, or either side runs out.
 pub fn Gap.after_matches(self, offset: Offset) -> Offset {
+  claim result.printed - result.expected == offset.printed - offset.expected
+  claim result == offset or result.printed <= @printed.size
+  claim not @matches_at(result.printed, result.expected)
+
   var printed = offset.printed, expected = offset.expected
   while @matches_at(printed, expected) {
     printed += 1
@@ -102,7 +114,8 @@ pub fn Gap.after_matches(self, offset: Offset) -> Offset {
 fn Gap.without_matching_tail(self) -> Gap {
   claim result.start == @start
   claim result.printed.size <= @printed.size and result.expected.size <= @expected.size
-  claim if @lacks_only_first_line() { result.printed.size == 0 and result.expected.size == 1 }
+  claim result.printed.size - result.expected.size == @printed.size - @expected.size
+  claim if @is_one_run() { result.printed.size == 0 or result.expected.size == 0 }
 
   var printed = @printed.size, expected = @expected.size
   while printed > 0 and expected > 0 and @matches_at(printed - 1, expected - 1) {

@@ -13,10 +13,44 @@ pub type Places {
   // Where the output would be if the slip were one run, for each such run, shortest first.
   rivals: List<Offset>,
 }
+  claim @rivals.size == 2 * longest_run
+  claim every at, rival in @rivals { rival.printed - rival.expected == surplus_of(at) }
+
+// The rivals take turns at extra and missing lines.
+spec fn surplus_of(at: Int) -> Int {
+  if at % 2 == 0 { at / 2 + 1 } else { -(at / 2 + 1) }
+}
+
+spec fn position_of(surplus: Int) -> Int {
+  if surplus > 0 { 2 * surplus - 2 } else { -2 * surplus - 1 }
+}
+
+pub spec fn is_short_run(surplus: Int) -> Bool {
+  surplus != 0 and -longest_run <= surplus <= longest_run
+}
+
+// Whether each rival is still at the end of its run, or else among the lines that have been
+// printed.
+pub spec fn Places.is_within(self, printed: Int) -> Bool {
+  every rival in @rivals { rival.expected == 0 or rival.printed <= printed }
+}
+
+pub spec fn Places.has_followed(self, gap: Gap) -> Bool {
+  @is_within(gap.printed.size)
+    and every rival in @rivals { not gap.matches_at(rival.printed, rival.expected) }
+}
 
 pub fn Places.new(guess: Offset) -> Places {
+  claim result.is_within(0)
+
   var rivals = List<Offset>()
   for count in 1..=longest_run {
+    invariant rivals.size == 2 * (count - 1)
+    invariant every at, rival in rivals {
+      rival.printed - rival.expected == surplus_of(at)
+        and (rival.printed == 0 or rival.expected == 0)
+    }
+
     rivals.push(Offset { printed: count, expected: 0 })
     rivals.push(Offset { printed: 0, expected: count })
   }
@@ -26,6 +60,8 @@ pub fn Places.new(guess: Offset) -> Places {
 
 // Catches up with the lines that have been printed since the last call.
 pub fn Places.follow(edit self, gap: Gap) {
+  claim if (old self).is_within(gap.printed.size) { @has_followed(gap) }
+
   @guess = gap.after_matches(@guess)
   for edit rival in @rivals { rival = gap.after_matches(rival) }
 }
@@ -33,6 +69,16 @@ pub fn Places.follow(edit self, gap: Gap) {
 // A rival that accounts for both texts is right. Otherwise it has to explain more of the output
 // than the guess does, and no less of the expected text.
 pub fn Places.best(self, gap: Gap) -> Offset {
+  spec surplus = gap.printed.size - gap.expected.size
+
+  claim if @has_followed(gap) and is_short_run(surplus) and gap.fits_run(surplus) {
+    result == gap.size()
+  }
+
+  prove if @has_followed(gap) and is_short_run(surplus) and gap.fits_run(surplus) {
+    @rivals[position_of(surplus)] == gap.size()
+  }
+
   if @rivals.has(gap.size()) { return gap.size() }
 
   var best = @guess
@@ -45,6 +91,22 @@ pub fn Places.best(self, gap: Gap) -> Offset {
 
 // Returns the best place, unless another fits all the output so far, and so may yet prove right.
 pub fn Places.winner(self, gap: Gap) -> Offset? {
+  // No other place wins while the slip could be one run.
+  claim every surplus: Int {
+    if @has_followed(gap)
+        and is_short_run(surplus)
+        and gap.fits_run(surplus)
+        and result is some(place) {
+      place.printed >= gap.printed.size and place.printed - place.expected == surplus
+    }
+  }
+
+  prove every surplus: Int {
+    if @has_followed(gap) and is_short_run(surplus) and gap.fits_run(surplus) {
+      @rivals[position_of(surplus)].printed >= gap.printed.size
+    }
+  }
+
   best = @best(gap)
   if is_open(@guess, best, gap) or @rivals.any(rival => is_open(rival, best, gap)) { return none }
   best
