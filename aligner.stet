@@ -47,18 +47,7 @@ pub fn Aligner.push(edit self, take line: Line) {
   }
 
   @read(line)
-  spec before = self
-  while @places?.winner(@gap()) is some(place) {
-    invariant @expected == before.expected
-    invariant if before.places is none { identical(self, before) }
-    invariant every surplus: Int {
-      if is_short_run(surplus) and before.gap().fits_run(surplus) {
-        identical(self, before) or @has_settled_run(before, before.held.size, surplus)
-      }
-    }
-
-    @settle(place)
-  }
+  while @places?.winner(@gap()) is some(place) { @settle(place) }
 }
 
 spec fn Aligner.is_expecting(self, line: Line) -> Bool {
@@ -98,8 +87,6 @@ pub fn Aligner.finish(take self, newline_slip: Slip? = none) -> List<Hint> {
   }
 
   while @places is some(places) {
-    invariant @expected == before.expected
-    invariant if before.places is none { identical(self, before) }
     invariant if is_short_run(surplus) and before.gap().fits_run(surplus) {
       identical(self, before) or @has_settled_run(before, before.held.size, surplus)
     }
@@ -276,7 +263,6 @@ pub fn one_run_is_one_hint(
   var aligner = Aligner.new(expected)
   spec surplus = printed.size - expected.size
   for at, line in printed {
-    invariant aligner.expected == expected
     invariant if aligner.hints.is_empty() {
       aligner.settled.printed == min(at, first)
         and aligner.settled.expected == min(at, first)

@@ -45,12 +45,6 @@ pub fn Places.new(guess: Offset) -> Places {
 
   var rivals = List<Offset>()
   for count in 1..=longest_run {
-    invariant rivals.size == 2 * (count - 1)
-    invariant every at, rival in rivals {
-      rival.printed - rival.expected == surplus_of(at)
-        and (rival.printed == 0 or rival.expected == 0)
-    }
-
     rivals.push(Offset { printed: count, expected: 0 })
     rivals.push(Offset { printed: 0, expected: count })
   }
