@@ -28,7 +28,7 @@ pub type Aligner {
 pub fn Aligner.new(take expected: List<Line>) -> Aligner { Aligner { expected } }
 
 pub fn Aligner.push(edit self, take line: Line) {
-  claim @expected == old @expected
+  claim @expected == old @expected and (old @hints).is_prefix_of(@hints)
   claim if (old self).is_expecting(line) {
     @held.is_empty()
       and @hints == old @hints
@@ -77,6 +77,7 @@ pub fn Aligner.finish(take self, newline_slip: Slip? = none) -> List<Hint> {
   spec before = old self
   spec surplus = before.held.size - (before.expected.size - before.settled.expected)
 
+  claim before.hints.is_prefix_of(result)
   claim if newline_slip is none and before.held.is_empty() and surplus == 0 {
     result == before.hints
   }
@@ -148,7 +149,7 @@ fn Aligner.settle(edit self, place: Offset) {
 
   spec surplus = place.printed - place.expected
 
-  claim @expected == old @expected
+  claim @expected == old @expected and (old @hints).is_prefix_of(@hints)
   claim if old @held.is_empty() and place.expected == 0 { @hints == old @hints }
   claim if place.printed == old @held.size and surplus != 0 and (old self).gap().fits_run(surplus) {
     @has_settled_run(old self, place.printed, surplus)

@@ -58,6 +58,9 @@ export fn Checker.push(edit self, chunk: [u8]) -> Signal {
     if @judge.allowances.is_correct(@judge.output + rest, @expected) { result is :keep_going }
   }
 
+  // A hint, once given, is never changed or withdrawn.
+  claim (old self).hints().is_prefix_of(@hints())
+
   // After a cut, only the judge hears of more output, and all that it changes is a position.
   claim if old @watch.signal is not :keep_going {
     identical(self, Checker { ..old self, judge: @judge })
@@ -86,6 +89,9 @@ export fn Checker.hints(self) -> [Hint] { @tutor.hints() }
 export fn Checker.finish(take self) -> Report {
   // Correct output always passes, and nothing else does.
   claim result.passed == @judge.allowances.is_correct(@judge.output, @expected)
+
+  // The report keeps every hint that has been given.
+  claim (old self).hints().is_prefix_of(result.hints)
 
   Report {
     passed: @judge.passes(),

@@ -27,6 +27,7 @@ pub fn Tutor.new(expected: [u8], allowances: Allowances) -> Tutor {
 
 pub fn Tutor.push(edit self, chunk: [u8]) {
   claim @output == old @output + chunk
+  claim (old self).hints().is_prefix_of(@hints())
 
   for byte in chunk {
     if byte == '\n' { @end_line() } else { @unfinished.push(byte) }
@@ -40,6 +41,8 @@ pub fn Tutor.hints(self) -> [Hint] { @aligner.hints }
 
 // Ends the output, and returns all the hints.
 pub fn Tutor.finish(take self, was_cut_off: Bool) -> List<Hint> {
+  claim (old self).hints().is_prefix_of(result)
+
   is_unfinished = not @unfinished.is_empty()
   if is_unfinished { @end_line() }
   @aligner.finish(newline_slip(@is_expected_unfinished, is_unfinished, was_cut_off))
