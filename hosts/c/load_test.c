@@ -56,12 +56,20 @@ static int every_tenth_missing(char *piece, long n) { return n % 10 ? table(piec
 static int all_wrong(char *piece, long n) { return sprintf(piece, "7 x %ld = %ld\n", n, 7 * n + 1); }
 static int backward(char *piece, long n) { return table(piece, LARGE - 1 - n); }
 
-// Makes a checker that expects this many lines of the table.
-static void begin(checker_Checker *checker, long lines) {
-  char *text = malloc((size_t)lines * PIECE_SIZE);
+#define MENU "1. Add\n2. List\n3. Quit\nChoice:\n"
+static int menus(char *piece, long n) { return n % 5 ? 0 : sprintf(piece, MENU "%ld\n", n); }
+static int menus_twice(char *piece, long n) { return n % 5 == 4 ? sprintf(piece, MENU) : menus(piece, n); }
+
+// With every answer the same, an extra line could be the start of a longer run until the very end.
+static int same_answers(char *piece, long n) { return n % 5 ? 0 : sprintf(piece, MENU "Added\n"); }
+static int stray_line(char *piece, long n) { return n == 1 ? sprintf(piece, "?\n") : same_answers(piece, n); }
+
+// Makes a checker that expects this many pieces of a right program's output.
+static void begin(checker_Checker *checker, Program *right, long pieces) {
+  char *text = malloc((size_t)pieces * PIECE_SIZE);
   expect(text, "begin", "there's memory left");
   size_t size = 0;
-  for (long n = 0; n < lines; n++) size += (size_t)table(text + size, n);
+  for (long n = 0; n < pieces; n++) size += (size_t)right(text + size, n);
 
   peak = 0;
   checker_Allowances allowances = {.arabic_indic_digits = true};
@@ -90,7 +98,7 @@ static size_t end(checker_Checker *checker, const char *test, bool should_pass) 
 // The runner here ignores the signal, and goes on pushing.
 static void test_endless(const char *test, Program *program, checker_Signal wanted) {
   checker_Checker checker;
-  begin(&checker, 10);
+  begin(&checker, table, 10);
   long n = 0;
   while (n < 100000 && push(&checker, program, n) == checker_Signal_keep_going) n++;
 
@@ -103,10 +111,10 @@ static void test_endless(const char *test, Program *program, checker_Signal want
   expect(peak < 8000000, test, "it needs under 8 MB");
 }
 
-static size_t test_large(const char *test, Program *program, bool should_pass) {
+static size_t test_large(const char *test, Program *right, Program *program, bool should_pass) {
   clock_t start = clock();
   checker_Checker checker;
-  begin(&checker, LARGE);
+  begin(&checker, right, LARGE);
   for (long n = 0; n < LARGE; n++) {
     expect(push(&checker, program, n) == checker_Signal_keep_going, test, "it isn't cut off");
   }
@@ -126,11 +134,14 @@ int main(void) {
   test_endless("one long line", one_long_line, checker_Signal_too_long);
   test_endless("tiny lines", tiny_lines, checker_Signal_too_long);
 
-  test_large("correct", table, true);
-  test_large("backward", backward, false);
-  expect(test_large("one missing", one_missing, false) == 1, "one missing", "one hint");
-  expect(test_large("half missing", half_missing, false) == 1, "half missing", "one hint");
-  expect(test_large("every tenth missing", every_tenth_missing, false) == LARGE / 10, "every tenth",
+  test_large("correct", table, table, true);
+  test_large("backward", table, backward, false);
+  expect(test_large("one missing", table, one_missing, false) == 1, "one missing", "one hint");
+  expect(test_large("half missing", table, half_missing, false) == 1, "half missing", "one hint");
+  expect(test_large("every tenth missing", table, every_tenth_missing, false) == LARGE / 10,
+         "every tenth", "a hint for each");
+  expect(test_large("all wrong", table, all_wrong, false) == LARGE, "all wrong", "a hint for each");
+  expect(test_large("menus twice", menus, menus_twice, false) == LARGE / 5, "menus twice",
          "a hint for each");
-  expect(test_large("all wrong", all_wrong, false) == LARGE, "all wrong", "a hint for each");
+  expect(test_large("stray line", same_answers, stray_line, false) == 1, "stray line", "one hint");
 }
