@@ -54,6 +54,7 @@ spec fn Aligner.is_expecting(self, line: Line) -> Bool {
   @held.is_empty() and @expected.get(@settled.expected) is some(next) and line.key == next.key
 }
 
+// Whether the held lines, and then this one, are right but for a run at the start.
 spec fn Aligner.would_fit_run(self, line: Line, surplus: Int) -> Bool {
   @gap().fits_run(surplus)
     and (@held.size < surplus
@@ -276,7 +277,7 @@ pub fn one_run_is_one_hint(
         and aligner.settled.expected == at - surplus
     }
 
-    prove aligner.hints.is_empty() == false or at < first or aligner.would_fit_run(line, surplus)
+    prove if aligner.hints.is_empty() and at >= first { aligner.would_fit_run(line, surplus) }
     aligner.push(line)
   }
 

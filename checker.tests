@@ -67,6 +67,11 @@ test slips {
   "", ""              => ""
 }
 
+test "a run at the end is one hint, whichever text lacks its last newline" {
+  expect slips("a\nb\na\nb", each("a\nb", "a\nb\n")) == "missing(2) 3/3"
+  expect slips(each("a\nb", "a\nb\n"), "a\nb\na\nb") == "extra(2) 3/3"
+}
+
 test "allowed digits aren't slips, and a hint shows them as they were printed" {
   report = check("1\n2\n3 cats\n", "١\n٣ bats\n", any_digits, each(1, 100))
   expect summary(report.hints) == "missing(1) 2/2, misspelled(3) 2/3"

@@ -1,6 +1,5 @@
-// Weighs the places that the output may have got to after a slip. Where lines repeat, a few of them
-// can fit the wrong place, so that's only a guess until the lines after them have ruled out the
-// rest.
+// Weighs the places that the output may have got to after a slip. A menu fits the expected text
+// wherever it's shown, so the first place that fits is only a guess until later lines bear it out.
 
 import ./gaps { Gap, Offset }
 
@@ -31,10 +30,11 @@ pub spec fn is_short_run(surplus: Int) -> Bool {
 
 // Whether each rival is still at the end of its run, or else among the lines that have been
 // printed.
-pub spec fn Places.is_within(self, printed: Int) -> Bool {
+spec fn Places.is_within(self, printed: Int) -> Bool {
   every rival in @rivals { rival.expected == 0 or rival.printed <= printed }
 }
 
+// Whether each rival has gone as far through the gap as its lines match.
 pub spec fn Places.has_followed(self, gap: Gap) -> Bool {
   @is_within(gap.printed.size)
     and every rival in @rivals { not gap.matches_at(rival.printed, rival.expected) }
@@ -60,8 +60,9 @@ pub fn Places.follow(edit self, gap: Gap) {
   for edit rival in @rivals { rival = gap.after_matches(rival) }
 }
 
-// A rival that accounts for both texts is right. Otherwise it has to explain more of the output
-// than the guess does, and no less of the expected text.
+// Returns the likeliest place. To beat the guess, a rival has to reach the end of both texts, or
+// else explain more of the output and no less of the expected text, which a block that has moved
+// doesn't.
 pub fn Places.best(self, gap: Gap) -> Offset {
   spec surplus = gap.printed.size - gap.expected.size
 
