@@ -1,10 +1,7 @@
 # Notes
 
 ## Open questions
-- **What else may a teacher allow?** SPEC.md names only Arabic-Indic digits, so that's the one
-  allowance. Case, spaces, CR LF and a forgotten last newline all fail.
-- **Do Persian digits (U+06F0 to U+06F9) count as Arabic-Indic?** Not here. Only U+0660 to U+0669
-  do, since allowing too much would pass wrong output.
+None.
 
 ## Rules that must always hold
 1. Correct output always passes, however it's cut into chunks.
@@ -20,6 +17,8 @@
 
 ## Other rules
 - A line ends at LF. A CR is part of its line, and output needn't be valid UTF-8.
+- Digits are for now the only allowance, so case, spaces, CR LF and a forgotten last newline all fail.
+- Only U+0660 to U+0669 count as Arabic-Indic digits, and not the Persian U+06F0 to U+06F9.
 - Allowed digits work both ways, so the expected text may use either kind.
 - Consecutive missing lines are one hint, and so are consecutive extra ones.
 - Two lines are swapped if they're at most four apart and those between them are right. A line that
