@@ -60,6 +60,17 @@ int main(void) {
 - Output is cut off as `too_long` once it exceeds twice the expected text's size plus `spare_bytes`,
   which is usually 65,536. If it's going round in a cycle, it's cut off sooner, as `repeating`.
 
+## How far to trust a hint
+- If the only slip is one run of 1 to 12 added or missing lines, there's exactly one hint, however
+  much the expected lines repeat. It counts the whole run, and starts at the first line where the
+  texts differ. Output that was cut off is exempt.
+- With several slips or a longer run, hints among repeating lines are a best guess, and may blame
+  lines that are right. The common case of several menus that are each printed twice gets a hint for
+  each, if the menu has 3 to 12 lines and the answers differ.
+- Among distinct lines, the hint for one missing, extra or misspelled line, or one swap, has come
+  once 16 right lines have followed it. After a long run of slips it can take more, and among
+  repeating lines a hint may have to wait for the end.
+
 ## What's proved
 For any expected text and any output, in any chunks:
 - Output passes exactly when it's the same as the expected text, byte for byte, apart from
@@ -69,14 +80,20 @@ For any expected text and any output, in any chunks:
 - The part that stores lines and hints is given at most one byte more than that limit, and nothing
   is stored after the cut. So endless output can't make memory keep growing, even if the runner
   ignores the signal.
+- A hint, once given, is never changed or withdrawn, and the report begins with those hints.
 
-And for any list of distinct lines:
-- Leaving one out produces exactly one hint, which says that one line is missing and gives its
-  number. The way from bytes to those lines, and the hint about a last newline, are only tested.
+And for any list of lines:
+- Adding or leaving out one run of 1 to 12 produces exactly one hint. It says extra or missing,
+  counts the whole run, and gives the number of the first line where the lists differ.
+- If the lines are distinct, leaving one out produces exactly one hint, which gives its number.
+
+The way from bytes to those lines, the text that a hint quotes, and the hint about a last newline are
+only tested.
 
 ## What's only tested
 - All other hints: their kinds, places and wording, that following them gives the expected text,
   that chunk sizes don't change them, and that there's one at least exactly when the output fails.
+- How soon hints arrive.
 - Telling `repeating` from `too_long`, and the runner.
 - The amount of memory. On a ten-line exercise, five kinds of endless output took from 13 KB to
   3.3 MB. An exercise of 100,000 lines with every line wrong took 49 MB and 0.3 seconds.
