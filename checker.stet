@@ -32,6 +32,7 @@ pub type Checker { judge: Judge, watch: Watch, tutor: Tutor, expected: ProofOnly
 export fn Checker.new(expected: [u8], allowances: Allowances, spare_bytes: u32) -> Checker {
   claim result.expected == expected and result.judge.allowances == allowances
   claim result.watch.spare_bytes == spare_bytes and result.judge.output.size == 0
+  claim result.watch.signal is :keep_going
 
   Checker {
     judge: Judge.new(expected, allowances),
@@ -57,6 +58,9 @@ export fn Checker.push(edit self, chunk: [u8]) -> Signal {
   claim every rest: [u8] {
     if @judge.allowances.is_correct(@judge.output + rest, @expected) { result is :keep_going }
   }
+
+  // A cut is final, and its reason never changes.
+  claim if old @watch.signal is not :keep_going { result == old @watch.signal }
 
   // A hint, once given, is never changed or withdrawn.
   claim (old self).hints().is_prefix_of(@hints())
@@ -90,8 +94,14 @@ export fn Checker.finish(take self) -> Report {
   // Correct output always passes, and nothing else does.
   claim result.passed == @judge.allowances.is_correct(@judge.output, @expected)
 
+  // The signal is the one that the last push gave, and output that was cut off never passes.
+  claim result.signal == @watch.signal
+  claim if result.passed { result.signal is :keep_going }
+
   // The report keeps every hint that has been given.
   claim (old self).hints().is_prefix_of(result.hints)
+
+  proof correct_output_is_short(@judge.allowances, @judge.output, @expected)
 
   Report {
     passed: @judge.passes(),

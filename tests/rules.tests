@@ -4,10 +4,11 @@ import /allowances { Allowances }
 import /checker { Checker, Report, usual_spare_bytes }
 import /helpers { any_digits, exact, summary }
 import /hints { Hint }
+import /runaway { Signal }
 
 type ChunkSize = Int where 1 <= it <= 9
 
-// Also checks that a hint is never changed or withdrawn once it has been given.
+// Also checks that a hint or a cut is never changed or withdrawn once it has been given.
 fn run(
   expected: [u8],
   output: [u8],
@@ -16,14 +17,16 @@ fn run(
   spare_bytes: u32 = usual_spare_bytes,
 ) -> Report {
   var checker = Checker.new(expected, allowances, spare_bytes), given = List<Hint>()
+  var signal = Signal.keep_going
   for chunk in output.chunks(chunk_size) {
-    _ = checker.push(chunk)
+    earlier = replace(edit signal, checker.push(chunk))
+    expect earlier == :keep_going or earlier == signal
     expect checker.hints().starts_with(given)
     given = copy checker.hints()
   }
 
   report = checker.finish()
-  expect report.hints.starts_with(given)
+  expect report.hints.starts_with(given) and report.signal == signal
   report
 }
 
