@@ -18,20 +18,28 @@ pub data Report {
   hints: List<Hint>,
 }
 
-pub type Checker { judge: Judge, watch: Watch, tutor: Tutor, expected: ProofOnly<List<u8>> }
+// Only proofs have the last two fields, so they take no memory.
+pub type Checker {
+  judge: Judge,
+  watch: Watch,
+  tutor: Tutor,
+  expected: ProofOnly<List<u8>>,
+  // All that has been pushed, even after a cut.
+  output: ProofOnly<List<u8>> = proof_only([]),
+}
   claim @judge.target == @judge.allowances.normal_form(@expected)
   claim @watch.longest_correct == 2 * @expected.size
-  claim @watch.admitted <= @judge.output.size
-  claim if @watch.signal is :keep_going { @watch.admitted == @judge.output.size }
-  // The tutor is the only part that stores lines, and it gets nothing after the cut.
-  claim @tutor.output == @judge.output[..@watch.admitted]
-  claim @tutor.output.size <= 2 * @expected.size + @watch.spare_bytes + 1
+  claim @watch.admitted <= @output.size
+  claim if @watch.signal is :keep_going { @watch.admitted == @output.size }
+  // Neither the judge nor the tutor gets anything after the cut.
+  claim @judge.output == @output[..@watch.admitted] and @tutor.output == @judge.output
+  claim @watch.admitted <= 2 * @expected.size + @watch.spare_bytes + 1
 
 // Begins to check one run. The checker keeps its own copy of the expected text. Output is cut off,
 // at the latest, when it exceeds twice that text's size plus `spare_bytes`.
 export fn Checker.new(expected: [u8], allowances: Allowances, spare_bytes: u32) -> Checker {
   claim result.expected == expected and result.judge.allowances == allowances
-  claim result.watch.spare_bytes == spare_bytes and result.judge.output.size == 0
+  claim result.watch.spare_bytes == spare_bytes and result.output.size == 0
   claim result.watch.signal is :keep_going
 
   Checker {
@@ -45,18 +53,16 @@ export fn Checker.new(expected: [u8], allowances: Allowances, spare_bytes: u32) 
 // Takes the next bytes of output. They may end anywhere, and needn't be valid UTF-8. Once this has
 // signaled a cut, it gives the same signal for any later output, and keeps none of it.
 export fn Checker.push(edit self, chunk: [u8]) -> Signal {
-  claim @judge.output == old @judge.output + chunk and result == @watch.signal
+  claim @output == old @output + chunk and result == @watch.signal
   claim @expected == old @expected and @judge.allowances == old @judge.allowances
   claim @watch.spare_bytes == old @watch.spare_bytes
 
   // Endless output is always cut off.
-  claim if @judge.output.size > 2 * @expected.size + @watch.spare_bytes {
-    result is not :keep_going
-  }
+  claim if @output.size > 2 * @expected.size + @watch.spare_bytes { result is not :keep_going }
 
   // Output is never cut off while it could still turn out to be correct.
   claim every rest: [u8] {
-    if @judge.allowances.is_correct(@judge.output + rest, @expected) { result is :keep_going }
+    if @judge.allowances.is_correct(@output + rest, @expected) { result is :keep_going }
   }
 
   // A cut is final, and its reason never changes.
@@ -65,21 +71,23 @@ export fn Checker.push(edit self, chunk: [u8]) -> Signal {
   // A hint, once given, is never changed or withdrawn.
   claim (old self).hints().is_prefix_of(@hints())
 
-  // After a cut, only the judge hears of more output, and all that it changes is a position.
-  claim if old @watch.signal is not :keep_going {
-    identical(self, Checker { ..old self, judge: @judge })
+  // Nothing that's stored changes after a cut, or for an empty chunk.
+  claim if old @watch.signal is not :keep_going or chunk.is_empty() {
+    identical(self, Checker { ..old self, output: @output })
   }
 
-  @judge.push(chunk)
   admitted = @watch.admit(chunk)
-  if admitted > 0 { @tutor.push(chunk[..admitted]) }
+  if admitted > 0 {
+    @judge.push(chunk[..admitted])
+    @tutor.push(chunk[..admitted])
+  }
+
+  @output = proof_only(@output + chunk)
 
   prove every rest: [u8] {
-    if @judge.allowances.is_correct(@judge.output + rest, @expected) {
-      @watch.signal is :keep_going
-    }
+    if @judge.allowances.is_correct(@output + rest, @expected) { @watch.signal is :keep_going }
   } by {
-    correct_output_is_short(@judge.allowances, @judge.output + rest, @expected)
+    correct_output_is_short(@judge.allowances, @output + rest, @expected)
   }
 
   @watch.signal
@@ -92,7 +100,7 @@ export fn Checker.hints(self) -> [Hint] { @tutor.hints() }
 // Ends the output, and frees the checker.
 export fn Checker.finish(take self) -> Report {
   // Correct output always passes, and nothing else does.
-  claim result.passed == @judge.allowances.is_correct(@judge.output, @expected)
+  claim result.passed == @judge.allowances.is_correct(@output, @expected)
 
   // The signal is the one that the last push gave, and output that was cut off never passes.
   claim result.signal == @watch.signal
@@ -101,7 +109,11 @@ export fn Checker.finish(take self) -> Report {
   // The report keeps every hint that has been given.
   claim (old self).hints().is_prefix_of(result.hints)
 
-  proof correct_output_is_short(@judge.allowances, @judge.output, @expected)
+  // If there was a cut, the part that the judge has seen is already too long to be correct.
+  proof {
+    correct_output_is_short(@judge.allowances, @judge.output, @expected)
+    correct_output_is_short(@judge.allowances, @output, @expected)
+  }
 
   Report {
     passed: @judge.passes(),

@@ -42,6 +42,9 @@ pub fn Judge.push(edit self, chunk: [u8]) {
   claim @output == old @output + chunk
   claim @allowances == old @allowances and @target == old @target
 
+  // The judge keeps none of the output.
+  claim never allocates
+
   for byte in chunk { @push_byte(byte) }
 }
 
