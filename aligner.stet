@@ -1,7 +1,7 @@
 // Follows the output through the expected lines. After a slip it holds lines back until it has
 // regained its place, and then has them explained.
 
-import ./gaps { Gap, Offset, is_missing_line, is_run, lookahead }
+import ./gaps { Gap, Offset, is_missing_line, is_run, lookahead, most_lines }
 import ./hints { Hint, Slip }
 import ./lines { Line }
 import ./places { Places, is_short_run }
@@ -16,7 +16,7 @@ pub type Aligner {
   places: Places? = none,
   pub readonly hints: List<Hint> = [],
 }
-  claim @settled.expected <= @expected.size
+  claim @settled.expected <= @expected.size and @settled.printed + @held.size <= most_lines
   claim if @places is some(places) {
     not @held.is_empty() and places.has_followed(Gap {
       printed: @held,
@@ -28,6 +28,9 @@ pub type Aligner {
 pub fn Aligner.new(take expected: List<Line>) -> Aligner { Aligner { expected } }
 
 pub fn Aligner.push(edit self, take line: Line) {
+  proved require @line_count() < most_lines
+
+  claim @line_count() == (old self).line_count() + 1
   claim @expected == old @expected and (old @hints).is_prefix_of(@hints)
   claim if (old self).is_expecting(line) {
     @held.is_empty()
@@ -49,6 +52,9 @@ pub fn Aligner.push(edit self, take line: Line) {
   @read(line)
   while @places?.winner(@gap()) is some(place) { @settle(place) }
 }
+
+// How many lines have been printed.
+pub spec fn Aligner.line_count(self) -> Int { @settled.printed + @held.size }
 
 spec fn Aligner.is_expecting(self, line: Line) -> Bool {
   @held.is_empty() and @expected.get(@settled.expected) is some(next) and line.key == next.key
@@ -125,6 +131,9 @@ fn Aligner.gap(self) -> Gap {
 
 // Matches a line or holds it, and gives no hints.
 fn Aligner.read(edit self, take line: Line) {
+  proved require @line_count() < most_lines
+
+  claim @line_count() == (old self).line_count() + 1
   claim @expected == old @expected and @hints == old @hints
 
   if @held.is_empty() and @expected.get(@settled.expected) is some(next) and line.matches(next) {
@@ -151,6 +160,7 @@ fn Aligner.settle(edit self, place: Offset) {
   spec surplus = place.printed - place.expected
 
   claim @expected == old @expected and (old @hints).is_prefix_of(@hints)
+  claim @line_count() == (old self).line_count()
   claim if old @held.is_empty() and place.expected == 0 { @hints == old @hints }
   claim if place.printed == old @held.size and surplus != 0 and (old self).gap().fits_run(surplus) {
     @has_settled_run(old self, place.printed, surplus)

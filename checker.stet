@@ -1,6 +1,9 @@
 // Compares a student program's output with the expected text as it runs. Make a Checker for each
 // run, push the output into it as it arrives, and then finish it.
 
+// A panic would abort the runner, so each index and sum has to be proved.
+must not panic
+
 import ./allowances { Allowances, correct_output_is_short }
 import ./hints { Hint }
 import ./judge { Judge }
@@ -28,7 +31,7 @@ pub type Checker {
   output: ProofOnly<List<u8>> = proof_only([]),
 }
   claim @judge.target == @judge.allowances.normal_form(@expected)
-  claim @watch.longest_correct == 2 * @expected.size
+  claim @watch.longest_correct == 2 * @expected.size and @expected.size <= Size.max_items()
   claim @watch.admitted <= @output.size
   claim if @watch.signal is :keep_going { @watch.admitted == @output.size }
   // Neither the judge nor the tutor gets anything after the cut.

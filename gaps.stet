@@ -6,6 +6,9 @@ import ./lines { Line }
 // How many lines ahead the checker looks for its place.
 pub const lookahead = 4
 
+// Output is cut off long before it has so many lines that their numbers wouldn't fit in a Size.
+pub const most_lines = Size.largest() - 1
+
 // A number of lines in each of the two texts.
 pub data Offset { printed: Size, expected: Size }
 
@@ -17,6 +20,8 @@ type Pairing = same | swapped(Size) | misspelled
 
 // Returns the gap's slips, in order.
 pub fn Gap.hints(self) -> List<Hint> {
+  proved require @can_be_numbered()
+
   claim if @printed.is_empty() and @expected.is_empty() { result.is_empty() }
   claim if @is_one_run() {
     result.size == 1
@@ -24,7 +29,13 @@ pub fn Gap.hints(self) -> List<Hint> {
   }
 
   var hints = List<Hint>(), rest = @without_matching_tail()
+  spec whole = rest
   while rest.find_pair() is some((offset, pairing)) {
+    invariant rest.can_be_numbered()
+    invariant if whole.printed.is_empty() or whole.expected.is_empty() {
+      hints.is_empty() and identical(rest, whole)
+    }
+
     hints.append(rest.before(offset).unpaired_hints())
     rest = rest.after(offset)
     match pairing {
@@ -40,6 +51,15 @@ pub fn Gap.hints(self) -> List<Hint> {
   }
 
   hints + rest.unpaired_hints()
+}
+
+// Whether the number of each line, and of the one after the last, fits in a Size.
+pub spec fn Gap.can_be_numbered(self) -> Bool {
+  @start.printed + @printed.size <= most_lines and @start.expected + @expected.size <= most_lines
+}
+
+pub spec fn Gap.contains(self, offset: Offset) -> Bool {
+  offset.printed <= @printed.size and offset.expected <= @expected.size
 }
 
 // Whether the lines printed so far are right, but for a run at the start. That's `surplus` extra
@@ -76,10 +96,14 @@ fn diagonal(lines: Size) -> Offset { Offset { printed: lines, expected: lines } 
 pub fn Gap.size(self) -> Offset { Offset { printed: @printed.size, expected: @expected.size } }
 
 pub fn Gap.before(self, offset: Offset) -> Gap {
+  proved require @contains(offset)
+
   Gap { printed: @printed[..offset.printed], expected: @expected[..offset.expected], start: @start }
 }
 
 fn Gap.after(self, offset: Offset) -> Gap {
+  proved require @contains(offset) and @can_be_numbered()
+
   Gap {
     printed: @printed[offset.printed..],
     expected: @expected[offset.expected..],
@@ -99,7 +123,7 @@ pub fn Gap.matches_at(self, printed: Size, expected: Size) -> Bool {
 // Moves on from an offset until the lines differ, or either side runs out.
 pub fn Gap.after_matches(self, offset: Offset) -> Offset {
   claim result.printed - result.expected == offset.printed - offset.expected
-  claim result == offset or result.printed <= @printed.size
+  claim result == offset or @contains(result)
   claim not @matches_at(result.printed, result.expected)
 
   var printed = offset.printed, expected = offset.expected
@@ -129,6 +153,13 @@ fn Gap.without_matching_tail(self) -> Gap {
 // Finds the first printed line that corresponds to an expected one. It heads for the nearest match,
 // or else for the gap's end, by skipping lines on whichever side has further to go.
 fn Gap.find_pair(self) -> (Offset, Pairing)? {
+  proved require @can_be_numbered()
+
+  claim if result is some((offset, pairing)) {
+    reach = if pairing is :swapped(distance) { distance } else { 0 }
+    offset.printed + reach < @printed.size and offset.expected + reach < @expected.size
+  }
+
   var at = diagonal(0)
   while at.printed < @printed.size and at.expected < @expected.size {
     rest = @after(at)
@@ -157,6 +188,8 @@ fn Gap.swap_distance(self) -> Size? {
 // Finds the match or the swap, within the lookahead, that leaves the fewest lines wrong. Lines that
 // match by chance, such as blank ones, are passed over if they'd put the rest far out of step.
 fn Gap.nearest_match(self) -> Offset? {
+  proved require @can_be_numbered()
+
   var best: Offset? = none, best_cost = lookahead + 1 + @imbalance()
   for printed in 0..=lookahead {
     for expected in 0..=lookahead {
@@ -207,6 +240,8 @@ fn Gap.begins_with_misspelling(self) -> Bool {
 // Explains lines that bear no resemblance to the expected ones. They only count as attempts at
 // those if there's one for each.
 fn Gap.unpaired_hints(self) -> List<Hint> {
+  proved require @can_be_numbered()
+
   var hints = List<Hint>()
   if @printed.size == @expected.size {
     for at in 0..@printed.size {
@@ -229,12 +264,16 @@ fn Gap.unpaired_hints(self) -> List<Hint> {
 }
 
 fn Gap.misspelling(self) -> Hint {
+  proved require @printed.size > 0 and @expected.size > 0 and @can_be_numbered()
+
   column = @printed[0].first_difference(@expected[0])
   @hint(:misspelled(column), @printed[0].text, @expected[0].text)
 }
 
 // Returns a hint about the gap's first lines.
 fn Gap.hint(self, slip: Slip, printed: [u8], expected: [u8]) -> Hint {
+  proved require @can_be_numbered()
+
   Hint {
     slip,
     output_line: @start.printed + 1,

@@ -72,11 +72,20 @@ fn differ_only_in_numbers(ours: [Symbol], theirs: [Symbol]) -> Bool {
 fn is_digit(symbol: Symbol) -> Bool { symbol is :character('0'..='9') }
 
 fn longest_common_subsequence(ours: [Symbol], theirs: [Symbol]) -> Int {
+  claim 0 <= result <= ours.size
+
   // The answer for the part of ours that's done, and each prefix of theirs.
   var longest = List.filled(theirs.size + 1, 0)
-  for our in ours {
+  for done, our in ours {
+    invariant longest.size == theirs.size + 1 and every size in longest { 0 <= size <= done }
+
     var diagonal = 0
     for at, their in theirs {
+      invariant longest.size == theirs.size + 1 and 0 <= diagonal <= done
+      invariant every end, size in longest {
+        0 <= size <= if end <= at { done + 1 } else { done }
+      }
+
       best = if our == their { diagonal + 1 } else { max(longest[at], longest[at + 1]) }
       diagonal = replace(edit longest[at + 1], best)
     }

@@ -28,20 +28,25 @@ pub spec fn is_short_run(surplus: Int) -> Bool {
   surplus != 0 and -longest_run <= surplus <= longest_run
 }
 
-// Whether each rival is still at the end of its run, or else among the lines that have been
-// printed.
-spec fn Places.is_within(self, printed: Int) -> Bool {
-  every rival in @rivals { rival.expected == 0 or rival.printed <= printed }
+// Whether the guess is inside the gap, and each rival is too, unless it's still at the end of its
+// run.
+spec fn Places.is_within(self, printed: Int, expected: Int) -> Bool {
+  1 <= @guess.printed <= printed and 1 <= @guess.expected <= expected and every rival in @rivals {
+    (rival.expected == 0 or rival.printed <= printed)
+      and (rival.printed == 0 or rival.expected <= expected)
+  }
 }
 
 // Whether each rival has gone as far through the gap as its lines match.
 pub spec fn Places.has_followed(self, gap: Gap) -> Bool {
-  @is_within(gap.printed.size)
+  @is_within(gap.printed.size, gap.expected.size)
     and every rival in @rivals { not gap.matches_at(rival.printed, rival.expected) }
 }
 
 pub fn Places.new(guess: Offset) -> Places {
-  claim result.is_within(0)
+  claim if guess.printed > 0 and guess.expected > 0 {
+    result.is_within(guess.printed, guess.expected)
+  }
 
   var rivals = List<Offset>()
   for count in 1..=longest_run {
@@ -54,7 +59,7 @@ pub fn Places.new(guess: Offset) -> Places {
 
 // Catches up with the lines that have been printed since the last call.
 pub fn Places.follow(edit self, gap: Gap) {
-  claim if (old self).is_within(gap.printed.size) { @has_followed(gap) }
+  claim if (old self).is_within(gap.printed.size, gap.expected.size) { @has_followed(gap) }
 
   @guess = gap.after_matches(@guess)
   for edit rival in @rivals { rival = gap.after_matches(rival) }
@@ -66,6 +71,7 @@ pub fn Places.follow(edit self, gap: Gap) {
 pub fn Places.best(self, gap: Gap) -> Offset {
   spec surplus = gap.printed.size - gap.expected.size
 
+  claim if @has_followed(gap) { gap.contains(result) and result.printed > 0 }
   claim if @has_followed(gap) and is_short_run(surplus) and gap.fits_run(surplus) {
     result == gap.size()
   }
@@ -86,6 +92,10 @@ pub fn Places.best(self, gap: Gap) -> Offset {
 
 // Returns the best place, unless another fits all the output so far, and so may yet prove right.
 pub fn Places.winner(self, gap: Gap) -> Offset? {
+  claim if @has_followed(gap) and result is some(place) {
+    gap.contains(place) and place.printed > 0
+  }
+
   // No other place wins while the slip could be one run.
   claim every surplus: Int {
     if @has_followed(gap)

@@ -22,7 +22,8 @@ pub type Watch {
   pub readonly signal: Signal = :keep_going,
   block: List<u8> = [],
 }
-  claim 0 <= @longest_correct and 0 <= @admitted <= @longest_correct + @spare_bytes + 1
+  claim 0 <= @longest_correct <= 2 * Size.largest()
+  claim 0 <= @admitted <= @longest_correct + @spare_bytes + 1
   claim (@signal is :keep_going) or @admitted > @longest_correct
   claim (@signal is not :keep_going) or @admitted <= @longest_correct + @spare_bytes
   claim @block.size < block_size

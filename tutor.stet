@@ -2,6 +2,7 @@
 
 import ./aligner { Aligner }
 import ./allowances { Allowances }
+import ./gaps { most_lines }
 import ./hints { Hint, Slip }
 import ./lines { Line, split_lines }
 
@@ -14,6 +15,7 @@ pub type Tutor {
   // All that it has been given. Only proofs have this, so it takes no memory.
   pub readonly output: ProofOnly<List<u8>> = proof_only([]),
 }
+  claim @aligner.line_count() + @unfinished.size <= @output.size <= most_lines
 
 pub fn Tutor.new(expected: [u8], allowances: Allowances) -> Tutor {
   claim result.output.size == 0
@@ -26,14 +28,27 @@ pub fn Tutor.new(expected: [u8], allowances: Allowances) -> Tutor {
 }
 
 pub fn Tutor.push(edit self, chunk: [u8]) {
+  proved require @output.size + chunk.size <= most_lines
+
   claim @output == old @output + chunk
   claim (old self).hints().is_prefix_of(@hints())
 
-  for byte in chunk {
-    if byte == '\n' { @end_line() } else { @unfinished.push(byte) }
+  for byte in chunk { @push_byte(byte) }
+}
+
+fn Tutor.push_byte(edit self, byte: u8) {
+  proved require @output.size < most_lines
+
+  claim @output == old @output + [byte]
+  claim (old self).hints().is_prefix_of(@hints())
+
+  if byte == '\n' {
+    @aligner.push(Line(replace(edit @unfinished, []), @allowances))
+  } else {
+    @unfinished.push(byte)
   }
 
-  @output = proof_only(@output + chunk)
+  @output = proof_only(@output + [byte])
 }
 
 // Returns the hints so far, which later output can only add to.
@@ -44,12 +59,8 @@ pub fn Tutor.finish(take self, was_cut_off: Bool) -> List<Hint> {
   claim (old self).hints().is_prefix_of(result)
 
   is_unfinished = not @unfinished.is_empty()
-  if is_unfinished { @end_line() }
+  if is_unfinished { @aligner.push(Line(take @unfinished, @allowances)) }
   @aligner.finish(newline_slip(@is_expected_unfinished, is_unfinished, was_cut_off))
-}
-
-fn Tutor.end_line(edit self) {
-  @aligner.push(Line(replace(edit @unfinished, []), @allowances))
 }
 
 // A program that was cut off may have been about to print its newline.
