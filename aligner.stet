@@ -50,7 +50,11 @@ pub fn Aligner.push(edit self, take line: Line) {
   }
 
   @read(line)
-  while @places?.winner(@gap()) is some(place) { @settle(place) }
+  while @places?.winner(@gap()) is some(place) {
+    decreases @held.size
+
+    @settle(place)
+  }
 }
 
 // How many lines have been printed.
@@ -95,6 +99,7 @@ pub fn Aligner.finish(take self, newline_slip: Slip? = none) -> List<Hint> {
   }
 
   while @places is some(places) {
+    decreases @held.size
     invariant if is_short_run(surplus) and before.gap().fits_run(surplus) {
       identical(self, before) or @has_settled_run(before, before.held.size, surplus)
     }
@@ -160,7 +165,7 @@ fn Aligner.settle(edit self, place: Offset) {
   spec surplus = place.printed - place.expected
 
   claim @expected == old @expected and (old @hints).is_prefix_of(@hints)
-  claim @line_count() == (old self).line_count()
+  claim @line_count() == (old self).line_count() and @held.size <= old @held.size - place.printed
   claim if old @held.is_empty() and place.expected == 0 { @hints == old @hints }
   claim if place.printed == old @held.size and surplus != 0 and (old self).gap().fits_run(surplus) {
     @has_settled_run(old self, place.printed, surplus)

@@ -1,8 +1,9 @@
 // Compares a student program's output with the expected text as it runs. Make a Checker for each
 // run, push the output into it as it arrives, and then finish it.
 
-// A panic would abort the runner, so each index and sum has to be proved.
+// A panic would abort the runner, and an endless loop would hang it.
 must not panic
+must terminate
 
 import ./allowances { Allowances, correct_output_is_short }
 import ./hints { Hint }
