@@ -3,11 +3,11 @@
 
 import ./gaps { Gap, Offset, is_missing_line, is_run, lookahead, most_lines }
 import ./hints { Hint, Slip }
-import ./lines { Line }
+import ./lines { Line, keys }
 import ./places { Places, is_short_run }
 
 pub type Aligner {
-  expected: List<Line>,
+  pub readonly expected: List<Line>,
   // How many lines of each text have been matched or explained.
   settled: Offset = Offset { printed: 0, expected: 0 },
   // The lines that have been printed since the place was lost.
@@ -15,6 +15,8 @@ pub type Aligner {
   // Where the held lines may have got to, once some of them have been recognized.
   places: Places? = none,
   pub readonly hints: List<Hint> = [],
+  // The key of each line that has been pushed. Only proofs have this, so it takes no memory.
+  pub readonly printed: ProofOnly<List<List<u8>>> = proof_only([]),
 }
   claim @settled.expected <= @expected.size and @settled.printed + @held.size <= most_lines
   claim if @places is some(places) {
@@ -31,6 +33,7 @@ pub fn Aligner.push(edit self, take line: Line) {
   proved require @line_count() < most_lines
 
   claim @line_count() == (old self).line_count() + 1
+  claim @printed == old @printed + [line.key]
   claim @expected == old @expected and (old @hints).is_prefix_of(@hints)
   claim if (old self).is_expecting(line) {
     @held.is_empty()
@@ -49,6 +52,7 @@ pub fn Aligner.push(edit self, take line: Line) {
     }
   }
 
+  @printed = proof_only(@printed + [line.key])
   @read(line)
   while @places?.winner(@gap()) is some(place) {
     decreases @held.size

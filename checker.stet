@@ -32,6 +32,7 @@ pub type Checker {
   output: ProofOnly<List<u8>> = proof_only([]),
 }
   claim @judge.target == @judge.allowances.normal_form(@expected)
+  claim @tutor.expected == @expected and @tutor.allowances == @judge.allowances
   claim @watch.longest_correct == 2 * @expected.size and @expected.size <= Size.max_items()
   claim @watch.admitted <= @output.size
   claim if @watch.signal is :keep_going { @watch.admitted == @output.size }

@@ -11,11 +11,66 @@ pub fn Line.new(take text: List<u8>, allowances: Allowances) -> Line {
 
 pub fn Line.matches(self, other: Line) -> Bool { @key == other.key }
 
-// A last line needs no newline, and a newline at the end doesn't begin another.
+// The lines of a text that have their newlines, though it isn't part of them.
+pub spec fn finished_lines(text: [u8]) -> [[u8]] {
+  parts = text.parts('\n')
+  parts[..parts.size - 1]
+}
+
+// What comes after a text's last newline.
+pub spec fn unfinished_line(text: [u8]) -> [u8] {
+  parts = text.parts('\n')
+  parts[parts.size - 1]
+}
+
+pub spec fn ends_midline(text: [u8]) -> Bool { text.size > 0 and text[text.size - 1] != '\n' }
+
+// A text's lines, with the allowed differences taken out. A last line needs no newline, and a
+// newline at the end doesn't begin another.
+pub spec fn normal_lines(text: [u8], allowances: Allowances) -> [[u8]] {
+  lines = if ends_midline(text) { text.parts('\n') } else { finished_lines(text) }
+  normal_forms(lines, allowances)
+}
+
+pub spec fn normal_forms(lines: [[u8]], allowances: Allowances) -> [[u8]] {
+  lines.map(line => allowances.normal_form(line))
+}
+
+pub spec fn keys(lines: [Line]) -> [[u8]] { lines.map(line => line.key) }
+
 pub fn split_lines(text: [u8], allowances: Allowances) -> List<Line> {
-  var lines = text.split('\n').map(line => Line(line, allowances))
+  claim keys(result) == normal_lines(text, allowances)
+
+  var lines = List<Line>()
+  spec parts = text.parts('\n')
+  for line in text.split('\n') {
+    invariant lines.size <= parts.size and _rest.remaining() == parts[lines.size..]
+    invariant every at in 0..lines.size { lines[at].key == allowances.normal_form(parts[at]) }
+
+    lines.push(Line(line, allowances))
+  }
+
   if text.is_empty() or text.ends_with("\n") { _ = lines.pop() }
   lines
+}
+
+// A newline finishes a line, and any other byte lengthens it.
+pub proof fn lines_after_byte(text: [u8], byte: u8) {
+  spec longer = text + [byte]
+
+  claim if byte == '\n' {
+    finished_lines(longer) == finished_lines(text) + [unfinished_line(text)]
+      and unfinished_line(longer).size == 0
+  } else {
+    finished_lines(longer) == finished_lines(text)
+      and unfinished_line(longer) == unfinished_line(text) + [byte]
+  }
+
+  end = text.find_or_end('\n')
+  if end < text.size {
+    lines_after_byte(text[end + 1..], byte)
+    prove longer.find_or_end('\n') == end and longer[end + 1..] == text[end + 1..] + [byte]
+  }
 }
 
 // A student's program can print any bytes at all.

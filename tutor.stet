@@ -4,26 +4,37 @@ import ./aligner { Aligner }
 import ./allowances { Allowances }
 import ./gaps { most_lines }
 import ./hints { Hint, Slip }
-import ./lines { Line, split_lines }
+import ./lines {
+  Line, ends_midline, finished_lines, keys, lines_after_byte, normal_forms, normal_lines,
+  split_lines, unfinished_line,
+}
 
 pub type Tutor {
-  allowances: Allowances,
+  pub readonly allowances: Allowances,
   aligner: Aligner,
   is_expected_unfinished: Bool,
   // What has been printed since the last newline.
   unfinished: List<u8> = [],
-  // All that it has been given. Only proofs have this, so it takes no memory.
+  // All that it has been given. Only proofs have these, so they take no memory.
+  pub readonly expected: ProofOnly<List<u8>>,
   pub readonly output: ProofOnly<List<u8>> = proof_only([]),
 }
   claim @aligner.line_count() + @unfinished.size <= @output.size <= most_lines
+  // The aligner has exactly the lines of the two texts, wherever the chunks ended.
+  claim keys(@aligner.expected) == normal_lines(@expected, @allowances)
+  claim @aligner.printed == normal_forms(finished_lines(@output), @allowances)
+  claim @unfinished == unfinished_line(@output)
+  claim @is_expected_unfinished == ends_midline(@expected)
+  claim @unfinished.is_empty() != ends_midline(@output)
 
 pub fn Tutor.new(expected: [u8], allowances: Allowances) -> Tutor {
-  claim result.output.size == 0
+  claim result.expected == expected and result.allowances == allowances and result.output.size == 0
 
   Tutor {
     allowances,
     aligner: Aligner(split_lines(expected, allowances)),
     is_expected_unfinished: not expected.is_empty() and not expected.ends_with("\n"),
+    expected: proof_only(expected),
   }
 }
 
@@ -31,6 +42,7 @@ pub fn Tutor.push(edit self, chunk: [u8]) {
   proved require @output.size + chunk.size <= most_lines
 
   claim @output == old @output + chunk
+  claim @expected == old @expected and @allowances == old @allowances
   claim (old self).hints().is_prefix_of(@hints())
 
   for byte in chunk { @push_byte(byte) }
@@ -40,8 +52,10 @@ fn Tutor.push_byte(edit self, byte: u8) {
   proved require @output.size < most_lines
 
   claim @output == old @output + [byte]
+  claim @expected == old @expected and @allowances == old @allowances
   claim (old self).hints().is_prefix_of(@hints())
 
+  proof lines_after_byte(@output, byte)
   if byte == '\n' {
     @aligner.push(Line(replace(edit @unfinished, []), @allowances))
   } else {
