@@ -26,14 +26,31 @@ pub type Aligner {
       start: @settled,
     })
   }
+  claim @line_count() <= @printed.size
+  claim every at, line in @held { line.key == @printed[@settled.printed + at] }
+  // No wrong line is passed over without a hint.
+  claim if @hints.is_empty() {
+    @settled.printed == @settled.expected and @agrees_on(@settled.printed)
+  }
+
+// Whether both texts begin with this many lines that are the same.
+spec fn Aligner.agrees_on(self, lines: Int) -> Bool {
+  0 <= lines <= min(@printed.size, @expected.size)
+    and every at in 0..lines { @printed[at] == @expected[at].key }
+}
+
+// What's true between pushes. It isn't a claim on the type, since `settle` reads lines again.
+pub spec fn Aligner.has_caught_up(self) -> Bool {
+  @line_count() == @printed.size
+    and if @agrees_on(@printed.size) { @hints.is_empty() and @held.is_empty() }
+}
 
 pub fn Aligner.new(take expected: List<Line>) -> Aligner { Aligner { expected } }
 
 pub fn Aligner.push(edit self, take line: Line) {
-  proved require @line_count() < most_lines
+  proved require @has_caught_up() and @printed.size < most_lines
 
-  claim @line_count() == (old self).line_count() + 1
-  claim @printed == old @printed + [line.key]
+  claim @has_caught_up() and @printed == old @printed + [line.key]
   claim @expected == old @expected and (old @hints).is_prefix_of(@hints)
   claim if (old self).is_expecting(line) {
     @held.is_empty()
@@ -61,8 +78,8 @@ pub fn Aligner.push(edit self, take line: Line) {
   }
 }
 
-// How many lines have been printed.
-pub spec fn Aligner.line_count(self) -> Int { @settled.printed + @held.size }
+// How many lines have been read.
+spec fn Aligner.line_count(self) -> Int { @settled.printed + @held.size }
 
 spec fn Aligner.is_expecting(self, line: Line) -> Bool {
   @held.is_empty() and @expected.get(@settled.expected) is some(next) and line.key == next.key
@@ -89,10 +106,13 @@ spec fn Aligner.has_settled_run(self, before: Aligner, lines: Int, surplus: Int)
 // Ends the output, and returns all the hints. A slip in the last newline is only one of them if
 // both texts end on the same line, since otherwise it's part of a line that's missing or extra.
 pub fn Aligner.finish(take self, newline_slip: Slip? = none) -> List<Hint> {
+  proved require @has_caught_up()
+
   spec before = old self
   spec surplus = before.held.size - (before.expected.size - before.settled.expected)
 
   claim before.hints.is_prefix_of(result)
+  claim result.is_empty() == (before.printed == keys(before.expected) and newline_slip is none)
   claim if newline_slip is none and before.held.is_empty() and surplus == 0 {
     result == before.hints
   }
@@ -140,10 +160,11 @@ fn Aligner.gap(self) -> Gap {
 
 // Matches a line or holds it, and gives no hints.
 fn Aligner.read(edit self, take line: Line) {
-  proved require @line_count() < most_lines
+  proved require @line_count() < min(@printed.size, most_lines)
+  proved require line.key == @printed[@line_count()]
 
   claim @line_count() == (old self).line_count() + 1
-  claim @expected == old @expected and @hints == old @hints
+  claim @expected == old @expected and @printed == old @printed and @hints == old @hints
 
   if @held.is_empty() and @expected.get(@settled.expected) is some(next) and line.matches(next) {
     @settled.printed += 1
@@ -168,7 +189,12 @@ fn Aligner.settle(edit self, place: Offset) {
 
   spec surplus = place.printed - place.expected
 
-  claim @expected == old @expected and (old @hints).is_prefix_of(@hints)
+  claim @expected == old @expected and @printed == old @printed
+  claim (old @hints).is_prefix_of(@hints)
+  claim if place.printed == old @held.size {
+    @settled.expected == old @settled.expected + place.expected
+  }
+
   claim @line_count() == (old self).line_count() and @held.size <= old @held.size - place.printed
   claim if old @held.is_empty() and place.expected == 0 { @hints == old @hints }
   claim if place.printed == old @held.size and surplus != 0 and (old self).gap().fits_run(surplus) {

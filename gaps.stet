@@ -23,6 +23,7 @@ pub fn Gap.hints(self) -> List<Hint> {
   proved require @can_be_numbered()
 
   claim if @printed.is_empty() and @expected.is_empty() { result.is_empty() }
+  claim if result.is_empty() { @is_right() }
   claim if @is_one_run() {
     result.size == 1
       and is_run(result[0], @printed.size - @expected.size, @start.printed, @start.expected)
@@ -32,10 +33,12 @@ pub fn Gap.hints(self) -> List<Hint> {
   spec whole = rest
   while rest.find_pair() is some((offset, pairing)) {
     invariant rest.can_be_numbered()
+    invariant if hints.is_empty() and rest.is_right() { @is_right() }
     invariant if whole.printed.is_empty() or whole.expected.is_empty() {
       hints.is_empty() and identical(rest, whole)
     }
 
+    proof right_around_match(rest, offset)
     hints.append(rest.before(offset).unpaired_hints())
     rest = rest.after(offset)
     match pairing {
@@ -67,6 +70,24 @@ pub spec fn Gap.contains(self, offset: Offset) -> Bool {
 pub spec fn Gap.fits_run(self, surplus: Int) -> Bool {
   @printed.size - surplus <= @expected.size and every at in max(surplus, 0)..@printed.size {
     @printed[at].key == @expected[at - surplus].key
+  }
+}
+
+pub spec fn Gap.is_right(self) -> Bool { are_same(@printed, @expected) }
+
+spec fn are_same(printed: [Line], expected: [Line]) -> Bool {
+  printed.size == expected.size
+    and every at in 0..printed.size { printed[at].key == expected[at].key }
+}
+
+// A gap is right if one of its lines is, and so are those before and after that line.
+proof fn right_around_match(gap: Gap, at: Offset) {
+  require at.printed < gap.printed.size and at.expected < gap.expected.size
+
+  claim if are_same(gap.printed[..at.printed], gap.expected[..at.expected])
+      and gap.printed[at.printed].key == gap.expected[at.expected].key
+      and are_same(gap.printed[at.printed + 1..], gap.expected[at.expected + 1..]) {
+    gap.is_right()
   }
 }
 
@@ -115,6 +136,11 @@ fn Gap.after(self, offset: Offset) -> Gap {
 }
 
 pub fn Gap.matches_at(self, printed: Size, expected: Size) -> Bool {
+  claim result
+    == (@printed.get(printed) is some(ours)
+      and @expected.get(expected) is some(theirs)
+      and ours.key == theirs.key)
+
   printed < @printed.size
     and expected < @expected.size
     and @printed[printed].matches(@expected[expected])
@@ -140,6 +166,7 @@ fn Gap.without_matching_tail(self) -> Gap {
   claim result.printed.size <= @printed.size and result.expected.size <= @expected.size
   claim result.printed.size - result.expected.size == @printed.size - @expected.size
   claim if @is_one_run() { result.printed.size == 0 or result.expected.size == 0 }
+  claim if result.is_right() { @is_right() }
 
   var printed = @printed.size, expected = @expected.size
   while printed > 0 and expected > 0 and @matches_at(printed - 1, expected - 1) {
@@ -158,6 +185,10 @@ fn Gap.find_pair(self) -> (Offset, Pairing)? {
   claim if result is some((offset, pairing)) {
     reach = if pairing is :swapped(distance) { distance } else { 0 }
     offset.printed + reach < @printed.size and offset.expected + reach < @expected.size
+  }
+
+  claim if result is some((offset, :same)) {
+    @printed[offset.printed].key == @expected[offset.expected].key
   }
 
   var at = diagonal(0)
@@ -241,6 +272,8 @@ fn Gap.begins_with_misspelling(self) -> Bool {
 // those if there's one for each.
 fn Gap.unpaired_hints(self) -> List<Hint> {
   proved require @can_be_numbered()
+
+  claim if result.is_empty() { @is_right() }
 
   var hints = List<Hint>()
   if @printed.size == @expected.size {

@@ -19,7 +19,8 @@ pub type Tutor {
   pub readonly expected: ProofOnly<List<u8>>,
   pub readonly output: ProofOnly<List<u8>> = proof_only([]),
 }
-  claim @aligner.line_count() + @unfinished.size <= @output.size <= most_lines
+  claim @aligner.has_caught_up()
+  claim @aligner.printed.size + @unfinished.size <= @output.size <= most_lines
   // The aligner has exactly the lines of the two texts, wherever the chunks ended.
   claim keys(@aligner.expected) == normal_lines(@expected, @allowances)
   claim @aligner.printed == normal_forms(finished_lines(@output), @allowances)
