@@ -107,6 +107,9 @@ export fn Checker.finish(take self) -> Report {
   // Correct output always passes, and nothing else does.
   claim result.passed == @judge.allowances.is_correct(@output, @expected)
 
+  // A student who fails gets at least one hint, and one who passes gets none.
+  claim result.hints.is_empty() == result.passed
+
   // The signal is the one that the last push gave, and output that was cut off never passes.
   claim result.signal == @watch.signal
   claim if result.passed { result.signal is :keep_going }

@@ -1,5 +1,7 @@
 // Lines of text, and how closely two of them resemble each other.
 
+part proofs/lines
+
 import ./allowances { Allowances }
 
 // A line without its newline. Two lines match if they have the same key.
@@ -52,25 +54,6 @@ pub fn split_lines(text: [u8], allowances: Allowances) -> List<Line> {
 
   if text.is_empty() or text.ends_with("\n") { _ = lines.pop() }
   lines
-}
-
-// A newline finishes a line, and any other byte lengthens it.
-pub proof fn lines_after_byte(text: [u8], byte: u8) {
-  spec longer = text + [byte]
-
-  claim if byte == '\n' {
-    finished_lines(longer) == finished_lines(text) + [unfinished_line(text)]
-      and unfinished_line(longer).size == 0
-  } else {
-    finished_lines(longer) == finished_lines(text)
-      and unfinished_line(longer) == unfinished_line(text) + [byte]
-  }
-
-  end = text.find_or_end('\n')
-  if end < text.size {
-    lines_after_byte(text[end + 1..], byte)
-    prove longer.find_or_end('\n') == end and longer[end + 1..] == text[end + 1..] + [byte]
-  }
 }
 
 // A student's program can print any bytes at all.

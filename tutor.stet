@@ -5,8 +5,8 @@ import ./allowances { Allowances }
 import ./gaps { most_lines }
 import ./hints { Hint, Slip }
 import ./lines {
-  Line, ends_midline, finished_lines, keys, lines_after_byte, normal_forms, normal_lines,
-  split_lines, unfinished_line,
+  Line, correct_by_lines, ends_midline, finished_lines, keys, last_normal_line, lines_after_byte,
+  normal_forms, normal_lines, same_lines_are_short, split_lines, unfinished_line,
 }
 
 pub type Tutor {
@@ -72,6 +72,17 @@ pub fn Tutor.hints(self) -> [Hint] { @aligner.hints }
 // Ends the output, and returns all the hints.
 pub fn Tutor.finish(take self, was_cut_off: Bool) -> List<Hint> {
   claim (old self).hints().is_prefix_of(result)
+  claim if not was_cut_off {
+    result.is_empty() == @allowances.is_correct(@output, @expected)
+  }
+
+  claim if @output.size > 2 * @expected.size { not result.is_empty() }
+
+  proof {
+    last_normal_line(@output, @allowances)
+    correct_by_lines(@allowances, @output, @expected)
+    same_lines_are_short(@allowances, @output, @expected)
+  }
 
   is_unfinished = not @unfinished.is_empty()
   if is_unfinished { @aligner.push(Line(take @unfinished, @allowances)) }

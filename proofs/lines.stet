@@ -1,0 +1,119 @@
+// Lemmas that relate a text's bytes to its lines.
+
+part of lines
+
+// A newline finishes a line, and any other byte lengthens it.
+pub proof fn lines_after_byte(text: [u8], byte: u8) {
+  spec longer = text + [byte]
+
+  claim if byte == '\n' {
+    finished_lines(longer) == finished_lines(text) + [unfinished_line(text)]
+      and unfinished_line(longer).size == 0
+  } else {
+    finished_lines(longer) == finished_lines(text)
+      and unfinished_line(longer) == unfinished_line(text) + [byte]
+  }
+
+  end = text.find_or_end('\n')
+  if end < text.size {
+    lines_after_byte(text[end + 1..], byte)
+    prove longer.find_or_end('\n') == end and longer[end + 1..] == text[end + 1..] + [byte]
+  }
+}
+
+// Output is correct exactly when it has the expected lines, and ends in the same way.
+pub proof fn correct_by_lines(allowances: Allowances, output: [u8], expected: [u8]) {
+  claim allowances.is_correct(output, expected)
+    == (normal_lines(output, allowances) == normal_lines(expected, allowances)
+      and ends_midline(output) == ends_midline(expected))
+
+  lines_rejoin(output, allowances)
+  lines_rejoin(expected, allowances)
+  lines_of_normal_form(output, allowances)
+  lines_of_normal_form(expected, allowances)
+  last_normal_line(output, allowances)
+  last_normal_line(expected, allowances)
+}
+
+// Output that has the expected lines is too short to be cut off, unless it adds a last newline.
+pub proof fn same_lines_are_short(allowances: Allowances, output: [u8], expected: [u8]) {
+  claim if normal_lines(output, allowances) == normal_lines(expected, allowances)
+      and (ends_midline(output) or not ends_midline(expected)) {
+    output.size <= 2 * expected.size
+  }
+
+  lines_rejoin(output, allowances)
+  lines_rejoin(expected, allowances)
+  size_of_normal_form(output, allowances)
+  size_of_normal_form(expected, allowances)
+}
+
+proof fn size_of_normal_form(text: [u8], allowances: Allowances) {
+  claim allowances.normal_form(text).size <= text.size <= 2 * allowances.normal_form(text).size
+}
+
+spec fn with_newlines(lines: [[u8]]) -> [u8] {
+  last = lines.last() else return []
+  with_newlines(lines[..lines.size - 1]) + last + ['\n']
+}
+
+// Splitting a text loses nothing but whether it had a last newline.
+proof fn lines_rejoin(text: [u8], allowances: Allowances) {
+  spec normal = allowances.normal_form(text)
+
+  claim with_newlines(normal_lines(text, allowances))
+    == if ends_midline(text) { normal + ['\n'] } else { normal }
+
+  lines_of_normal_form(text, allowances)
+  finished_and_unfinished(normal)
+  last_normal_line(text, allowances)
+}
+
+proof fn finished_and_unfinished(text: [u8]) {
+  claim with_newlines(finished_lines(text)) + unfinished_line(text) == text
+  claim ends_midline(text) == (unfinished_line(text).size > 0)
+
+  if text.last() is some(last) {
+    shorter = text[..text.size - 1]
+    prove text == shorter + [last]
+    finished_and_unfinished(shorter)
+    lines_after_byte(shorter, last)
+  }
+}
+
+pub proof fn last_normal_line(text: [u8], allowances: Allowances) {
+  claim if ends_midline(text) {
+    normal_lines(text, allowances)
+      == normal_forms(finished_lines(text), allowances)
+        + [allowances.normal_form(unfinished_line(text))]
+  }
+}
+
+// No digit spans a newline, so it makes no difference whether a text is split or normalized first.
+proof fn lines_of_normal_form(text: [u8], allowances: Allowances) {
+  spec normal = allowances.normal_form(text)
+
+  decreases text.size
+
+  claim finished_lines(normal) == normal_forms(finished_lines(text), allowances)
+  claim unfinished_line(normal) == allowances.normal_form(unfinished_line(text))
+  claim ends_midline(normal) == ends_midline(text)
+
+  if allowances.arabic_indic_digits and text.last() is some(last) {
+    shorter = text[..text.size - 1]
+    prove text == shorter + [last]
+    lines_after_byte(shorter, last)
+    if shorter.last() is some(lead) {
+      prove shorter == text[..text.size - 2] + [lead]
+      lines_after_byte(text[..text.size - 2], lead)
+    }
+
+    if shorter.last() == 0xD9 and 0xA0 <= last <= 0xA9 {
+      lines_of_normal_form(text[..text.size - 2], allowances)
+      lines_after_byte(allowances.normal_form(text[..text.size - 2]), u8(last - 0xA0 + '0'))
+    } else {
+      lines_of_normal_form(shorter, allowances)
+      lines_after_byte(allowances.normal_form(shorter), last)
+    }
+  }
+}
