@@ -1,7 +1,7 @@
 // Follows the output through the expected lines. After a slip it holds lines back until it has
 // regained its place, and then has them explained.
 
-import ./gaps { Gap, Offset, is_missing_line, is_run, lookahead, most_lines }
+import ./gaps { Gap, Offset, is_run, lookahead, most_lines }
 import ./hints { Hint, Slip }
 import ./lines { Line, keys }
 import ./places { Places, is_short_run }
@@ -42,7 +42,34 @@ spec fn Aligner.agrees_on(self, lines: Int) -> Bool {
 // What's true between pushes. It isn't a claim on the type, since `settle` reads lines again.
 pub spec fn Aligner.has_caught_up(self) -> Bool {
   @line_count() == @printed.size
-    and if @agrees_on(@printed.size) { @hints.is_empty() and @held.is_empty() }
+    and (if @agrees_on(@printed.size) { @hints.is_empty() and @held.is_empty() })
+    and every first: Size {
+      every surplus: Int {
+        if @could_be_run(first, surplus) { @is_following_run(first, surplus) }
+      }
+    }
+}
+
+// Whether the lines so far are right, but for a short run at `first`, where the texts first differ.
+pub spec fn Aligner.could_be_run(self, first: Int, surplus: Int) -> Bool {
+  is_short_run(surplus)
+    and @agrees_on(first)
+    and not @agrees_on(first + 1)
+    and @printed.size - surplus <= @expected.size
+    and every at in first + max(surplus, 0)..@printed.size {
+      @printed[at] == @expected[at - surplus].key
+    }
+}
+
+// Whether every line since the run began is still held, or else the run has been the only hint.
+spec fn Aligner.is_following_run(self, first: Int, surplus: Int) -> Bool {
+  if @hints.is_empty() { return @settled.printed == first }
+
+  @hints.size == 1
+    and is_run(@hints[0], surplus, first, first)
+    and @printed.size >= first + max(surplus, 0)
+    and @held.is_empty()
+    and @settled.expected == @printed.size - surplus
 }
 
 pub fn Aligner.new(take expected: List<Line>) -> Aligner { Aligner { expected } }
@@ -51,6 +78,31 @@ pub fn Aligner.push(edit self, take line: Line) {
   proved require @has_caught_up() and @printed.size < most_lines
 
   claim @has_caught_up() and @printed == old @printed + [line.key]
+  claim @expected == old @expected and (old @hints).is_prefix_of(@hints)
+
+  spec before = self
+  spec pushed = line
+  @advance(line)
+
+  prove every first: Size {
+    every surplus: Int {
+      if @could_be_run(first, surplus) { @is_following_run(first, surplus) }
+    }
+  } by {
+    if first <= before.printed.size {
+      prove before.could_be_run(first, surplus)
+      prove before.is_following_run(first, surplus)
+      prove before.is_expecting(pushed) != before.hints.is_empty()
+      prove if before.hints.is_empty() { before.would_fit_run(pushed, surplus) }
+    }
+  }
+}
+
+// Reads one more line, and explains as many of the held lines as it then can.
+fn Aligner.advance(edit self, take line: Line) {
+  proved require @line_count() == @printed.size and @printed.size < most_lines
+
+  claim @line_count() == @printed.size and @printed == old @printed + [line.key]
   claim @expected == old @expected and (old @hints).is_prefix_of(@hints)
   claim if (old self).is_expecting(line) {
     @held.is_empty()
@@ -109,17 +161,56 @@ pub fn Aligner.finish(take self, newline_slip: Slip? = none) -> List<Hint> {
   proved require @has_caught_up()
 
   spec before = old self
-  spec surplus = before.held.size - (before.expected.size - before.settled.expected)
+  spec surplus = before.printed.size - before.expected.size
 
   claim before.hints.is_prefix_of(result)
   claim result.is_empty() == (before.printed == keys(before.expected) and newline_slip is none)
-  claim if newline_slip is none and before.held.is_empty() and surplus == 0 {
-    result == before.hints
+  claim every first: Size {
+    if before.could_be_run(first, surplus)
+        and (newline_slip is none or first == min(before.printed.size, before.expected.size)) {
+      result.size == 1 and is_run(result[0], surplus, first, first)
+    }
   }
 
-  claim if newline_slip is none and is_short_run(surplus) and before.gap().fits_run(surplus) {
-    result.size == before.hints.size + 1
-      and is_run(result[result.size - 1], surplus, before.settled.printed, before.settled.expected)
+  prove every first: Size {
+    if before.could_be_run(first, surplus) {
+      before.is_following_run(first, surplus)
+        and (not @hints.is_empty() or @gap().fits_run(surplus))
+    }
+  }
+
+  @settle_the_rest()
+
+  prove every first: Size {
+    if before.could_be_run(first, surplus) {
+      @hints.size == 1 and is_run(@hints[0], surplus, first, first)
+    }
+  }
+
+  if newline_slip is some(slip) and not @hints.any(hint => unpairs_last_line(hint, @settled)) {
+    @hints.push(Hint {
+      slip,
+      output_line: @settled.printed,
+      expected_line: @settled.expected,
+      printed: [],
+      expected: [],
+    })
+  }
+
+  @hints
+}
+
+// Explains all the held lines, and all that were still expected.
+fn Aligner.settle_the_rest(edit self) {
+  spec before = old self
+  spec surplus = before.held.size - (before.expected.size - before.settled.expected)
+
+  claim @expected == before.expected and @printed == before.printed
+  claim before.hints.is_prefix_of(@hints)
+  claim @settled.printed == before.line_count() and @settled.expected == @expected.size
+  claim if before.held.is_empty() and surplus == 0 { @hints == before.hints }
+  claim if is_short_run(surplus) and before.gap().fits_run(surplus) {
+    @has_settled_run(before, before.held.size, surplus)
   }
 
   while @places is some(places) {
@@ -132,17 +223,6 @@ pub fn Aligner.finish(take self, newline_slip: Slip? = none) -> List<Hint> {
   }
 
   @settle(@gap().size())
-  if newline_slip is some(slip) and not @hints.any(hint => unpairs_last_line(hint, @settled)) {
-    @hints.push(Hint {
-      slip,
-      output_line: @settled.printed,
-      expected_line: @settled.expected,
-      printed: [],
-      expected: [],
-    })
-  }
-
-  @hints
 }
 
 fn unpairs_last_line(hint: Hint, end: Offset) -> Bool {
@@ -256,75 +336,4 @@ fn all_match(printed: [Line], expected: [Line]) -> Bool {
   }
 
   true
-}
-
-// One missing line among distinct lines produces one hint, which points at that line. The library
-// never calls this, which is here to be proved.
-pub fn one_missing_line_is_one_hint(expected: [Line], printed: [Line], gone: Size) -> List<Hint> {
-  proved require gone < expected.size and printed.size == expected.size - 1
-  proved require every a in 0..expected.size {
-    every b in 0..expected.size { a == b or expected[a].key != expected[b].key }
-  }
-
-  proved require every at in 0..printed.size {
-    printed[at].key == expected[if at < gone { at } else { at + 1 }].key
-  }
-
-  claim result.size == 1 and is_missing_line(result[0], gone, gone)
-
-  one_run_is_one_hint(expected, printed, gone, gone)
-}
-
-// Whether the longer text is the shorter with a run of 1 to 12 lines put in at `start`.
-spec fn has_one_more_run(longer: [Line], shorter: [Line], start: Int) -> Bool {
-  count = longer.size - shorter.size
-  1 <= count <= 12
-    and 0 <= start <= shorter.size
-    and (every at in 0..start { longer[at].key == shorter[at].key })
-    and every at in start..shorter.size { longer[at + count].key == shorter[at].key }
-}
-
-// Whether the texts agree on this many lines, and no more.
-spec fn first_differ_at(expected: [Line], printed: [Line], first: Int) -> Bool {
-  shorter = min(expected.size, printed.size)
-  0 <= first <= shorter
-    and (every at in 0..first { expected[at].key == printed[at].key })
-    and (first == shorter or expected[first].key != printed[first].key)
-}
-
-// One run of up to 12 added or missing lines is one hint, however the lines repeat. It counts the
-// whole run, and points at the first line where the texts differ. The library never calls this,
-// which is here to be proved.
-pub fn one_run_is_one_hint(
-  expected: [Line],
-  printed: [Line],
-  start: Size,
-  first: Size,
-) -> List<Hint> {
-  proved require has_one_more_run(printed, expected, start)
-    or has_one_more_run(expected, printed, start)
-  proved require first_differ_at(expected, printed, first)
-
-  claim result.size == 1 and is_run(result[0], printed.size - expected.size, first, first)
-
-  var aligner = Aligner.new(expected)
-  spec surplus = printed.size - expected.size
-  for at, line in printed {
-    invariant if aligner.hints.is_empty() {
-      aligner.settled.printed == min(at, first)
-        and aligner.settled.expected == min(at, first)
-        and aligner.held == printed[min(at, first)..at]
-    } else {
-      aligner.hints.size == 1
-        and is_run(aligner.hints[0], surplus, first, first)
-        and at >= first + max(surplus, 0)
-        and aligner.held.is_empty()
-        and aligner.settled.expected == at - surplus
-    }
-
-    prove if aligner.hints.is_empty() and at >= first { aligner.would_fit_run(line, surplus) }
-    aligner.push(line)
-  }
-
-  aligner.finish()
 }

@@ -92,15 +92,3 @@ test "one slip among identical lines is still one hint" {
   expect slips(yes + yes, yes + "no " + yes) == "extra(1) 9/9"
   expect slips("a b ".repeat(8), "b " + "a b ".repeat(7)) == "missing(1) 1/1"
 }
-
-test "the missing-line proof's conditions can be met" {
-  expect summary(one_missing_line_is_one_hint(lines_of("a b c"), lines_of("a c"), 1))
-    == "missing(1) 2/2"
-}
-
-test "the one-run proof's conditions can be met" {
-  shorter = lines_of("a b c")
-  longer = lines_of("a b a b c")
-  expect summary(one_run_is_one_hint(shorter, longer, 0, 2)) == "extra(2) 3/3"
-  expect summary(one_run_is_one_hint(longer, shorter, 0, 2)) == "missing(2) 3/3"
-}

@@ -6,9 +6,12 @@ must not panic
 must terminate
 
 import ./allowances { Allowances, correct_output_is_short }
+import ./gaps { is_missing_line, is_run }
 import ./hints { Hint }
 import ./judge { Judge }
+import ./lines { fewer_lines_are_short }
 import ./runaway { Signal, Watch }
+import ./runs { texts_of }
 import ./tutor { Tutor }
 
 // A value for `spare_bytes` that leaves room for plenty of debugging output.
@@ -104,11 +107,37 @@ export fn Checker.hints(self) -> [Hint] { @tutor.hints() }
 
 // Ends the output, and frees the checker.
 export fn Checker.finish(take self) -> Report {
+  spec texts = texts_of(old @output, old @expected, old @judge.allowances)
+
   // Correct output always passes, and nothing else does.
   claim result.passed == @judge.allowances.is_correct(@output, @expected)
 
   // A student who fails gets at least one hint, and one who passes gets none.
   claim result.hints.is_empty() == result.passed
+
+  // One missing line among distinct lines is one hint, which points at that line.
+  claim every gone: Size {
+    if texts.lack_one_distinct_line(gone) {
+      result.hints.size == 1 and is_missing_line(result.hints[0], gone, gone)
+    }
+  }
+
+  // One run of up to 12 added or missing lines is one hint, however the lines repeat. It counts the
+  // whole run, and points at the first line where the texts differ.
+  claim every start: Size {
+    every first: Size {
+      if result.signal is :keep_going
+          and texts.differ_by_run(start)
+          and texts.first_differ_at(first) {
+        result.hints.size == 1 and is_run(result.hints[0], texts.surplus(), first, first)
+      }
+    }
+  }
+
+  // Only added lines can get such output cut off.
+  claim every start: Size {
+    if texts.differ_by_run(start) and texts.surplus() < 0 { result.signal is :keep_going }
+  }
 
   // The signal is the one that the last push gave, and output that was cut off never passes.
   claim result.signal == @watch.signal
@@ -121,6 +150,16 @@ export fn Checker.finish(take self) -> Report {
   proof {
     correct_output_is_short(@judge.allowances, @judge.output, @expected)
     correct_output_is_short(@judge.allowances, @output, @expected)
+  }
+
+  prove every start: Size {
+    if texts.differ_by_run(start) and texts.surplus() < 0 { @watch.signal is :keep_going }
+  } by {
+    fewer_lines_are_short(@judge.allowances, @output, @expected, start)
+  }
+
+  prove every gone: Size {
+    if texts.lack_one_distinct_line(gone) { texts.first_differ_at(gone) }
   }
 
   Report {

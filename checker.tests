@@ -67,6 +67,12 @@ test slips {
   "", ""              => ""
 }
 
+test "one run is one hint, at the first line where the texts differ" {
+  expect slips("a\nb\nc\n", "a\nc\n") == "missing(1) 2/2"
+  expect slips("a\nb\nc\n", "a\nb\na\nb\nc\n") == "extra(2) 3/3"
+  expect slips("a\nb\na\nb\nc\n", "a\nb\nc\n") == "missing(2) 3/3"
+}
+
 test "a run at the end is one hint, whichever text lacks its last newline" {
   expect slips("a\nb\na\nb", each("a\nb", "a\nb\n")) == "missing(2) 3/3"
   expect slips(each("a\nb", "a\nb\n"), "a\nb\na\nb") == "extra(2) 3/3"

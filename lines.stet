@@ -38,6 +38,15 @@ pub spec fn normal_forms(lines: [[u8]], allowances: Allowances) -> [[u8]] {
   lines.map(line => allowances.normal_form(line))
 }
 
+// Whether the longer text is the shorter with a run of lines put in at `start`.
+pub spec fn has_one_more_run(longer: [[u8]], shorter: [[u8]], start: Int) -> Bool {
+  count = longer.size - shorter.size
+  count >= 1
+    and 0 <= start <= shorter.size
+    and (every at in 0..start { longer[at] == shorter[at] })
+    and every at in start..shorter.size { longer[at + count] == shorter[at] }
+}
+
 pub spec fn keys(lines: [Line]) -> [[u8]] { lines.map(line => line.key) }
 
 pub fn split_lines(text: [u8], allowances: Allowances) -> List<Line> {

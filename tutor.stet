@@ -2,12 +2,13 @@
 
 import ./aligner { Aligner }
 import ./allowances { Allowances }
-import ./gaps { most_lines }
+import ./gaps { is_run, most_lines }
 import ./hints { Hint, Slip }
 import ./lines {
   Line, correct_by_lines, ends_midline, finished_lines, keys, last_normal_line, lines_after_byte,
   normal_forms, normal_lines, same_lines_are_short, split_lines, unfinished_line,
 }
+import ./runs { texts_of }
 
 pub type Tutor {
   pub readonly allowances: Allowances,
@@ -71,12 +72,21 @@ pub fn Tutor.hints(self) -> [Hint] { @aligner.hints }
 
 // Ends the output, and returns all the hints.
 pub fn Tutor.finish(take self, was_cut_off: Bool) -> List<Hint> {
+  spec texts = texts_of(old @output, old @expected, old @allowances)
+
   claim (old self).hints().is_prefix_of(result)
   claim if not was_cut_off {
     result.is_empty() == @allowances.is_correct(@output, @expected)
   }
 
   claim if @output.size > 2 * @expected.size { not result.is_empty() }
+  claim every start: Size {
+    every first: Size {
+      if texts.differ_by_run(start) and texts.first_differ_at(first) {
+        result.size == 1 and is_run(result[0], texts.surplus(), first, first)
+      }
+    }
+  }
 
   proof {
     last_normal_line(@output, @allowances)
@@ -85,7 +95,19 @@ pub fn Tutor.finish(take self, was_cut_off: Bool) -> List<Hint> {
   }
 
   is_unfinished = not @unfinished.is_empty()
-  if is_unfinished { @aligner.push(Line(take @unfinished, @allowances)) }
+  if is_unfinished {
+    @aligner.push(Line(replace(edit @unfinished, []), @allowances))
+  }
+
+  prove @aligner.printed == texts.printed and keys(@aligner.expected) == texts.expected
+  prove every start: Size {
+    every first: Size {
+      if texts.differ_by_run(start) and texts.first_differ_at(first) {
+        start <= first and @aligner.could_be_run(first, texts.surplus())
+      }
+    }
+  }
+
   @aligner.finish(newline_slip(@is_expected_unfinished, is_unfinished, was_cut_off))
 }
 

@@ -48,6 +48,41 @@ pub proof fn same_lines_are_short(allowances: Allowances, output: [u8], expected
   size_of_normal_form(expected, allowances)
 }
 
+// Output that only leaves lines out is too short to be cut off.
+pub proof fn fewer_lines_are_short(
+  allowances: Allowances,
+  output: [u8],
+  expected: [u8],
+  start: Int,
+) {
+  require has_one_more_run(
+    normal_lines(expected, allowances),
+    normal_lines(output, allowances),
+    start,
+  )
+  claim output.size <= 2 * expected.size
+
+  run_adds_bytes(normal_lines(expected, allowances), normal_lines(output, allowances), start)
+  lines_rejoin(output, allowances)
+  lines_rejoin(expected, allowances)
+  size_of_normal_form(output, allowances)
+  size_of_normal_form(expected, allowances)
+}
+
+proof fn run_adds_bytes(longer: [[u8]], shorter: [[u8]], start: Int) {
+  require has_one_more_run(longer, shorter, start)
+  decreases longer.size
+  claim with_newlines(shorter).size < with_newlines(longer).size
+
+  if start < shorter.size {
+    run_adds_bytes(longer[..longer.size - 1], shorter[..shorter.size - 1], start)
+  } else if longer.size > shorter.size + 1 {
+    run_adds_bytes(longer[..longer.size - 1], shorter, start)
+  } else {
+    prove longer[..longer.size - 1] == shorter
+  }
+}
+
 proof fn size_of_normal_form(text: [u8], allowances: Allowances) {
   claim allowances.normal_form(text).size <= text.size <= 2 * allowances.normal_form(text).size
 }

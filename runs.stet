@@ -1,0 +1,57 @@
+// What it means for output to be right but for one run of lines. These terms are only for claims,
+// and use none of the code's limits or helpers.
+
+import ./allowances { Allowances }
+import ./lines { ends_midline, has_one_more_run, normal_lines }
+
+// The lines of the two texts, with the allowed differences taken out.
+pub spec data Texts {
+  printed: List<List<u8>>,
+  expected: List<List<u8>>,
+  // Whether both have a last newline, or neither has.
+  end_alike: Bool,
+}
+
+pub spec fn texts_of(output: [u8], expected: [u8], allowances: Allowances) -> Texts {
+  Texts {
+    printed: normal_lines(output, allowances),
+    expected: normal_lines(expected, allowances),
+    end_alike: ends_midline(output) == ends_midline(expected),
+  }
+}
+
+// How many lines too many were printed. It's negative if there were too few.
+pub spec fn Texts.surplus(self) -> Int { @printed.size - @expected.size }
+
+// Whether the only slip is a run of 1 to 12 added or missing lines at `start`. If the run ends the
+// text, the last newline is part of it.
+pub spec fn Texts.differ_by_run(self, start: Int) -> Bool {
+  -12 <= @surplus() <= 12
+    and (has_one_more_run(@printed, @expected, start)
+      or has_one_more_run(@expected, @printed, start))
+    and (@end_alike or start == min(@printed.size, @expected.size))
+}
+
+// Whether the texts agree on this many lines, and no more.
+pub spec fn Texts.first_differ_at(self, first: Int) -> Bool {
+  shorter = min(@expected.size, @printed.size)
+  0 <= first <= shorter
+    and (every at in 0..first { @expected[at] == @printed[at] })
+    and (first == shorter or @expected[first] != @printed[first])
+}
+
+// Whether the expected lines are distinct, and the only slip is that the one at `gone` is missing.
+pub spec fn Texts.lack_one_distinct_line(self, gone: Int) -> Bool {
+  @surplus() == -1 and @differ_by_run(gone) and every a, line in @expected {
+    every b, other in @expected { a == b or line != other }
+  }
+}
+
+// Shows that real texts meet these conditions, so the claims that suppose them aren't empty.
+pub proof fn conditions_can_be_met() {
+  spec any_digits = Allowances { arabic_indic_digits: true }
+  spec doubled = texts_of("a\na\nb\n", "a\nb\n", any_digits)
+
+  claim texts_of("١\nc", "1\nb\nc", any_digits).lack_one_distinct_line(1)
+  claim doubled.differ_by_run(0) and doubled.first_differ_at(1)
+}
