@@ -315,7 +315,12 @@ fn find_place(held: [Line], expected: [Line]) -> Size? {
 
 // A search takes longer the more lines are held. Spacing them out keeps the total time linear, and
 // loses nothing where the lines go on matching.
-fn is_time_to_search(held_lines: Size) -> Bool { held_lines % (1 + held_lines / 64) == 0 }
+fn is_time_to_search(held_lines: Size) -> Bool {
+  if held_lines < 4096 { return held_lines % (1 + held_lines / 64) == 0 }
+
+  // No larger count is a multiple of that spacing, so search 16 times as the count doubles.
+  held_lines % (1 << (held_lines.bit_width() - 5)) == 0
+}
 
 // A run of blank lines, or of "yes" and "no", would fit in too many places to tell where we are.
 fn is_distinctive(landmark: [Line]) -> Bool {

@@ -69,6 +69,20 @@ test "the place is regained after far more lines than the lookahead" {
   expect summary(extra.hints) == "extra({count}) 1/1" and extra.held.is_empty()
 }
 
+test "the place is regained after thousands of extra lines, so right lines aren't blamed" {
+  aligner = fed(rows(1, 500), "debug ".repeat(4100) + rows(1, 300) + rows(321, 500))
+  expect aligner.finish().size == 2
+  expect summary(aligner.hints) == "extra(4100) 1/1, missing(20) 4401/301"
+}
+
+test "searches for the place never stop, and take linear time in all" {
+  var last = 0, work = 0
+  for held in 1..=200_000 {
+    if is_time_to_search(held) { (last, work) = (held, work + held) }
+    expect held - last <= max(64, held / 16) and work <= 100 * held
+  }
+}
+
 test "a long run is found even if too little follows it to regain the place" {
   expect slips(rows(1, 30), rows(26, 29) + "raw30") == "missing(25) 1/1, misspelled(2) 5/30"
   expect slips(rows(26, 28), rows(1, 27) + "raw28") == "extra(25) 1/1, misspelled(2) 28/3"

@@ -52,6 +52,7 @@ static int tiny_lines(char *piece, long n) { return (void)n, sprintf(piece, rand
 static int table(char *piece, long n) { return sprintf(piece, "7 x %ld = %ld\n", n, 7 * n); }
 static int one_missing(char *piece, long n) { return n == LARGE / 2 ? 0 : table(piece, n); }
 static int half_missing(char *piece, long n) { return n < LARGE / 2 ? 0 : table(piece, n); }
+static int two_long_gaps(char *piece, long n) { return n % (LARGE / 2) < LARGE / 5 ? 0 : table(piece, n); }
 static int every_tenth_missing(char *piece, long n) { return n % 10 ? table(piece, n) : 0; }
 static int all_wrong(char *piece, long n) { return sprintf(piece, "7 x %ld = %ld\n", n, 7 * n + 1); }
 static int backward(char *piece, long n) { return table(piece, LARGE - 1 - n); }
@@ -138,6 +139,7 @@ int main(void) {
   test_large("backward", table, backward, false);
   expect(test_large("one missing", table, one_missing, false) == 1, "one missing", "one hint");
   expect(test_large("half missing", table, half_missing, false) == 1, "half missing", "one hint");
+  expect(test_large("two long gaps", table, two_long_gaps, false) == 2, "two long gaps", "two hints");
   expect(test_large("every tenth missing", table, every_tenth_missing, false) == LARGE / 10,
          "every tenth", "a hint for each");
   expect(test_large("all wrong", table, all_wrong, false) == LARGE, "all wrong", "a hint for each");
