@@ -88,6 +88,17 @@ test "a long run is found even if too little follows it to regain the place" {
   expect slips(rows(26, 28), rows(1, 27) + "raw28") == "extra(25) 1/1, misspelled(2) 28/3"
 }
 
+fn place(held: Str, expected: Str) -> Size? { find_place(lines_of(held), lines_of(expected)) }
+
+test "the place is where four lines, of which three differ, fit just once nearby" {
+  expect place("a b c a", "x a b c a") == 5
+  expect place("a b c", "x a b c") is none
+  expect place("a b b a", "x a b b a") is none
+  expect place("a b c a", "x a b c a b c a") is none
+  expect place("a b c d", "w x y z a b c d") == 8
+  expect place("a b c d", "v w x y z a b c d") is none
+}
+
 test "a few lines from much further on don't cause a jump" {
   expect slips(rows(1, 50), rows(41, 45) + rows(1, 50)) == "extra(5) 1/1"
 }

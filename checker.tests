@@ -57,6 +57,7 @@ test slips {
   "a\nb\n", "a\nb"    => "missing_newline 2/2"
   "a\nb", "a\nb\n"    => "extra_newline 2/2"
   "a\nb\n", "b"       => "missing(1) 1/1, missing_newline 1/2"
+  "a\nb\n", "a\nx\nb" => "extra(1) 2/2, missing_newline 3/2"
   "a\nbee\n", "a\nbe" => "misspelled(3) 2/2, missing_newline 2/2"
   "a\nb", "a\n"       => "missing(1) 2/2"
   "a\nb\n", "a\nb\nc" => "extra(1) 3/3"
@@ -91,6 +92,10 @@ test "a loop that never ends is one run of extra lines" {
 
 test "a line that was cut off isn't blamed for its newline" {
   expect slips("ha\n", "ha".repeat(5000)) == "misspelled(3) 1/1"
+
+  var checker = Checker.new("ha\n", exact, 0)
+  expect checker.push("hahahaha") == :too_long
+  expect summary(checker.finish().hints) == "misspelled(3) 1/1"
 }
 
 // Makes a line of each word, but four of MENU.

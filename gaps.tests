@@ -31,6 +31,11 @@ test "a misspelling is told apart from the slip beside it" {
   expect slips("line4", "line3 line4!") == "extra(1) 1/1, misspelled(6) 2/1"
 }
 
+test "of two lines that are equally good partners, the first is the misspelled one" {
+  expect slips("line1", "line2 line3") == "misspelled(5) 1/1, extra(1) 2/2"
+  expect slips("line2 line3", "line1") == "misspelled(5) 1/1, missing(1) 2/2"
+}
+
 test "two lines that change places within the lookahead are one hint" {
   expect slips("a b c d", "a c b d") == "swapped(1) 2/2"
   expect slips("a b c", "c b a") == "swapped(2) 1/1"

@@ -17,6 +17,7 @@ test "each slip is named and located" {
 test "Arabic is shown as it is, and what can't be seen is spelled out" {
   expect quote("المجموع ٤٢", 1) == `"المجموع ٤٢"`
   expect quote("a\t\r\\\u{1B}\u{200F}\u{FEFF}", 1) == `"a\t\r\\\u{001b}\u{200f}\u{feff}"`
+  expect quote("\u{A0}\u{200B}\u{61C}\u{202E}", 1) == `"\u{00a0}\u{200b}\u{061c}\u{202e}"`
   expect quote([0xD9, 'a', 0], 1) == `"\xd9a\u{0000}"`
 }
 
@@ -25,6 +26,12 @@ test "a long line is cut down to the part that's wrong" {
   expect quote("x".repeat(61), 1) == "\"{"x".repeat(60)}\"..."
   expect quote("x".repeat(100) + "!" + "y".repeat(100), 101)
     == "...\"{"x".repeat(30)}!{"y".repeat(29)}\"..."
+}
+
+test "a message shows the first wrong character of each line, however far along it is" {
+  before = "x".repeat(each(0..130))
+  text = message(:misspelled(before.size + 1), before + "!" + before, before + "?" + before)
+  expect text.contains("!") and text.contains("?")
 }
 
 test "no message can control a terminal" (hint: Hint) {

@@ -36,6 +36,17 @@ test resemble {
   "Enter a number:", "The sum is 5" => false
   "أدخل رقما", "المجموع"            => false
   "5", ""                           => false
+  "", "5"                           => false
+}
+
+test "lines resemble each other if they share 60% of their characters" {
+  expect resemble("a".repeat(100), "a".repeat(60) + "b".repeat(40))
+  expect not resemble("a".repeat(100), "a".repeat(59) + "b".repeat(41))
+}
+
+test "only the first 160 bytes count toward likeness" {
+  expect line("a".repeat(160) + "b").likeness(line("a".repeat(161))) == 100
+  expect line("a".repeat(159) + "b").likeness(line("a".repeat(160))) == 99
 }
 
 test "likeness is a percentage, whichever line comes first" (a: [u8], b: [u8]) {
