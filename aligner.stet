@@ -2,7 +2,7 @@
 // regained its place, and then has them explained.
 
 import ./gaps { Gap, Offset, is_run, lookahead, most_lines }
-import ./hints { Hint, Slip }
+import ./hints { Hint, Slip, is_fair }
 import ./lines { Line, keys }
 import ./places { Places, is_short_run }
 
@@ -28,6 +28,7 @@ pub type Aligner {
   }
   claim @line_count() <= @printed.size
   claim every at, line in @held { line.key == @printed[@settled.printed + at] }
+  claim every hint in @hints { is_fair(hint, @printed, keys(@expected)) }
   // No wrong line is passed over without a hint.
   claim if @hints.is_empty() {
     @settled.printed == @settled.expected and @agrees_on(@settled.printed)
@@ -159,11 +160,13 @@ spec fn Aligner.has_settled_run(self, before: Aligner, lines: Int, surplus: Int)
 // both texts end on the same line, since otherwise it's part of a line that's missing or extra.
 pub fn Aligner.finish(take self, newline_slip: Slip? = none) -> List<Hint> {
   proved require @has_caught_up()
+  proved require if newline_slip is some(slip) { slip is :missing_newline | :extra_newline }
 
   spec before = old self
   spec surplus = before.printed.size - before.expected.size
 
   claim before.hints.is_prefix_of(result)
+  claim every hint in result { is_fair(hint, before.printed, keys(before.expected)) }
   claim result.is_empty() == (before.printed == keys(before.expected) and newline_slip is none)
   claim every first: Size {
     if before.could_be_run(first, surplus)

@@ -7,9 +7,9 @@ must terminate
 
 import ./allowances { Allowances, correct_output_is_short }
 import ./gaps { is_missing_line, is_run }
-import ./hints { Hint }
+import ./hints { Hint, is_fair }
 import ./judge { Judge }
-import ./lines { fewer_lines_are_short }
+import ./lines { fewer_lines_are_short, normal_lines }
 import ./runaway { Signal, Watch }
 import ./runs { texts_of }
 import ./tutor { Tutor }
@@ -114,6 +114,11 @@ export fn Checker.finish(take self) -> Report {
 
   // A student who fails gets at least one hint, and one who passes gets none.
   claim result.hints.is_empty() == result.passed
+
+  // No student is sent to a line that isn't there, or told to respell one that's right.
+  claim every hint in result.hints {
+    is_fair(hint, normal_lines(@output[..@watch.admitted], @judge.allowances), texts.expected)
+  }
 
   // One missing line among distinct lines is one hint, which points at that line.
   claim every gone: Size {

@@ -24,6 +24,7 @@ pub fn Gap.hints(self) -> List<Hint> {
 
   claim if @printed.is_empty() and @expected.is_empty() { result.is_empty() }
   claim if result.is_empty() { @is_right() }
+  claim every hint in result { @bears_out(hint) }
   claim if @is_one_run() {
     result.size == 1
       and is_run(result[0], @printed.size - @expected.size, @start.printed, @start.expected)
@@ -32,7 +33,7 @@ pub fn Gap.hints(self) -> List<Hint> {
   var hints = List<Hint>(), rest = @without_matching_tail()
   spec whole = rest
   while rest.find_pair() is some((offset, pairing)) {
-    invariant rest.can_be_numbered()
+    invariant rest.is_part_of(self) and every hint in hints { @bears_out(hint) }
     invariant if hints.is_empty() and rest.is_right() { @is_right() }
     invariant if whole.printed.is_empty() or whole.expected.is_empty() {
       hints.is_empty() and identical(rest, whole)
@@ -71,6 +72,33 @@ pub spec fn Gap.fits_run(self, surplus: Int) -> Bool {
   @printed.size - surplus <= @expected.size and every at in max(surplus, 0)..@printed.size {
     @printed[at].key == @expected[at - surplus].key
   }
+}
+
+// Says what `is_fair` does, of a hint about this gap's lines.
+pub spec fn Gap.bears_out(self, hint: Hint) -> Bool {
+  ours = hint.output_line - 1 - @start.printed
+  theirs = hint.expected_line - 1 - @start.expected
+  0 <= ours <= @printed.size and 0 <= theirs <= @expected.size and match hint.slip {
+    :missing(count) => 1 <= count <= @expected.size - theirs
+    :extra(count) => 1 <= count <= @printed.size - ours
+    :swapped(distance) => distance < min(@printed.size - ours, @expected.size - theirs)
+      and @printed[ours].key != @expected[theirs].key
+      and @printed[ours].key == @expected[theirs + distance].key
+      and @printed[ours + distance].key == @expected[theirs].key
+    :misspelled(_) => ours < @printed.size
+      and theirs < @expected.size
+      and @printed[ours].key != @expected[theirs].key
+    :missing_newline | :extra_newline => false
+  }
+}
+
+spec fn Gap.is_part_of(self, whole: Gap) -> Bool {
+  ours = @start.printed - whole.start.printed
+  theirs = @start.expected - whole.start.expected
+  0 <= ours <= whole.printed.size - @printed.size
+    and 0 <= theirs <= whole.expected.size - @expected.size
+    and (every at, line in @printed { line.key == whole.printed[ours + at].key })
+    and every at, line in @expected { line.key == whole.expected[theirs + at].key }
 }
 
 pub spec fn Gap.is_right(self) -> Bool { are_same(@printed, @expected) }
@@ -187,8 +215,13 @@ fn Gap.find_pair(self) -> (Offset, Pairing)? {
     offset.printed + reach < @printed.size and offset.expected + reach < @expected.size
   }
 
-  claim if result is some((offset, :same)) {
-    @printed[offset.printed].key == @expected[offset.expected].key
+  claim if result is some((offset, pairing)) {
+    (@printed[offset.printed].key == @expected[offset.expected].key) == (pairing is :same)
+  }
+
+  claim if result is some((offset, :swapped(distance))) {
+    @printed[offset.printed].key == @expected[offset.expected + distance].key
+      and @printed[offset.printed + distance].key == @expected[offset.expected].key
   }
 
   var at = diagonal(0)
@@ -274,6 +307,7 @@ fn Gap.unpaired_hints(self) -> List<Hint> {
   proved require @can_be_numbered()
 
   claim if result.is_empty() { @is_right() }
+  claim every hint in result { @bears_out(hint) }
 
   var hints = List<Hint>()
   if @printed.size == @expected.size {

@@ -27,6 +27,26 @@ pub data Hint {
   expected: List<u8>,
 }
 
+// Whether the lines that a hint blames exist, those that it calls swapped are each other's, and one
+// that it calls misspelled isn't right.
+pub spec fn is_fair(hint: Hint, printed: [[u8]], expected: [[u8]]) -> Bool {
+  ours = hint.output_line - 1
+  theirs = hint.expected_line - 1
+  if hint.slip is :missing_newline | :extra_newline { return true }
+
+  0 <= ours <= printed.size and 0 <= theirs <= expected.size and match hint.slip {
+    :missing(count) => 1 <= count <= expected.size - theirs
+    :extra(count) => 1 <= count <= printed.size - ours
+    :swapped(distance) => distance < min(printed.size - ours, expected.size - theirs)
+      and printed[ours] != expected[theirs]
+      and printed[ours] == expected[theirs + distance]
+      and printed[ours + distance] == expected[theirs]
+    :misspelled(_) =>
+      ours < printed.size and theirs < expected.size and printed[ours] != expected[theirs]
+    :missing_newline | :extra_newline => true
+  }
+}
+
 // Words the hint in English, as one line that's safe to send to a terminal.
 export fn Hint.message(self) -> Text {
   column = if @slip is :misspelled(wrong) { wrong } else { 1 }

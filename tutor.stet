@@ -3,7 +3,7 @@
 import ./aligner { Aligner }
 import ./allowances { Allowances }
 import ./gaps { is_run, most_lines }
-import ./hints { Hint, Slip }
+import ./hints { Hint, Slip, is_fair }
 import ./lines {
   Line, correct_by_lines, ends_midline, finished_lines, keys, last_normal_line, lines_after_byte,
   normal_forms, normal_lines, same_lines_are_short, split_lines, unfinished_line,
@@ -80,6 +80,7 @@ pub fn Tutor.finish(take self, was_cut_off: Bool) -> List<Hint> {
   }
 
   claim if @output.size > 2 * @expected.size { not result.is_empty() }
+  claim every hint in result { is_fair(hint, texts.printed, texts.expected) }
   claim every start: Size {
     every first: Size {
       if texts.differ_by_run(start) and texts.first_differ_at(first) {
