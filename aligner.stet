@@ -81,25 +81,11 @@ pub fn Aligner.push(edit self, take line: Line) {
   claim @has_caught_up() and @printed == old @printed + [line.key]
   claim @expected == old @expected and (old @hints).is_prefix_of(@hints)
 
-  spec before = self
-  spec pushed = line
   @advance(line)
-
-  prove every first: Size {
-    every surplus: Int {
-      if @could_be_run(first, surplus) { @is_following_run(first, surplus) }
-    }
-  } by {
-    if first <= before.printed.size {
-      prove before.could_be_run(first, surplus)
-      prove before.is_following_run(first, surplus)
-      prove before.is_expecting(pushed) != before.hints.is_empty()
-      prove if before.hints.is_empty() { before.would_fit_run(pushed, surplus) }
-    }
-  }
 }
 
-// Reads one more line, and explains as many of the held lines as it then can.
+// Reads one more line, and explains as many of the held lines as it then can. Its claims are about
+// this one step, and `push` draws from them what holds of the whole output.
 fn Aligner.advance(edit self, take line: Line) {
   proved require @line_count() == @printed.size and @printed.size < most_lines
 
@@ -175,20 +161,7 @@ pub fn Aligner.finish(take self, newline_slip: Slip? = none) -> List<Hint> {
     }
   }
 
-  prove every first: Size {
-    if before.could_be_run(first, surplus) {
-      before.is_following_run(first, surplus)
-        and (not @hints.is_empty() or @gap().fits_run(surplus))
-    }
-  }
-
   @settle_the_rest()
-
-  prove every first: Size {
-    if before.could_be_run(first, surplus) {
-      @hints.size == 1 and is_run(@hints[0], surplus, first, first)
-    }
-  }
 
   if newline_slip is some(slip) and not @hints.any(hint => unpairs_last_line(hint, @settled)) {
     @hints.push(Hint {

@@ -42,6 +42,7 @@ pub fn Allowances.normalize(self, text: [u8]) -> List<u8> {
 
   var normal = List<u8>()
   for at, byte in text {
+    // A lead byte is kept as it is until the next byte makes it a digit.
     invariant normal == @normal_form(text[..at])
 
     if at > 0 and @may_begin_digit(text[at - 1]) and western_digit(byte) is some(digit) {

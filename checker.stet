@@ -163,6 +163,7 @@ export fn Checker.finish(take self) -> Report {
     fewer_lines_are_short(@judge.allowances, @output, @expected, start)
   }
 
+  // The next line is a different one, so the texts first differ just where the line is missing.
   prove every gone: Size {
     if texts.lack_one_distinct_line(gone) { texts.first_differ_at(gone) }
   }

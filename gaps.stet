@@ -39,7 +39,6 @@ pub fn Gap.hints(self) -> List<Hint> {
       hints.is_empty() and identical(rest, whole)
     }
 
-    proof right_around_match(rest, offset)
     hints.append(rest.before(offset).unpaired_hints())
     rest = rest.after(offset)
     match pairing {
@@ -101,22 +100,9 @@ spec fn Gap.is_part_of(self, whole: Gap) -> Bool {
     and every at, line in @expected { line.key == whole.expected[theirs + at].key }
 }
 
-pub spec fn Gap.is_right(self) -> Bool { are_same(@printed, @expected) }
-
-spec fn are_same(printed: [Line], expected: [Line]) -> Bool {
-  printed.size == expected.size
-    and every at in 0..printed.size { printed[at].key == expected[at].key }
-}
-
-// A gap is right if one of its lines is, and so are those before and after that line.
-proof fn right_around_match(gap: Gap, at: Offset) {
-  require at.printed < gap.printed.size and at.expected < gap.expected.size
-
-  claim if are_same(gap.printed[..at.printed], gap.expected[..at.expected])
-      and gap.printed[at.printed].key == gap.expected[at.expected].key
-      and are_same(gap.printed[at.printed + 1..], gap.expected[at.expected + 1..]) {
-    gap.is_right()
-  }
+pub spec fn Gap.is_right(self) -> Bool {
+  @printed.size == @expected.size
+    and every at in 0..@printed.size { @printed[at].key == @expected[at].key }
 }
 
 spec fn Gap.is_one_run(self) -> Bool {

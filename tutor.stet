@@ -101,13 +101,6 @@ pub fn Tutor.finish(take self, was_cut_off: Bool) -> List<Hint> {
   }
 
   prove @aligner.printed == texts.printed and keys(@aligner.expected) == texts.expected
-  prove every start: Size {
-    every first: Size {
-      if texts.differ_by_run(start) and texts.first_differ_at(first) {
-        start <= first and @aligner.could_be_run(first, texts.surplus())
-      }
-    }
-  }
 
   @aligner.finish(newline_slip(@is_expected_unfinished, is_unfinished, was_cut_off))
 }

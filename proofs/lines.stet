@@ -15,10 +15,7 @@ pub proof fn lines_after_byte(text: [u8], byte: u8) {
   }
 
   end = text.find_or_end('\n')
-  if end < text.size {
-    lines_after_byte(text[end + 1..], byte)
-    prove longer.find_or_end('\n') == end and longer[end + 1..] == text[end + 1..] + [byte]
-  }
+  if end < text.size { lines_after_byte(text[end + 1..], byte) }
 }
 
 // Output is correct exactly when it has the expected lines, and ends in the same way.
@@ -27,11 +24,11 @@ pub proof fn correct_by_lines(allowances: Allowances, output: [u8], expected: [u
     == (normal_lines(output, allowances) == normal_lines(expected, allowances)
       and ends_midline(output) == ends_midline(expected))
 
+  // The lines and the ending determine the normal form, and it determines them.
   lines_rejoin(output, allowances)
   lines_rejoin(expected, allowances)
   lines_of_normal_form(output, allowances)
   lines_of_normal_form(expected, allowances)
-  last_normal_line(output, allowances)
   last_normal_line(expected, allowances)
 }
 
@@ -43,7 +40,6 @@ pub proof fn same_lines_are_short(allowances: Allowances, output: [u8], expected
   }
 
   lines_rejoin(output, allowances)
-  lines_rejoin(expected, allowances)
   size_of_normal_form(output, allowances)
   size_of_normal_form(expected, allowances)
 }
@@ -78,8 +74,6 @@ proof fn run_adds_bytes(longer: [[u8]], shorter: [[u8]], start: Int) {
     run_adds_bytes(longer[..longer.size - 1], shorter[..shorter.size - 1], start)
   } else if longer.size > shorter.size + 1 {
     run_adds_bytes(longer[..longer.size - 1], shorter, start)
-  } else {
-    prove longer[..longer.size - 1] == shorter
   }
 }
 
@@ -110,7 +104,6 @@ proof fn finished_and_unfinished(text: [u8]) {
 
   if text.last() is some(last) {
     shorter = text[..text.size - 1]
-    prove text == shorter + [last]
     finished_and_unfinished(shorter)
     lines_after_byte(shorter, last)
   }
@@ -138,10 +131,7 @@ proof fn lines_of_normal_form(text: [u8], allowances: Allowances) {
     shorter = text[..text.size - 1]
     prove text == shorter + [last]
     lines_after_byte(shorter, last)
-    if shorter.last() is some(lead) {
-      prove shorter == text[..text.size - 2] + [lead]
-      lines_after_byte(text[..text.size - 2], lead)
-    }
+    if shorter.last() is some(lead) { lines_after_byte(text[..text.size - 2], lead) }
 
     if shorter.last() == 0xD9 and 0xA0 <= last <= 0xA9 {
       lines_of_normal_form(text[..text.size - 2], allowances)
