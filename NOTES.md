@@ -30,7 +30,8 @@ None.
   was cut off isn't blamed for lacking one.
 - Hints arrive once four lines, of which three differ, have fitted the expected text in just one place
   nearby, and no other reading as one run of up to 12 lines still fits. After a long run of slips or
-  among repeating lines that takes more lines, and otherwise they arrive at the end.
+  among repeating lines that takes more lines, and otherwise they arrive at the end. The search for the
+  place never stops, however long the run.
 - With several slips among repeating lines, a run of up to 12 lines is preferred to the first place
   that fitted if it explains more of the output, and no less of the expected text. So two menus of
   three to 12 lines that are each printed twice are two hints.

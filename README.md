@@ -72,32 +72,43 @@ int main(void) {
   repeating lines a hint may have to wait for the end.
 
 ## What's proved
-For any expected text and any output, in any chunks:
+These are claimed in checker.stet, of the calls that a runner makes, for any expected text and any
+output, in any chunks:
 - Output passes exactly when it's the same as the expected text, byte for byte, apart from
   Arabic-Indic digits if those are allowed.
+- A student who fails gets at least one hint, and one who passes gets none.
+- If the expected lines are distinct, leaving one out produces exactly one hint, which gives its
+  number. Lines that differ only in allowed digits aren't distinct.
+- Adding or leaving out one run of 1 to 12 lines produces exactly one hint, unless the added lines
+  get the output cut off. It says extra or missing, counts the whole run, and gives the number of the
+  first line where the texts differ. In this rule and the last, nothing else may be wrong, though the
+  last newline may differ if the slip ends the text.
+- In the report, the lines that a hint calls missing, extra, swapped or misspelled exist. A
+  misspelled line differs from the expected one that it's paired with, and two swapped lines are each
+  what was expected in the other's place.
+- A hint, once given, is never changed or withdrawn, and the report begins with those hints.
 - Output that exceeds the limit above is always cut off. Output that could still turn out to be
   correct never is.
-- The part that stores lines and hints is given at most one byte more than that limit, and nothing
-  is stored after the cut. So endless output can't make memory keep growing, even if the runner
-  ignores the signal.
-- A hint, once given, is never changed or withdrawn, and the report begins with those hints.
+- Once a push has signaled a cut, every later one gives the same signal. The report has the last
+  push's signal, or `keep_going` if there was no push. Output that was cut off fails.
+- The parts that give the verdict and the hints get at most one byte more than that limit, and nothing
+  in the checker changes after the cut, or for an empty chunk. So endless output can't make memory
+  keep growing, even if the runner ignores the signal.
+- Every call ends, and no index, sum or division in the library can fail.
 
-And for any list of lines:
-- Adding or leaving out one run of 1 to 12 produces exactly one hint. It says extra or missing,
-  counts the whole run, and gives the number of the first line where the lists differ.
-- If the lines are distinct, leaving one out produces exactly one hint, which gives its number.
-
-The way from bytes to those lines, the text that a hint quotes, and the hint about a last newline are
-only tested.
+The proofs are of the Stet source, and stop at the C interface. They suppose that the caller keeps to
+checker.h, and that there's enough memory. Running out of it, or passing `checker_Hint_message` a hint
+with a field out of range, aborts the process, unless the call is inside `checker_TRY`.
 
 ## What's only tested
-- All other hints: their kinds, places and wording, that following them gives the expected text,
-  that chunk sizes don't change them, and that there's one at least exactly when the output fails.
-- How soon hints arrive.
-- Telling `repeating` from `too_long`, and the runner.
+- Which hints any other slips get, and that following them gives the expected text.
+- The text that a hint quotes, its column and its wording, and the hint about a last newline.
+- That chunk sizes don't change the hints or the place of the cut.
+- How soon hints arrive, and how long a call takes.
+- Telling `repeating` from `too_long`, and that wrong output within the limit is cut off only if it
+  repeats.
 - The amount of memory. On a ten-line exercise, five kinds of endless output took from 13 KB to
   3.3 MB. An exercise of 100,000 lines with every line wrong took 49 MB and 0.3 seconds.
-- That no output crashes the library. Some indexes and sums are checked at run time, and a failed
-  check or a lack of memory aborts the process, unless the call is inside `checker_TRY`.
+- The runner.
 
 test/hosts.sh builds the library and runs the tests that call it from C.
