@@ -88,6 +88,12 @@ test "a long run is found even if too little follows it to regain the place" {
   expect slips(rows(26, 28), rows(1, 27) + "raw28") == "extra(25) 1/1, misspelled(2) 28/3"
 }
 
+test "right lines between a long run and another slip aren't blamed" {
+  expect slips(rows(1, 40), rows(17, 30)) == "missing(16) 1/1, missing(10) 15/31"
+  expect slips(rows(1, 5), "w x y z " + rows(1, 2)) == "extra(4) 1/1, missing(3) 7/3"
+  expect slips(rows(1, 90), rows(17, 24) + "x " + rows(25, 90)) == "missing(16) 1/1, extra(1) 9/25"
+}
+
 fn place(held: Str, expected: Str) -> Size? { find_place(lines_of(held), lines_of(expected)) }
 
 test "the place is where four lines, of which three differ, fit just once nearby" {
