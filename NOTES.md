@@ -23,6 +23,10 @@ None.
 - Consecutive missing lines are one hint, and so are consecutive extra ones.
 - Two lines are swapped if they're at most four apart and those between them are right. A line that
   has only moved is missing in one place and extra in another.
+- Right lines between slips are recognized at any distance, by the lines that both texts have just
+  once in that stretch. Two of those in a run of matching lines are trusted, unless more are in another
+  order. One alone may be taken to match by chance, if it has extra lines on one side and missing ones
+  on the other.
 - A wrong line is misspelled if it resembles the expected one (60% of their first 160 bytes'
   characters, or all but their numbers), or if wrong lines stand in for expected ones one for one.
   Otherwise the one is extra and the other missing.

@@ -1,5 +1,6 @@
 // Names the slips in a stretch of output that differs from the expected lines.
 
+import ./anchors { Anchors }
 import ./hints { Hint, Slip }
 import ./lines { Line }
 
@@ -32,7 +33,8 @@ pub fn Gap.hints(self) -> List<Hint> {
 
   var hints = List<Hint>(), rest = @without_matching_tail()
   spec whole = rest
-  while rest.find_pair() is some((offset, pairing)) {
+  anchors = Anchors(rest)
+  while rest.find_pair(anchors) is some((offset, pairing)) {
     invariant rest.is_part_of(self) and every hint in hints { @bears_out(hint) }
     invariant if hints.is_empty() and rest.is_right() { @is_right() }
     invariant if whole.printed.is_empty() or whole.expected.is_empty() {
@@ -136,7 +138,7 @@ pub fn Gap.before(self, offset: Offset) -> Gap {
   Gap { printed: @printed[..offset.printed], expected: @expected[..offset.expected], start: @start }
 }
 
-fn Gap.after(self, offset: Offset) -> Gap {
+pub fn Gap.after(self, offset: Offset) -> Gap {
   proved require @contains(offset) and @can_be_numbered()
 
   Gap {
@@ -147,6 +149,16 @@ fn Gap.after(self, offset: Offset) -> Gap {
       expected: @start.expected + offset.expected,
     },
   }
+}
+
+// Takes a place that counts from the start of each text, and returns none if it's outside the gap.
+pub fn Gap.offset_of(self, place: Offset) -> Offset? {
+  claim if result is some(offset) { @contains(offset) }
+
+  printed = try Size.of(place.printed - @start.printed)
+  expected = try Size.of(place.expected - @start.expected)
+  if printed > @printed.size or expected > @expected.size { return none }
+  Offset { printed, expected }
 }
 
 pub fn Gap.matches_at(self, printed: Size, expected: Size) -> Bool {
@@ -175,7 +187,7 @@ pub fn Gap.after_matches(self, offset: Offset) -> Offset {
   Offset { printed, expected }
 }
 
-fn Gap.without_matching_tail(self) -> Gap {
+pub fn Gap.without_matching_tail(self) -> Gap {
   claim result.start == @start
   claim result.printed.size <= @printed.size and result.expected.size <= @expected.size
   claim result.printed.size - result.expected.size == @printed.size - @expected.size
@@ -192,8 +204,9 @@ fn Gap.without_matching_tail(self) -> Gap {
 }
 
 // Finds the first printed line that corresponds to an expected one. It heads for the nearest match,
-// or else for the gap's end, by skipping lines on whichever side has further to go.
-fn Gap.find_pair(self) -> (Offset, Pairing)? {
+// or else for the next firm anchor or the gap's end, by skipping lines on whichever side has
+// further to go.
+fn Gap.find_pair(self, anchors: Anchors) -> (Offset, Pairing)? {
   proved require @can_be_numbered()
 
   claim if result is some((offset, pairing)) {
@@ -214,9 +227,21 @@ fn Gap.find_pair(self) -> (Offset, Pairing)? {
   while at.printed < @printed.size and at.expected < @expected.size {
     rest = @after(at)
     if rest.matches_at(0, 0) { return (at, :same) }
+
+    // Don't step through a run that's all missing or all extra, since it may match by chance.
+    stretch = anchors.stretch(rest)
+    if stretch.printed.is_empty() != stretch.expected.is_empty() {
+      at.printed += stretch.printed.size
+      at.expected += stretch.expected.size
+      continue
+    }
+
     if rest.swap_distance() is some(distance) { return (at, :swapped(distance)) }
 
-    goal = rest.nearest_match() else rest.match_in_step_with_end() else rest.size()
+    goal = rest.nearest_match(stretch)
+      else stretch.twin_of_first_line(anchors)
+      else stretch.match_in_step_with_end()
+      else stretch.size()
     if rest.before(goal).begins_with_misspelling() { return (at, :misspelled) }
     if goal.printed >= goal.expected { at.printed += 1 }
     if goal.expected >= goal.printed { at.expected += 1 }
@@ -235,26 +260,50 @@ fn Gap.swap_distance(self) -> Size? {
   none
 }
 
-// Finds the match or the swap, within the lookahead, that leaves the fewest lines wrong. Lines that
-// match by chance, such as blank ones, are passed over if they'd put the rest far out of step.
-fn Gap.nearest_match(self) -> Offset? {
-  proved require @can_be_numbered()
+// Finds the match or the swap, within the lookahead, that leaves the fewest lines of the stretch
+// wrong. A swap may reach past the stretch, since the lines between its two can be anchors.
+fn Gap.nearest_match(self, stretch: Gap) -> Offset? {
+  proved require @can_be_numbered() and stretch.can_be_numbered() and @contains(stretch.size())
 
-  var best: Offset? = none, best_cost = lookahead + 1 + @imbalance()
-  for printed in 0..=lookahead {
-    for expected in 0..=lookahead {
-      if printed >= @printed.size or expected >= @expected.size { break }
+  var best: Offset? = none, best_cost = stretch.cost_of_chance_match()
+  for printed in 0..=min(lookahead, stretch.printed.size) {
+    for expected in 0..=min(lookahead, stretch.expected.size) {
       offset = Offset { printed, expected }
       rest = @after(offset)
       if not rest.matches_at(0, 0) and rest.swap_distance() is none { continue }
 
-      cost = max(printed, expected) + rest.imbalance()
+      cost = stretch.cost_through(offset)
       if cost < best_cost { (best, best_cost) = (offset, cost) }
     }
   }
 
   best
 }
+
+// Looks beyond the lookahead for the first line of either side, which may be right after all.
+fn Gap.twin_of_first_line(self, anchors: Anchors) -> Offset? {
+  proved require @can_be_numbered()
+
+  for line in [@printed.first(), @expected.first()] {
+    if line is some(first)
+        and anchors.find(first, self) is some(offset)
+        and @cost_through(offset) < @cost_of_chance_match() {
+      return offset
+    }
+  }
+
+  none
+}
+
+// How many lines are wrong, at the least, if the first match is at this offset.
+fn Gap.cost_through(self, offset: Offset) -> Int {
+  proved require @contains(offset) and @can_be_numbered()
+
+  max(offset.printed, offset.expected) + @after(offset).imbalance()
+}
+
+// Lines that match by chance, such as blank ones, are known by putting the rest far out of step.
+fn Gap.cost_of_chance_match(self) -> Int { lookahead + 1 + @imbalance() }
 
 // Supposes that the whole imbalance is one long run of missing or extra lines, and looks for a
 // match just after it.

@@ -63,6 +63,27 @@ test "a line that matches by chance doesn't pull the rest out of step" {
   expect slips("a b c d e", "e v w x y").count("misspelled") == 5
 }
 
+test "a swap after a long run is still a swap" {
+  expect slips("r1 r2 r3 r4 r5 r6 r7 r8 r9 r10 r11", "r8 r7 r9 r10")
+    == "missing(6) 1/1, swapped(1) 1/7, missing(1) 5/11"
+}
+
+test "repeating lines between right ones don't draw the search away from them" {
+  expect slips("a - b - c - d - e - f - g -", "- d - e - f") == "missing(5) 1/1, missing(3) 7/12"
+  expect slips("- a - b - c - d - e - f -", "- d - e") == "missing(6) 2/2, missing(3) 5/11"
+}
+
+test "two lines from much further on don't outweigh more that are in order" {
+  expect slips("a b c d e f g h i j k l", "k l a b - d e - g h - -")
+    == "extra(2) 1/1, misspelled(1) 5/3, misspelled(1) 8/6, extra(2) 11/9, missing(4) 13/9"
+}
+
+test "one line that would put the rest far out of step is taken to match by chance" {
+  expect slips("a b c", "c x y") == "missing(2) 1/1, extra(2) 2/4"
+  expect slips("a b c d", "d x y z").count("misspelled") == 4
+  expect slips("a b c d e", "d e x y z") == "missing(3) 1/1, extra(3) 3/6"
+}
+
 test "a hint holds the lines that it's about" {
   gap = Gap {
     printed: lines_of("x y"),

@@ -1,6 +1,6 @@
 // Tries the rule that right lines aren't blamed, through the calls that a runner makes.
 
-import /checker { Checker, usual_spare_bytes }
+import /checker { Checker }
 import /helpers { exact, summary }
 
 type RunSize = Int where 1 <= it <= 30
@@ -55,7 +55,7 @@ fn Attempt.make(edit self, mistake: Mistake) {
 }
 
 fn Attempt.check(self) {
-  var checker = Checker.new(@expected.join(""), exact, usual_spare_bytes)
+  var checker = Checker.new(@expected.join(""), exact, spare_bytes: u32.max_value())
   expect checker.push(@output.join("")) == :keep_going
   expect summary(checker.finish().hints) == @hints.join(", ")
 }

@@ -54,6 +54,8 @@ static int one_missing(char *piece, long n) { return n == LARGE / 2 ? 0 : table(
 static int half_missing(char *piece, long n) { return n < LARGE / 2 ? 0 : table(piece, n); }
 static int two_long_gaps(char *piece, long n) { return n % (LARGE / 2) < LARGE / 5 ? 0 : table(piece, n); }
 static int every_tenth_missing(char *piece, long n) { return n % 10 ? table(piece, n) : 0; }
+static int only_every_tenth(char *piece, long n) { return n % 10 ? 0 : table(piece, n); }
+static int two_in_ten(char *piece, long n) { return n % 10 < 2 ? table(piece, n) : 0; }
 static int all_wrong(char *piece, long n) { return sprintf(piece, "7 x %ld = %ld\n", n, 7 * n + 1); }
 static int backward(char *piece, long n) { return table(piece, LARGE - 1 - n); }
 
@@ -142,6 +144,10 @@ int main(void) {
   expect(test_large("two long gaps", table, two_long_gaps, false) == 2, "two long gaps", "two hints");
   expect(test_large("every tenth missing", table, every_tenth_missing, false) == LARGE / 10,
          "every tenth", "a hint for each");
+  expect(test_large("only every tenth", table, only_every_tenth, false) == LARGE / 10,
+         "only every tenth", "a hint for each gap");
+  expect(test_large("two in ten", table, two_in_ten, false) == LARGE / 10, "two in ten",
+         "a hint for each gap");
   expect(test_large("all wrong", table, all_wrong, false) == LARGE, "all wrong", "a hint for each");
   expect(test_large("menus twice", menus, menus_twice, false) == LARGE / 5, "menus twice",
          "a hint for each");

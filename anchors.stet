@@ -1,0 +1,111 @@
+// Finds the right lines in a gap, however far they are from where the lookahead would seek them.
+// They only guide the search for pairs, so a hint is borne out whatever is found here.
+
+import ./gaps { Gap, Offset }
+import ./lines { Line }
+
+// The places here count from the start of each text, so they hold for any part of the gap.
+pub type Anchors {
+  // The place of each line that the gap has just once on each side, in the order that it was
+  // printed.
+  twins: Map<List<u8>, Offset>,
+  // The places of lines that are surely right, in order. One twin may match by chance, but not two.
+  firm: List<Offset>,
+}
+
+pub fn Anchors.new(gap: Gap) -> Anchors {
+  proved require gap.can_be_numbered()
+
+  var twins = Map<List<u8>, Offset>()
+  expected = sole_positions(gap.expected)
+  for key, position in sole_positions(gap.printed) {
+    if position is some(ours) and expected.get(key) is some(some(theirs)) {
+      twins[key] = Offset {
+        printed: gap.start.printed + ours,
+        expected: gap.start.expected + theirs,
+      }
+    }
+  }
+
+  Anchors { firm: firm_places(gap, longest_chain(twins.values())), twins }
+}
+
+// Returns the part of the gap that comes before its first firm anchor, or all of it if it has none.
+pub fn Anchors.stretch(self, gap: Gap) -> Gap {
+  passed = @firm.partition_point(
+    place => place.printed < gap.start.printed or place.expected < gap.start.expected
+  )
+  place = @firm.get(passed) else return gap
+  gap.before(gap.offset_of(place) else return gap)
+}
+
+// Returns where the gap has this line on both sides, if it's one of the twins.
+pub fn Anchors.find(self, line: Line, gap: Gap) -> Offset? {
+  gap.offset_of(try @twins.get(line.key))
+}
+
+// Maps each line to its position, or to none if it has several.
+fn sole_positions(lines: [Line]) -> Map<[u8], Size?> {
+  claim every _, position in result {
+    if position is some(at) { at < lines.size }
+  }
+
+  var positions = Map<[u8], Size?>()
+  for at, line in lines {
+    positions[line.key] = if positions.has(line.key) { none } else { at }
+  }
+
+  positions
+}
+
+// Returns as many of the places as can be kept if their expected lines are to be in order too.
+fn longest_chain(places: [Offset]) -> List<Offset> {
+  // For each length, the earliest expected line that a chain of that length can end on.
+  var ends = List<Size>()
+
+  // For each place, how many can come before it in a chain.
+  var depths = List<Size>()
+  for place in places {
+    depth = ends.partition_point(end => end < place.expected)
+    if depth < ends.size { ends[depth] = place.expected } else { ends.push(place.expected) }
+    depths.push(depth)
+  }
+
+  // Each place follows on from the last one before it that's a step less deep.
+  var chain = List<Offset>()
+  for at, place in reverse places {
+    if depths[at] + chain.size + 1 == ends.size { chain.push(place) }
+  }
+
+  chain.reverse()
+  chain
+}
+
+// Returns the places in each run of matching lines that has two or more of the chain's twins, up to
+// the last of those.
+fn firm_places(gap: Gap, chain: [Offset]) -> List<Offset> {
+  proved require gap.can_be_numbered()
+
+  // `rest` begins at the last twin, and `lead` counts its run's earlier lines that aren't yet
+  // listed.
+  var firm = List<Offset>(), rest = gap, lead = 0
+  for at, twin in chain {
+    invariant rest.can_be_numbered() and 0 <= lead <= min(rest.start.printed, rest.start.expected)
+
+    offset = rest.offset_of(twin) else break
+    slips = rest.before(offset).without_matching_tail()
+    if at > 0 and slips.printed.is_empty() and slips.expected.is_empty() {
+      for back in reverse 0..=lead + offset.printed {
+        firm.push(Offset { printed: twin.printed - back, expected: twin.expected - back })
+      }
+
+      lead = 0
+    } else {
+      lead = offset.printed - slips.printed.size
+    }
+
+    rest = rest.after(offset)
+  }
+
+  firm
+}
