@@ -149,3 +149,9 @@ test "two missing answers and the menu between them are one run" {
   expect messages("MENU MENU Removed MENU Empty MENU Bye", expected)
     == [`Line 5: 6 missing lines, starting with "Added" (line 5 of the expected text)`]
 }
+
+test "one wrong answer among menus is one hint, even if it's the next answer" {
+  menu = "1. Add\n2. List\n3. Quit\n"
+  rest = "{menu}Empty\n{menu}Added\n{menu}Bye\n"
+  expect slips("{menu}Added\n{rest}", "{menu}Empty\n{rest}") == "misspelled(1) 4/4"
+}
