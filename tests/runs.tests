@@ -1,5 +1,5 @@
-// Tries the rule that one run of up to 12 added or missing lines is one hint, on texts whose lines
-// repeat, through the calls that a runner makes.
+// Tries the rules that one run of up to 12 added or missing lines is one hint, and so is one wrong
+// line or one swap, on texts whose lines repeat, through the calls that a runner makes.
 
 import /checker { Checker, usual_spare_bytes }
 import /helpers { any_digits, summary }
@@ -79,4 +79,34 @@ test "each menu of three or more lines that's printed twice is a hint of its own
   }
 
   expect slips(expected, output) == hints.join(", ")
+}
+
+// Tries each other line of the text in this line's place, and each swap with a line near enough.
+fn expect_one_hint_in_place(text: Str, at: Size) {
+  place = "{at + 1}/{at + 1}"
+  for other in Set.of(text.char_list()) {
+    output = "{text[..at]}{other}{text[at + 1..]}"
+    if output != text { expect slips(text, output) == "misspelled(1) {place}" }
+  }
+
+  for distance in 1..min(5, text.size - at) {
+    var lines = text.char_list()
+    lines.swap(at, at + distance)
+    output = lines.map(line => "{line}").join("")
+    if output != text { expect slips(text, output) == "swapped({distance}) {place}" }
+  }
+}
+
+test "one wrong line or one swap among any menus and answers is one hint" (
+  parts: [Piece; 10],
+  start: u8,
+) {
+  text = joined(parts)
+  expect_one_hint_in_place(text, start % text.size)
+}
+
+test "one wrong line or one swap is one hint, whatever the menu's size and the answers" {
+  menu = "12345"[..each(1..=5)]
+  text = each("abab", "aabc", "abbb", "abacab").char_list().map(answer => "{menu}{answer}").join("")
+  for at in 0..text.size { expect_one_hint_in_place(text, at) }
 }
