@@ -33,12 +33,12 @@ None.
 - A wrong last newline is a slip of its own, unless the last line is missing or extra. A line that
   was cut off isn't blamed for lacking one.
 - Hints arrive once four lines, of which three differ, have fitted the expected text in just one place
-  nearby, and no other reading as one run of up to 12 lines still fits. After a long run of slips or
-  among repeating lines that takes more lines, and otherwise they arrive at the end. The search for the
-  place never stops, however long the run.
-- With several slips among repeating lines, a run of up to 12 lines is preferred to the first place
-  that fitted if it explains more of the output, and no less of the expected text. So two menus of
-  three to 12 lines that are each printed twice are two hints.
+  nearby, and no other reading as one wrong line, one swap or one run of up to 12 lines still fits.
+  After a long run of slips or among repeating lines that takes more lines, and otherwise they arrive
+  at the end. The search for the place never stops, however long the run.
+- With several slips among repeating lines, such a reading is preferred to the first place that
+  fitted if it explains more of the output, and no less of the expected text. So two menus of three to
+  12 lines that are each printed twice are two hints.
 - Repetition is looked for only past twice the expected text's size, in blocks of 2,048 bytes. A
   block repeats if it's a cycle of at most 512 bytes.
 - Output that was cut off fails, and gets hints for what came before the cut.

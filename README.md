@@ -64,6 +64,7 @@ int main(void) {
 - If the only slip is one run of 1 to 12 added or missing lines, there's exactly one hint, however
   much the expected lines repeat. It counts the whole run, and starts at the first line where the
   texts differ. Output that was cut off is exempt.
+- If the only slip is one wrong line or one swap, there's likewise exactly one hint.
 - Among distinct lines, slips with two or more right lines between them get their own hints. One right
   line is enough if lines were only left out, or only added, but otherwise that line may be blamed.
 - With several slips or a longer run, hints among repeating lines are a best guess, and may blame

@@ -128,7 +128,7 @@ pub spec fn is_run(hint: Hint, surplus: Int, printed: Int, expected: Int) -> Boo
   }
 }
 
-fn diagonal(lines: Size) -> Offset { Offset { printed: lines, expected: lines } }
+pub fn diagonal(lines: Size) -> Offset { Offset { printed: lines, expected: lines } }
 
 pub fn Gap.size(self) -> Offset { Offset { printed: @printed.size, expected: @expected.size } }
 
@@ -251,7 +251,9 @@ fn Gap.find_pair(self, anchors: Anchors) -> (Offset, Pairing)? {
 }
 
 // Finds the line that the first has changed places with, if the lines between them are right.
-fn Gap.swap_distance(self) -> Size? {
+pub fn Gap.swap_distance(self) -> Size? {
+  claim if result is some(distance) { @matches_at(0, distance) and @matches_at(distance, 0) }
+
   for distance in 1..=lookahead {
     if @matches_at(0, distance) and @matches_at(distance, 0) { return distance }
     if not @matches_at(distance, distance) { break }

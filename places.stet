@@ -1,7 +1,7 @@
 // Weighs the places that the output may have got to after a slip. A menu fits the expected text
 // wherever it's shown, so the first place that fits is only a guess until later lines bear it out.
 
-import ./gaps { Gap, Offset }
+import ./gaps { Gap, Offset, diagonal }
 
 // A run of up to this many extra or missing lines is never mistaken for something else.
 const longest_run = 12
@@ -11,6 +11,8 @@ pub type Places {
   guess: Offset,
   // Where the output would be if the slip were one run, for each such run, shortest first.
   rivals: List<Offset>,
+  // Where it would be if the slip were one wrong line or one swap, which leave the texts in step.
+  in_step: Offset = diagonal(1),
 }
   claim @rivals.size == 2 * longest_run
   claim every at, rival in @rivals { rival.printed - rival.expected == surplus_of(at) }
@@ -28,13 +30,16 @@ pub spec fn is_short_run(surplus: Int) -> Bool {
   surplus != 0 and -longest_run <= surplus <= longest_run
 }
 
-// Whether the guess is inside the gap, and each rival is too, unless it's still at the end of its
-// run.
+// Whether each place is inside the gap, unless it's a rival that's still at the end of its run.
 spec fn Places.is_within(self, printed: Int, expected: Int) -> Bool {
-  1 <= @guess.printed <= printed and 1 <= @guess.expected <= expected and every rival in @rivals {
-    (rival.expected == 0 or rival.printed <= printed)
-      and (rival.printed == 0 or rival.expected <= expected)
-  }
+  1 <= @guess.printed <= printed
+    and 1 <= @guess.expected <= expected
+    and @in_step.printed <= printed
+    and @in_step.expected <= expected
+    and every rival in @rivals {
+      (rival.expected == 0 or rival.printed <= printed)
+        and (rival.printed == 0 or rival.expected <= expected)
+    }
 }
 
 // Whether each rival has gone as far through the gap as its lines match.
@@ -63,9 +68,19 @@ pub fn Places.follow(edit self, gap: Gap) {
 
   @guess = gap.after_matches(@guess)
   for edit rival in @rivals { rival = gap.after_matches(rival) }
+  @in_step = follow_in_step(@in_step, gap)
 }
 
-// Returns the likeliest place. To beat the guess, a rival has to reach the end of both texts, or
+// Moves on while the lines match, and past the second line of a swap that begins the gap.
+fn follow_in_step(from: Offset, gap: Gap) -> Offset {
+  claim if gap.contains(from) { gap.contains(result) }
+
+  place = gap.after_matches(from)
+  if gap.swap_distance() != place.printed { return place }
+  gap.after_matches(diagonal(place.printed + 1))
+}
+
+// Returns the likeliest place. To beat the guess, another has to reach the end of both texts, or
 // else explain more of the output and no less of the expected text, which a block that has moved
 // doesn't.
 pub fn Places.best(self, gap: Gap) -> Offset {
@@ -80,14 +95,18 @@ pub fn Places.best(self, gap: Gap) -> Offset {
     @rivals[position_of(surplus)] == gap.size()
   }
 
-  if @rivals.has(gap.size()) { return gap.size() }
+  if @rivals.has(gap.size()) or @in_step == gap.size() { return gap.size() }
 
   var best = @guess
   for rival in @rivals {
-    if rival.printed > best.printed and rival.expected >= @guess.expected { best = rival }
+    if @beats(rival, best) { best = rival }
   }
 
-  best
+  if @beats(@in_step, best) { @in_step } else { best }
+}
+
+fn Places.beats(self, place: Offset, best: Offset) -> Bool {
+  place.printed > best.printed and place.expected >= @guess.expected
 }
 
 // Returns the best place, unless another fits all the output so far, and so may yet prove right.
@@ -113,7 +132,8 @@ pub fn Places.winner(self, gap: Gap) -> Offset? {
   }
 
   best = @best(gap)
-  if is_open(@guess, best, gap) or @rivals.any(rival => is_open(rival, best, gap)) { return none }
+  if is_open(@guess, best, gap) or is_open(@in_step, best, gap) { return none }
+  if @rivals.any(rival => is_open(rival, best, gap)) { return none }
   best
 }
 
