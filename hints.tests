@@ -21,6 +21,14 @@ test "Arabic is shown as it is, and what can't be seen is spelled out" {
   expect quote([0xD9, 'a', 0], 1) == `"\xd9a\u{0000}"`
 }
 
+test "a difference that can't be seen is spelled out, but Arabic's signs and vowels aren't" {
+  expect message(:misspelled(4), "Hel\u{AD}lo", "Hello")
+    == `Line 3, column 4: misspelled, "Hel\u{00ad}lo" should be "Hello"`
+  expect quote("\u{2060}\u{34F}\u{FE0F}\u{E0041}", 1) == `"\u{2060}\u{034f}\u{fe0f}\u{e0041}"`
+  expect quote("5\u{202F}kg\u{2009}\u{3000} ", 1) == `"5\u{202f}kg\u{2009}\u{3000} "`
+  expect quote("\u{6DD}مَرْحَبًا", 1) == "\"\u{6DD}مَرْحَبًا\""
+}
+
 test "a long line is cut down to the part that's wrong" {
   expect quote("x".repeat(60), 60) == "\"{"x".repeat(60)}\""
   expect quote("x".repeat(61), 1) == "\"{"x".repeat(60)}\"..."
