@@ -42,5 +42,5 @@ None.
 - Repetition is looked for only past twice the expected text's size, in blocks of 2,048 bytes. A
   block repeats if it's a cycle of at most 512 bytes.
 - Output that was cut off fails, and gets hints for what came before the cut.
-- A message quotes at most 60 characters of a line, and spells out control characters, direction
-  marks and invalid bytes.
+- A message quotes at most 60 characters of a line, and spells out invalid bytes, control
+  characters, characters that Unicode says are invisible, and every space but the ordinary one.

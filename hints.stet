@@ -1,5 +1,6 @@
 // What the checker tells a student about one slip.
 
+import unicode
 import ./lines { Symbol, symbols }
 
 pub type Slip =
@@ -93,5 +94,7 @@ fn escape(symbol: Symbol) -> Text {
 
 // A student can't mend a difference that they can't see. Arabic keyboards type several of these.
 fn is_hidden(character: Char) -> Bool {
-  character.is_unsafe_to_print() or character is '\u{A0}' | '\u{200B}'..='\u{200F}' | '\u{FEFF}'
+  character.is_unsafe_to_print()
+    or unicode.is_default_ignorable(character)
+    or (character.is_space() and character != ' ')
 }
