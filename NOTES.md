@@ -1,7 +1,18 @@
 # Notes
 
 ## Open questions
-None.
+1. Should a hint say when it's only a guess? Right lines can be blamed where lines repeat and there
+   are several slips or a run of over 12, and so can one right line between missing and extra ones.
+   Four weeks of day names with 13 days left out get "1 extra, 14 missing". Today all hints read alike.
+2. Should lines after a cut be called missing? A program that prints "here" 500 times and then its
+   three right lines is stopped, and told that those are missing. The alternative is no hint about them.
+3. Should a wrong line be paired with the likest of the missing lines beside it? Only the first two are
+   weighed, so with rows 1 and 2 missing, "7 x 3 = 22" is told that it should be "7 x 1 = 7". Weighing
+   them all is slower, and among bare numbers no surer.
+4. Should a teacher be able to allow "أ" typed as an alef and a separate hamza? Today it fails, and the
+   message quotes two lines that look the same, though its column is right.
+5. Should the sample runner have a time limit, or fail a program that crashes? Today it waits for a
+   silent program, and passes one that crashes after printing the right text.
 
 ## Rules that must always hold
 1. Correct output always passes, however it's cut into chunks.

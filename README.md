@@ -104,7 +104,8 @@ checker.h, and that there's enough memory. Running out of it, or passing `checke
 with a field out of range, aborts the process, unless the call is inside `checker_TRY`.
 
 ## What's only tested
-- Which hints any other slips get, and that following them gives the expected text.
+- Which hints any other slips get, such as one wrong line, one swap or several slips. That includes
+  whether they spare the right lines, and that following them gives the expected text.
 - The text that a hint quotes, its column and its wording, and the hint about a last newline.
 - That chunk sizes don't change the hints or the place of the cut.
 - How soon hints arrive, and how long a call takes.
