@@ -29,7 +29,6 @@ pub proof fn correct_by_lines(allowances: Allowances, output: [u8], expected: [u
   lines_rejoin(expected, allowances)
   lines_of_normal_form(output, allowances)
   lines_of_normal_form(expected, allowances)
-  last_normal_line(expected, allowances)
 }
 
 // Output that has the expected lines is too short to be cut off, unless it adds a last newline.
