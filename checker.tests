@@ -155,3 +155,32 @@ test "one wrong answer among menus is one hint, even if it's the next answer" {
   rest = "{menu}Empty\n{menu}Added\n{menu}Bye\n"
   expect slips("{menu}Added\n{rest}", "{menu}Empty\n{rest}") == "misspelled(1) 4/4"
 }
+
+// Returns these rows of the seven times table.
+fn rows(first: Int, last: Int) -> Text {
+  var text = ""
+  for number in first..=last { text.add("7 x {number} = {7 * number}\n") }
+  text
+}
+
+fn messages_of(report: Report) -> List<Text> { report.hints.map(hint => hint.message()) }
+
+test "lines that a program never got to print aren't missing" {
+  expected = "Sum: 5\nMean: 2\nDone\n"
+  report = check(expected, "here\n".repeat(500) + expected)
+  expect report.signal == :repeating and not report.passed
+  expect messages_of(report) == [`Line 1: 418 extra lines, starting with "here"`]
+}
+
+test "a line that was skipped before the cut is still missing" {
+  expect messages_of(check(rows(1, 10), rows(1, 1) + rows(3, 6) + "here\n".repeat(900))) == [
+    `Line 2: missing line "7 x 2 = 14" (line 2 of the expected text)`,
+    `Line 6: 443 extra lines, starting with "here"`,
+  ]
+}
+
+test "a right line that the cut interrupts isn't blamed" {
+  var checker = Checker.new(rows(1, 10), exact, 0)
+  expect checker.push("x".repeat(each(172, 175)) + "\n" + rows(1, 10)) == :too_long
+  expect summary(checker.finish().hints) == "extra(1) 1/1"
+}
