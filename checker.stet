@@ -7,7 +7,7 @@ must terminate
 
 import ./allowances { Allowances, correct_output_is_short }
 import ./gaps { is_missing_line, is_run }
-import ./hints { Hint, is_fair }
+import ./hints { Hint, is_fair, misses_the_rest }
 import ./judge { Judge }
 import ./lines { fewer_lines_are_short, normal_lines }
 import ./runaway { Signal, Watch }
@@ -118,6 +118,11 @@ export fn Checker.finish(take self) -> Report {
   // No student is sent to a line that isn't there, or told to respell one that's right.
   claim every hint in result.hints {
     is_fair(hint, normal_lines(@output[..@watch.admitted], @judge.allowances), texts.expected)
+  }
+
+  // A student whose output was cut off isn't told that the rest is missing.
+  claim if result.signal is not :keep_going {
+    every hint in result.hints { not misses_the_rest(hint, texts.expected.size) }
   }
 
   // One missing line among distinct lines is one hint, which points at that line.

@@ -48,6 +48,11 @@ pub spec fn is_fair(hint: Hint, printed: [[u8]], expected: [[u8]]) -> Bool {
   }
 }
 
+// Whether the hint calls lines missing right up to the end of an expected text that has this many.
+pub spec fn misses_the_rest(hint: Hint, expected_lines: Int) -> Bool {
+  hint.slip is :missing(count) and hint.expected_line + count > expected_lines
+}
+
 // Words the hint in English, as one line that's safe to send to a terminal.
 export fn Hint.message(self) -> Text {
   column = if @slip is :misspelled(wrong) { wrong } else { 1 }

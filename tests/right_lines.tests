@@ -92,3 +92,46 @@ test "if lines are only left out, or only added, even one right line between the
   attempt.make(if are_added { :add(last) } else { :leave_out(last) })
   attempt.check()
 }
+
+type Ending = midline(RunSize) | endless_loop
+
+// Ends the output with a cut, and leaves some rows that the program never gets to.
+fn Attempt.check_cut_off(edit self, ending: Ending, unreached: Int) {
+  var last = ""
+  match ending {
+    :midline(bytes) => {
+      row = @expect_row()
+      last = row.first_bytes(bytes)
+    }
+    :endless_loop => {
+      @expect_hint("extra(300)")
+      last = "here\n".repeat(300)
+    }
+  }
+
+  for _ in 0..unreached { _ = @expect_row() }
+
+  // The first line is made long enough for the cut to come at the last byte.
+  expected = @expected.join("")
+  output = "x".repeat(2 * expected.size) + @output.join("") + last
+  var checker = Checker.new(expected, exact, u32(output.size - 2 * expected.size - 1))
+  expect checker.push(output) != :keep_going
+  expect summary(checker.finish().hints) == @hints.join(", ")
+}
+
+test "among distinct lines, a cut adds no hint and changes none" (
+  slips: List<(RightLines, Mistake)>,
+  last_right_lines: RightLines,
+  ending: Ending,
+  unreached: RunSize,
+) {
+  var attempt = Attempt {}
+  attempt.make(:add(1))
+  for (right_lines, mistake) in slips {
+    attempt.print_right(right_lines)
+    attempt.make(mistake)
+  }
+
+  attempt.print_right(last_right_lines)
+  attempt.check_cut_off(ending, unreached)
+}

@@ -87,13 +87,15 @@ fn with_mistakes(take lines: List<Text>, mistakes: [Mistake]) -> List<Text> {
 
 fn text_of(lines: [Text]) -> Text { lines.map(line => "{line}\n").join("") }
 
+fn bytes_of(lines: [Text]) -> List<List<u8>> { lines.map(line => copy line.bytes) }
+
 // Does what a student would, and follows each hint to the letter, from the last to the first.
-fn corrected(take output: List<Text>, expected: [Text], hints: [Hint]) -> List<Text> {
+fn corrected(take output: List<List<u8>>, expected: [List<u8>], hints: [Hint]) -> List<List<u8>> {
   for hint in reverse hints {
     at = hint.output_line - 1
     from = hint.expected_line - 1
-    if hint.slip is not :missing(_) { expect hint.printed == output[at].bytes }
-    if hint.slip is not :extra(_) { expect hint.expected == expected[from].bytes }
+    if hint.slip is not :missing(_) { expect hint.printed == output[at] }
+    if hint.slip is not :extra(_) { expect hint.expected == expected[from] }
     expect hint.printed != hint.expected or hint.slip is :missing(_) | :extra(_)
 
     match hint.slip {
@@ -119,7 +121,7 @@ test "following the hints gives the expected text, whatever the chunks" (
   expected = text.first_items(size).map(word => words[word])
   output = with_mistakes(expected, mistakes)
   report = run(text_of(expected), text_of(output), exact, chunk_size)
-  expect corrected(output, expected, report.hints) == expected
+  expect corrected(bytes_of(output), bytes_of(expected), report.hints) == bytes_of(expected)
   expect report.hints.is_empty() == report.passed and report.passed == (output == expected)
   expect report == run(text_of(expected), text_of(output), exact, 10_000)
 }
@@ -134,6 +136,55 @@ test "any bytes give the same report whatever the chunks" (
   report = run(expected, output, allowances, chunk_size, spare_bytes)
   expect report == run(expected, output, allowances, 10_000, spare_bytes)
   expect report.hints.is_empty() == report.passed
+}
+
+// Returns whether the hint calls this line of the output extra or misspelled.
+fn blames(hint: Hint, line: Int) -> Bool {
+  match hint.slip {
+    :extra(count) => hint.output_line <= line < hint.output_line + count
+    :misspelled(_) => hint.output_line == line
+    else => false
+  }
+}
+
+test "wherever output is cut off, its hints mend what was printed and ask for no more" (
+  text: [Word; 30],
+  size: Position,
+  mistakes: List<Mistake>,
+  padding: u8,
+  lines_before_loop: Position,
+  cycle: [Word; 2],
+  spare_bytes: u8,
+) {
+  expected = text.first_items(size).map(word => words[word])
+  whole = "x".repeat(padding)
+    + "\n"
+    + text_of(with_mistakes(expected, mistakes).first_items(lines_before_loop))
+    + text_of(cycle.map(word => words[word])).repeat(400)
+  report = run(text_of(expected), whole, exact, 7, spare_bytes)
+  expect report.signal == :too_long and not report.hints.is_empty()
+
+  output = whole.bytes[..2 * text_of(expected).size + spare_bytes + 1]
+  var printed = output.split('\n').map(line => copy line)
+  if output.ends_with("\n") { _ = printed.pop() }
+
+  lines = bytes_of(expected)
+  mended = corrected(printed, lines, report.hints).join("\n".bytes)
+  expect text_of(expected).bytes.starts_with(mended)
+
+  for hint in report.hints {
+    // Lines are only missing if a later one is right.
+    if hint.slip is :missing(_) {
+      later = List.filled_by(printed.size + 1 - hint.output_line, at => hint.output_line + at)
+      expect later.any(line => not report.hints.any(other => blames(other, line)))
+    }
+
+    if blames(hint, printed.size)
+        and not output.ends_with("\n")
+        and lines.get(hint.expected_line - 1) is some(next) {
+      expect not next.starts_with(printed[printed.size - 1])
+    }
+  }
 }
 
 fn table_rows(count: Int) -> List<Text> { List.filled_by(count, at => "7 x {at} = {7 * at}") }
