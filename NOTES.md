@@ -1,17 +1,12 @@
 # Notes
 
 ## Open questions
-1. Should a hint say when it's only a guess? Right lines can be blamed where lines repeat and there
-   are several slips or a run of over 12, and so can one right line between missing and extra ones.
-   Four weeks of day names with 13 days left out get "1 extra, 14 missing". Today all hints read alike.
-2. Should lines after a cut be called missing? A program that prints "here" 500 times and then its
-   three right lines is stopped, and told that those are missing. The alternative is no hint about them.
-3. Should a wrong line be paired with the likest of the missing lines beside it? Only the first two are
+1. Should a wrong line be paired with the likest of the missing lines beside it? Only the first two are
    weighed, so with rows 1 and 2 missing, "7 x 3 = 22" is told that it should be "7 x 1 = 7". Weighing
    them all is slower, and among bare numbers no surer.
-4. Should a teacher be able to allow "أ" typed as an alef and a separate hamza? Today it fails, and the
+2. Should a teacher be able to allow "أ" typed as an alef and a separate hamza? Today it fails, and the
    message quotes two lines that look the same, though its column is right.
-5. Should the sample runner have a time limit, or fail a program that crashes? Today it waits for a
+3. Should the sample runner have a time limit, or fail a program that crashes? Today it waits for a
    silent program, and passes one that crashes after printing the right text.
 
 ## Rules that must always hold
@@ -25,6 +20,7 @@
    repeat. It counts the whole run, and starts at the first line where the texts differ. Output that
    was cut off is exempt.
 8. A hint, once given, is never changed or withdrawn.
+9. A student whose output was cut off gets at least one hint, and isn't told that the rest is missing.
 
 ## Other rules
 - A line ends at LF. A CR is part of its line, and output needn't be valid UTF-8.
@@ -41,8 +37,8 @@
 - A wrong line is misspelled if it resembles the expected one (60% of their first 160 bytes'
   characters, or all but their numbers), or if wrong lines stand in for expected ones one for one.
   Otherwise the one is extra and the other missing.
-- A wrong last newline is a slip of its own, unless the last line is missing or extra. A line that
-  was cut off isn't blamed for lacking one.
+- A wrong last newline is a slip of its own, unless the last line is missing or extra, or a cut came
+  before it. A line that was cut off isn't blamed for lacking one.
 - Hints arrive once four lines, of which three differ, have fitted the expected text in just one place
   nearby, and no other reading as one wrong line, one swap or one run of up to 12 lines still fits.
   After a long run of slips or among repeating lines that takes more lines, and otherwise they arrive
@@ -52,6 +48,11 @@
   12 lines that are each printed twice are two hints.
 - Repetition is looked for only past twice the expected text's size, in blocks of 2,048 bytes. A
   block repeats if it's a cycle of at most 512 bytes.
-- Output that was cut off fails, and gets hints for what came before the cut.
+- Output that was cut off fails, and gets hints for what came before the cut. Lines are then only
+  missing if they were skipped before a later right line.
+- A line that the cut interrupts gets no hint if it could still have become the next expected line,
+  even from halfway through a character. Wrong lines just before it may be taken as extra, or as
+  standing in for expected ones one for one.
+- A hint never says that it's a guess.
 - A message quotes at most 60 characters of a line, and spells out invalid bytes, control
   characters, characters that Unicode says are invisible, and every space but the ordinary one.

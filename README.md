@@ -80,6 +80,7 @@ output, in any chunks:
 - Output passes exactly when it's the same as the expected text, byte for byte, apart from
   Arabic-Indic digits if those are allowed.
 - A student who fails gets at least one hint, and one who passes gets none.
+- If output was cut off, no hint calls lines missing right up to the end of the expected text.
 - If the expected lines are distinct, leaving one out produces exactly one hint, which gives its
   number. Lines that differ only in allowed digits aren't distinct.
 - Adding or leaving out one run of 1 to 12 lines produces exactly one hint, unless the added lines
@@ -106,6 +107,8 @@ with a field out of range, aborts the process, unless the call is inside `checke
 ## What's only tested
 - Which hints any other slips get, such as one wrong line, one swap or several slips. That includes
   whether they spare the right lines, and that following them gives the expected text.
+- That after a cut, lines are only missing before a later right one, and that an interrupted line is
+  spared if it could have become the next.
 - The text that a hint quotes, its column and its wording, and the hint about a last newline.
 - That chunk sizes don't change the hints or the place of the cut.
 - How soon hints arrive, and how long a call takes.

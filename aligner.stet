@@ -1,8 +1,10 @@
 // Follows the output through the expected lines. After a slip it holds lines back until it has
 // regained its place, and then has them explained.
 
+import ./allowances { Allowances }
+import ./cuts { hints_before_cut, hints_before_cut_midline }
 import ./gaps { Gap, Offset, is_run, lookahead, most_lines }
-import ./hints { Hint, Slip, is_fair }
+import ./hints { Hint, Slip, is_fair, misses_the_rest }
 import ./lines { Line, keys }
 import ./places { Places, is_short_run }
 
@@ -35,14 +37,20 @@ pub type Aligner {
   }
 
 // Whether both texts begin with this many lines that are the same.
-spec fn Aligner.agrees_on(self, lines: Int) -> Bool {
+pub spec fn Aligner.agrees_on(self, lines: Int) -> Bool {
   0 <= lines <= min(@printed.size, @expected.size)
     and every at in 0..lines { @printed[at] == @expected[at].key }
+}
+
+// Whether no hint so far calls the last expected line missing, since it may yet be printed.
+spec fn Aligner.spares_the_rest(self) -> Bool {
+  every hint in @hints { not misses_the_rest(hint, @expected.size) }
 }
 
 // What's true between pushes. It isn't a claim on the type, since `settle` reads lines again.
 pub spec fn Aligner.has_caught_up(self) -> Bool {
   @line_count() == @printed.size
+    and @spares_the_rest()
     and (if @agrees_on(@printed.size) { @hints.is_empty() and @held.is_empty() })
     and every first: Size {
       every surplus: Int {
@@ -91,6 +99,7 @@ fn Aligner.advance(edit self, take line: Line) {
 
   claim @line_count() == @printed.size and @printed == old @printed + [line.key]
   claim @expected == old @expected and (old @hints).is_prefix_of(@hints)
+  claim if (old self).spares_the_rest() { @spares_the_rest() }
   claim if (old self).is_expecting(line) {
     @held.is_empty()
       and @hints == old @hints
@@ -164,16 +173,73 @@ pub fn Aligner.finish(take self, newline_slip: Slip? = none) -> List<Hint> {
   @settle_the_rest()
 
   if newline_slip is some(slip) and not @hints.any(hint => unpairs_last_line(hint, @settled)) {
-    @hints.push(Hint {
-      slip,
-      output_line: @settled.printed,
-      expected_line: @settled.expected,
-      printed: [],
-      expected: [],
-    })
+    @hints.push(newline_hint(slip, @settled))
   }
 
   @hints
+}
+
+// Ends output that was cut off just after a newline, and returns all the hints.
+pub fn Aligner.finish_at_cut(take self, is_expected_unfinished: Bool) -> List<Hint> {
+  proved require @has_caught_up()
+
+  spec before = old self
+
+  claim before.hints.is_prefix_of(result)
+  claim every hint in result {
+    is_fair(hint, before.printed, keys(before.expected))
+      and not misses_the_rest(hint, before.expected.size)
+  }
+
+  claim if result.is_empty() {
+    before.agrees_on(before.printed.size)
+      and (before.printed.size < before.expected.size or not is_expected_unfinished)
+  }
+
+  @settle_places()
+  (last_hints, ends_in_step) = hints_before_cut(@gap())
+  @hints.append(last_hints)
+  if is_expected_unfinished and ends_in_step {
+    end = Offset { printed: @settled.printed + @held.size, expected: @expected.size }
+    @hints.push(newline_hint(:extra_newline, end))
+  }
+
+  @hints
+}
+
+// Ends output that was cut off partway through this line, and returns all the hints.
+pub fn Aligner.finish_at_cut_midline(
+  take self,
+  take line: Line,
+  allowances: Allowances,
+) -> List<Hint> {
+  proved require @has_caught_up() and @printed.size < most_lines
+
+  spec before = old self
+  spec key = (old line).key
+  spec at = before.printed.size
+
+  claim before.hints.is_prefix_of(result)
+  claim every hint in result {
+    is_fair(hint, before.printed + [key], keys(before.expected))
+      and not misses_the_rest(hint, before.expected.size)
+  }
+
+  claim if result.is_empty() {
+    before.agrees_on(at) and at < before.expected.size and key.size <= before.expected[at].key.size
+  }
+
+  @settle_places()
+
+  // The line can't help to regain the place, since it may match one that it wouldn't have become.
+  @printed = proof_only(@printed + [line.key])
+  @held.push(line)
+  @hints.append(hints_before_cut_midline(@gap(), allowances))
+  @hints
+}
+
+fn newline_hint(slip: Slip, end: Offset) -> Hint {
+  Hint { slip, output_line: end.printed, expected_line: end.expected, printed: [], expected: [] }
 }
 
 // Explains all the held lines, and all that were still expected.
@@ -189,6 +255,24 @@ fn Aligner.settle_the_rest(edit self) {
     @has_settled_run(before, before.held.size, surplus)
   }
 
+  @settle_places()
+  @settle(@gap().size())
+}
+
+// Explains the held lines as far as any of them have been recognized, since no more will come.
+fn Aligner.settle_places(edit self) {
+  spec before = old self
+  spec surplus = before.held.size - (before.expected.size - before.settled.expected)
+
+  claim @expected == before.expected and @printed == before.printed
+  claim before.hints.is_prefix_of(@hints)
+  claim @places is none and @line_count() == before.line_count()
+  claim if before.spares_the_rest() { @spares_the_rest() }
+  claim if before.held.is_empty() { identical(self, before) }
+  claim if is_short_run(surplus) and before.gap().fits_run(surplus) {
+    identical(self, before) or @has_settled_run(before, before.held.size, surplus)
+  }
+
   while @places is some(places) {
     decreases @held.size
     invariant if is_short_run(surplus) and before.gap().fits_run(surplus) {
@@ -197,8 +281,6 @@ fn Aligner.settle_the_rest(edit self) {
 
     @settle(places.best(@gap()))
   }
-
-  @settle(@gap().size())
 }
 
 fn unpairs_last_line(hint: Hint, end: Offset) -> Bool {
@@ -252,6 +334,10 @@ fn Aligner.settle(edit self, place: Offset) {
   }
 
   claim @line_count() == (old self).line_count() and @held.size <= old @held.size - place.printed
+  claim if (old self).spares_the_rest() and (old self).gap().follows_match(place) {
+    @spares_the_rest()
+  }
+
   claim if old @held.is_empty() and place.expected == 0 { @hints == old @hints }
   claim if place.printed == old @held.size and surplus != 0 and (old self).gap().fits_run(surplus) {
     @has_settled_run(old self, place.printed, surplus)

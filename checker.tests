@@ -87,7 +87,7 @@ test "allowed digits aren't slips, and a hint shows them as they were printed" {
 
 test "a loop that never ends is one run of extra lines" {
   report = check("Number?\nBye\n", "Number?\n".repeat(1000))
-  expect summary(report.hints) == "extra(258) 2/2, missing(1) 260/2"  // 2,072 bytes in all
+  expect summary(report.hints) == "extra(258) 2/2"  // 2,072 bytes in all
 }
 
 test "a line that was cut off isn't blamed for its newline" {
@@ -183,4 +183,55 @@ test "a right line that the cut interrupts isn't blamed" {
   var checker = Checker.new(rows(1, 10), exact, 0)
   expect checker.push("x".repeat(each(172, 175)) + "\n" + rows(1, 10)) == :too_long
   expect summary(checker.finish().hints) == "extra(1) 1/1"
+}
+
+// Puts a long extra line first, so that the cut comes at the output's last byte.
+fn slips_before_cut(expected: Str, output: [u8], allowances: Allowances = exact) -> Text {
+  var checker = Checker.new(expected, allowances, u32(output.size))
+  expect checker.push(concat(["x".repeat(2 * expected.size), "\n", output])) == :too_long
+  summary(checker.finish().hints)
+}
+
+test "an interrupted line is spared at any byte, even inside a letter or an allowed digit" {
+  line = "المجموع ٤٢".bytes
+  start = line[..each(1..=line.size)]
+  expected = each("المجموع 42", "المجموع ٤٢\n", "المجموع 42\nBye\n")
+  expect slips_before_cut(expected, start, any_digits) == "extra(1) 1/1"
+}
+
+test "an interrupted line is blamed if it couldn't have become the next one" {
+  expect slips_before_cut(rows(1, 10), rows(1, 4) + "7 x 5 = 4")
+    == "extra(1) 1/1, misspelled(9) 6/5"
+  expect slips_before_cut(rows(1, 10), rows(1, 4) + "7 x 9") == "extra(1) 1/1, extra(1) 6/5"
+  expect slips_before_cut(rows(1, 4), rows(1, 4) + "7") == "extra(1) 1/1, extra(1) 6/5"
+  expect slips_before_cut("a\n4\n", ['a', '\n', 0xD9]) == "extra(1) 1/1, misspelled(1) 3/2"
+  expect slips_before_cut("a\nb\n", ['a', '\n', 0xD9], any_digits)
+    == "extra(1) 1/1, misspelled(1) 3/2"
+}
+
+test "an interrupted line is spared just after another slip" {
+  start = rows(1, 4)
+  expect slips_before_cut(rows(1, 10), start + "7 x 5 = 36\n7 x 6")
+    == "extra(1) 1/1, misspelled(10) 6/5"
+  expect slips_before_cut(rows(1, 10), start + "oops\n7 x 5") == "extra(1) 1/1, extra(1) 6/5"
+  expect slips_before_cut(rows(1, 10), start + "oops\n7 x 6") == "extra(1) 1/1, misspelled(1) 6/5"
+  expect slips_before_cut(rows(1, 10), "7 x 0 = 0\n7 x 1 =") == "extra(2) 1/1"
+  expect slips_before_cut("a\nb\n10\nc\n1\n", "a\nb\n1") == "extra(1) 1/1"
+}
+
+test "one right line before a cut shows that those before it were skipped" {
+  expect slips_before_cut(rows(1, 10), rows(1, 4) + each(rows(9, 9), "7 x 9 = 63"))
+    == "extra(1) 1/1, missing(4) 6/5"
+  expect slips(rows(1, 10), rows(1, 1) + rows(6, 6) + "here\n".repeat(900))
+    == "missing(4) 2/2, extra(450) 3/7"
+}
+
+test "a loop that prints the last expected line hasn't skipped the rest" {
+  expect slips(rows(1, 10) + "Done\n", rows(1, 2) + each("Done\n", "Dune\n").repeat(900))
+    == "extra(452) 3/3"
+}
+
+test "after a cut, a last newline is only extra if the last line was reached" {
+  expect slips_before_cut("a\nb\nc", "a\nb\n") == "extra(1) 1/1"
+  expect slips_before_cut("a\nb\nc", "a\nb\nc\n") == "extra(1) 1/1, extra_newline 4/3"
 }

@@ -1,7 +1,7 @@
 // Names the slips in a stretch of output that differs from the expected lines.
 
 import ./anchors { Anchors }
-import ./hints { Hint, Slip }
+import ./hints { Hint, Slip, misses_the_rest }
 import ./lines { Line }
 
 // How many lines ahead the checker looks for its place.
@@ -31,14 +31,32 @@ pub fn Gap.hints(self) -> List<Hint> {
       and is_run(result[0], @printed.size - @expected.size, @start.printed, @start.expected)
   }
 
-  var hints = List<Hint>(), rest = @without_matching_tail()
-  spec whole = rest
-  anchors = Anchors(rest)
-  while rest.find_pair(anchors) is some((offset, pairing)) {
-    invariant rest.is_part_of(self) and every hint in hints { @bears_out(hint) }
-    invariant if hints.is_empty() and rest.is_right() { @is_right() }
-    invariant if whole.printed.is_empty() or whole.expected.is_empty() {
-      hints.is_empty() and identical(rest, whole)
+  claim if @follows_match(@size()) { @spares_the_rest(result) }
+
+  (hints, rest) = @without_matching_tail().pair_up(is_cut_off: false)
+  hints + rest.unpaired_hints()
+}
+
+// Returns the slips as far as the last line that has a partner, and the part of the gap after it.
+// If the output was cut off, the gap's two sides needn't end in the same place.
+pub fn Gap.pair_up(self, is_cut_off: Bool) -> (List<Hint>, Gap) {
+  proved require @can_be_numbered()
+
+  claim result.1.is_end_of(self) and every hint in result.0 { @bears_out(hint) }
+  claim @spares_the_rest(result.0)
+  claim if result.0.is_empty() { @is_right_until(result.1) }
+  claim if @printed.is_empty() or @expected.is_empty() {
+    result.0.is_empty() and identical(result.1, self)
+  }
+
+  var hints = List<Hint>(), rest = self
+  anchors = Anchors(self)
+  while rest.find_pair(anchors, is_cut_off) is some((offset, pairing)) {
+    invariant rest.is_end_of(self) and every hint in hints { @bears_out(hint) }
+    invariant @spares_the_rest(hints)
+    invariant if hints.is_empty() { @is_right_until(rest) }
+    invariant if @printed.is_empty() or @expected.is_empty() {
+      hints.is_empty() and identical(rest, self)
     }
 
     hints.append(rest.before(offset).unpaired_hints())
@@ -55,7 +73,7 @@ pub fn Gap.hints(self) -> List<Hint> {
     rest = rest.after(diagonal(1))
   }
 
-  hints + rest.unpaired_hints()
+  (hints, rest)
 }
 
 // Whether the number of each line, and of the one after the last, fits in a Size.
@@ -93,11 +111,18 @@ pub spec fn Gap.bears_out(self, hint: Hint) -> Bool {
   }
 }
 
-spec fn Gap.is_part_of(self, whole: Gap) -> Bool {
+// Whether none of the hints calls the gap's last expected line missing.
+pub spec fn Gap.spares_the_rest(self, hints: [Hint]) -> Bool {
+  every hint in hints { not misses_the_rest(hint, @start.expected + @expected.size) }
+}
+
+pub spec fn Gap.is_end_of(self, whole: Gap) -> Bool {
   ours = @start.printed - whole.start.printed
   theirs = @start.expected - whole.start.expected
-  0 <= ours <= whole.printed.size - @printed.size
-    and 0 <= theirs <= whole.expected.size - @expected.size
+  0 <= ours
+    and ours == whole.printed.size - @printed.size
+    and 0 <= theirs
+    and theirs == whole.expected.size - @expected.size
     and (every at, line in @printed { line.key == whole.printed[ours + at].key })
     and every at, line in @expected { line.key == whole.expected[theirs + at].key }
 }
@@ -105,6 +130,17 @@ spec fn Gap.is_part_of(self, whole: Gap) -> Bool {
 pub spec fn Gap.is_right(self) -> Bool {
   @printed.size == @expected.size
     and every at in 0..@printed.size { @printed[at].key == @expected[at].key }
+}
+
+// Whether both sides begin with this many lines that are the same.
+pub spec fn Gap.begins_right(self, lines: Int) -> Bool {
+  0 <= lines <= min(@printed.size, @expected.size)
+    and every at in 0..lines { @printed[at].key == @expected[at].key }
+}
+
+pub spec fn Gap.is_right_until(self, rest: Gap) -> Bool {
+  lines = @printed.size - rest.printed.size
+  lines == @expected.size - rest.expected.size and @begins_right(lines)
 }
 
 spec fn Gap.is_one_run(self) -> Bool {
@@ -172,10 +208,17 @@ pub fn Gap.matches_at(self, printed: Size, expected: Size) -> Bool {
     and @printed[printed].matches(@expected[expected])
 }
 
+// Returns whether the lines just before this offset match.
+pub fn Gap.follows_match(self, offset: Offset) -> Bool {
+  offset.printed > 0
+    and offset.expected > 0
+    and @matches_at(offset.printed - 1, offset.expected - 1)
+}
+
 // Moves on from an offset until the lines differ, or either side runs out.
 pub fn Gap.after_matches(self, offset: Offset) -> Offset {
   claim result.printed - result.expected == offset.printed - offset.expected
-  claim result == offset or @contains(result)
+  claim result == offset or @follows_match(result)
   claim not @matches_at(result.printed, result.expected)
 
   var printed = offset.printed, expected = offset.expected
@@ -193,6 +236,7 @@ pub fn Gap.without_matching_tail(self) -> Gap {
   claim result.printed.size - result.expected.size == @printed.size - @expected.size
   claim if @is_one_run() { result.printed.size == 0 or result.expected.size == 0 }
   claim if result.is_right() { @is_right() }
+  claim if @follows_match(@size()) { result.expected.size < @expected.size }
 
   var printed = @printed.size, expected = @expected.size
   while printed > 0 and expected > 0 and @matches_at(printed - 1, expected - 1) {
@@ -206,7 +250,7 @@ pub fn Gap.without_matching_tail(self) -> Gap {
 // Finds the first printed line that corresponds to an expected one. It heads for the nearest match,
 // or else for the next firm anchor or the gap's end, by skipping lines on whichever side has
 // further to go.
-fn Gap.find_pair(self, anchors: Anchors) -> (Offset, Pairing)? {
+fn Gap.find_pair(self, anchors: Anchors, is_cut_off: Bool) -> (Offset, Pairing)? {
   proved require @can_be_numbered()
 
   claim if result is some((offset, pairing)) {
@@ -240,8 +284,12 @@ fn Gap.find_pair(self, anchors: Anchors) -> (Offset, Pairing)? {
 
     goal = rest.nearest_match(stretch)
       else stretch.twin_of_first_line(anchors)
-      else stretch.match_in_step_with_end()
-      else stretch.size()
+      else if is_cut_off and stretch.size() == rest.size() {
+        stretch.goal_before_cut(anchors, is_first_line: at.printed == 0)
+      } else {
+        stretch.match_in_step_with_end() else stretch.size()
+      }
+
     if rest.before(goal).begins_with_misspelling() { return (at, :misspelled) }
     if goal.printed >= goal.expected { at.printed += 1 }
     if goal.expected >= goal.printed { at.expected += 1 }
@@ -320,6 +368,19 @@ fn Gap.match_in_step_with_end(self) -> Offset? {
   none
 }
 
+// A cut gives no end to be in step with. So a twin is trusted if only missing or only extra lines
+// lead to it, and otherwise no expected line is skipped.
+fn Gap.goal_before_cut(self, anchors: Anchors, is_first_line: Bool) -> Offset {
+  proved require @printed.size > 0 and @expected.size > 0
+
+  if is_first_line
+      and (anchors.find(@expected[0], self) else anchors.find(@printed[0], self)) is some(twin) {
+    return twin
+  }
+
+  Offset { printed: @printed.size, expected: 1 }
+}
+
 // How many lines have to be missing or extra, at the least.
 fn Gap.imbalance(self) -> Int { (@printed.size - @expected.size).abs() }
 
@@ -340,11 +401,14 @@ fn Gap.begins_with_misspelling(self) -> Bool {
 
 // Explains lines that bear no resemblance to the expected ones. They only count as attempts at
 // those if there's one for each.
-fn Gap.unpaired_hints(self) -> List<Hint> {
+pub fn Gap.unpaired_hints(self) -> List<Hint> {
   proved require @can_be_numbered()
 
   claim if result.is_empty() { @is_right() }
   claim every hint in result { @bears_out(hint) }
+  claim if @expected.is_empty() or @printed.size == @expected.size {
+    every hint in result { hint.slip is not :missing(_) }
+  }
 
   var hints = List<Hint>()
   if @printed.size == @expected.size {

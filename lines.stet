@@ -13,6 +13,18 @@ pub fn Line.new(take text: List<u8>, allowances: Allowances) -> Line {
 
 pub fn Line.matches(self, other: Line) -> Bool { @key == other.key }
 
+// Returns whether more bytes could make this line match the other. It may end halfway into a digit.
+pub fn Line.could_become(self, other: Line, allowances: Allowances) -> Bool {
+  claim if result { @key.size <= other.key.size }
+
+  if other.key.starts_with(@key) { return true }
+
+  last = @key.size - 1
+  allowances.may_begin_digit(@key[last])
+    and other.key.starts_with(@key[..last])
+    and other.key.get(last) is some('0'..='9')
+}
+
 // The lines of a text that have their newlines, though it isn't part of them.
 pub spec fn finished_lines(text: [u8]) -> [[u8]] {
   parts = text.parts('\n')

@@ -30,28 +30,22 @@ pub spec fn is_short_run(surplus: Int) -> Bool {
   surplus != 0 and -longest_run <= surplus <= longest_run
 }
 
-// Whether each place is inside the gap, unless it's a rival that's still at the end of its run.
-spec fn Places.is_within(self, printed: Int, expected: Int) -> Bool {
-  1 <= @guess.printed <= printed
-    and 1 <= @guess.expected <= expected
-    and @in_step.printed <= printed
-    and @in_step.expected <= expected
-    and every rival in @rivals {
-      (rival.expected == 0 or rival.printed <= printed)
-        and (rival.printed == 0 or rival.expected <= expected)
-    }
+// Whether each place is inside the gap, and the guess and the rivals come just after a right line,
+// apart from any rival that's still at the end of its run.
+spec fn Places.is_within(self, gap: Gap) -> Bool {
+  gap.follows_match(@guess) and gap.contains(@in_step) and every rival in @rivals {
+    rival.printed == 0 or rival.expected == 0 or gap.follows_match(rival)
+  }
 }
 
 // Whether each rival has gone as far through the gap as its lines match.
 pub spec fn Places.has_followed(self, gap: Gap) -> Bool {
-  @is_within(gap.printed.size, gap.expected.size)
-    and every rival in @rivals { not gap.matches_at(rival.printed, rival.expected) }
+  @is_within(gap) and every rival in @rivals { not gap.matches_at(rival.printed, rival.expected) }
 }
 
 pub fn Places.new(guess: Offset) -> Places {
-  claim if guess.printed > 0 and guess.expected > 0 {
-    result.is_within(guess.printed, guess.expected)
-  }
+  claim result.guess == guess and result.in_step == diagonal(1)
+  claim every rival in result.rivals { rival.printed == 0 or rival.expected == 0 }
 
   var rivals = List<Offset>()
   for count in 1..=longest_run {
@@ -64,7 +58,7 @@ pub fn Places.new(guess: Offset) -> Places {
 
 // Catches up with the lines that have been printed since the last call.
 pub fn Places.follow(edit self, gap: Gap) {
-  claim if (old self).is_within(gap.printed.size, gap.expected.size) { @has_followed(gap) }
+  claim if (old self).is_within(gap) { @has_followed(gap) }
 
   @guess = gap.after_matches(@guess)
   for edit rival in @rivals { rival = gap.after_matches(rival) }
@@ -86,7 +80,7 @@ fn follow_in_step(from: Offset, gap: Gap) -> Offset {
 pub fn Places.best(self, gap: Gap) -> Offset {
   spec surplus = gap.printed.size - gap.expected.size
 
-  claim if @has_followed(gap) { gap.contains(result) and result.printed > 0 }
+  claim if @has_followed(gap) { gap.follows_match(result) }
   claim if @has_followed(gap) and is_short_run(surplus) and gap.fits_run(surplus) {
     result == gap.size()
   }
@@ -95,14 +89,16 @@ pub fn Places.best(self, gap: Gap) -> Offset {
     @rivals[position_of(surplus)] == gap.size()
   }
 
-  if @rivals.has(gap.size()) or @in_step == gap.size() { return gap.size() }
+  // A swap doesn't show where we are until a right line has followed it.
+  in_step = if gap.follows_match(@in_step) { @in_step } else { @guess }
+  if @rivals.has(gap.size()) or in_step == gap.size() { return gap.size() }
 
   var best = @guess
   for rival in @rivals {
     if @beats(rival, best) { best = rival }
   }
 
-  if @beats(@in_step, best) { @in_step } else { best }
+  if @beats(in_step, best) { in_step } else { best }
 }
 
 fn Places.beats(self, place: Offset, best: Offset) -> Bool {
@@ -111,9 +107,7 @@ fn Places.beats(self, place: Offset, best: Offset) -> Bool {
 
 // Returns the best place, unless another fits all the output so far, and so may yet prove right.
 pub fn Places.winner(self, gap: Gap) -> Offset? {
-  claim if @has_followed(gap) and result is some(place) {
-    gap.contains(place) and place.printed > 0
-  }
+  claim if @has_followed(gap) and result is some(place) { gap.follows_match(place) }
 
   // No other place wins while the slip could be one run.
   claim every surplus: Int {

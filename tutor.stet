@@ -3,10 +3,11 @@
 import ./aligner { Aligner }
 import ./allowances { Allowances }
 import ./gaps { is_run, most_lines }
-import ./hints { Hint, Slip, is_fair }
+import ./hints { Hint, Slip, is_fair, misses_the_rest }
 import ./lines {
-  Line, correct_by_lines, ends_midline, finished_lines, keys, last_normal_line, lines_after_byte,
-  normal_forms, normal_lines, same_lines_are_short, split_lines, unfinished_line,
+  Line, correct_by_lines, ends_midline, finished_lines, first_lines_are_short, keys,
+  last_normal_line, lines_after_byte, normal_forms, normal_lines, same_lines_are_short, split_lines,
+  unfinished_line,
 }
 import ./runs { texts_of }
 
@@ -79,11 +80,15 @@ pub fn Tutor.finish(take self, was_cut_off: Bool) -> List<Hint> {
     result.is_empty() == @allowances.is_correct(@output, @expected)
   }
 
-  claim if @output.size > 2 * @expected.size { not result.is_empty() }
+  claim if was_cut_off and @output.size > 2 * @expected.size { not result.is_empty() }
+  claim if was_cut_off {
+    every hint in result { not misses_the_rest(hint, texts.expected.size) }
+  }
+
   claim every hint in result { is_fair(hint, texts.printed, texts.expected) }
   claim every start: Size {
     every first: Size {
-      if texts.differ_by_run(start) and texts.first_differ_at(first) {
+      if not was_cut_off and texts.differ_by_run(start) and texts.first_differ_at(first) {
         result.size == 1 and is_run(result[0], texts.surplus(), first, first)
       }
     }
@@ -93,21 +98,25 @@ pub fn Tutor.finish(take self, was_cut_off: Bool) -> List<Hint> {
     last_normal_line(@output, @allowances)
     correct_by_lines(@allowances, @output, @expected)
     same_lines_are_short(@allowances, @output, @expected)
+    first_lines_are_short(@allowances, @output, @expected)
   }
 
   is_unfinished = not @unfinished.is_empty()
   if is_unfinished {
-    @aligner.push(Line(replace(edit @unfinished, []), @allowances))
+    line = Line(replace(edit @unfinished, []), @allowances)
+    if was_cut_off { return @aligner.finish_at_cut_midline(line, @allowances) }
+    @aligner.push(line)
+  } else if was_cut_off {
+    return @aligner.finish_at_cut(@is_expected_unfinished)
   }
 
   prove @aligner.printed == texts.printed and keys(@aligner.expected) == texts.expected
 
-  @aligner.finish(newline_slip(@is_expected_unfinished, is_unfinished, was_cut_off))
+  @aligner.finish(newline_slip(@is_expected_unfinished, is_unfinished))
 }
 
-// A program that was cut off may have been about to print its newline.
-table newline_slip(is_expected_unfinished: Bool, is_unfinished: Bool, was_cut_off: Bool) -> Slip? {
-  false | true  | false => :missing_newline
-  true  | false | _     => :extra_newline
-  _     | _     | _     => none
+table newline_slip(is_expected_unfinished: Bool, is_unfinished: Bool) -> Slip? {
+  false | true  => :missing_newline
+  true  | false => :extra_newline
+  _     | _     => none
 }

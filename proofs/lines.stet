@@ -43,6 +43,37 @@ pub proof fn same_lines_are_short(allowances: Allowances, output: [u8], expected
   size_of_normal_form(expected, allowances)
 }
 
+// So is output that has some of the first expected lines, and then no more bytes than the next.
+pub proof fn first_lines_are_short(allowances: Allowances, output: [u8], expected: [u8]) {
+  spec printed = normal_forms(finished_lines(output), allowances)
+  spec wanted = normal_lines(expected, allowances)
+  spec last = allowances.normal_form(unfinished_line(output))
+
+  claim if printed.size < wanted.size
+      and (every at, line in printed { line == wanted[at] })
+      and last.size <= wanted[printed.size].size {
+    output.size <= 2 * expected.size
+  }
+
+  if printed.size < wanted.size and every at, line in printed { line == wanted[at] } {
+    prove printed == wanted[..printed.size]
+    later_lines_add_bytes(wanted, printed.size)
+    lines_of_normal_form(output, allowances)
+    finished_and_unfinished(allowances.normal_form(output))
+    lines_rejoin(expected, allowances)
+    size_of_normal_form(output, allowances)
+    size_of_normal_form(expected, allowances)
+  }
+}
+
+proof fn later_lines_add_bytes(lines: [[u8]], at: Int) {
+  require 0 <= at < lines.size
+  decreases lines.size
+  claim with_newlines(lines[..at]).size + lines[at].size < with_newlines(lines).size
+
+  if at < lines.size - 1 { later_lines_add_bytes(lines[..lines.size - 1], at) }
+}
+
 // Output that only leaves lines out is too short to be cut off.
 pub proof fn fewer_lines_are_short(
   allowances: Allowances,

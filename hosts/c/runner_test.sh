@@ -25,7 +25,6 @@ Not passed.
 END
 check 1 "$expected" yes again <<END
 Line 1: 344 extra lines, starting with "again"
-Line 345: 3 missing lines, starting with "1" (line 1 of the expected text)
 Stopped: the output keeps repeating.
 Not passed.
 END

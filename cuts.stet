@@ -1,0 +1,65 @@
+// Names the slips in the last gap of output that was cut off. The program might have gone on to
+// print the rest of the expected text, so that isn't missing.
+
+import ./allowances { Allowances }
+import ./gaps { Gap, Offset }
+import ./hints { Hint }
+import ./lines { Line }
+
+// Returns the slips, and whether the last printed line stands for the last expected one.
+pub fn hints_before_cut(gap: Gap) -> (List<Hint>, Bool) {
+  proved require gap.can_be_numbered()
+
+  claim gap.spares_the_rest(result.0) and every hint in result.0 { gap.bears_out(hint) }
+  claim if result.0.is_empty() {
+    gap.begins_right(gap.printed.size) and result.1 == (gap.printed.size == gap.expected.size)
+  }
+
+  (hints, rest) = gap.pair_up(is_cut_off: true)
+  ends_in_step = rest.printed.size == rest.expected.size
+  (hints + hints_for(rest, if ends_in_step { rest.expected.size } else { 0 }), ends_in_step)
+}
+
+// Returns the slips of a gap whose last printed line the cut interrupted.
+pub fn hints_before_cut_midline(gap: Gap, allowances: Allowances) -> List<Hint> {
+  proved require gap.can_be_numbered() and gap.printed.size > 0
+
+  spec at = gap.printed.size - 1
+
+  claim gap.spares_the_rest(result) and every hint in result { gap.bears_out(hint) }
+  claim if result.is_empty() {
+    gap.begins_right(at)
+      and at < gap.expected.size
+      and gap.printed[at].key.size <= gap.expected[at].key.size
+  }
+
+  last = gap.printed[gap.printed.size - 1]
+  finished = gap.before(Offset { printed: gap.printed.size - 1, expected: gap.expected.size })
+  (hints, rest) = finished.pair_up(is_cut_off: true)
+
+  // The lines just before it that have no partner are extra, or else stand in one for one.
+  for passed in [0, rest.printed.size] {
+    if rest.expected.get(passed) is some(next) and last.could_become(next, allowances) {
+      return hints + hints_for(rest, passed)
+    }
+  }
+
+  // It may yet be a better partner than a line before it, which is then extra.
+  var all = hints_before_cut(gap).0
+  if all is [.., _, hint]
+      and hint.slip is :misspelled(_)
+      and hint.output_line == gap.start.printed + gap.printed.size
+      and last.could_become(Line(hint.expected, allowances), allowances) {
+    _ = all.pop()
+  }
+
+  all
+}
+
+// Explains lines that have no partner, supposing that they took the place of this many expected
+// ones.
+fn hints_for(rest: Gap, passed: Size) -> List<Hint> {
+  proved require rest.can_be_numbered() and passed <= rest.expected.size
+
+  rest.before(Offset { printed: rest.printed.size, expected: passed }).unpaired_hints()
+}
