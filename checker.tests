@@ -235,3 +235,24 @@ test "after a cut, a last newline is only extra if the last line was reached" {
   expect slips_before_cut("a\nb\nc", "a\nb\n") == "extra(1) 1/1"
   expect slips_before_cut("a\nb\nc", "a\nb\nc\n") == "extra(1) 1/1, extra_newline 4/3"
 }
+
+test "a wrong line is paired with the likest of the missing lines beside it" {
+  expect messages_of(check(rows(1, 10), "7 x 3 = 22\n" + rows(4, 10))) == [
+    `Line 1: 2 missing lines, starting with "7 x 1 = 7" (line 1 of the expected text)`,
+    `Line 1, column 10: misspelled, "7 x 3 = 22" should be "7 x 3 = 21"`,
+  ]
+}
+
+test "an expected line is paired with the likest of the lines printed in its place" {
+  expect messages_of(check(rows(4, 10), rows(1, 3) + "7 x 4 = 27\n" + rows(5, 10))) == [
+    `Line 1: 3 extra lines, starting with "7 x 1 = 7"`,
+    `Line 4, column 10: misspelled, "7 x 4 = 27" should be "7 x 4 = 28"`,
+  ]
+}
+
+test "of lines that are equally like a wrong one, the earliest is its partner" {
+  expect messages_of(check("Item A\nItem B\nItem C\n", "Item X\n")) == [
+    `Line 1, column 6: misspelled, "Item X" should be "Item A"`,
+    `Line 2: 2 missing lines, starting with "Item B" (line 2 of the expected text)`,
+  ]
+}
