@@ -1,12 +1,30 @@
-// Tries the rule that right lines aren't blamed, through the calls that a runner makes.
+// Tries the rules that right lines aren't blamed, and that a wrong one is paired with the likest,
+// through the calls that a runner makes.
 
 import /checker { Checker }
 import /helpers { exact, summary }
+import /lines { Line }
 
 type RunSize = Int where 1 <= it <= 30
 type RightLines = Int where 2 <= it <= 20
 type Distance = Int where 1 <= it <= 4
-type Mistake = leave_out(RunSize) | add(RunSize) | misspell(RunSize) | swap(Distance)
+type Stem = Int where 0 <= it <= 7
+type Candidates = Int where 2 <= it <= 13
+
+// One line on one side and several on the other, of which none is right.
+type StandIn { is_lone_line_printed: Bool, lone: Stem, others: [Stem; 13], count: Candidates }
+
+type Mistake =
+  | leave_out(RunSize)
+  | add(RunSize)
+  | misspell(RunSize)
+  | swap(Distance)
+  | stand_in(StandIn)
+
+// Some of these resemble each other by their letters, and some only by all but their numbers.
+const stems: List<Text> = [
+  "row ", "raw ", "rows ", "row 9999999999", "n", "n8888888", "n=", "Total: ",
+]
 
 // An exercise with distinct lines, an attempt at it, and the hints that the attempt should get.
 type Attempt { expected: List<Text> = [], output: List<Text> = [], hints: List<Text> = [] }
@@ -51,7 +69,54 @@ fn Attempt.make(edit self, mistake: Mistake) {
       @print_right(distance + 1)
       @output.swap(first, first + distance)
     }
+    :stand_in(stretch) => @stand_in(stretch)
   }
+}
+
+// Returns the position of the likest line that resembles the lone one. A tie goes to the earliest.
+fn partner_of(lone: Line, others: [Line]) -> Int? {
+  for likeness in reverse 0..=100 {
+    for at, other in others {
+      if lone.resembles(other) and lone.likeness(other) == likeness { return at }
+    }
+  }
+
+  none
+}
+
+// Adds lines to one text, with a hint that they're extra or missing.
+fn Attempt.add_unpaired(edit self, lines: [Line], are_printed: Bool) {
+  if lines.is_empty() { return }
+  @expect_hint("{if are_printed { "extra" } else { "missing" }}({lines.size})")
+  for line in lines { @add_line(line, are_printed) }
+}
+
+fn Attempt.add_line(edit self, line: Line, is_printed: Bool) {
+  edit text = if is_printed { @output } else { @expected }
+  text.push("{line.text.utf8_lossy()}\n")
+}
+
+fn Attempt.stand_in(edit self, stretch: StandIn) {
+  // No other line has these numbers.
+  first = 20 * (@output.size + @expected.size)
+  lone = Line("{stems[stretch.lone]}0{first}".bytes, exact)
+  others = List.filled_by(
+    stretch.count,
+    at => Line("{stems[stretch.others[at]]}0{first + 1 + at}".bytes, exact),
+  )
+
+  are_others_printed = not stretch.is_lone_line_printed
+  at = partner_of(lone, others) else {
+    @add_unpaired(if are_others_printed { others } else { [lone] }, are_printed: true)
+    @add_unpaired(if are_others_printed { [lone] } else { others }, are_printed: false)
+    return
+  }
+
+  @add_unpaired(others[..at], are_others_printed)
+  @expect_hint("misspelled({lone.first_difference(others[at])})")
+  @add_line(lone, stretch.is_lone_line_printed)
+  @add_line(others[at], are_others_printed)
+  @add_unpaired(others[at + 1..], are_others_printed)
 }
 
 fn Attempt.check(self) {
