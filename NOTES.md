@@ -1,12 +1,9 @@
 # Notes
 
 ## Open questions
-1. Should a wrong line be paired with the likest of the missing lines beside it? Only the first two are
-   weighed, so with rows 1 and 2 missing, "7 x 3 = 22" is told that it should be "7 x 1 = 7". Weighing
-   them all is slower, and among bare numbers no surer.
-2. Should a teacher be able to allow "أ" typed as an alef and a separate hamza? Today it fails, and the
+1. Should a teacher be able to allow "أ" typed as an alef and a separate hamza? Today it fails, and the
    message quotes two lines that look the same, though its column is right.
-3. Should the sample runner have a time limit, or fail a program that crashes? Today it waits for a
+2. Should the sample runner have a time limit, or fail a program that crashes? Today it waits for a
    silent program, and passes one that crashes after printing the right text.
 
 ## Rules that must always hold
@@ -37,6 +34,8 @@
 - A wrong line is misspelled if it resembles the expected one (60% of their first 160 bytes'
   characters, or all but their numbers), or if wrong lines stand in for expected ones one for one.
   Otherwise the one is extra and the other missing.
+- The likest line is the one that shares the highest whole percentage of those characters. A cut
+  doesn't count as the text's end, so a lone wrong line just before one gets a best guess.
 - A wrong last newline is a slip of its own, unless the last line is missing or extra, or a cut came
   before it. A line that was cut off isn't blamed for lacking one.
 - Hints arrive once four lines, of which three differ, have fitted the expected text in just one place

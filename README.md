@@ -67,6 +67,12 @@ int main(void) {
 - If the only slip is one wrong line or one swap, there's likewise exactly one hint.
 - Among distinct lines, slips with two or more right lines between them get their own hints. One right
   line is enough if lines were only left out, or only added, but otherwise that line may be blamed.
+- Among distinct lines, one printed line may stand in for 2 to 13 expected ones, or 2 to 13 printed
+  lines for one expected, with none of them right. If each end of that stretch has two or more right
+  lines, or the text's start or end, the lone line is paired with the likest of those that it
+  resembles, or the earliest in a tie. The others are missing or extra, with one hint for those before
+  it and one for those after. In a longer stretch, or one with several lines on both sides, or with
+  fewer right lines beside it, the pairing is a best guess.
 - With several slips or a longer run, hints among repeating lines are a best guess, and may blame
   lines that are right. The common case of several menus that are each printed twice gets a hint for
   each, if the menu has 3 to 12 lines and the answers differ.
@@ -106,7 +112,8 @@ with a field out of range, aborts the process, unless the call is inside `checke
 
 ## What's only tested
 - Which hints any other slips get, such as one wrong line, one swap or several slips. That includes
-  whether they spare the right lines, and that following them gives the expected text.
+  whether they spare the right lines, which line a wrong one is paired with, and that following them
+  gives the expected text.
 - That after a cut, lines are only missing before a later right one, and that an interrupted line is
   spared if it could have become the next.
 - The text that a hint quotes, its column and its wording, and the hint about a last newline.

@@ -7,6 +7,10 @@ import ./lines { Line }
 // How many lines ahead the checker looks for its place.
 pub const lookahead = 4
 
+// A lone wrong line is weighed against up to this many that it stands in for, or that stand in for
+// it.
+const most_candidates = 13
+
 // Output is cut off long before it has so many lines that their numbers wouldn't fit in a Size.
 pub const most_lines = Size.largest() - 1
 
@@ -282,9 +286,14 @@ fn Gap.find_pair(self, anchors: Anchors, is_cut_off: Bool) -> (Offset, Pairing)?
 
     if rest.swap_distance() is some(distance) { return (at, :swapped(distance)) }
 
+    ends_at_cut = is_cut_off and stretch.size() == rest.size()
+    if at == diagonal(0) and not ends_at_cut and @likest_pair(stretch.size()) is some(offset) {
+      return (offset, :misspelled)
+    }
+
     goal = rest.nearest_match(stretch)
       else stretch.twin_of_first_line(anchors)
-      else if is_cut_off and stretch.size() == rest.size() {
+      else if ends_at_cut {
         stretch.goal_before_cut(anchors, is_first_line: at.printed == 0)
       } else {
         stretch.match_in_step_with_end() else stretch.size()
@@ -308,6 +317,42 @@ pub fn Gap.swap_distance(self) -> Size? {
   }
 
   none
+}
+
+// If the gap begins with a stretch of one line on one side and a few on the other, of which none is
+// right or swapped, finds the likest of those that resemble the lone line.
+fn Gap.likest_pair(self, stretch: Offset) -> Offset? {
+  proved require @contains(stretch) and @can_be_numbered()
+
+  claim if result is some(pair) {
+    pair.printed < stretch.printed
+      and pair.expected < stretch.expected
+      and not @matches_at(pair.printed, pair.expected)
+  }
+
+  candidates = max(stretch.printed, stretch.expected)
+  if min(stretch.printed, stretch.expected) != 1 or not (2 <= candidates <= most_candidates) {
+    return none
+  }
+
+  var best: Offset? = none, best_likeness = -1
+  for at in 0..candidates {
+    pair = if stretch.printed == 1 {
+      Offset { printed: 0, expected: at }
+    } else {
+      Offset { printed: at, expected: 0 }
+    }
+
+    rest = @after(pair)
+    if rest.matches_at(0, 0) or rest.swap_distance() is not none { return none }
+    if not rest.printed[0].resembles(rest.expected[0]) { continue }
+
+    // A tie goes to the earliest.
+    likeness = rest.printed[0].likeness(rest.expected[0])
+    if likeness > best_likeness { (best, best_likeness) = (pair, likeness) }
+  }
+
+  best
 }
 
 // Finds the match or the swap, within the lookahead, that leaves the fewest lines of the stretch

@@ -36,6 +36,21 @@ test "of two lines that are equally good partners, the first is the misspelled o
   expect slips("line2 line3", "line1") == "misspelled(5) 1/1, missing(1) 2/2"
 }
 
+test "a lone line is only paired with one that it resembles, even if another is liker" {
+  expect slips("n=xy1234 n=99999999", "n=1") == "missing(1) 1/1, misspelled(3) 1/2"
+}
+
+test "a lone line is weighed against 13 others, and beyond that it's a guess" {
+  others = "line1 line2 line3 line4 line5 line6 line7 line8 line9 lineA lineB lineC"
+  expect slips("{others} lineZ", "lineZ!") == "missing(12) 1/1, misspelled(6) 1/13"
+  expect slips("lineZ", "{others} lineZ!") == "extra(12) 1/1, misspelled(6) 13/1"
+  expect slips("{others} lineD lineZ", "lineZ!") == "misspelled(5) 1/1, missing(13) 2/2"
+}
+
+test "a swapped line isn't taken for a wrong one that stands in for others" {
+  expect slips("x line1 b c line2", "line2 b c line1") == "missing(1) 1/1, swapped(3) 1/2"
+}
+
 test "two lines that change places within the lookahead are one hint" {
   expect slips("a b c d", "a c b d") == "swapped(1) 2/2"
   expect slips("a b c", "c b a") == "swapped(2) 1/1"
