@@ -256,3 +256,19 @@ test "of lines that are equally like a wrong one, the earliest is its partner" {
     `Line 2: 2 missing lines, starting with "Item B" (line 2 of the expected text)`,
   ]
 }
+
+// Also checks that the line fails.
+fn message_for(expected: Str, printed: Str) -> Text {
+  report = check("{expected}\n", "{printed}\n")
+  expect not report.passed
+  messages_of(report).join("\n")
+}
+
+test "lines that look the same fail, and the message shows how they differ" {
+  expect message_for("\u{623}هلا", "\u{627}\u{654}هلا")
+    == `Line 1, column 1: misspelled, "ا\u{0654}هلا" should be "أهلا"`
+  expect message_for("مر\u{651}\u{64E}ة", "مر\u{64E}\u{651}ة")
+    == `Line 1, column 3: misspelled, "مر\u{064e}\u{0651}ة" should be "مر\u{0651}\u{064e}ة"`
+  expect message_for("سلام", "س\u{FEFB}م")
+    == `Line 1, column 2: misspelled, "س\u{fefb}م" should be "سلام"`
+}
