@@ -1,3 +1,7 @@
+import unicode
+import ./helpers { exact }
+import ./lines { Line }
+
 fn message(slip: Slip, printed: [u8] = "cut", expected: [u8] = "cat") -> Text {
   Hint { slip, output_line: 3, expected_line: 5, printed, expected }.message()
 }
@@ -44,4 +48,42 @@ test "a message shows the first wrong character of each line, however far along 
 
 test "no message can control a terminal" (hint: Hint) {
   for character in hint.message().chars { expect not character.is_unsafe_to_print() }
+}
+
+// Each row has two ways to type the same thing.
+const spellings: List<(Text, Text)> = [
+  ("\u{623}", "\u{627}\u{654}"),
+  ("\u{622}", "\u{627}\u{653}"),
+  ("ر\u{651}\u{64E}", "ر\u{64E}\u{651}"),
+  ("\u{625}\u{650}", "\u{627}\u{650}\u{655}"),
+  ("لا", "\u{FEFB}"),
+  ("الله", "\u{FDF2}"),
+  ("ب", "\u{FE91}"),
+  ("\u{E9}", "e\u{301}"),
+  ("\u{9CB}", "\u{9C7}\u{9BE}"),
+]
+
+type Spelling = Int where 0 <= it <= 8
+
+test "however a line is typed, and however long it is, its two quotes don't look the same" (
+  pieces: List<(Spelling, Bool, Bool)>,
+) {
+  var printed = "", expected = ""
+  for (row, is_printed_first, is_expected_first) in pieces {
+    (first, second) = spellings[row]
+    printed.add(if is_printed_first { first } else { second })
+    expected.add(if is_expected_first { first } else { second })
+  }
+
+  if printed == expected { return }
+  difference = Line(printed.bytes, exact).first_difference(Line(expected.bytes, exact))
+  for indent in [0, 57, 58, 59, 60, 100] {
+    before = "x".repeat(indent)
+    text = message(:misspelled(indent + difference), before + printed, before + expected)
+
+    // The student sees the characters that differ, and not just the start of one.
+    expect text.contains(`\u{`)
+    [_, ours, _, theirs, _] = text.split('"').list() else panic("a message has two quotes")
+    expect unicode.nfkc(ours) != unicode.nfkc(theirs)
+  }
 }
