@@ -1,9 +1,7 @@
 # Notes
 
 ## Open questions
-1. Should a teacher be able to allow "أ" typed as an alef and a separate hamza? Today it fails, and the
-   message quotes two lines that look the same, though its column is right.
-2. Should the sample runner have a time limit, or fail a program that crashes? Today it waits for a
+1. Should the sample runner have a time limit, or fail a program that crashes? Today it waits for a
    silent program, and passes one that crashes after printing the right text.
 
 ## Rules that must always hold
@@ -55,3 +53,5 @@
 - A hint never says that it's a guess.
 - A message quotes at most 60 characters of a line, and spells out invalid bytes, control
   characters, characters that Unicode says are invisible, and every space but the ordinary one.
+- If the marks after a misspelling's column would fall past those 60 characters, the quote begins
+  nearer to the column.

@@ -57,6 +57,10 @@ int main(void) {
 - `checker_Checker_hints` gives the hints so far, while the program is still running.
 - Messages are in English. To word them in Arabic, use a hint's fields, which have the kind of slip,
   the line number in each text, and the two lines.
+- Lines that only look the same fail. So both quotes of a misspelled line spell out any combining mark
+  or Arabic presentation form at the column, and the run of marks straight after it, as in `\u{0654}`.
+  Marks elsewhere are quoted as they are, and so are other look-alike letters, such as a Persian "ک"
+  for an Arabic "ك".
 - Output is cut off as `too_long` once it exceeds twice the expected text's size plus `spare_bytes`,
   which is usually 65,536. If it's going round in a cycle, it's cut off sooner, as `repeating`.
 

@@ -55,7 +55,7 @@ pub spec fn misses_the_rest(hint: Hint, expected_lines: Int) -> Bool {
 
 // Words the hint in English, as one line that's safe to send to a terminal.
 export fn Hint.message(self) -> Text {
-  column = if @slip is :misspelled(wrong) { wrong } else { 1 }
+  column: Size? = if @slip is :misspelled(wrong) { wrong } else { none }
   printed = quote(@printed, column)
   expected = quote(@expected, column)
   line = "Line {@output_line}"
@@ -68,7 +68,7 @@ export fn Hint.message(self) -> Text {
     :extra(count) => "{line}: {count} extra lines, starting with {printed}"
     :swapped(distance) =>
       "{line}: swapped with line {@output_line + distance}, so {printed} comes before {expected}"
-    :misspelled(_) => "{line}, column {column}: misspelled, {printed} should be {expected}"
+    :misspelled(wrong) => "{line}, column {wrong}: misspelled, {printed} should be {expected}"
     :missing_newline => "{line}: missing newline at the end"
     :extra_newline => "{line}: extra newline at the end"
   }
@@ -76,22 +76,57 @@ export fn Hint.message(self) -> Text {
 
 const excerpt_size = 60
 
-// Quotes a line, or if it's long, the part around the column.
-fn quote(line: [u8], column: Size) -> Text {
+// Quotes a line, or if it's long, its start or the part around the column where it's wrong.
+fn quote(line: [u8], column: Size?) -> Text {
   all = symbols(line)
-  start = if column <= excerpt_size { 0 } else { min(column - 1 - excerpt_size / 2, all.size) }
+  (first, end) = if column is some(wrong) { look_alikes(all, wrong) } else { (0, 0) }
+  start = if column is some(wrong) and end > excerpt_size {
+    (wrong - 1 - excerpt_size / 2).clamp(0, all.size)
+  } else {
+    0
+  }
+
   excerpt = all[start..].first_items(excerpt_size)
+  var text = ""
+  for at, symbol in excerpt {
+    text.add(escape(symbol, is_look_alike: first <= start + at < end))
+  }
+
   before = if start > 0 { "..." } else { "" }
   after = if start + excerpt.size < all.size { "..." } else { "" }
-  "{before}\"{excerpt.map(escape).join("")}\"{after}"
+  "{before}\"{text}\"{after}"
 }
 
-fn escape(symbol: Symbol) -> Text {
+// Returns the first position and the end of the symbols that could make a wrong line look right.
+// Those are a mark or a presentation form at the column, and the marks straight after it.
+fn look_alikes(line: [Symbol], column: Size) -> (Int, Int) {
+  var end = column
+  while end < line.size and is_mark(line[end]) { end += 1 }
+
+  if line.get(column - 1) is some(wrong) and (is_mark(wrong) or is_presentation_form(wrong)) {
+    (column - 1, end)
+  } else {
+    (column, end)
+  }
+}
+
+fn is_mark(symbol: Symbol) -> Bool {
+  symbol is :character(character)
+    and unicode.category(character) is :nonspacing_mark | :spacing_mark | :enclosing_mark
+}
+
+// These are Arabic's ligatures, and its letters in one fixed shape.
+fn is_presentation_form(symbol: Symbol) -> Bool {
+  symbol is :character('\u{FB50}'..='\u{FDFF}' | '\u{FE70}'..='\u{FEFC}')
+}
+
+fn escape(symbol: Symbol, is_look_alike: Bool) -> Text {
   match symbol {
     :character('\t') => `\t`
     :character('\r') => `\r`
     :character('\\') => `\\`
-    :character(character) if is_hidden(character) => "\\u\{{Int(character).hex(4)}}"
+    :character(character) if is_look_alike or is_hidden(character) =>
+      "\\u\{{Int(character).hex(4)}}"
     :character(character) => "{character}"
     :stray_byte(byte) => "\\x{Int(byte).hex(2)}"
   }

@@ -33,6 +33,32 @@ test "a difference that can't be seen is spelled out, but Arabic's signs and vow
   expect quote("\u{6DD}مَرْحَبًا", 1) == "\"\u{6DD}مَرْحَبًا\""
 }
 
+test "marks are spelled out at the column and straight after it, and nowhere else" {
+  line = "a\u{301}b\u{903}\u{20DD}c\u{301}"
+  expect quote(line, 1) == "\"a\\u\{0301}b\u{903}\u{20DD}c\u{301}\""
+  expect quote(line, 2) == quote(line, 1)
+  expect quote(line, 3) == "\"a\u{301}b\\u\{0903}\\u\{20dd}c\u{301}\""
+  expect quote(line, 4) == quote(line, 3)
+  expect quote(line, 5) == "\"a\u{301}b\u{903}\\u\{20dd}c\u{301}\""
+  expect quote(line, 8) == "\"{line}\""
+}
+
+test "a presentation form is spelled out only at the column" {
+  form = each('\u{FB50}', '\u{FDFF}', '\u{FE70}', '\u{FEFC}')
+  expect quote("{form}{form}{form}", 2) == "\"{form}\\u\{{Int(form).hex(4)}}{form}\""
+  expect quote("\u{FB4F}", 1) == "\"\u{FB4F}\"" and quote("\u{FE6B}", 1) == "\"\u{FE6B}\""
+}
+
+test "only a misspelling has its marks and presentation forms spelled out" {
+  line = "\u{FEFB}\u{64E}"
+  expect not message(each(Slip.missing(1), :extra(2), :swapped(1)), line, line).contains(`\u`)
+}
+
+test "a quote of a long line includes the marks after the column" {
+  expect quote("x".repeat(59) + "\u{301}y", 59) == "\"{"x".repeat(59)}\\u\{0301}\"..."
+  expect quote("x".repeat(60) + "\u{301}y", 60) == "...\"{"x".repeat(31)}\\u\{0301}y\""
+}
+
 test "a long line is cut down to the part that's wrong" {
   expect quote("x".repeat(60), 60) == "\"{"x".repeat(60)}\""
   expect quote("x".repeat(61), 1) == "\"{"x".repeat(60)}\"..."
