@@ -45,3 +45,15 @@ END
 echo 'runner: ./absent: No such file or directory' | check 2 "$expected" ./absent
 echo 'runner: absent.txt: No such file or directory' | check 2 absent.txt seq 3
 echo 'usage: runner [--arabic-digits] EXPECTED_FILE PROGRAM [ARGUMENT...]' | check 2 "$expected"
+
+# A program that crashes or runs out of time is marked on what it has printed.
+printf 'Hi\nBye\n' > "$expected"
+check 0 "$expected" sh -c 'echo Hi; echo Bye; ulimit -c 0; kill -11 $$' <<END
+The program crashed (signal 11).
+Passed.
+END
+check 1 --seconds 1 "$expected" sh -c 'echo Hi; while :; do :; done' <<END
+Line 2: missing line "Bye" (line 2 of the expected text)
+Stopped: the program ran out of time.
+Not passed.
+END
