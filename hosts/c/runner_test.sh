@@ -44,7 +44,6 @@ END
 
 echo 'runner: ./absent: No such file or directory' | check 2 "$expected" ./absent
 echo 'runner: absent.txt: No such file or directory' | check 2 absent.txt seq 3
-echo 'usage: runner [--arabic-digits] EXPECTED_FILE PROGRAM [ARGUMENT...]' | check 2 "$expected"
 
 # A program that crashes or runs out of time is marked on what it has printed.
 printf 'Hi\nBye\n' > "$expected"
@@ -57,3 +56,56 @@ Line 2: missing line "Bye" (line 2 of the expected text)
 Stopped: the program ran out of time.
 Not passed.
 END
+
+# Any signal is a crash, even the one that the runner stops programs with, and no exit code is.
+for signal in 6 8 9 11 15; do
+  check 1 "$expected" sh -c "echo Hi; ulimit -c 0; kill -$signal \$\$" <<END
+Line 2: missing line "Bye" (line 2 of the expected text)
+The program crashed (signal $signal).
+Not passed.
+END
+done
+echo 'Passed.' | check 0 "$expected" sh -c 'echo Hi; echo Bye; exit 139'
+echo 'Passed.' | check 0 --seconds 5 "$expected" sh -c 'echo Hi; sleep 1; echo Bye; exec >&-; sleep 1'
+
+# Fails unless the command, and all that it starts, ends after $1 seconds and less than three more.
+takes() {
+  least=$1
+  shift
+  start=$(date +%s)
+
+  # Each process inherits this pipe, so it stays open until they've all ended.
+  { "$@" 9>&1 || echo 'failed'; } | cat > "$folder/trouble"
+  taken=$(($(date +%s) - start))
+  diff -u /dev/null "$folder/trouble"
+  [ "$taken" -ge "$least" ] && [ "$taken" -lt $((least + 3)) ] || { echo "$taken s: $*"; exit 1; }
+}
+
+# However a program stalls, it's stopped on time, along with anything that it has started.
+for stall in 'sleep 30; :' 'exec >&-; sleep 30; :' 'trap "" TERM; sleep 30; :' 'kill -STOP $$' \
+    'sleep 30 &'; do
+  takes 1 check 0 --seconds 1 "$expected" sh -c "echo Hi; echo Bye; $stall" <<END
+Stopped: the program ran out of time.
+Passed.
+END
+done
+takes 10 check 1 "$expected" sh -c 'printf H; sleep 5; printf i; sleep 30' <<END
+Line 2: missing line "Bye" (line 2 of the expected text)
+Stopped: the program ran out of time.
+Not passed.
+END
+
+# Stopping the runner stops the program too.
+takes 1 sh -c '"$0" "$1" sleep 30 & sleep 1; kill $!' "$runner" "$expected"
+
+echo 1 > "$expected"
+echo 'Passed.' | check 0 --seconds 3600 --arabic-digits "$expected" echo ١
+echo 'Passed.' | check 0 --arabic-digits --seconds 1 "$expected" echo ١
+
+usage='usage: runner [--arabic-digits] [--seconds N] EXPECTED_FILE PROGRAM [ARGUMENT...]'
+echo "$usage" | check 2 "$expected"
+echo "$usage" | check 2 --seconds
+echo "$usage" | check 2 --seconds 1 "$expected"
+for seconds in 0 3601 -1 +1 ' 1' 1.5 1s '' 4294967297 18446744073709551617; do
+  echo "$usage" | check 2 --seconds "$seconds" "$expected" echo 1
+done
