@@ -1,8 +1,7 @@
 # Notes
 
 ## Open questions
-1. Should the sample runner have a time limit, or fail a program that crashes? Today it waits for a
-   silent program, and passes one that crashes after printing the right text.
+None.
 
 ## Rules that must always hold
 1. Correct output always passes, however it's cut into chunks.
@@ -55,3 +54,7 @@
   characters, characters that Unicode says are invisible, and every space but the ordinary one.
 - If the marks after a misspelling's column would fall past those 60 characters, the quote begins
   nearer to the column.
+- The runner counts a program as still running while a process that it started holds its output open,
+  and stops those processes with it. Ending the runner, as by Ctrl-C, stops them too.
+- The runner gives at most one reason for an end. A cut comes before a crash, and a crash before running
+  out of time. An exit code is never a crash.

@@ -19,7 +19,12 @@ Line 12, column 2: misspelled, "Dne" should be "Done"
 Not passed.
 ```
 The runner exits with 0 for a pass, 1 for a failure, and 2 if it couldn't check. It marks only
-standard output. It has no time limit, so a program that hangs in silence will keep it waiting.
+standard output.
+
+It stops a program that's still running after 10 seconds, and prints `Stopped: the program ran out of
+time.` `--seconds N`, before or after `--arabic-digits`, sets another limit, from 1 to 3600. If a signal
+that the runner didn't cause ends the program, it prints a line such as `The program crashed (signal
+11).` Either way, the output so far is checked as if it had ended there, and alone decides the verdict.
 
 ## Call it from C
 Compile this as you did runner.c. The header, dist/c/checker.h, describes each call and field.

@@ -1,20 +1,37 @@
 // A small runner. It launches a student's program and pushes its output into the checker,
-// printing each hint as it arrives. It exits with 0 if the output passes, 1 if it doesn't, and 2 if
-// it couldn't be checked.
-#define _POSIX_C_SOURCE 200809L
+// printing each hint as it arrives, until the program ends or its time is up. It exits with 0 if the
+// output passes, 1 if it doesn't, and 2 if it couldn't be checked.
+#define _GNU_SOURCE  // For POSIX_SPAWN_SETSID
 #include <errno.h>
+#include <poll.h>
 #include <signal.h>
 #include <spawn.h>
 #include <stdio.h>
 #include <stdlib.h>
 #include <string.h>
 #include <sys/wait.h>
+#include <time.h>
 #include <unistd.h>
 #include "checker.h"
 
 extern char **environ;
 
 enum { PASSED, FAILED, TROUBLE };
+enum { USUAL_SECONDS = 10, MOST_SECONDS = 3600 };
+
+// The student's program. It leads a process group, so that what it starts can be stopped with it.
+static pid_t student;
+
+static void die_of_usage(void) {
+  fputs("usage: runner [--arabic-digits] [--seconds N] EXPECTED_FILE PROGRAM [ARGUMENT...]\n", stderr);
+  exit(TROUBLE);
+}
+
+static int parse_seconds(const char *text) {
+  long seconds = strtol(text, NULL, 10);
+  if (text[strspn(text, "0123456789")] != '\0' || seconds < 1 || seconds > MOST_SECONDS) die_of_usage();
+  return (int)seconds;
+}
 
 static void die(const char *what, int error) {
   fprintf(stderr, "runner: %s: %s\n", what, strerror(error));
@@ -37,8 +54,16 @@ static uint8_t *read_file(const char *path, size_t *size) {
   return bytes;
 }
 
+static void stop_student(void) { kill(-student, SIGKILL); }
+
+static void stop_both(int number) {
+  stop_student();
+  signal(number, SIG_DFL);
+  raise(number);
+}
+
 // Starts the program, and returns a pipe from its standard output.
-static int launch(char **command, pid_t *student) {
+static int launch(char **command) {
   int ends[2];
   if (pipe(ends) != 0) die("pipe", errno);
 
@@ -47,9 +72,21 @@ static int launch(char **command, pid_t *student) {
   if (!error) error = posix_spawn_file_actions_adddup2(&actions, ends[1], STDOUT_FILENO);
   if (!error) error = posix_spawn_file_actions_addclose(&actions, ends[0]);
   if (!error) error = posix_spawn_file_actions_addclose(&actions, ends[1]);
-  if (!error) error = posix_spawnp(student, command[0], &actions, NULL, command, environ);
+
+  // It gets a whole session, since a second group in this one couldn't read the keyboard.
+  posix_spawnattr_t attributes;
+  if (!error) error = posix_spawnattr_init(&attributes);
+  if (!error) error = posix_spawnattr_setflags(&attributes, POSIX_SPAWN_SETSID);
+  if (!error) error = posix_spawnp(&student, command[0], &actions, &attributes, command, environ);
   if (error) die(command[0], error);
 
+  // Ctrl-C doesn't reach that session, so whatever ends the runner has to stop the program first.
+  const int endings[] = {SIGHUP, SIGINT, SIGQUIT, SIGPIPE, SIGTERM};
+  for (size_t i = 0; i < sizeof endings / sizeof *endings; i++) {
+    if (signal(endings[i], stop_both) == SIG_IGN) signal(endings[i], SIG_IGN);
+  }
+
+  posix_spawnattr_destroy(&attributes);
   posix_spawn_file_actions_destroy(&actions);
   close(ends[1]);
   return ends[0];
@@ -65,15 +102,56 @@ static void show_new_hints(const checker_Hint *hints, size_t count, size_t *show
   fflush(stdout);
 }
 
-int main(int argc, char **argv) {
-  checker_Allowances allowances = {
-    .arabic_indic_digits = argc > 1 && strcmp(argv[1], "--arabic-digits") == 0,
-  };
-  int first = allowances.arabic_indic_digits ? 2 : 1;
-  if (argc < first + 2) {
-    fputs("usage: runner [--arabic-digits] EXPECTED_FILE PROGRAM [ARGUMENT...]\n", stderr);
-    return TROUBLE;
+static int64_t now_ms(void) {
+  struct timespec now;
+  clock_gettime(CLOCK_MONOTONIC, &now);
+  return (int64_t)now.tv_sec * 1000 + now.tv_nsec / 1000000;
+}
+
+// Waits for more output or for its end, and returns false if the deadline comes first.
+static bool can_read_by(int output, int64_t deadline) {
+  int64_t left = deadline - now_ms();
+  int ready = poll(&(struct pollfd){.fd = output, .events = POLLIN}, 1, left > 0 ? (int)left : 0);
+  if (ready < 0) die("waiting for the program's output", errno);
+  return ready > 0;
+}
+
+typedef enum { OUTPUT_ENDED, CUT_OFF, OUT_OF_TIME } Outcome;
+
+// Pushes the program's output into the checker, and prints the hints that it gives.
+static Outcome check_output(int output, int64_t deadline, checker_Checker *checker, size_t *shown) {
+  while (can_read_by(output, deadline)) {
+    uint8_t chunk[4096];
+    ssize_t size = read(output, chunk, sizeof chunk);
+    if (size == 0) return OUTPUT_ENDED;
+    if (size < 0) die("reading the program's output", errno);
+
+    checker_Signal signal = checker_Checker_push(checker, (checker_Bytes){chunk, (size_t)size});
+    if (signal != checker_Signal_keep_going) return CUT_OFF;
+    checker_HintSlice hints = checker_Checker_hints(checker);
+    show_new_hints(hints.data, hints.size, shown);
   }
+  return OUT_OF_TIME;
+}
+
+// Waits for the program to end, and returns false if the deadline comes first.
+static bool ends_by(int64_t deadline, int *status) {
+  while (waitpid(student, status, WNOHANG) == 0) {
+    if (now_ms() >= deadline) return false;
+    nanosleep(&(struct timespec){.tv_nsec = 1000000}, NULL);
+  }
+  return true;
+}
+
+int main(int argc, char **argv) {
+  checker_Allowances allowances = {.arabic_indic_digits = false};
+  int seconds = USUAL_SECONDS, first = 1;
+  for (; first + 1 < argc; first++) {
+    if (strcmp(argv[first], "--arabic-digits") == 0) allowances.arabic_indic_digits = true;
+    else if (strcmp(argv[first], "--seconds") == 0) seconds = parse_seconds(argv[++first]);
+    else break;
+  }
+  if (argc < first + 2) die_of_usage();
 
   size_t expected_size;
   uint8_t *expected = read_file(argv[first], &expected_size);
@@ -82,30 +160,26 @@ int main(int argc, char **argv) {
                       checker_usual_spare_bytes, &checker);
   free(expected);
 
-  pid_t student;
-  int output = launch(argv + first + 1, &student);
+  int output = launch(argv + first + 1);
+  int64_t deadline = now_ms() + 1000 * seconds;
   size_t shown = 0;
-  for (;;) {
-    uint8_t chunk[4096];
-    ssize_t size = read(output, chunk, sizeof chunk);
-    if (size == 0) break;
-    if (size < 0) die("reading the program's output", errno);
+  Outcome outcome = check_output(output, deadline, &checker, &shown);
 
-    checker_Signal signal = checker_Checker_push(&checker, (checker_Bytes){chunk, (size_t)size});
-    if (signal != checker_Signal_keep_going) {
-      kill(student, SIGKILL);
-      break;
-    }
-    checker_HintSlice hints = checker_Checker_hints(&checker);
-    show_new_hints(hints.data, hints.size, &shown);
+  // The status is only taken before the runner stops anything, so a signal in it is a crash.
+  int ending = 0;
+  if (outcome != CUT_OFF && !ends_by(deadline, &ending)) outcome = OUT_OF_TIME;
+  if (outcome != OUTPUT_ENDED) {
+    stop_student();
+    waitpid(student, NULL, 0);
   }
   close(output);
-  waitpid(student, NULL, 0);
 
   checker_Report report = checker_Checker_finish((checker_CheckerTaken){&checker});
   show_new_hints(report.hints.data, report.hints.size, &shown);
   if (report.signal == checker_Signal_repeating) puts("Stopped: the output keeps repeating.");
   if (report.signal == checker_Signal_too_long) puts("Stopped: the output is far too long.");
+  if (WIFSIGNALED(ending)) printf("The program crashed (signal %d).\n", WTERMSIG(ending));
+  else if (outcome == OUT_OF_TIME) puts("Stopped: the program ran out of time.");
   puts(report.passed ? "Passed." : "Not passed.");
 
   int status = report.passed ? PASSED : FAILED;
