@@ -110,3 +110,18 @@ test "one wrong line or one swap is one hint, whatever the menu's size and the a
   text = each("abab", "aabc", "abbb", "abacab").char_list().map(answer => "{menu}{answer}").join("")
   for at in 0..text.size { expect_one_hint_in_place(text, at) }
 }
+
+test "a long extra line is one hint wherever the cut falls in the repeating lines after it" (
+  before: List<Piece>,
+  after: [Piece; 4],
+) {
+  start = text_of(joined(before))
+  rest = text_of(joined(after))
+  expected = start + rest
+  line = joined(before).size + 1
+  for size in 0..=rest.size {
+    var checker = Checker.new(expected, any_digits, u32(start.size + size))
+    expect checker.push("{start}{"x".repeat(2 * expected.size)}\n{rest}") != :keep_going
+    expect summary(checker.finish().hints) == "extra(1) {line}/{line}"
+  }
+}
