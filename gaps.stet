@@ -291,13 +291,16 @@ fn Gap.find_pair(self, anchors: Anchors, is_cut_off: Bool) -> (Offset, Pairing)?
       return (offset, :misspelled)
     }
 
-    goal = rest.nearest_match(stretch)
-      else stretch.twin_of_first_line(anchors)
-      else if ends_at_cut {
-        stretch.goal_before_cut(anchors, is_first_line: at.printed == 0)
-      } else {
-        stretch.match_in_step_with_end() else stretch.size()
-      }
+    goal = if ends_at_cut {
+      rest.nearest_match_before_cut()
+        else rest.twin_of_first_line(anchors)
+        else rest.goal_before_cut(anchors, is_first_line: at.printed == 0)
+    } else {
+      rest.nearest_match(stretch)
+        else stretch.twin_of_first_line(anchors)
+        else stretch.match_in_step_with_end()
+        else stretch.size()
+    }
 
     if rest.before(goal).begins_with_misspelling() { return (at, :misspelled) }
     if goal.printed >= goal.expected { at.printed += 1 }
@@ -375,6 +378,29 @@ fn Gap.nearest_match(self, stretch: Gap) -> Offset? {
   best
 }
 
+// A cut gives no end to be in step with. So of the nearest matches and swaps, this finds the one
+// that explains the most lines.
+fn Gap.nearest_match_before_cut(self) -> Offset? {
+  proved require @can_be_numbered()
+
+  var best: Offset? = none, most_explained = 0
+  for distance in 1..=lookahead {
+    for printed in 0..=min(distance, @printed.size) {
+      for expected in 0..=min(distance, @expected.size) {
+        offset = Offset { printed, expected }
+        rest = @after(offset)
+        swapped = rest.swap_distance().map(apart => apart + 1) else 0
+        explained = rest.after_matches(diagonal(swapped)).printed
+        if explained > most_explained { (best, most_explained) = (offset, explained) }
+      }
+    }
+
+    if best is not none { break }
+  }
+
+  best
+}
+
 // Looks beyond the lookahead for the first line of either side, which may be right after all.
 fn Gap.twin_of_first_line(self, anchors: Anchors) -> Offset? {
   proved require @can_be_numbered()
@@ -413,8 +439,8 @@ fn Gap.match_in_step_with_end(self) -> Offset? {
   none
 }
 
-// A cut gives no end to be in step with. So a twin is trusted if only missing or only extra lines
-// lead to it, and otherwise no expected line is skipped.
+// Before a cut, a twin is trusted if only missing or only extra lines lead to it, and otherwise no
+// expected line is skipped.
 fn Gap.goal_before_cut(self, anchors: Anchors, is_first_line: Bool) -> Offset {
   proved require @printed.size > 0 and @expected.size > 0
 
