@@ -34,6 +34,12 @@ pub fn hints_before_cut_midline(gap: Gap, allowances: Allowances) -> List<Hint> 
   }
 
   last = gap.printed[gap.printed.size - 1]
+
+  // Most endless output is nothing like the expected text, and needn't be searched twice.
+  if not gap.expected.any(line => last.could_become(line, allowances)) {
+    return hints_before_cut(gap).0
+  }
+
   finished = gap.before(Offset { printed: gap.printed.size - 1, expected: gap.expected.size })
   (hints, rest) = finished.pair_up(is_cut_off: true)
 

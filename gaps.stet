@@ -348,11 +348,12 @@ fn Gap.likest_pair(self, stretch: Offset) -> Offset? {
 
     rest = @after(pair)
     if rest.matches_at(0, 0) or rest.swap_distance() is not none { return none }
-    if not rest.printed[0].resembles(rest.expected[0]) { continue }
 
     // A tie goes to the earliest.
     likeness = rest.printed[0].likeness(rest.expected[0])
-    if likeness > best_likeness { (best, best_likeness) = (pair, likeness) }
+    if likeness > best_likeness and rest.printed[0].resembles(rest.expected[0]) {
+      (best, best_likeness) = (pair, likeness)
+    }
   }
 
   best

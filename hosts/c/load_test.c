@@ -57,6 +57,9 @@ static int every_tenth_missing(char *piece, long n) { return n % 10 ? table(piec
 static int only_every_tenth(char *piece, long n) { return n % 10 ? 0 : table(piece, n); }
 static int two_in_ten(char *piece, long n) { return n % 10 < 2 ? table(piece, n) : 0; }
 static int all_wrong(char *piece, long n) { return sprintf(piece, "7 x %ld = %ld\n", n, 7 * n + 1); }
+static int lone_wrong(char *piece, long n) {
+  return n % 15 < 2 ? table(piece, n) : n % 15 == 5 ? all_wrong(piece, n) : 0;
+}
 static int backward(char *piece, long n) { return table(piece, LARGE - 1 - n); }
 
 #define MENU "1. Add\n2. List\n3. Quit\nChoice:\n"
@@ -128,6 +131,17 @@ static size_t test_large(const char *test, Program *right, Program *program, boo
   return hints;
 }
 
+// The program never gets to any of a large exercise's lines.
+static void test_large_cut(const char *test, Program *program) {
+  clock_t start = clock();
+  checker_Checker checker;
+  begin(&checker, table, LARGE);
+  for (long n = 0; push(&checker, program, n) == checker_Signal_keep_going; n++) {}
+
+  expect(end(&checker, test, false) == 1, test, "one hint");
+  printf("%-20s peak %6zu KB, %.2f s\n", test, peak / 1000, (double)(clock() - start) / CLOCKS_PER_SEC);
+}
+
 int main(void) {
   checker_use_allocator(&counting);
 
@@ -149,7 +163,11 @@ int main(void) {
   expect(test_large("two in ten", table, two_in_ten, false) == LARGE / 10, "two in ten",
          "a hint for each gap");
   expect(test_large("all wrong", table, all_wrong, false) == LARGE, "all wrong", "a hint for each");
+  expect(test_large("lone wrong lines", table, lone_wrong, false) == (LARGE / 15 + 1) * 3,
+         "lone wrong lines", "three hints for each");
   expect(test_large("menus twice", menus, menus_twice, false) == LARGE / 5, "menus twice",
          "a hint for each");
   expect(test_large("stray line", same_answers, stray_line, false) == 1, "stray line", "one hint");
+  test_large_cut("large, same line", same_line);
+  test_large_cut("large, counter", counter);
 }
