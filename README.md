@@ -85,6 +85,9 @@ int main(void) {
 - With several slips or a longer run, hints among repeating lines are a best guess, and may blame
   lines that are right. The common case of several menus that are each printed twice gets a hint for
   each, if the menu has 3 to 12 lines and the answers differ.
+- If output is cut off, the lines that the program never got to aren't called missing, though those
+  that it skipped before later right ones are. A line that the cut interrupts isn't blamed if it could
+  still have become the next expected line.
 - Among distinct lines, the hint for one missing, extra or misspelled line, or one swap, has come
   once 16 right lines have followed it. After a long run of slips it can take more, and among
   repeating lines a hint may have to wait for the end.

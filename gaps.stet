@@ -253,7 +253,7 @@ pub fn Gap.without_matching_tail(self) -> Gap {
 
 // Finds the first printed line that corresponds to an expected one. It heads for the nearest match,
 // or else for the next firm anchor or the gap's end, by skipping lines on whichever side has
-// further to go.
+// further to go. A cut isn't an end to head for.
 fn Gap.find_pair(self, anchors: Anchors, is_cut_off: Bool) -> (Offset, Pairing)? {
   proved require @can_be_numbered()
 
