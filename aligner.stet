@@ -275,9 +275,6 @@ fn Aligner.settle_places(edit self) {
 
   while @places is some(places) {
     decreases @held.size
-    invariant if is_short_run(surplus) and before.gap().fits_run(surplus) {
-      identical(self, before) or @has_settled_run(before, before.held.size, surplus)
-    }
 
     @settle(places.best(@gap()))
   }

@@ -56,13 +56,11 @@ pub proof fn first_lines_are_short(allowances: Allowances, output: [u8], expecte
   }
 
   if printed.size < wanted.size and every at, line in printed { line == wanted[at] } {
-    prove printed == wanted[..printed.size]
     later_lines_add_bytes(wanted, printed.size)
     lines_of_normal_form(output, allowances)
     finished_and_unfinished(allowances.normal_form(output))
     lines_rejoin(expected, allowances)
     size_of_normal_form(output, allowances)
-    size_of_normal_form(expected, allowances)
   }
 }
 
