@@ -4,21 +4,29 @@
 None.
 
 ## Rules that must always hold
-1. Correct output always passes, however it's cut into chunks.
+1. Correct output always passes if it's within the size limit, however it's cut into chunks. Only
+   ignored characters can take it past that limit.
 2. A difference that the teacher hasn't allowed never passes.
-3. One missing line among distinct lines produces one hint, which points at that line.
+3. One missing line among distinct lines produces one hint, which points at that line. Output that
+   ignored characters get cut off is exempt.
 4. Endless output can't make the library's memory keep growing.
-5. Endless output is always cut off, and output that could still be correct never is.
+5. Endless output is always cut off, and output that could still pass never is.
 6. A student who fails gets at least one hint, and one who passes gets none.
 7. One run of up to 12 added or missing lines, with nothing else wrong, is one hint, even where lines
    repeat. It counts the whole run, and starts at the first line where the texts differ. Output that
    was cut off is exempt.
 8. A hint, once given, is never changed or withdrawn.
 9. A student whose output was cut off gets at least one hint, and isn't told that the rest is missing.
+10. Allowing more never fails output that passed.
 
 ## Other rules
-- A line ends at LF. A CR is part of its line, and output needn't be valid UTF-8.
-- Digits are for now the only allowance, so case, spaces, CR LF and a forgotten last newline all fail.
+- A line ends at LF. A CR is part of its line, and output needn't be valid UTF-8. Each invalid byte is
+  a character of its own, so the two halves of a letter with a mark between them aren't that letter.
+- A line that has only ignored characters is still a line, even if it's the last and has no newline.
+- Lines that differ only in allowed ways are the same line, for every rule about hints.
+- In a run of spaces and tabs that counts as one space, the first counts and the rest are ignored.
+- If line ends are allowed, a hint's line loses every space, tab and CR after its last character that
+  counts. Ignored marks among them stay.
 - Only U+0660 to U+0669 count as Arabic-Indic digits, and not the Persian U+06F0 to U+06F9.
 - Allowed digits work both ways, so the expected text may use either kind.
 - Consecutive missing lines are one hint, and so are consecutive extra ones.
@@ -31,6 +39,8 @@ None.
 - A wrong line is misspelled if it resembles the expected one (60% of their first 160 bytes'
   characters, or all but their numbers), or if wrong lines stand in for expected ones one for one.
   Otherwise the one is extra and the other missing.
+- If anything but digits is allowed, those 160 bytes are counted with the allowed differences taken
+  out. Otherwise they're counted as written.
 - The likest line is the one that shares the highest whole percentage of those characters. A cut
   doesn't count as the text's end, so a lone wrong line just before one gets a best guess.
 - A wrong last newline is a slip of its own, unless the last line is missing or extra, or a cut came
@@ -43,12 +53,17 @@ None.
   fitted if it explains more of the output, and no less of the expected text. So two menus of three to
   12 lines that are each printed twice are two hints.
 - Repetition is looked for only past twice the expected text's size, in blocks of 2,048 bytes. A
-  block repeats if it's a cycle of at most 512 bytes.
+  block repeats if it's a cycle of at most 512 bytes. That only cuts output off if it has gone wrong,
+  which means that no more bytes could make it correct, however many there were room for. A character
+  isn't judged while its bytes are still arriving.
 - Output that was cut off fails, and gets hints for what came before the cut. Lines are then only
   missing if they were skipped before a later right line.
 - A line that the cut interrupts gets no hint if it could still have become the next expected line,
   even from halfway through a character. Wrong lines just before it may be taken as extra, or as
   standing in for expected ones one for one.
+- Spaces that could only be ignored if the line ended there are wrong in a line that stops short. So
+  endless spaces there are cut off as repeating, and the line is misspelled.
+- The hint about too many spaces or marks counts a newline as part of the line that it ends.
 - A hint never says that it's a guess.
 - A message quotes at most 60 characters of a line, and spells out invalid bytes, control
   characters, characters that Unicode says are invisible, and every space but the ordinary one.
