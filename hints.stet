@@ -1,7 +1,7 @@
 // What the checker tells a student about one slip.
 
 import unicode
-import ./lines { Symbol, symbols }
+import ./symbols { Symbol, stray_byte, symbols }
 
 pub type Slip =
   // This many expected lines weren't printed. They belong just before `output_line`.
@@ -111,24 +111,21 @@ fn look_alikes(line: [Symbol], column: Size) -> (Int, Int) {
 }
 
 fn is_mark(symbol: Symbol) -> Bool {
-  symbol is :character(character)
+  Char.of(symbol) is some(character)
     and unicode.category(character) is :nonspacing_mark | :spacing_mark | :enclosing_mark
 }
 
 // These are Arabic's ligatures, and its letters in one fixed shape.
-fn is_presentation_form(symbol: Symbol) -> Bool {
-  symbol is :character('\u{FB50}'..='\u{FDFF}' | '\u{FE70}'..='\u{FEFC}')
-}
+fn is_presentation_form(symbol: Symbol) -> Bool { symbol is 0xFB50..=0xFDFF | 0xFE70..=0xFEFC }
 
 fn escape(symbol: Symbol, is_look_alike: Bool) -> Text {
-  match symbol {
-    :character('\t') => `\t`
-    :character('\r') => `\r`
-    :character('\\') => `\\`
-    :character(character) if is_look_alike or is_hidden(character) =>
-      "\\u\{{Int(character).hex(4)}}"
-    :character(character) => "{character}"
-    :stray_byte(byte) => "\\x{Int(byte).hex(2)}"
+  character = Char.of(symbol) else return "\\x{Int(stray_byte(symbol)).hex(2)}"
+  match character {
+    '\t' => `\t`
+    '\r' => `\r`
+    '\\' => `\\`
+    _ if is_look_alike or is_hidden(character) => "\\u\{{Int(character).hex(4)}}"
+    else => "{character}"
   }
 }
 

@@ -3,6 +3,7 @@
 part proofs/lines
 
 import ./allowances { Allowances }
+import ./symbols { Symbol, symbols }
 
 // A line without its newline. Two lines match if they have the same key.
 pub data Line { text: List<u8>, key: List<u8> }
@@ -77,24 +78,6 @@ pub fn split_lines(text: [u8], allowances: Allowances) -> List<Line> {
   lines
 }
 
-// A student's program can print any bytes at all.
-pub type Symbol = character(Char) | stray_byte(u8)
-
-pub fn symbols(text: [u8]) -> List<Symbol> {
-  var found = List<Symbol>(), at = 0
-  while at < text.size {
-    if text.decode_char(at) is some((character, size)) {
-      found.push(:character(character))
-      at += size
-    } else {
-      found.push(:stray_byte(text[at]))
-      at += 1
-    }
-  }
-
-  found
-}
-
 // Returns the column of the first difference, counting characters from 1.
 pub fn Line.first_difference(self, other: Line) -> Int {
   symbols(@key).common_prefix(symbols(other.key)).size + 1
@@ -128,7 +111,7 @@ fn differ_only_in_numbers(ours: [Symbol], theirs: [Symbol]) -> Bool {
     and ours.filter(symbol => not is_digit(symbol)) == theirs.filter(symbol => not is_digit(symbol))
 }
 
-fn is_digit(symbol: Symbol) -> Bool { symbol is :character('0'..='9') }
+fn is_digit(symbol: Symbol) -> Bool { symbol is '0'..='9' }
 
 fn longest_common_subsequence(ours: [Symbol], theirs: [Symbol]) -> Int {
   claim 0 <= result <= ours.size

@@ -1,0 +1,80 @@
+// Reads bytes as characters. A student's program can print any bytes at all.
+
+// A character's code point, or a number beyond those for a byte that's part of no character.
+pub type Symbol = u32 where it < first_stray + 256
+
+const first_stray = 0x11_0000
+
+// A text's characters and stray bytes.
+pub spec fn symbols_of(text: [u8]) -> [Symbol] {
+  decreases text.size
+
+  if text.size == 0 { return [] }
+  start = text.size - last_symbol_size(text)
+  symbols_of(text[..start]) + [symbol_for(text[start..])]
+}
+
+pub spec fn last_symbol_size(text: [u8]) -> Int {
+  if ends_in_character(text, 2) { return 2 }
+  if ends_in_character(text, 3) { return 3 }
+  if ends_in_character(text, 4) { 4 } else { 1 }
+}
+
+spec fn ends_in_character(text: [u8], size: Int) -> Bool {
+  start = text.size - size
+  0 <= start < text.size and utf8_width(text[start]) == size and utf8_whole(text, start)
+}
+
+// The symbol for one byte, or for all the bytes of one character.
+pub spec fn symbol_for(bytes: [u8]) -> Symbol {
+  match bytes {
+    [a] => if a < 0x80 { a } else { u32(first_stray + a) }
+    [a, b] => u32(a % 32 * 64 + b % 64)
+    [a, b, c] => u32(a % 16 * 4096 + b % 64 * 64 + c % 64)
+    [a, b, c, d] => u32((a % 8 * 262_144 + b % 64 * 4096 + c % 64 * 64 + d % 64) % first_stray)
+    else => 0
+  }
+}
+
+// Returns the symbol that the text ends with, and its size in bytes.
+pub fn last_symbol(text: [u8]) -> (Symbol, Size) {
+  proved require text.size > 0
+
+  claim result.1 == last_symbol_size(text) and result.0 == symbol_for(text[text.size - result.1..])
+
+  last = text[text.size - 1]
+  if last < 0x80 { return (last, 1) }
+
+  for size in 2..=4 {
+    if text.decode_char(text.size - size) is some((character, width)) and width == size {
+      return (u32(Int(character)), size)
+    }
+  }
+
+  (first_stray + u32(last), 1)
+}
+
+pub fn symbols(text: [u8]) -> List<Symbol> {
+  claim result == symbols_of(text)
+
+  var found = List<Symbol>(), end = text.size
+  found.reserve(text.size)
+  while end > 0 {
+    invariant 0 <= end <= text.size - found.size
+    invariant symbols_of(text[..end]) + found.reversed() == symbols_of(text)
+
+    (symbol, size) = last_symbol(text[..end])
+    found.push(symbol)
+    end -= size
+  }
+
+  found.reverse()
+  found
+}
+
+// Returns the bytes that a symbol is written with.
+pub fn bytes_of(symbol: Symbol) -> List<u8> {
+  if Char.of(symbol) is some(character) { "{character}".into_bytes() } else { [stray_byte(symbol)] }
+}
+
+pub fn stray_byte(symbol: Symbol) -> u8 { u8(symbol % 256) }
