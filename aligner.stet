@@ -3,13 +3,15 @@
 
 import ./allowances { Allowances }
 import ./cuts { hints_before_cut, hints_before_cut_midline }
+import ./fragments { Fragment }
 import ./gaps { Gap, Offset, is_run, lookahead, most_lines }
 import ./hints { Hint, Slip, is_fair, misses_the_rest }
 import ./lines { Line, keys }
 import ./places { Places, is_short_run }
+import ./symbols { Symbol }
 
 pub type Aligner {
-  pub readonly expected: List<Line>,
+  pub readonly expected: Frozen<List<Line>>,
   // How many lines of each text have been matched or explained.
   settled: Offset = Offset { printed: 0, expected: 0 },
   // The lines that have been printed since the place was lost.
@@ -18,7 +20,7 @@ pub type Aligner {
   places: Places? = none,
   pub readonly hints: List<Hint> = [],
   // The key of each line that has been pushed. Only proofs have this, so it takes no memory.
-  pub readonly printed: ProofOnly<List<List<u8>>> = proof_only([]),
+  pub readonly printed: ProofOnly<List<List<Symbol>>> = proof_only([]),
 }
   claim @settled.expected <= @expected.size and @settled.printed + @held.size <= most_lines
   claim if @places is some(places) {
@@ -81,7 +83,7 @@ spec fn Aligner.is_following_run(self, first: Int, surplus: Int) -> Bool {
     and @settled.expected == @printed.size - surplus
 }
 
-pub fn Aligner.new(take expected: List<Line>) -> Aligner { Aligner { expected } }
+pub fn Aligner.new(take expected: Frozen<List<Line>>) -> Aligner { Aligner { expected } }
 
 pub fn Aligner.push(edit self, take line: Line) {
   proved require @has_caught_up() and @printed.size < most_lines
@@ -211,6 +213,7 @@ pub fn Aligner.finish_at_cut(take self, is_expected_unfinished: Bool) -> List<Hi
 pub fn Aligner.finish_at_cut_midline(
   take self,
   take line: Line,
+  fragment: Fragment,
   allowances: Allowances,
 ) -> List<Hint> {
   proved require @has_caught_up() and @printed.size < most_lines
@@ -226,7 +229,9 @@ pub fn Aligner.finish_at_cut_midline(
   }
 
   claim if result.is_empty() {
-    before.agrees_on(at) and at < before.expected.size and key.size <= before.expected[at].key.size
+    before.agrees_on(at)
+      and at < before.expected.size
+      and fragment.could_become(before.expected[at].key)
   }
 
   @settle_places()
@@ -234,7 +239,7 @@ pub fn Aligner.finish_at_cut_midline(
   // The line can't help to regain the place, since it may match one that it wouldn't have become.
   @printed = proof_only(@printed + [line.key])
   @held.push(line)
-  @hints.append(hints_before_cut_midline(@gap(), allowances))
+  @hints.append(hints_before_cut_midline(@gap(), fragment, allowances))
   @hints
 }
 

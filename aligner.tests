@@ -1,7 +1,7 @@
 import ./helpers { lines_of, summary }
 
 fn fed(expected: Str, printed: Str) -> Aligner {
-  var aligner = Aligner.new(lines_of(expected))
+  var aligner = Aligner.new(Frozen.of(lines_of(expected)))
   for line in lines_of(printed) { aligner.push(line) }
   aligner
 }

@@ -1,55 +1,58 @@
 // The differences that a teacher may allow, and what it means for output to be correct.
 
+import ./lines { ends_midline, normal_lines }
+import ./symbols { Symbol, symbols, symbols_of }
+
+// Each of these applies to both texts.
 pub data Allowances {
-  // Whether the digits ٠ to ٩ (U+0660 to U+0669) equal 0 to 9, in either text.
+  // Whether the digits ٠ to ٩ (U+0660 to U+0669) equal 0 to 9.
   arabic_indic_digits: Bool,
 }
 
-// In UTF-8, an Arabic-Indic digit is this byte and then one from 0xA0 to 0xA9.
-pub const digit_lead: u8 = 0xD9
+// Whether the output differs from the expected text only in ways that are allowed.
+pub spec fn Allowances.is_correct(self, output: [u8], expected: [u8]) -> Bool {
+  normal_lines(output, self) == normal_lines(expected, self)
+    and ends_midline(output) == ends_midline(expected)
+}
 
-// The text with each Arabic-Indic digit replaced by its Western one.
-pub spec fn with_western_digits(text: [u8]) -> [u8] {
-  last = text.last() else return []
-  if text.size >= 2 and text[text.size - 2] == 0xD9 and 0xA0 <= last <= 0xA9 {
-    with_western_digits(text[..text.size - 2]) + [u8(last - 0xA0 + '0')]
-  } else {
-    with_western_digits(text[..text.size - 1]) + [last]
+// A line's characters, with the allowed differences taken out.
+pub spec fn Allowances.normal_form(self, line: [u8]) -> [Symbol] { @counted(symbols_of(line)) }
+
+// The characters that count, each in its plain form.
+pub spec fn Allowances.counted(self, line: [Symbol]) -> [Symbol] {
+  last = line.last() else return []
+  @counted(line[..line.size - 1]) + [@plain(last)]
+}
+
+// The one that stands for all the characters that equal this one.
+pub spec fn Allowances.plain(self, symbol: Symbol) -> Symbol {
+  if @arabic_indic_digits and 0x660 <= symbol <= 0x669 { return u32(symbol - 0x660 + '0') }
+  symbol
+}
+
+// Returns what a character counts as.
+pub fn Allowances.read(self, symbol: Symbol) -> Symbol {
+  claim result == @plain(symbol)
+
+  match symbol {
+    0x660..=0x669 if @arabic_indic_digits => '0' + symbol % 16
+    else => symbol
   }
 }
 
-// The text with the allowed differences taken out.
-pub spec fn Allowances.normal_form(self, text: [u8]) -> [u8] {
-  if @arabic_indic_digits { with_western_digits(text) } else { text }
-}
+// These include every character beyond ASCII that an allowance changes.
+pub const arabic_symbols: List<Symbol> = List.filled_by(0x70, at => u32(0x600 + at))
 
-pub spec fn Allowances.is_correct(self, output: [u8], expected: [u8]) -> Bool {
-  @normal_form(output) == @normal_form(expected)
-}
+pub fn Allowances.normalize(self, line: [u8]) -> List<Symbol> {
+  claim result == @normal_form(line)
 
-// Returns whether the byte's meaning depends on the one after it.
-pub fn Allowances.may_begin_digit(self, byte: u8) -> Bool {
-  @arabic_indic_digits and byte == digit_lead
-}
+  var normal = List<Symbol>()
+  all = symbols(line)
+  normal.reserve(all.size)
+  for at, symbol in all {
+    invariant normal == @counted(all[..at])
 
-// Returns the Western digit for the second byte of an Arabic-Indic one.
-pub fn western_digit(second_byte: u8) -> u8? {
-  if 0xA0 <= second_byte <= 0xA9 { second_byte - 0xA0 + '0' } else { none }
-}
-
-pub fn Allowances.normalize(self, text: [u8]) -> List<u8> {
-  claim result == @normal_form(text)
-
-  var normal = List<u8>()
-  for at, byte in text {
-    // A lead byte is kept as it is until the next byte makes it a digit.
-    invariant normal == @normal_form(text[..at])
-
-    if at > 0 and @may_begin_digit(text[at - 1]) and western_digit(byte) is some(digit) {
-      normal[normal.size - 1] = digit
-    } else {
-      normal.push(byte)
-    }
+    normal.push(@read(symbol))
   }
 
   normal

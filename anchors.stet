@@ -3,12 +3,13 @@
 
 import ./gaps { Gap, Offset }
 import ./lines { Line }
+import ./symbols { Symbol }
 
 // The places here count from the start of each text, so they hold for any part of the gap.
 pub type Anchors {
   // The place of each line that the gap has just once on each side, in the order that it was
   // printed.
-  twins: Map<List<u8>, Offset>,
+  twins: Map<List<Symbol>, Offset>,
   // The places of lines that are surely right, in order. One twin may match by chance, but not two.
   firm: List<Offset>,
 }
@@ -16,7 +17,7 @@ pub type Anchors {
 pub fn Anchors.new(gap: Gap) -> Anchors {
   proved require gap.can_be_numbered()
 
-  var twins = Map<List<u8>, Offset>()
+  var twins = Map<List<Symbol>, Offset>()
   expected = sole_positions(gap.expected)
   for key, position in sole_positions(gap.printed) {
     if position is some(ours) and expected.get(key) is some(some(theirs)) {
@@ -45,12 +46,12 @@ pub fn Anchors.find(self, line: Line, gap: Gap) -> Offset? {
 }
 
 // Maps each line to its position, or to none if it has several.
-fn sole_positions(lines: [Line]) -> Map<[u8], Size?> {
+fn sole_positions(lines: [Line]) -> Map<[Symbol], Size?> {
   claim every _, position in result {
     if position is some(at) { at < lines.size }
   }
 
-  var positions = Map<[u8], Size?>()
+  var positions = Map<[Symbol], Size?>()
   for at, line in lines {
     positions[line.key] = if positions.has(line.key) { none } else { at }
   }

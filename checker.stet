@@ -9,7 +9,7 @@ import ./allowances { Allowances, correct_output_is_short }
 import ./gaps { is_missing_line, is_run }
 import ./hints { Hint, is_fair, misses_the_rest }
 import ./judge { Judge }
-import ./lines { fewer_lines_are_short, normal_lines }
+import ./lines { fewer_lines_are_short, normal_lines, split_lines }
 import ./runaway { Signal, Watch }
 import ./runs { texts_of }
 import ./tutor { Tutor }
@@ -34,7 +34,7 @@ pub type Checker {
   // All that has been pushed, even after a cut.
   output: ProofOnly<List<u8>> = proof_only([]),
 }
-  claim @judge.target == @judge.allowances.normal_form(@expected)
+  claim @judge.expected == @expected
   claim @tutor.expected == @expected and @tutor.allowances == @judge.allowances
   claim @watch.longest_correct == 2 * @expected.size and @expected.size <= Size.max_items()
   claim @watch.admitted <= @output.size
@@ -50,10 +50,11 @@ export fn Checker.new(expected: [u8], allowances: Allowances, spare_bytes: u32) 
   claim result.watch.spare_bytes == spare_bytes and result.output.size == 0
   claim result.watch.signal is :keep_going
 
+  lines = Frozen.of(split_lines(expected, allowances))
   Checker {
-    judge: Judge.new(expected, allowances),
+    judge: Judge.new(expected, lines, allowances),
     watch: Watch.new(expected.size, spare_bytes),
-    tutor: Tutor.new(expected, allowances),
+    tutor: Tutor.new(expected, lines, allowances),
     expected: proof_only(expected),
   }
 }

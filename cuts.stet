@@ -2,9 +2,9 @@
 // print the rest of the expected text, so that isn't missing.
 
 import ./allowances { Allowances }
+import ./fragments { Fragment }
 import ./gaps { Gap, Offset }
 import ./hints { Hint }
-import ./lines { Line }
 
 // Returns the slips, and whether the last printed line stands for the last expected one.
 pub fn hints_before_cut(gap: Gap) -> (List<Hint>, Bool) {
@@ -21,31 +21,25 @@ pub fn hints_before_cut(gap: Gap) -> (List<Hint>, Bool) {
 }
 
 // Returns the slips of a gap whose last printed line the cut interrupted.
-pub fn hints_before_cut_midline(gap: Gap, allowances: Allowances) -> List<Hint> {
+pub fn hints_before_cut_midline(gap: Gap, last: Fragment, allowances: Allowances) -> List<Hint> {
   proved require gap.can_be_numbered() and gap.printed.size > 0
 
   spec at = gap.printed.size - 1
 
   claim gap.spares_the_rest(result) and every hint in result { gap.bears_out(hint) }
   claim if result.is_empty() {
-    gap.begins_right(at)
-      and at < gap.expected.size
-      and gap.printed[at].key.size <= gap.expected[at].key.size
+    gap.begins_right(at) and at < gap.expected.size and last.could_become(gap.expected[at].key)
   }
-
-  last = gap.printed[gap.printed.size - 1]
 
   // Most endless output is nothing like the expected text, and needn't be searched twice.
-  if not gap.expected.any(line => last.could_become(line, allowances)) {
-    return hints_before_cut(gap).0
-  }
+  if not gap.expected.any(line => last.could_become(line.key)) { return hints_before_cut(gap).0 }
 
   finished = gap.before(Offset { printed: gap.printed.size - 1, expected: gap.expected.size })
   (hints, rest) = finished.pair_up(is_cut_off: true)
 
   // The lines just before it that have no partner are extra, or else stand in one for one.
   for passed in [0, rest.printed.size] {
-    if rest.expected.get(passed) is some(next) and last.could_become(next, allowances) {
+    if rest.expected.get(passed) is some(next) and last.could_become(next.key) {
       return hints + hints_for(rest, passed)
     }
   }
@@ -55,7 +49,7 @@ pub fn hints_before_cut_midline(gap: Gap, allowances: Allowances) -> List<Hint> 
   if all is [.., _, hint]
       and hint.slip is :misspelled(_)
       and hint.output_line == gap.start.printed + gap.printed.size
-      and last.could_become(Line(hint.expected, allowances), allowances) {
+      and last.could_become(allowances.normalize(hint.expected)) {
     _ = all.pop()
   }
 

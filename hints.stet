@@ -30,7 +30,7 @@ pub data Hint {
 
 // Whether the lines that a hint blames exist, those that it calls swapped are each other's, and one
 // that it calls misspelled isn't right.
-pub spec fn is_fair(hint: Hint, printed: [[u8]], expected: [[u8]]) -> Bool {
+pub spec fn is_fair(hint: Hint, printed: [[Symbol]], expected: [[Symbol]]) -> Bool {
   ours = hint.output_line - 1
   theirs = hint.expected_line - 1
   if hint.slip is :missing_newline | :extra_newline { return true }

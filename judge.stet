@@ -1,46 +1,42 @@
 // Decides whether output is correct, a byte at a time and without keeping any of it. Hints are
 // worked out elsewhere, so no guess about a slip can change a verdict.
 
-import ./allowances { Allowances, digit_lead, western_digit }
+import ./allowances { Allowances }
+import ./lines {
+  Line, ends_midline, finished_lines, keys, normal_forms, normal_lines, unfinished_line,
+}
+import ./symbols { Symbol, is_continuation, last_symbol }
 
 pub type Judge {
   pub readonly allowances: Allowances,
-  // The expected text, in normal form.
-  pub readonly target: List<u8>,
-  // How much of the target has been printed, or none once the output has departed from it.
-  matched: Size? = 0,
-  // Whether the last byte may begin a digit, and so hasn't been compared yet.
-  is_holding_byte: Bool = false,
-  // All the output so far. Only proofs have this, so it takes no memory.
+  lines: Frozen<List<Line>>,
+  is_expected_unfinished: Bool,
+  // How many lines have been finished, or none once the output has departed from them.
+  right_lines: Size? = 0,
+  // How the output since the last newline compares with the next line.
+  attempt: Attempt = Attempt {},
+  is_unfinished: Bool = false,
+  // The two texts. Only proofs have these, so they take no memory.
+  pub readonly expected: ProofOnly<List<u8>>,
   pub readonly output: ProofOnly<List<u8>> = proof_only([]),
 }
-  claim @is_holding_byte == (@allowances.arabic_indic_digits and @output.last() == 0xD9)
-  claim is_progress(@matched, compared(@allowances, @output, @is_holding_byte), @target)
 
-spec fn compared(allowances: Allowances, output: [u8], is_holding_byte: Bool) -> [u8] {
-  allowances.normal_form(
-    if is_holding_byte and output.size > 0 { output[..output.size - 1] } else { output }
-  )
-}
+pub fn Judge.new(expected: [u8], take lines: Frozen<List<Line>>, allowances: Allowances) -> Judge {
+  proved require keys(lines) == normal_lines(expected, allowances)
 
-spec fn is_progress(matched: Size?, compared: [u8], target: [u8]) -> Bool {
-  if compared.is_prefix_of(target) {
-    matched is some(size) and size == compared.size
-  } else {
-    matched is none
+  claim result.allowances == allowances and result.expected == expected and result.output.size == 0
+
+  Judge {
+    allowances,
+    lines,
+    is_expected_unfinished: not expected.is_empty() and not expected.ends_with("\n"),
+    expected: proof_only(expected),
   }
-}
-
-pub fn Judge.new(expected: [u8], allowances: Allowances) -> Judge {
-  claim result.allowances == allowances and result.target == allowances.normal_form(expected)
-  claim result.output.size == 0
-
-  Judge { allowances, target: allowances.normalize(expected) }
 }
 
 pub fn Judge.push(edit self, chunk: [u8]) {
   claim @output == old @output + chunk
-  claim @allowances == old @allowances and @target == old @target
+  claim @allowances == old @allowances and @expected == old @expected
 
   // The judge keeps none of the output.
   claim never allocates
@@ -50,28 +46,61 @@ pub fn Judge.push(edit self, chunk: [u8]) {
 
 fn Judge.push_byte(edit self, byte: u8) {
   claim @output == old @output + [byte]
-  claim @allowances == old @allowances and @target == old @target
+  claim @allowances == old @allowances and @expected == old @expected
 
-  if @is_holding_byte and western_digit(byte) is some(digit) {
-    @matched = advance(@matched, @target, digit)
+  if @right_lines is some(at) and @lines.get(at) is some(line) {
+    if byte == '\n' {
+      @right_lines = if @attempt.progress.completes(line.key) { at + 1 } else { none }
+      @attempt = Attempt {}
+    } else {
+      @attempt.push(byte, line.key, @allowances)
+    }
   } else {
-    if @is_holding_byte { @matched = advance(@matched, @target, digit_lead) }
-    if not @allowances.may_begin_digit(byte) { @matched = advance(@matched, @target, byte) }
+    @right_lines = none
   }
 
-  @is_holding_byte = @allowances.may_begin_digit(byte)
+  @is_unfinished = byte != '\n'
   @output = proof_only(@output + [byte])
 }
 
 // Returns whether the output is correct if it ends here.
 pub fn Judge.passes(self) -> Bool {
-  claim result == (@allowances.normal_form(@output) == @target)
+  claim result == @allowances.is_correct(@output, @expected)
 
-  matched = if @is_holding_byte { advance(@matched, @target, digit_lead) } else { @matched }
-  matched == @target.size
+  at = @right_lines else return false
+  if @is_unfinished != @is_expected_unfinished { return false }
+  if not @is_unfinished { return at == @lines.size }
+  at == @lines.size - 1 and @attempt.progress.completes(@lines[at].key)
 }
 
-fn advance(matched: Size?, target: [u8], byte: u8) -> Size? {
-  at = try matched
-  if target.get(at) == byte { at + 1 } else { none }
+// Compares a line's bytes with a key. A character's first bytes are taken for stray ones, until its
+// last byte shows what they are.
+type Attempt {
+  last_bytes: [u8; 4] = [0; 4],
+  progress: Progress = Progress {},
+  // The progress before the last byte that could begin a character.
+  before_character: Progress = Progress {},
 }
+
+fn Attempt.push(edit self, byte: u8, key: [Symbol], allowances: Allowances) {
+  @last_bytes = [@last_bytes[1], @last_bytes[2], @last_bytes[3], byte]
+  if not is_continuation(byte) { @before_character = @progress }
+
+  (symbol, size) = last_symbol(@last_bytes)
+  if size > 1 { @progress = @before_character }
+  @progress.push(symbol, key, allowances)
+}
+
+// Compares a line's characters with a key.
+type Progress {
+  // How much of the key has been printed, or none once the line has departed from it.
+  matched: Size? = 0,
+}
+
+fn Progress.push(edit self, symbol: Symbol, key: [Symbol], allowances: Allowances) {
+  plain = allowances.read(symbol)
+  @matched = if @matched is some(at) and key.get(at) == plain { at + 1 } else { none }
+}
+
+// Returns whether the line is right if it ends here.
+fn Progress.completes(self, key: [Symbol]) -> Bool { @matched == key.size }

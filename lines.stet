@@ -3,28 +3,16 @@
 part proofs/lines
 
 import ./allowances { Allowances }
-import ./symbols { Symbol, symbols }
+import ./symbols { Symbol }
 
 // A line without its newline. Two lines match if they have the same key.
-pub data Line { text: List<u8>, key: List<u8> }
+pub data Line { text: List<u8>, key: List<Symbol> }
 
 pub fn Line.new(take text: List<u8>, allowances: Allowances) -> Line {
   Line { key: allowances.normalize(text), text }
 }
 
 pub fn Line.matches(self, other: Line) -> Bool { @key == other.key }
-
-// Returns whether more bytes could make this line match the other. It may end halfway into a digit.
-pub fn Line.could_become(self, other: Line, allowances: Allowances) -> Bool {
-  claim if result { @key.size <= other.key.size }
-
-  if other.key.starts_with(@key) { return true }
-
-  last = @key.size - 1
-  allowances.may_begin_digit(@key[last])
-    and other.key.starts_with(@key[..last])
-    and other.key.get(last) is some('0'..='9')
-}
 
 // The lines of a text that have their newlines, though it isn't part of them.
 pub spec fn finished_lines(text: [u8]) -> [[u8]] {
@@ -42,17 +30,17 @@ pub spec fn ends_midline(text: [u8]) -> Bool { text.size > 0 and text[text.size 
 
 // A text's lines, with the allowed differences taken out. A last line needs no newline, and a
 // newline at the end doesn't begin another.
-pub spec fn normal_lines(text: [u8], allowances: Allowances) -> [[u8]] {
+pub spec fn normal_lines(text: [u8], allowances: Allowances) -> [[Symbol]] {
   lines = if ends_midline(text) { text.parts('\n') } else { finished_lines(text) }
   normal_forms(lines, allowances)
 }
 
-pub spec fn normal_forms(lines: [[u8]], allowances: Allowances) -> [[u8]] {
+pub spec fn normal_forms(lines: [[u8]], allowances: Allowances) -> [[Symbol]] {
   lines.map(line => allowances.normal_form(line))
 }
 
 // Whether the longer text is the shorter with a run of lines put in at `start`.
-pub spec fn has_one_more_run(longer: [[u8]], shorter: [[u8]], start: Int) -> Bool {
+pub spec fn has_one_more_run(longer: [[Symbol]], shorter: [[Symbol]], start: Int) -> Bool {
   count = longer.size - shorter.size
   count >= 1
     and 0 <= start <= shorter.size
@@ -60,7 +48,7 @@ pub spec fn has_one_more_run(longer: [[u8]], shorter: [[u8]], start: Int) -> Boo
     and every at in start..shorter.size { longer[at + count] == shorter[at] }
 }
 
-pub spec fn keys(lines: [Line]) -> [[u8]] { lines.map(line => line.key) }
+pub spec fn keys(lines: [Line]) -> [[Symbol]] { lines.map(line => line.key) }
 
 pub fn split_lines(text: [u8], allowances: Allowances) -> List<Line> {
   claim keys(result) == normal_lines(text, allowances)
@@ -79,9 +67,7 @@ pub fn split_lines(text: [u8], allowances: Allowances) -> List<Line> {
 }
 
 // Returns the column of the first difference, counting characters from 1.
-pub fn Line.first_difference(self, other: Line) -> Int {
-  symbols(@key).common_prefix(symbols(other.key)).size + 1
-}
+pub fn Line.first_difference(self, other: Line) -> Int { @key.common_prefix(other.key).size + 1 }
 
 // Returns whether one line could well be an attempt at the other.
 pub fn Line.resembles(self, other: Line) -> Bool {
@@ -102,7 +88,7 @@ const sample_size = 160
 // A line in the wrong case or the wrong digits still resembles the right one, even if it fails.
 fn Line.sample(self) -> List<Symbol> {
   start = @text.first_items(sample_size).lower_ascii()
-  symbols(Allowances { arabic_indic_digits: true }.normalize(start))
+  Allowances { arabic_indic_digits: true }.normalize(start)
 }
 
 fn differ_only_in_numbers(ours: [Symbol], theirs: [Symbol]) -> Bool {

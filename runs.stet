@@ -3,11 +3,12 @@
 
 import ./allowances { Allowances }
 import ./lines { ends_midline, has_one_more_run, normal_lines }
+import ./symbols { Symbol }
 
 // The lines of the two texts, with the allowed differences taken out.
 pub spec data Texts {
-  printed: List<List<u8>>,
-  expected: List<List<u8>>,
+  printed: List<List<Symbol>>,
+  expected: List<List<Symbol>>,
   // Whether both have a last newline, or neither has.
   end_alike: Bool,
 }

@@ -72,6 +72,23 @@ pub fn symbols(text: [u8]) -> List<Symbol> {
   found
 }
 
+pub fn is_continuation(byte: u8) -> Bool { 0x80 <= byte < 0xC0 }
+
+// Returns how many bytes at the end of the text begin a character that hasn't ended.
+pub fn partial_size(text: [u8]) -> Size {
+  claim result <= min(3, text.size)
+
+  for size in 1..=min(3, text.size) {
+    lead = text[text.size - size]
+    if is_continuation(lead) { continue }
+
+    width = if lead < 0xC0 { 1 } else if lead < 0xE0 { 2 } else if lead < 0xF0 { 3 } else { 4 }
+    return if size < width { size } else { 0 }
+  }
+
+  0
+}
+
 // Returns the bytes that a symbol is written with.
 pub fn bytes_of(symbol: Symbol) -> List<u8> {
   if Char.of(symbol) is some(character) { "{character}".into_bytes() } else { [stray_byte(symbol)] }

@@ -31,3 +31,9 @@ test "any bytes are read as std reads them, and can be written back" (positions:
   expect symbols(text) == plain_symbols(text)
   expect symbols(text).flat_map(bytes_of) == text
 }
+
+test "a character is partial until its last byte" {
+  text = "a{each("b", "ع", "€", "😀")}".bytes
+  for end in 1..text.size { expect partial_size(text[..end]) == end - 1 }
+  expect partial_size(text) == 0 and partial_size(text + [0x80]) == 0
+}

@@ -2,12 +2,12 @@
 
 import ./aligner { Aligner }
 import ./allowances { Allowances }
+import ./fragments { Fragment }
 import ./gaps { is_run, most_lines }
 import ./hints { Hint, Slip, is_fair, misses_the_rest }
 import ./lines {
-  Line, correct_by_lines, ends_midline, finished_lines, first_lines_are_short, keys,
-  last_normal_line, lines_after_byte, normal_forms, normal_lines, same_lines_are_short, split_lines,
-  unfinished_line,
+  Line, ends_midline, finished_lines, first_lines_are_short, keys, last_normal_line,
+  lines_after_byte, normal_forms, normal_lines, same_lines_are_short, unfinished_line,
 }
 import ./runs { texts_of }
 
@@ -30,12 +30,14 @@ pub type Tutor {
   claim @is_expected_unfinished == ends_midline(@expected)
   claim @unfinished.is_empty() != ends_midline(@output)
 
-pub fn Tutor.new(expected: [u8], allowances: Allowances) -> Tutor {
+pub fn Tutor.new(expected: [u8], take lines: Frozen<List<Line>>, allowances: Allowances) -> Tutor {
+  proved require keys(lines) == normal_lines(expected, allowances)
+
   claim result.expected == expected and result.allowances == allowances and result.output.size == 0
 
   Tutor {
     allowances,
-    aligner: Aligner(split_lines(expected, allowances)),
+    aligner: Aligner(lines),
     is_expected_unfinished: not expected.is_empty() and not expected.ends_with("\n"),
     expected: proof_only(expected),
   }
@@ -96,16 +98,18 @@ pub fn Tutor.finish(take self, was_cut_off: Bool) -> List<Hint> {
 
   proof {
     last_normal_line(@output, @allowances)
-    correct_by_lines(@allowances, @output, @expected)
     same_lines_are_short(@allowances, @output, @expected)
     first_lines_are_short(@allowances, @output, @expected)
   }
 
   is_unfinished = not @unfinished.is_empty()
   if is_unfinished {
-    line = Line(replace(edit @unfinished, []), @allowances)
-    if was_cut_off { return @aligner.finish_at_cut_midline(line, @allowances) }
-    @aligner.push(line)
+    if was_cut_off {
+      fragment = Fragment(@unfinished, @allowances)
+      return @aligner.finish_at_cut_midline(Line(@unfinished, @allowances), fragment, @allowances)
+    }
+
+    @aligner.push(Line(replace(edit @unfinished, []), @allowances))
   } else if was_cut_off {
     return @aligner.finish_at_cut(@is_expected_unfinished)
   }

@@ -1,0 +1,33 @@
+// The start of a line that a cut interrupted, perhaps partway through a character.
+
+import ./allowances { Allowances, arabic_symbols }
+import ./symbols { Symbol, bytes_of, partial_size }
+
+pub type Fragment {
+  // What its whole characters count as.
+  start: List<Symbol>,
+  // The bytes after those.
+  partial: List<u8>,
+  // What those bytes could come to count as, other than themselves.
+  readings: List<Symbol>,
+}
+
+pub fn Fragment.new(text: [u8], allowances: Allowances) -> Fragment {
+  end = text.size - partial_size(text)
+  partial = text[end..]
+  endings = arabic_symbols.filter(symbol => bytes_of(symbol).starts_with(partial))
+  Fragment {
+    start: allowances.normalize(text[..end]),
+    partial,
+    readings: endings.map(symbol => allowances.read(symbol)),
+  }
+}
+
+// Returns whether more bytes could have made it a line with this key.
+pub fn Fragment.could_become(self, key: [Symbol]) -> Bool {
+  if not key.starts_with(@start) { return false }
+
+  next = key[@start.size..].first_items(@partial.size)
+  next.flat_map(bytes_of).starts_with(@partial)
+    or (next.first() is some(symbol) and @readings.has(symbol))
+}
