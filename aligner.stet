@@ -1,7 +1,6 @@
 // Follows the output through the expected lines. After a slip it holds lines back until it has
 // regained its place, and then has them explained.
 
-import ./allowances { Allowances }
 import ./cuts { hints_before_cut, hints_before_cut_midline }
 import ./fragments { Fragment }
 import ./gaps { Gap, Offset, is_run, lookahead, most_lines }
@@ -210,12 +209,7 @@ pub fn Aligner.finish_at_cut(take self, is_expected_unfinished: Bool) -> List<Hi
 }
 
 // Ends output that was cut off partway through this line, and returns all the hints.
-pub fn Aligner.finish_at_cut_midline(
-  take self,
-  take line: Line,
-  fragment: Fragment,
-  allowances: Allowances,
-) -> List<Hint> {
+pub fn Aligner.finish_at_cut_midline(take self, take line: Line, fragment: Fragment) -> List<Hint> {
   proved require @has_caught_up() and @printed.size < most_lines
 
   spec before = old self
@@ -239,7 +233,7 @@ pub fn Aligner.finish_at_cut_midline(
   // The line can't help to regain the place, since it may match one that it wouldn't have become.
   @printed = proof_only(@printed + [line.key])
   @held.push(line)
-  @hints.append(hints_before_cut_midline(@gap(), fragment, allowances))
+  @hints.append(hints_before_cut_midline(@gap(), fragment))
   @hints
 }
 

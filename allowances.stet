@@ -6,8 +6,12 @@ import ./symbols { Symbol, symbols, symbols_of }
 // Each of these applies to both texts.
 pub data Allowances {
   // Whether the digits ٠ to ٩ (U+0660 to U+0669) equal 0 to 9.
-  arabic_indic_digits: Bool,
+  arabic_indic_digits: Bool = false,
+  // Whether A to Z equal a to z.
+  letter_case: Bool = false,
 }
+
+pub fn Allowances.go_beyond_digits(self) -> Bool { @letter_case }
 
 // Whether the output differs from the expected text only in ways that are allowed.
 pub spec fn Allowances.is_correct(self, output: [u8], expected: [u8]) -> Bool {
@@ -27,6 +31,7 @@ pub spec fn Allowances.counted(self, line: [Symbol]) -> [Symbol] {
 // The one that stands for all the characters that equal this one.
 pub spec fn Allowances.plain(self, symbol: Symbol) -> Symbol {
   if @arabic_indic_digits and 0x660 <= symbol <= 0x669 { return u32(symbol - 0x660 + '0') }
+  if @letter_case and 'A' <= symbol <= 'Z' { return u32(symbol - 'A' + 'a') }
   symbol
 }
 
@@ -36,6 +41,7 @@ pub fn Allowances.read(self, symbol: Symbol) -> Symbol {
 
   match symbol {
     0x660..=0x669 if @arabic_indic_digits => '0' + symbol % 16
+    'A'..='Z' if @letter_case => symbol + 0x20
     else => symbol
   }
 }
@@ -60,6 +66,7 @@ pub fn Allowances.normalize(self, line: [u8]) -> List<Symbol> {
 
 // Allowing digits doesn't let anything else through. Texts without them still have to be the same.
 pub proof fn only_digits_are_forgiven(allowances: Allowances, output: [u8], expected: [u8]) {
+  require not allowances.go_beyond_digits()
   require has_no_arabic_digit(output), has_no_arabic_digit(expected)
   claim allowances.is_correct(output, expected) == (output == expected)
 }

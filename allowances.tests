@@ -16,3 +16,8 @@ test "half a digit stays as it is" {
 test "nothing changes unless it's allowed" {
   expect Allowances { arabic_indic_digits: false }.normalize("٤2") == symbols("٤2")
 }
+
+test "case is only A to Z" {
+  any_case = Allowances { letter_case: true }
+  expect any_case.normalize("@AMZ[`amz\{ÉİΣ") == symbols("@amz[`amz\{ÉİΣ")
+}

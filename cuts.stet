@@ -1,7 +1,6 @@
 // Names the slips in the last gap of output that was cut off. The program might have gone on to
 // print the rest of the expected text, so that isn't missing.
 
-import ./allowances { Allowances }
 import ./fragments { Fragment }
 import ./gaps { Gap, Offset }
 import ./hints { Hint }
@@ -21,7 +20,7 @@ pub fn hints_before_cut(gap: Gap) -> (List<Hint>, Bool) {
 }
 
 // Returns the slips of a gap whose last printed line the cut interrupted.
-pub fn hints_before_cut_midline(gap: Gap, last: Fragment, allowances: Allowances) -> List<Hint> {
+pub fn hints_before_cut_midline(gap: Gap, last: Fragment) -> List<Hint> {
   proved require gap.can_be_numbered() and gap.printed.size > 0
 
   spec at = gap.printed.size - 1
@@ -49,7 +48,7 @@ pub fn hints_before_cut_midline(gap: Gap, last: Fragment, allowances: Allowances
   if all is [.., _, hint]
       and hint.slip is :misspelled(_)
       and hint.output_line == gap.start.printed + gap.printed.size
-      and last.could_become(allowances.normalize(hint.expected)) {
+      and last.could_become(gap.printed[0].allowances.normalize(hint.expected)) {
     _ = all.pop()
   }
 

@@ -1,7 +1,7 @@
 // The start of a line that a cut interrupted, perhaps partway through a character.
 
 import ./allowances { Allowances, arabic_symbols }
-import ./symbols { Symbol, bytes_of, partial_size }
+import ./symbols { Symbol, partial_size, text_of }
 
 pub type Fragment {
   // What its whole characters count as.
@@ -15,7 +15,7 @@ pub type Fragment {
 pub fn Fragment.new(text: [u8], allowances: Allowances) -> Fragment {
   end = text.size - partial_size(text)
   partial = text[end..]
-  endings = arabic_symbols.filter(symbol => bytes_of(symbol).starts_with(partial))
+  endings = arabic_symbols.filter(symbol => text_of([symbol]).starts_with(partial))
   Fragment {
     start: allowances.normalize(text[..end]),
     partial,
@@ -28,6 +28,5 @@ pub fn Fragment.could_become(self, key: [Symbol]) -> Bool {
   if not key.starts_with(@start) { return false }
 
   next = key[@start.size..].first_items(@partial.size)
-  next.flat_map(bytes_of).starts_with(@partial)
-    or (next.first() is some(symbol) and @readings.has(symbol))
+  text_of(next).starts_with(@partial) or (next.first() is some(symbol) and @readings.has(symbol))
 }

@@ -3,13 +3,13 @@
 part proofs/lines
 
 import ./allowances { Allowances }
-import ./symbols { Symbol }
+import ./symbols { Symbol, text_of }
 
 // A line without its newline. Two lines match if they have the same key.
-pub data Line { text: List<u8>, key: List<Symbol> }
+pub data Line { text: List<u8>, key: List<Symbol>, allowances: Allowances }
 
 pub fn Line.new(take text: List<u8>, allowances: Allowances) -> Line {
-  Line { key: allowances.normalize(text), text }
+  Line { key: allowances.normalize(text), text, allowances }
 }
 
 pub fn Line.matches(self, other: Line) -> Bool { @key == other.key }
@@ -87,8 +87,11 @@ const sample_size = 160
 
 // A line in the wrong case or the wrong digits still resembles the right one, even if it fails.
 fn Line.sample(self) -> List<Symbol> {
-  start = @text.first_items(sample_size).lower_ascii()
-  Allowances { arabic_indic_digits: true }.normalize(start)
+  lenient = Allowances { arabic_indic_digits: true, letter_case: true }
+
+  // With digits alone, the bytes are counted as written, so that an old exercise keeps its hints.
+  if not @allowances.go_beyond_digits() { return lenient.normalize(@text.first_items(sample_size)) }
+  lenient.normalize(text_of(@key.first_items(sample_size)).first_items(sample_size))
 }
 
 fn differ_only_in_numbers(ours: [Symbol], theirs: [Symbol]) -> Bool {

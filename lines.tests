@@ -53,3 +53,11 @@ test "likeness is a percentage, whichever line comes first" (a: [u8], b: [u8]) {
   expect 0 <= line(a).likeness(line(b)) <= 100
   expect line(a).likeness(line(b)) == line(b).likeness(line(a))
 }
+
+test "beyond digits, the 160 bytes are counted with the allowed differences taken out" {
+  printed = "٧".repeat(80) + "x".repeat(80)
+  expected = "7".repeat(80) + "x".repeat(80)
+  more = Allowances { ..any_digits, letter_case: true }
+  expect Line(printed.bytes, more).likeness(Line(expected.bytes, more)) == 100
+  expect Line(printed.bytes, any_digits).likeness(Line(expected.bytes, any_digits)) == 66
+}

@@ -89,9 +89,18 @@ pub fn partial_size(text: [u8]) -> Size {
   0
 }
 
-// Returns the bytes that a symbol is written with.
-pub fn bytes_of(symbol: Symbol) -> List<u8> {
-  if Char.of(symbol) is some(character) { "{character}".into_bytes() } else { [stray_byte(symbol)] }
+// Returns the bytes that these symbols are written with.
+pub fn text_of(all: [Symbol]) -> List<u8> {
+  var text = List<u8>()
+  for symbol in all {
+    if symbol >= 0x80 and Char.of(symbol) is some(character) {
+      text.extend("{character}")
+    } else {
+      text.push(stray_byte(symbol))
+    }
+  }
+
+  text
 }
 
 pub fn stray_byte(symbol: Symbol) -> u8 { u8(symbol % 256) }

@@ -29,7 +29,7 @@ type Edge = Int where 0 <= it <= 12
 test "any bytes are read as std reads them, and can be written back" (positions: List<Edge>) {
   text = positions.map(at => edges[at])
   expect symbols(text) == plain_symbols(text)
-  expect symbols(text).flat_map(bytes_of) == text
+  expect text_of(symbols(text)) == text
 }
 
 test "a character is partial until its last byte" {

@@ -106,7 +106,7 @@ pub fn Tutor.finish(take self, was_cut_off: Bool) -> List<Hint> {
   if is_unfinished {
     if was_cut_off {
       fragment = Fragment(@unfinished, @allowances)
-      return @aligner.finish_at_cut_midline(Line(@unfinished, @allowances), fragment, @allowances)
+      return @aligner.finish_at_cut_midline(Line(@unfinished, @allowances), fragment)
     }
 
     @aligner.push(Line(replace(edit @unfinished, []), @allowances))
