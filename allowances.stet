@@ -7,11 +7,13 @@ import ./symbols { Symbol, symbols, symbols_of }
 pub data Allowances {
   // Whether the digits ٠ to ٩ (U+0660 to U+0669) equal 0 to 9.
   arabic_indic_digits: Bool = false,
+  // Whether any run of spaces and tabs counts as one space.
+  spacing: Bool = false,
   // Whether A to Z equal a to z.
   letter_case: Bool = false,
 }
 
-pub fn Allowances.go_beyond_digits(self) -> Bool { @letter_case }
+pub fn Allowances.go_beyond_digits(self) -> Bool { @spacing or @letter_case }
 
 // Whether the output differs from the expected text only in ways that are allowed.
 pub spec fn Allowances.is_correct(self, output: [u8], expected: [u8]) -> Bool {
@@ -25,22 +27,30 @@ pub spec fn Allowances.normal_form(self, line: [u8]) -> [Symbol] { @counted(symb
 // The characters that count, each in its plain form.
 pub spec fn Allowances.counted(self, line: [Symbol]) -> [Symbol] {
   last = line.last() else return []
-  @counted(line[..line.size - 1]) + [@plain(last)]
+  before = @counted(line[..line.size - 1])
+  if @ignores(last, before.last()) { before } else { before + [@plain(last)] }
+}
+
+// Whether a character doesn't count, given the last one that did.
+pub spec fn Allowances.ignores(self, symbol: Symbol, previous: Symbol?) -> Bool {
+  @spacing and (symbol == ' ' or symbol == '\t') and previous == ' '
 }
 
 // The one that stands for all the characters that equal this one.
 pub spec fn Allowances.plain(self, symbol: Symbol) -> Symbol {
   if @arabic_indic_digits and 0x660 <= symbol <= 0x669 { return u32(symbol - 0x660 + '0') }
+  if @spacing and symbol == '\t' { return ' ' }
   if @letter_case and 'A' <= symbol <= 'Z' { return u32(symbol - 'A' + 'a') }
   symbol
 }
 
-// Returns what a character counts as.
-pub fn Allowances.read(self, symbol: Symbol) -> Symbol {
-  claim result == @plain(symbol)
+// Returns what a character counts as, given the last one that counted, or none if it's ignored.
+pub fn Allowances.read(self, symbol: Symbol, previous: Symbol?) -> Symbol? {
+  claim result == if @ignores(symbol, previous) { none } else { some(@plain(symbol)) }
 
   match symbol {
     0x660..=0x669 if @arabic_indic_digits => '0' + symbol % 16
+    ' ' | '\t' if @spacing => if previous == ' ' { none } else { ' ' }
     'A'..='Z' if @letter_case => symbol + 0x20
     else => symbol
   }
@@ -58,7 +68,7 @@ pub fn Allowances.normalize(self, line: [u8]) -> List<Symbol> {
   for at, symbol in all {
     invariant normal == @counted(all[..at])
 
-    normal.push(@read(symbol))
+    if @read(symbol, normal.last()) is some(plain) { normal.push(plain) }
   }
 
   normal

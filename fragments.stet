@@ -19,7 +19,7 @@ pub fn Fragment.new(text: [u8], allowances: Allowances) -> Fragment {
   Fragment {
     start: allowances.normalize(text[..end]),
     partial,
-    readings: endings.map(symbol => allowances.read(symbol)),
+    readings: endings.filter_map(symbol => allowances.read(symbol, none)),
   }
 }
 

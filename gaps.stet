@@ -507,7 +507,10 @@ fn Gap.misspelling(self) -> Hint {
   proved require @printed.size > 0 and @expected.size > 0 and @can_be_numbered()
 
   column = @printed[0].first_difference(@expected[0])
-  @hint(:misspelled(column), @printed[0].text, @expected[0].text)
+  Hint {
+    ..@hint(:misspelled(column), @printed[0].text, @expected[0].text),
+    expected_column: @expected[0].first_difference(@printed[0]),
+  }
 }
 
 // Returns a hint about the gap's first lines.

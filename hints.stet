@@ -10,7 +10,8 @@ pub type Slip =
   | extra(Size)
   // The line has changed places with the one that's this many lines further on.
   | swapped(Size)
-  // The line is in the right place, but is wrong from this column on. Columns count characters.
+  // The line is in the right place, but is wrong from this column on. Columns count characters,
+  // including ignored ones.
   | misspelled(Size)
   // The last line should end with a newline, and doesn't.
   | missing_newline
@@ -26,6 +27,8 @@ pub data Hint {
   printed: List<u8>,
   // The bytes of the line at `expected_line`, without its newline. It's empty for extra lines.
   expected: List<u8>,
+  // For a misspelling, the column where the expected line differs. It's 0 for other slips.
+  expected_column: Size = 0,
 }
 
 // Whether the lines that a hint blames exist, those that it calls swapped are each other's, and one
@@ -56,8 +59,11 @@ pub spec fn misses_the_rest(hint: Hint, expected_lines: Int) -> Bool {
 // Words the hint in English, as one line that's safe to send to a terminal.
 export fn Hint.message(self) -> Text {
   column: Size? = if @slip is :misspelled(wrong) { wrong } else { none }
+
+  // A caller that makes its own hint may give just the one column.
+  expected_column = column.map(wrong => if @expected_column > 0 { @expected_column } else { wrong })
   printed = quote(@printed, column)
-  expected = quote(@expected, column)
+  expected = quote(@expected, expected_column)
   line = "Line {@output_line}"
   source = "line {@expected_line} of the expected text"
 

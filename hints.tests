@@ -113,3 +113,7 @@ test "however a line is typed, and however long it is, its two quotes don't look
     expect unicode.nfkc(ours) != unicode.nfkc(theirs)
   }
 }
+
+test "a hint with no column for the expected line uses the printed line's" {
+  expect message(:misspelled(2), "ab", "a\u{301}").ends_with(`should be "a\u{0301}"`)
+}

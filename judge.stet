@@ -95,10 +95,13 @@ fn Attempt.push(edit self, byte: u8, key: [Symbol], allowances: Allowances) {
 type Progress {
   // How much of the key has been printed, or none once the line has departed from it.
   matched: Size? = 0,
+  // The last character that counted.
+  previous: Symbol? = none,
 }
 
 fn Progress.push(edit self, symbol: Symbol, key: [Symbol], allowances: Allowances) {
-  plain = allowances.read(symbol)
+  plain = allowances.read(symbol, @previous) else return
+  @previous = plain
   @matched = if @matched is some(at) and key.get(at) == plain { at + 1 } else { none }
 }
 

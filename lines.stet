@@ -3,7 +3,7 @@
 part proofs/lines
 
 import ./allowances { Allowances }
-import ./symbols { Symbol, text_of }
+import ./symbols { Symbol, symbols, text_of }
 
 // A line without its newline. Two lines match if they have the same key.
 pub data Line { text: List<u8>, key: List<Symbol>, allowances: Allowances }
@@ -66,8 +66,21 @@ pub fn split_lines(text: [u8], allowances: Allowances) -> List<Line> {
   lines
 }
 
-// Returns the column of the first difference, counting characters from 1.
-pub fn Line.first_difference(self, other: Line) -> Int { @key.common_prefix(other.key).size + 1 }
+// Returns the column of this line's first character that counts and is wrong, or else the column
+// after the last that counts. Columns count from 1, and include ignored characters.
+pub fn Line.first_difference(self, other: Line) -> Size {
+  right = @key.common_prefix(other.key).size
+  var counted = 0, column = 0, previous: Symbol? = none
+  for at, symbol in symbols(@text) {
+    if counted == @key.size { break }
+    previous = @allowances.read(symbol, previous) else continue
+    if counted == right { return at + 1 }
+    counted += 1
+    column = at + 1
+  }
+
+  column + 1
+}
 
 // Returns whether one line could well be an attempt at the other.
 pub fn Line.resembles(self, other: Line) -> Bool {

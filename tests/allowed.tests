@@ -2,7 +2,9 @@
 
 import /allowances { Allowances }
 import /checker { Checker, Report, usual_spare_bytes }
+import /helpers { summary }
 
+const any_spacing = Allowances { spacing: true }
 const any_case = Allowances { letter_case: true }
 
 // Also checks that one byte at a time gives the same report.
@@ -26,4 +28,40 @@ test "case lets A to Z equal a to z, and no other letters" {
   expect not check("É\n", "é\n", any_case).passed
   expect messages("Hello, World!\n", "hello, word!\n", any_case)
     == [`Line 1, column 11: misspelled, "hello, word!" should be "Hello, World!"`]
+}
+
+// Returns the columns of the only hint, in the printed line and the expected one.
+fn columns(expected: Str, printed: Str, allowances: Allowances) -> (Size, Size) {
+  [hint] = check("{expected}\n", "{printed}\n", allowances).hints else panic("not one hint")
+  :misspelled(column) = hint.slip else panic("not a misspelling")
+  (column, hint.expected_column)
+}
+
+test "spacing makes any run of spaces and tabs one space, and never drops it" {
+  expect check("Sara 12\n", "Sara\t  12\n", any_spacing).passed
+  expect check("\tSara   12  \n", "  Sara\t12 \n", any_spacing).passed
+  expect columns("Sara 12", "Sara12", any_spacing) == (5, 5)
+  expect columns("Sara 12", "Sara 12 ", any_spacing) == (8, 8)
+  expect columns("Sara 12", " Sara 12", any_spacing) == (1, 1)
+  expect columns("Sara 12", "Sara \r 12", any_spacing) == (6, 6)
+}
+
+test "each line's column includes its own ignored spaces" {
+  expect columns("Sara 12", "Sara    13", any_spacing) == (10, 7)
+  expect columns("Sara    12", "Sara 13", any_spacing) == (7, 10)
+  expect columns("Sara   12", "Sara    ", any_spacing) == (6, 8)
+}
+
+test "each line is quoted around its own column" {
+  wide = "Total{" ".repeat(100)}"
+  excerpt = "...\"{" ".repeat(29)}"
+  expect messages("Total 15\n", "{wide}16\n", any_spacing)
+    == ["Line 1, column 107: misspelled, {excerpt}16\" should be \"Total 15\""]
+  expect messages("{wide}15\n", "Total 16\n", any_spacing)
+    == ["Line 1, column 8: misspelled, \"Total 16\" should be {excerpt}15\""]
+}
+
+test "ignored spaces don't make a line less like its partner" {
+  hints = check("Name\nTotal is ten\n", "Total{" ".repeat(200)}is tin\n", any_spacing).hints
+  expect summary(hints) == "missing(1) 1/1, misspelled(210) 1/2"
 }
