@@ -3,7 +3,7 @@
 
 import ./cuts { hints_before_cut, hints_before_cut_midline }
 import ./fragments { Fragment }
-import ./gaps { Gap, Offset, is_run, lookahead, most_lines }
+import ./gaps { Gap, Offset, diagonal, is_run, lookahead, most_lines }
 import ./hints { Hint, Slip, is_fair, misses_the_rest }
 import ./lines { Line, keys }
 import ./places { Places, is_short_run }
@@ -174,7 +174,7 @@ pub fn Aligner.finish(take self, newline_slip: Slip? = none) -> List<Hint> {
   @settle_the_rest()
 
   if newline_slip is some(slip) and not @hints.any(hint => unpairs_last_line(hint, @settled)) {
-    @hints.push(newline_hint(slip, @settled))
+    @hints.push(hint_at_end(slip, @settled))
   }
 
   @hints
@@ -182,7 +182,7 @@ pub fn Aligner.finish(take self, newline_slip: Slip? = none) -> List<Hint> {
 
 // Ends output that was cut off just after a newline, and returns all the hints.
 pub fn Aligner.finish_at_cut(take self, is_expected_unfinished: Bool) -> List<Hint> {
-  proved require @has_caught_up()
+  proved require @has_caught_up() and @printed.size > 0
 
   spec before = old self
 
@@ -192,7 +192,8 @@ pub fn Aligner.finish_at_cut(take self, is_expected_unfinished: Bool) -> List<Hi
       and not misses_the_rest(hint, before.expected.size)
   }
 
-  claim if result.is_empty() {
+  claim not result.is_empty()
+  claim if result.any(hint => hint.slip is :too_many_ignored) {
     before.agrees_on(before.printed.size)
       and (before.printed.size < before.expected.size or not is_expected_unfinished)
   }
@@ -202,10 +203,10 @@ pub fn Aligner.finish_at_cut(take self, is_expected_unfinished: Bool) -> List<Hi
   @hints.append(last_hints)
   if is_expected_unfinished and ends_in_step {
     end = Offset { printed: @settled.printed + @held.size, expected: @expected.size }
-    @hints.push(newline_hint(:extra_newline, end))
+    @hints.push(hint_at_end(:extra_newline, end))
   }
 
-  @hints
+  hints_at_cut(@hints, @settled.printed + @held.size)
 }
 
 // Ends output that was cut off partway through this line, and returns all the hints.
@@ -222,7 +223,8 @@ pub fn Aligner.finish_at_cut_midline(take self, take line: Line, fragment: Fragm
       and not misses_the_rest(hint, before.expected.size)
   }
 
-  claim if result.is_empty() {
+  claim not result.is_empty()
+  claim if result.any(hint => hint.slip is :too_many_ignored) {
     before.agrees_on(at)
       and at < before.expected.size
       and fragment.could_become(before.expected[at].key)
@@ -234,10 +236,15 @@ pub fn Aligner.finish_at_cut_midline(take self, take line: Line, fragment: Fragm
   @printed = proof_only(@printed + [line.key])
   @held.push(line)
   @hints.append(hints_before_cut_midline(@gap(), fragment))
-  @hints
+  hints_at_cut(@hints, @settled.printed + @held.size)
 }
 
-fn newline_hint(slip: Slip, end: Offset) -> Hint {
+// If output has no slip, it was its ignored characters that got it cut off.
+fn hints_at_cut(take hints: List<Hint>, last_line: Size) -> List<Hint> {
+  if hints.is_empty() { [hint_at_end(:too_many_ignored, diagonal(last_line))] } else { hints }
+}
+
+fn hint_at_end(slip: Slip, end: Offset) -> Hint {
   Hint { slip, output_line: end.printed, expected_line: end.expected, printed: [], expected: [] }
 }
 
@@ -283,7 +290,7 @@ fn unpairs_last_line(hint: Hint, end: Offset) -> Bool {
   match hint.slip {
     :missing(count) => hint.expected_line + count > end.expected
     :extra(count) => hint.output_line + count > end.printed
-    :swapped(_) | :misspelled(_) | :missing_newline | :extra_newline => false
+    :swapped(_) | :misspelled(_) | :missing_newline | :extra_newline | :too_many_ignored => false
   }
 }
 

@@ -15,6 +15,8 @@ pub data Allowances {
 
 pub fn Allowances.go_beyond_digits(self) -> Bool { @spacing or @letter_case }
 
+pub spec fn Allowances.ignore_characters(self) -> Bool { @spacing }
+
 // Whether the output differs from the expected text only in ways that are allowed.
 pub spec fn Allowances.is_correct(self, output: [u8], expected: [u8]) -> Bool {
   normal_lines(output, self) == normal_lines(expected, self)
@@ -85,7 +87,9 @@ pub spec fn has_no_arabic_digit(text: [u8]) -> Bool {
   every at in 1..text.size { not (text[at - 1] == 0xD9 and 0xA0 <= text[at] <= 0xA9) }
 }
 
-// Output that's more than twice as long as the expected text is never correct.
+// Only ignored characters can make correct output more than twice as long as the expected text.
 pub proof fn correct_output_is_short(allowances: Allowances, output: [u8], expected: [u8]) {
-  claim if allowances.is_correct(output, expected) { output.size <= 2 * expected.size }
+  claim if allowances.is_correct(output, expected) and not allowances.ignore_characters() {
+    output.size <= 2 * expected.size
+  }
 }

@@ -36,12 +36,16 @@ pub type Checker {
 }
   claim @judge.expected == @expected
   claim @tutor.expected == @expected and @tutor.allowances == @judge.allowances
-  claim @watch.longest_correct == 2 * @expected.size and @expected.size <= Size.max_items()
+  claim @watch.allotted == 2 * @expected.size and @expected.size <= Size.max_items()
   claim @watch.admitted <= @output.size
   claim if @watch.signal is :keep_going { @watch.admitted == @output.size }
   // Neither the judge nor the tutor gets anything after the cut.
   claim @judge.output == @output[..@watch.admitted] and @tutor.output == @judge.output
   claim @watch.admitted <= 2 * @expected.size + @watch.spare_bytes + 1
+
+spec fn Checker.is_past_limit(self) -> Bool {
+  @output.size > 2 * @expected.size + @watch.spare_bytes
+}
 
 // Begins to check one run. The checker keeps its own copy of the expected text. Output is cut off,
 // at the latest, when it exceeds twice that text's size plus `spare_bytes`.
@@ -67,11 +71,14 @@ export fn Checker.push(edit self, chunk: [u8]) -> Signal {
   claim @watch.spare_bytes == old @watch.spare_bytes
 
   // Endless output is always cut off.
-  claim if @output.size > 2 * @expected.size + @watch.spare_bytes { result is not :keep_going }
+  claim if @is_past_limit() { result is not :keep_going }
 
-  // Output is never cut off while it could still turn out to be correct.
+  // Output is never cut off while it could still pass, or called repeating while it could be
+  // correct.
   claim every rest: [u8] {
-    if @judge.allowances.is_correct(@output + rest, @expected) { result is :keep_going }
+    if @judge.allowances.is_correct(@output + rest, @expected) {
+      result is :keep_going or (result is :too_long and @is_past_limit())
+    }
   }
 
   // A cut is final, and its reason never changes.
@@ -85,19 +92,10 @@ export fn Checker.push(edit self, chunk: [u8]) -> Signal {
     identical(self, Checker { ..old self, output: @output })
   }
 
-  admitted = @watch.admit(chunk)
-  if admitted > 0 {
-    @judge.push(chunk[..admitted])
-    @tutor.push(chunk[..admitted])
-  }
+  admitted = @watch.admit(chunk, edit @judge)
+  if admitted > 0 { @tutor.push(chunk[..admitted]) }
 
   @output = proof_only(@output + chunk)
-
-  prove every rest: [u8] {
-    if @judge.allowances.is_correct(@output + rest, @expected) { @watch.signal is :keep_going }
-  } by {
-    correct_output_is_short(@judge.allowances, @output + rest, @expected)
-  }
 
   @watch.signal
 }
@@ -109,9 +107,14 @@ export fn Checker.hints(self) -> [Hint] { @tutor.hints() }
 // Ends the output, and frees the checker.
 export fn Checker.finish(take self) -> Report {
   spec texts = texts_of(old @output, old @expected, old @judge.allowances)
+  spec is_correct = (old @judge.allowances).is_correct(old @output, old @expected)
+  spec can_ignore = (old @judge.allowances).ignore_characters()
 
-  // Correct output always passes, and nothing else does.
-  claim result.passed == @judge.allowances.is_correct(@output, @expected)
+  // Correct output always passes if it's within the size limit, and nothing else does.
+  claim result.passed == (is_correct and not (old self).is_past_limit())
+
+  // Only ignored characters can take it past that limit.
+  claim if is_correct and not can_ignore { result.passed }
 
   // A student who fails gets at least one hint, and one who passes gets none.
   claim result.hints.is_empty() == result.passed
@@ -128,7 +131,7 @@ export fn Checker.finish(take self) -> Report {
 
   // One missing line among distinct lines is one hint, which points at that line.
   claim every gone: Size {
-    if texts.lack_one_distinct_line(gone) {
+    if texts.lack_one_distinct_line(gone) and (result.signal is :keep_going or not can_ignore) {
       result.hints.size == 1 and is_missing_line(result.hints[0], gone, gone)
     }
   }
@@ -145,9 +148,11 @@ export fn Checker.finish(take self) -> Report {
     }
   }
 
-  // Only added lines can get such output cut off.
+  // Only added lines or ignored characters can get such output cut off.
   claim every start: Size {
-    if texts.differ_by_run(start) and texts.surplus() < 0 { result.signal is :keep_going }
+    if texts.differ_by_run(start) and texts.surplus() < 0 and not can_ignore {
+      result.signal is :keep_going
+    }
   }
 
   // The signal is the one that the last push gave, and output that was cut off never passes.
@@ -164,7 +169,9 @@ export fn Checker.finish(take self) -> Report {
   }
 
   prove every start: Size {
-    if texts.differ_by_run(start) and texts.surplus() < 0 { @watch.signal is :keep_going }
+    if texts.differ_by_run(start) and texts.surplus() < 0 and not can_ignore {
+      @watch.signal is :keep_going
+    }
   } by {
     fewer_lines_are_short(@judge.allowances, @output, @expected, start)
   }
@@ -175,7 +182,7 @@ export fn Checker.finish(take self) -> Report {
   }
 
   Report {
-    passed: @judge.passes(),
+    passed: @watch.signal is :keep_going and @judge.passes(),
     signal: @watch.signal,
     hints: @tutor.finish(@watch.signal is not :keep_going),
   }

@@ -17,8 +17,11 @@ pub type Slip =
   | missing_newline
   // The last line shouldn't end with a newline, and does.
   | extra_newline
+  // No line is wrong, but ignored characters took the output past its size limit in this one.
+  | too_many_ignored
 
-// Lines and columns count from 1. A hint about a newline has neither line's bytes.
+// Lines and columns count from 1. A hint about a newline or the size limit has neither line's
+// bytes.
 pub data Hint {
   slip: Slip,
   output_line: Size,
@@ -48,6 +51,7 @@ pub spec fn is_fair(hint: Hint, printed: [[Symbol]], expected: [[Symbol]]) -> Bo
     :misspelled(_) =>
       ours < printed.size and theirs < expected.size and printed[ours] != expected[theirs]
     :missing_newline | :extra_newline => true
+    :too_many_ignored => ours == printed.size - 1
   }
 }
 
@@ -77,6 +81,7 @@ export fn Hint.message(self) -> Text {
     :misspelled(wrong) => "{line}, column {wrong}: misspelled, {printed} should be {expected}"
     :missing_newline => "{line}: missing newline at the end"
     :extra_newline => "{line}: extra newline at the end"
+    :too_many_ignored => "{line}: too many spaces or marks"
   }
 }
 

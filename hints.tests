@@ -16,6 +16,7 @@ test "each slip is named and located" {
   expect message(:misspelled(2)) == `Line 3, column 2: misspelled, "cut" should be "cat"`
   expect message(:missing_newline) == "Line 3: missing newline at the end"
   expect message(:extra_newline) == "Line 3: extra newline at the end"
+  expect message(:too_many_ignored) == "Line 3: too many spaces or marks"
 }
 
 test "Arabic is shown as it is, and what can't be seen is spelled out" {

@@ -5,7 +5,7 @@ import ./allowances { Allowances }
 import ./lines {
   Line, ends_midline, finished_lines, keys, normal_forms, normal_lines, unfinished_line,
 }
-import ./symbols { Symbol, is_continuation, last_symbol }
+import ./symbols { Symbol, is_continuation, last_symbol, partial_size }
 
 pub type Judge {
   pub readonly allowances: Allowances,
@@ -34,19 +34,12 @@ pub fn Judge.new(expected: [u8], take lines: Frozen<List<Line>>, allowances: All
   }
 }
 
-pub fn Judge.push(edit self, chunk: [u8]) {
-  claim @output == old @output + chunk
+pub fn Judge.push(edit self, byte: u8) {
+  claim @output == old @output + [byte]
   claim @allowances == old @allowances and @expected == old @expected
 
   // The judge keeps none of the output.
   claim never allocates
-
-  for byte in chunk { @push_byte(byte) }
-}
-
-fn Judge.push_byte(edit self, byte: u8) {
-  claim @output == old @output + [byte]
-  claim @allowances == old @allowances and @expected == old @expected
 
   if @right_lines is some(at) and @lines.get(at) is some(line) {
     if byte == '\n' {
@@ -73,6 +66,12 @@ pub fn Judge.passes(self) -> Bool {
   at == @lines.size - 1 and @attempt.progress.completes(@lines[at].key)
 }
 
+// Returns whether the output is wrong whatever comes next.
+pub fn Judge.has_gone_wrong(self) -> Bool {
+  at = @right_lines else return true
+  if at < @lines.size { @attempt.has_gone_wrong() } else { @is_expected_unfinished }
+}
+
 // Compares a line's bytes with a key. A character's first bytes are taken for stray ones, until its
 // last byte shows what they are.
 type Attempt {
@@ -89,6 +88,11 @@ fn Attempt.push(edit self, byte: u8, key: [Symbol], allowances: Allowances) {
   (symbol, size) = last_symbol(@last_bytes)
   if size > 1 { @progress = @before_character }
   @progress.push(symbol, key, allowances)
+}
+
+fn Attempt.has_gone_wrong(self) -> Bool {
+  judged = if partial_size(@last_bytes) > 0 { @before_character } else { @progress }
+  judged.matched is none
 }
 
 // Compares a line's characters with a key.

@@ -1,5 +1,7 @@
-// Decides when output should be cut off. Nothing is cut off until it's longer than any correct
-// output could be, so an exercise may itself ask for the same line a thousand times.
+// Decides when output should be cut off. Within the size limit, that's only once it has gone wrong,
+// so an exercise may itself ask for the same line a thousand times.
+
+import ./judge { Judge }
 
 pub type Signal =
   // Keep reading the program's output.
@@ -15,52 +17,55 @@ const block_size = 2048
 const longest_cycle = block_size / 4
 
 pub type Watch {
-  pub readonly longest_correct: Int,
+  // How many bytes may be printed before the spare ones.
+  pub readonly allotted: Int,
   pub readonly spare_bytes: u32,
   // How many bytes have been let through.
   pub readonly admitted: Int = 0,
   pub readonly signal: Signal = :keep_going,
   block: List<u8> = [],
 }
-  claim 0 <= @longest_correct <= 2 * Size.largest()
-  claim 0 <= @admitted <= @longest_correct + @spare_bytes + 1
-  claim (@signal is :keep_going) or @admitted > @longest_correct
-  claim (@signal is not :keep_going) or @admitted <= @longest_correct + @spare_bytes
+  claim 0 <= @allotted <= 2 * Size.largest()
+  claim 0 <= @admitted <= @allotted + @spare_bytes + 1
+  claim (@signal is :keep_going) or @admitted > @allotted
+  claim (@signal is not :keep_going) or @admitted <= @allotted + @spare_bytes
   claim @block.size < block_size
 
 pub fn Watch.new(expected_size: Size, spare_bytes: u32) -> Watch {
-  claim result.longest_correct == 2 * expected_size and result.spare_bytes == spare_bytes
+  claim result.allotted == 2 * expected_size and result.spare_bytes == spare_bytes
   claim result.admitted == 0 and result.signal is :keep_going
 
   // A digit that's one byte in the expected text may be printed as two.
-  Watch { longest_correct: 2 * expected_size, spare_bytes }
+  Watch { allotted: 2 * expected_size, spare_bytes }
 }
 
 // Returns how many of the chunk's bytes come before the cut, which is all of them if there's none.
-pub fn Watch.admit(edit self, chunk: [u8]) -> Size {
+// It gives those to the judge.
+pub fn Watch.admit(edit self, chunk: [u8], edit judge: Judge) -> Size {
   claim result <= chunk.size and @admitted == old @admitted + result
   claim if @signal is :keep_going { result == chunk.size }
   claim if old @signal is not :keep_going { identical(self, old self) }
-  claim @longest_correct == old @longest_correct and @spare_bytes == old @spare_bytes
+  claim @allotted == old @allotted and @spare_bytes == old @spare_bytes
 
   for at, byte in chunk {
     if @signal is not :keep_going { return at }
-    @admit_byte(byte)
+    judge.push(byte)
+    @admit_byte(byte, judge)
   }
 
   chunk.size
 }
 
-fn Watch.admit_byte(edit self, byte: u8) {
+fn Watch.admit_byte(edit self, byte: u8, judge: Judge) {
   proved require @signal is :keep_going
 
   @admitted += 1
-  if @admitted <= @longest_correct { return }
-  if @admitted - @longest_correct > @spare_bytes { @signal = :too_long }
+  if @admitted <= @allotted { return }
+  if @admitted - @allotted > @spare_bytes { @signal = :too_long }
 
   @block.push(byte)
   if @block.size == block_size {
-    if repeats(@block) { @signal = :repeating }
+    if judge.has_gone_wrong() and repeats(@block) { @signal = :repeating }
     @block.clear()
   }
 }

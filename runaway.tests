@@ -1,7 +1,11 @@
+import ./helpers { exact }
+import ./lines { split_lines }
+
 // Returns the signal and the number of bytes let through, when ten bytes were expected.
 fn watch(output: [u8], spare_bytes: u32, chunk_size: Size) -> (Signal, Int) {
   var watch = Watch.new(10, spare_bytes)
-  for chunk in output.chunks(chunk_size) { _ = watch.admit(chunk) }
+  var judge = Judge.new("ten bytes\n", Frozen.of(split_lines("ten bytes\n", exact)), exact)
+  for chunk in output.chunks(chunk_size) { _ = watch.admit(chunk, edit judge) }
   (watch.signal, watch.admitted)
 }
 

@@ -75,6 +75,8 @@ pub fn Tutor.hints(self) -> [Hint] { @aligner.hints }
 
 // Ends the output, and returns all the hints.
 pub fn Tutor.finish(take self, was_cut_off: Bool) -> List<Hint> {
+  proved require if was_cut_off { @output.size > 2 * @expected.size }
+
   spec texts = texts_of(old @output, old @expected, old @allowances)
 
   claim (old self).hints().is_prefix_of(result)
@@ -82,7 +84,7 @@ pub fn Tutor.finish(take self, was_cut_off: Bool) -> List<Hint> {
     result.is_empty() == @allowances.is_correct(@output, @expected)
   }
 
-  claim if was_cut_off and @output.size > 2 * @expected.size { not result.is_empty() }
+  claim if was_cut_off { not result.is_empty() }
   claim if was_cut_off {
     every hint in result { not misses_the_rest(hint, texts.expected.size) }
   }

@@ -3,6 +3,7 @@
 import /allowances { Allowances }
 import /checker { Checker, Report, usual_spare_bytes }
 import /helpers { summary }
+import /runaway { Signal }
 
 const any_spacing = Allowances { spacing: true }
 const any_case = Allowances { letter_case: true }
@@ -64,4 +65,43 @@ test "each line is quoted around its own column" {
 test "ignored spaces don't make a line less like its partner" {
   hints = check("Name\nTotal is ten\n", "Total{" ".repeat(200)}is tin\n", any_spacing).hints
   expect summary(hints) == "missing(1) 1/1, misspelled(210) 1/2"
+}
+
+// Prints the start and then the cycle for ever. Returns the signal, the byte that it came at and
+// the messages.
+fn endless(expected: Str, start: Str, cycle: Str, allowances: Allowances) -> (Signal, Int, Text) {
+  output = (start + cycle.repeat(80_000 / cycle.size)).into_bytes()
+  var checker = Checker.new(expected, allowances, usual_spare_bytes), whole = checker, size = 1
+  while checker.push([output[size - 1]]) == :keep_going { size += 1 }
+
+  report = checker.finish()
+  expect whole.push(output) == report.signal and whole.finish() == report and not report.passed
+  (report.signal, size, report.hints.map(hint => hint.message()).join("\n"))
+}
+
+test "endless spaces that could still be right are only cut off at the size limit" {
+  expect endless("a\nb c\n", "a\nb", each(" ", " \t"), any_spacing)
+    == (:too_long, 65_549, "Line 2: too many spaces or marks")
+}
+
+test "endless spaces are cut off as repeating once the output has gone wrong" {
+  expect endless("a\nb c\n", "x\nb", " ", any_spacing)
+    == (:repeating, 2060, `Line 1, column 1: misspelled, "x" should be "a"`)
+
+  (signal, size, message) = endless("a\nb c\n", "a", " ", any_spacing)
+  expect signal == :repeating and size == 2060 and message.starts_with("Line 1, column 2: miss")
+}
+
+test "right lines may repeat past twice the expected size, until there's one too many" {
+  row = "a{" ".repeat(29)}b\n"
+  expected = "a b\n".repeat(1000)
+  expect check(expected, row.repeat(1000), any_spacing).passed
+  expect endless(expected, "", row, any_spacing)
+    == (:repeating, 8000 + 12 * 2048, "Line 1001: 18 extra lines, starting with \"{row.trim()}\"")
+}
+
+test "correct output passes at the size limit, and fails one byte past it" {
+  expect check("a b\n", "a{" ".repeat(65_541)}b\n", any_spacing).passed
+  expect messages("a b\n", "a{" ".repeat(each(65_542..65_545))}b\n", any_spacing)
+    == ["Line 1: too many spaces or marks"]
 }
