@@ -181,7 +181,7 @@ pub fn Aligner.finish(take self, newline_slip: Slip? = none) -> List<Hint> {
 }
 
 // Ends output that was cut off just after a newline, and returns all the hints.
-pub fn Aligner.finish_at_cut(take self, is_expected_unfinished: Bool) -> List<Hint> {
+pub fn Aligner.finish_at_cut(take self, forbids_last_newline: Bool) -> List<Hint> {
   proved require @has_caught_up() and @printed.size > 0
 
   spec before = old self
@@ -195,13 +195,13 @@ pub fn Aligner.finish_at_cut(take self, is_expected_unfinished: Bool) -> List<Hi
   claim not result.is_empty()
   claim if result.any(hint => hint.slip is :too_many_ignored) {
     before.agrees_on(before.printed.size)
-      and (before.printed.size < before.expected.size or not is_expected_unfinished)
+      and (before.printed.size < before.expected.size or not forbids_last_newline)
   }
 
   @settle_places()
   (last_hints, ends_in_step) = hints_before_cut(@gap())
   @hints.append(last_hints)
-  if is_expected_unfinished and ends_in_step {
+  if forbids_last_newline and ends_in_step {
     end = Offset { printed: @settled.printed + @held.size, expected: @expected.size }
     @hints.push(hint_at_end(:extra_newline, end))
   }

@@ -7,26 +7,43 @@ import ./symbols { Symbol, symbols, symbols_of }
 pub data Allowances {
   // Whether the digits ٠ to ٩ (U+0660 to U+0669) equal 0 to 9.
   arabic_indic_digits: Bool = false,
+  // Whether spaces, tabs and CRs at the end of a line are ignored, and the last newline is
+  // optional.
+  line_ends: Bool = false,
   // Whether any run of spaces and tabs counts as one space.
   spacing: Bool = false,
   // Whether A to Z equal a to z.
   letter_case: Bool = false,
 }
 
-pub fn Allowances.go_beyond_digits(self) -> Bool { @spacing or @letter_case }
+pub fn Allowances.go_beyond_digits(self) -> Bool { @line_ends or @spacing or @letter_case }
 
-pub spec fn Allowances.ignore_characters(self) -> Bool { @spacing }
+pub spec fn Allowances.ignore_characters(self) -> Bool { @line_ends or @spacing }
 
 // Whether the output differs from the expected text only in ways that are allowed.
 pub spec fn Allowances.is_correct(self, output: [u8], expected: [u8]) -> Bool {
-  normal_lines(output, self) == normal_lines(expected, self)
-    and ends_midline(output) == ends_midline(expected)
+  normal_lines(output, self) == normal_lines(expected, self) and @end_alike(output, expected)
+}
+
+// Whether both texts have a last newline, or neither has, or it doesn't matter.
+pub spec fn Allowances.end_alike(self, output: [u8], expected: [u8]) -> Bool {
+  @line_ends or ends_midline(output) == ends_midline(expected)
 }
 
 // A line's characters, with the allowed differences taken out.
-pub spec fn Allowances.normal_form(self, line: [u8]) -> [Symbol] { @counted(symbols_of(line)) }
+pub spec fn Allowances.normal_form(self, line: [u8]) -> [Symbol] {
+  @trimmed(@counted(symbols_of(line)))
+}
 
-// The characters that count, each in its plain form.
+pub spec fn Allowances.trimmed(self, line: [Symbol]) -> [Symbol] {
+  if @line_ends and line.last() is some(' ' | '\t' | '\r') {
+    @trimmed(line[..line.size - 1])
+  } else {
+    line
+  }
+}
+
+// The characters that count unless they end the line, each in its plain form.
 pub spec fn Allowances.counted(self, line: [Symbol]) -> [Symbol] {
   last = line.last() else return []
   before = @counted(line[..line.size - 1])
@@ -61,11 +78,24 @@ pub fn Allowances.read(self, symbol: Symbol, previous: Symbol?) -> Symbol? {
 // These include every character beyond ASCII that an allowance changes.
 pub const arabic_symbols: List<Symbol> = List.filled_by(0x70, at => u32(0x600 + at))
 
+pub fn Allowances.ignores_at_end(self, symbol: Symbol) -> Bool {
+  @line_ends and symbol is ' ' | '\t' | '\r'
+}
+
 pub fn Allowances.normalize(self, line: [u8]) -> List<Symbol> {
   claim result == @normal_form(line)
 
+  var normal = @normalize_start(line)
+  normal.truncate(@trimmed_size(normal))
+  normal
+}
+
+// Takes the allowed differences out of a line that may go on, so its last spaces may yet count.
+pub fn Allowances.normalize_start(self, start: [u8]) -> List<Symbol> {
+  claim result == @counted(symbols_of(start))
+
   var normal = List<Symbol>()
-  all = symbols(line)
+  all = symbols(start)
   normal.reserve(all.size)
   for at, symbol in all {
     invariant normal == @counted(all[..at])
@@ -74,6 +104,25 @@ pub fn Allowances.normalize(self, line: [u8]) -> List<Symbol> {
   }
 
   normal
+}
+
+pub fn Allowances.trimmed_size(self, line: [Symbol]) -> Size {
+  claim result <= line.size and line[..result] == @trimmed(line)
+
+  var size = line.size
+  while size > 0 and @ignores_at_end(line[size - 1]) {
+    invariant size <= line.size and @trimmed(line[..size]) == @trimmed(line)
+
+    size -= 1
+  }
+
+  size
+}
+
+// Returns the line less the spaces, tabs and CRs that are ignored at its end.
+pub fn Allowances.trim(self, take line: List<u8>) -> List<u8> {
+  while line.last() is some(byte) and @ignores_at_end(byte) { _ = line.pop() }
+  line
 }
 
 // Allowing digits doesn't let anything else through. Texts without them still have to be the same.

@@ -61,7 +61,7 @@ pub fn Judge.passes(self) -> Bool {
   claim result == @allowances.is_correct(@output, @expected)
 
   at = @right_lines else return false
-  if @is_unfinished != @is_expected_unfinished { return false }
+  if @is_unfinished != @is_expected_unfinished and not @allowances.line_ends { return false }
   if not @is_unfinished { return at == @lines.size }
   at == @lines.size - 1 and @attempt.progress.completes(@lines[at].key)
 }
@@ -69,7 +69,8 @@ pub fn Judge.passes(self) -> Bool {
 // Returns whether the output is wrong whatever comes next.
 pub fn Judge.has_gone_wrong(self) -> Bool {
   at = @right_lines else return true
-  if at < @lines.size { @attempt.has_gone_wrong() } else { @is_expected_unfinished }
+  line = @lines.get(at) else return @is_expected_unfinished and not @allowances.line_ends
+  @attempt.has_gone_wrong(line.key)
 }
 
 // Compares a line's bytes with a key. A character's first bytes are taken for stray ones, until its
@@ -90,15 +91,17 @@ fn Attempt.push(edit self, byte: u8, key: [Symbol], allowances: Allowances) {
   @progress.push(symbol, key, allowances)
 }
 
-fn Attempt.has_gone_wrong(self) -> Bool {
+fn Attempt.has_gone_wrong(self, key: [Symbol]) -> Bool {
   judged = if partial_size(@last_bytes) > 0 { @before_character } else { @progress }
-  judged.matched is none
+  judged.matched is none and not judged.completes(key)
 }
 
 // Compares a line's characters with a key.
 type Progress {
   // How much of the key has been printed, or none once the line has departed from it.
   matched: Size? = 0,
+  // The same, before any spaces that would be ignored if the line ended here.
+  matched_if_ended: Size? = 0,
   // The last character that counted.
   previous: Symbol? = none,
 }
@@ -107,7 +110,8 @@ fn Progress.push(edit self, symbol: Symbol, key: [Symbol], allowances: Allowance
   plain = allowances.read(symbol, @previous) else return
   @previous = plain
   @matched = if @matched is some(at) and key.get(at) == plain { at + 1 } else { none }
+  if not allowances.ignores_at_end(plain) { @matched_if_ended = @matched }
 }
 
 // Returns whether the line is right if it ends here.
-fn Progress.completes(self, key: [Symbol]) -> Bool { @matched == key.size }
+fn Progress.completes(self, key: [Symbol]) -> Bool { @matched_if_ended == key.size }

@@ -5,11 +5,12 @@ part proofs/lines
 import ./allowances { Allowances }
 import ./symbols { Symbol, symbols, text_of }
 
-// A line without its newline. Two lines match if they have the same key.
+// A line without its newline, or any spaces that are ignored at its end. Two lines match if they
+// have the same key.
 pub data Line { text: List<u8>, key: List<Symbol>, allowances: Allowances }
 
 pub fn Line.new(take text: List<u8>, allowances: Allowances) -> Line {
-  Line { key: allowances.normalize(text), text, allowances }
+  Line { key: allowances.normalize(text), text: allowances.trim(text), allowances }
 }
 
 pub fn Line.matches(self, other: Line) -> Bool { @key == other.key }

@@ -2,22 +2,17 @@
 // and use none of the code's limits or helpers.
 
 import ./allowances { Allowances }
-import ./lines { ends_midline, has_one_more_run, normal_lines }
+import ./lines { has_one_more_run, normal_lines }
 import ./symbols { Symbol }
 
 // The lines of the two texts, with the allowed differences taken out.
-pub spec data Texts {
-  printed: List<List<Symbol>>,
-  expected: List<List<Symbol>>,
-  // Whether both have a last newline, or neither has.
-  end_alike: Bool,
-}
+pub spec data Texts { printed: List<List<Symbol>>, expected: List<List<Symbol>>, end_alike: Bool }
 
 pub spec fn texts_of(output: [u8], expected: [u8], allowances: Allowances) -> Texts {
   Texts {
     printed: normal_lines(output, allowances),
     expected: normal_lines(expected, allowances),
-    end_alike: ends_midline(output) == ends_midline(expected),
+    end_alike: allowances.end_alike(output, expected),
   }
 }
 

@@ -113,11 +113,12 @@ pub fn Tutor.finish(take self, was_cut_off: Bool) -> List<Hint> {
 
     @aligner.push(Line(replace(edit @unfinished, []), @allowances))
   } else if was_cut_off {
-    return @aligner.finish_at_cut(@is_expected_unfinished)
+    return @aligner.finish_at_cut(@is_expected_unfinished and not @allowances.line_ends)
   }
 
   prove @aligner.printed == texts.printed and keys(@aligner.expected) == texts.expected
 
+  if @allowances.line_ends { return @aligner.finish() }
   @aligner.finish(newline_slip(@is_expected_unfinished, is_unfinished))
 }
 

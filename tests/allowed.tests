@@ -5,6 +5,7 @@ import /checker { Checker, Report, usual_spare_bytes }
 import /helpers { summary }
 import /runaway { Signal }
 
+const any_ends = Allowances { line_ends: true }
 const any_spacing = Allowances { spacing: true }
 const any_case = Allowances { letter_case: true }
 
@@ -104,4 +105,55 @@ test "correct output passes at the size limit, and fails one byte past it" {
   expect check("a b\n", "a{" ".repeat(65_541)}b\n", any_spacing).passed
   expect messages("a b\n", "a{" ".repeat(each(65_542..65_545))}b\n", any_spacing)
     == ["Line 1: too many spaces or marks"]
+}
+
+// Returns the seven times table, with this after each row.
+fn table_with(ending: Str) -> Text {
+  List.filled_by(10, at => "7 x {at + 1} = {7 * (at + 1)}{ending}").join("")
+}
+
+test "line ends may have spaces, tabs and CRs, and the last newline is optional" {
+  output = table_with(" \n").trim_suffix("\n")
+  expect check(table_with("\r\n"), output, any_ends).passed
+  expect check(output, table_with("\t\r \n"), any_ends).passed
+  others = Allowances { arabic_indic_digits: true, spacing: true, letter_case: true }
+  expect not check(table_with("\r\n"), output, others).passed
+  expect columns("a b", "a  b", any_ends) == (3, 3) and columns("a", " a", any_ends) == (1, 1)
+}
+
+test "a line that's empty or has only spaces is still a line" {
+  expect messages(table_with("\r\n"), table_with("\n") + each("\n", " \r\n", " "), any_ends)
+    == [`Line 11: extra line ""`]
+  expect check("a\n\n", "a\n ", any_ends).passed
+  expect not check("", each("\n", " "), any_ends).passed
+}
+
+test "a hint leaves out the spaces that are ignored at a line's end" {
+  expect messages(table_with("\r\n"), table_with("\n").replace("21", "2   "), any_ends)
+    == [`Line 3, column 10: misspelled, "7 x 3 = 2" should be "7 x 3 = 21"`]
+}
+
+test "lines that differ only in allowed ways are the same line for hints" {
+  output = table_with("  \n").replace("7 x 4 = 28  \n", "").replace("x", "X")
+  expect messages(table_with("\n"), output, Allowances { line_ends: true, letter_case: true })
+    == [`Line 4: missing line "7 x 4 = 28" (line 4 of the expected text)`]
+}
+
+test "spaces at a line's end count toward the size limit" {
+  expected = "Hi\nBye\n"
+  expect check(expected, "Hi{" ".repeat(65_543)}\nBye\n", any_ends).passed
+  expect endless(expected, "Hi{" ".repeat(65_544)}\nBye", "\n", any_ends)
+    == (:too_long, 65_551, "Line 2: too many spaces or marks")
+  expect endless(expected, "Hi", " ", any_ends)
+    == (:too_long, 65_551, "Line 1: too many spaces or marks")
+  expect endless("Hi", "Hi{" ".repeat(65_538)}", "\n", any_ends)
+    == (:too_long, 65_541, "Line 1: too many spaces or marks")
+}
+
+test "with line ends allowed, wrong output that repeats is cut off as soon as without" {
+  expect endless(table_with("\n"), table_with("\n"), "here\n", each(any_ends, Allowances {}))
+    == (:repeating, 2268, `Line 11: 432 extra lines, starting with "here"`)
+  expect endless("Hi there\n", "Hi", " ", any_ends)
+    == (:repeating, 2066, `Line 1, column 3: misspelled, "Hi" should be "Hi there"`)
+  expect endless("Hi\n", "Hi\n", " ", any_ends) == (:repeating, 2054, `Line 2: extra line ""`)
 }
