@@ -1,7 +1,7 @@
 // The differences that a teacher may allow, and what it means for output to be correct.
 
 import ./lines { ends_midline, normal_lines }
-import ./symbols { Symbol, symbols, symbols_of }
+import ./symbols { Symbol, last_symbol, symbols, symbols_of }
 
 // Each of these applies to both texts.
 pub data Allowances {
@@ -14,11 +14,16 @@ pub data Allowances {
   spacing: Bool = false,
   // Whether A to Z equal a to z.
   letter_case: Bool = false,
+  // Whether أ, إ and آ equal ا, the Arabic comma, semicolon, question mark and decimal mark equal
+  // the Western ones, and U+064B to U+0655, U+0640, U+200E, U+200F and U+FEFF are ignored.
+  arabic_writing: Bool = false,
 }
 
-pub fn Allowances.go_beyond_digits(self) -> Bool { @line_ends or @spacing or @letter_case }
+pub fn Allowances.go_beyond_digits(self) -> Bool {
+  @line_ends or @spacing or @letter_case or @arabic_writing
+}
 
-pub spec fn Allowances.ignore_characters(self) -> Bool { @line_ends or @spacing }
+pub spec fn Allowances.ignore_characters(self) -> Bool { @line_ends or @spacing or @arabic_writing }
 
 // Whether the output differs from the expected text only in ways that are allowed.
 pub spec fn Allowances.is_correct(self, output: [u8], expected: [u8]) -> Bool {
@@ -52,7 +57,8 @@ pub spec fn Allowances.counted(self, line: [Symbol]) -> [Symbol] {
 
 // Whether a character doesn't count, given the last one that did.
 pub spec fn Allowances.ignores(self, symbol: Symbol, previous: Symbol?) -> Bool {
-  @spacing and (symbol == ' ' or symbol == '\t') and previous == ' '
+  if symbol == ' ' or symbol == '\t' { return @spacing and previous == ' ' }
+  @arabic_writing and (0x64B <= symbol <= 0x655 or symbol is 0x640 | 0x200E | 0x200F | 0xFEFF)
 }
 
 // The one that stands for all the characters that equal this one.
@@ -60,7 +66,12 @@ pub spec fn Allowances.plain(self, symbol: Symbol) -> Symbol {
   if @arabic_indic_digits and 0x660 <= symbol <= 0x669 { return u32(symbol - 0x660 + '0') }
   if @spacing and symbol == '\t' { return ' ' }
   if @letter_case and 'A' <= symbol <= 'Z' { return u32(symbol - 'A' + 'a') }
-  symbol
+  if not @arabic_writing { return symbol }
+  if symbol == 0x622 or symbol == 0x623 or symbol == 0x625 { return 0x627 }
+  if symbol == 0x60C { return ',' }
+  if symbol == 0x61B { return ';' }
+  if symbol == 0x61F { return '?' }
+  if symbol == 0x66B { '.' } else { symbol }
 }
 
 // Returns what a character counts as, given the last one that counted, or none if it's ignored.
@@ -71,12 +82,25 @@ pub fn Allowances.read(self, symbol: Symbol, previous: Symbol?) -> Symbol? {
     0x660..=0x669 if @arabic_indic_digits => '0' + symbol % 16
     ' ' | '\t' if @spacing => if previous == ' ' { none } else { ' ' }
     'A'..='Z' if @letter_case => symbol + 0x20
+    _ if @arabic_writing => read_arabic(symbol)
     else => symbol
   }
 }
 
+table read_arabic(symbol: Symbol) -> Symbol? {
+  0x622 or 0x623 or 0x625    => 0x627
+  0x60C                      => ','
+  0x61B                      => ';'
+  0x61F                      => '?'
+  0x66B                      => '.'
+  0x64B..=0x655 or 0x640     => none
+  0x200E or 0x200F or 0xFEFF => none
+  else                       => symbol
+}
+
 // These include every character beyond ASCII that an allowance changes.
-pub const arabic_symbols: List<Symbol> = List.filled_by(0x70, at => u32(0x600 + at))
+pub const arabic_symbols: List<Symbol> =
+  List.filled_by(0x70, at => u32(0x600 + at)) + [0x200E, 0x200F, 0xFEFF]
 
 pub fn Allowances.ignores_at_end(self, symbol: Symbol) -> Bool {
   @line_ends and symbol is ' ' | '\t' | '\r'
@@ -119,9 +143,20 @@ pub fn Allowances.trimmed_size(self, line: [Symbol]) -> Size {
   size
 }
 
-// Returns the line less the spaces, tabs and CRs that are ignored at its end.
+// Returns the line less the spaces, tabs and CRs that are ignored at its end. Marks among them
+// stay.
 pub fn Allowances.trim(self, take line: List<u8>) -> List<u8> {
-  while line.last() is some(byte) and @ignores_at_end(byte) { _ = line.pop() }
+  if not @line_ends { return line }
+
+  var end = line.size
+  while end > 0 {
+    (symbol, size) = last_symbol(line[..end])
+    if @read(symbol, none) is some(plain) and not @ignores_at_end(plain) { break }
+    end -= size
+  }
+
+  ending = line.split_off(end)
+  line.extend(ending.filter(byte => not @ignores_at_end(byte)))
   line
 }
 

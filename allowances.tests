@@ -21,3 +21,26 @@ test "case is only A to Z" {
   any_case = Allowances { letter_case: true }
   expect any_case.normalize("@AMZ[`amz\{ÉİΣ") == symbols("@amz[`amz\{ÉİΣ")
 }
+
+test "Arabic writing changes just the characters that the teacher is told about" {
+  any_arabic = Allowances { arabic_writing: true }
+  expect any_arabic.normalize("آأإا،؛؟٫") == symbols("اااا,;?.")
+  expect any_arabic.normalize("\u{64B}\u{650}\u{655}\u{640}\u{200E}\u{200F}\u{FEFF}").is_empty()
+
+  kept = "ءؤئةهىيٱ٪٬۔٠\u{63F}\u{641}\u{656}\u{670}\u{61C}\u{200D}\u{2010}\u{FEFB}"
+  expect any_arabic.normalize(kept) == symbols(kept)
+}
+
+test "the list of Arabic symbols has each one that an allowance changes" {
+  all = Allowances {
+    arabic_indic_digits: true,
+    line_ends: true,
+    spacing: true,
+    letter_case: true,
+    arabic_writing: true,
+  }
+
+  for symbol in u32(0x80)..0x1_0000 {
+    expect all.read(symbol, none) == symbol or arabic_symbols.has(symbol)
+  }
+}

@@ -4,34 +4,37 @@ import ./allowances { Allowances, arabic_symbols }
 import ./symbols { Symbol, partial_size, text_of }
 
 pub type Fragment {
-  // What its whole characters count as.
+  // What its whole characters count as, and how many of those would count if the line ended.
   start: List<Symbol>,
-  // How many of those would count if the line ended, or none if it can't end after just those.
-  size_if_ended: Size?,
-  // The bytes after those.
+  size_if_ended: Size,
+  // The bytes after those characters.
   partial: List<u8>,
-  // What those bytes could come to count as, other than themselves.
-  readings: List<Symbol>,
+  // What an allowance could make of a character that begins with those bytes. None means that it
+  // would be ignored.
+  readings: List<Symbol?>,
 }
+  claim @size_if_ended <= @start.size
 
 pub fn Fragment.new(text: [u8], allowances: Allowances) -> Fragment {
   end = text.size - partial_size(text)
+  start = allowances.normalize_start(text[..end])
   partial = text[end..]
   endings = arabic_symbols.filter(symbol => text_of([symbol]).starts_with(partial))
-  start = allowances.normalize_start(text[..end])
   Fragment {
-    size_if_ended: if partial.is_empty() { allowances.trimmed_size(start) } else { none },
+    size_if_ended: allowances.trimmed_size(start),
     start,
     partial,
-    readings: endings.filter_map(symbol => allowances.read(symbol, none)),
+    readings: endings.map(symbol => allowances.read(symbol, none)),
   }
 }
 
 // Returns whether more bytes could have made it a line with this key.
 pub fn Fragment.could_become(self, key: [Symbol]) -> Bool {
-  if @size_if_ended == key.size and @start.starts_with(key) { return true }
-  if not key.starts_with(@start) { return false }
+  if @partial.is_empty() or @readings.has(none) {
+    return key.starts_with(@start) or key == @start[..@size_if_ended]
+  }
 
+  if not key.starts_with(@start) { return false }
   next = key[@start.size..].first_items(@partial.size)
-  text_of(next).starts_with(@partial) or (next.first() is some(symbol) and @readings.has(symbol))
+  text_of(next).starts_with(@partial) or (next.size > 0 and @readings.has(next[0]))
 }

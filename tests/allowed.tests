@@ -8,6 +8,7 @@ import /runaway { Signal }
 const any_ends = Allowances { line_ends: true }
 const any_spacing = Allowances { spacing: true }
 const any_case = Allowances { letter_case: true }
+const any_arabic = Allowances { arabic_writing: true }
 
 // Also checks that one byte at a time gives the same report.
 fn check(expected: [u8], output: [u8], allowances: Allowances) -> Report {
@@ -116,7 +117,7 @@ test "line ends may have spaces, tabs and CRs, and the last newline is optional"
   output = table_with(" \n").trim_suffix("\n")
   expect check(table_with("\r\n"), output, any_ends).passed
   expect check(output, table_with("\t\r \n"), any_ends).passed
-  others = Allowances { arabic_indic_digits: true, spacing: true, letter_case: true }
+  others = Allowances { ..any_arabic, arabic_indic_digits: true, spacing: true, letter_case: true }
   expect not check(table_with("\r\n"), output, others).passed
   expect columns("a b", "a  b", any_ends) == (3, 3) and columns("a", " a", any_ends) == (1, 1)
 }
@@ -156,4 +157,50 @@ test "with line ends allowed, wrong output that repeats is cut off as soon as wi
   expect endless("Hi there\n", "Hi", " ", any_ends)
     == (:repeating, 2066, `Line 1, column 3: misspelled, "Hi" should be "Hi there"`)
   expect endless("Hi\n", "Hi\n", " ", any_ends) == (:repeating, 2054, `Line 2: extra line ""`)
+}
+
+test "Arabic writing combines with digits" {
+  expected = "\u{FEFF}أهلاً، المعدل 3.5\n"
+  output = "اهلا, المعدل ٣٫٥\n"
+  expect check(expected, output, Allowances { ..any_arabic, arabic_indic_digits: true }).passed
+  expect not check(expected, output, any_arabic).passed
+  expect not check(expected, output, Allowances { arabic_indic_digits: true }).passed
+}
+
+test "other Arabic letters still differ, and a column includes ignored marks" {
+  expect columns("مدرسة", "\u{645}\u{64E}\u{62F}\u{631}\u{633}\u{647}", any_arabic) == (6, 5)
+  expect columns("على", "علي", any_arabic) == (3, 3)
+  expect columns("\u{FEFF}ab", "a\u{640}\u{640}", any_arabic) == (2, 3)
+}
+
+test "each quote spells out the marks at its own column" {
+  expect messages("با\u{64E}\n", "ب\u{64E}\u{640}ت\u{650}\n", any_arabic)
+    == ["Line 1, column 4: misspelled, \"ب\u{64E}\u{640}ت\\u\{0650}\" should be \"با\\u\{064e}\""]
+}
+
+test "marks are taken out before spaces are judged" {
+  expect check("a b\n", "a \u{200F} b\n", Allowances { ..any_arabic, spacing: true }).passed
+  both = Allowances { ..any_arabic, line_ends: true }
+  expect check("a\n", "a \u{200F}\r\n", both).passed
+  expect messages("", "ا\u{64B} \u{200F}\t\n", both)
+    == ["Line 1: extra line \"ا\u{64B}\\u\{200f}\""]
+}
+
+test "a line that has only marks is still a line" {
+  expect check("a\n\n", "a\n\u{200F}\n", any_arabic).passed
+  expect messages("a\n", "a\n\u{200F}", any_arabic) == [`Line 2: extra line "\u{200f}"`]
+}
+
+test "the two halves of a letter with a mark between them aren't that letter" {
+  expect not check("م\n", concat([[0xD9], "\u{640}", [0x85], "\n"]), any_arabic).passed
+  expect check([0xD9, '!', 0x85], concat([[0xD9], "\u{640}!\u{640}", [0x85]]), any_arabic).passed
+}
+
+test "endless marks get as far as the size limit, wherever that falls in their bytes" {
+  start = "Hi"[..each(0..=2)]
+  expect endless("Hi\n", start, each("\u{64E}", "\u{200F}", "\u{FEFF}"), any_arabic)
+    == (:too_long, 65_543, "Line 1: too many spaces or marks")
+  both = Allowances { ..any_arabic, line_ends: true }
+  expect endless("Hi\n", "Hi" + " ".repeat(start.size), " \u{200F}", both)
+    == (:too_long, 65_543, "Line 1: too many spaces or marks")
 }
