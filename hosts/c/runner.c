@@ -23,7 +23,8 @@ enum { USUAL_SECONDS = 10, MOST_SECONDS = 3600 };
 static pid_t student;
 
 static void die_of_usage(void) {
-  fputs("usage: runner [--arabic-digits] [--seconds N] EXPECTED_FILE PROGRAM [ARGUMENT...]\n", stderr);
+  fputs("usage: runner [--arabic-digits] [--line-ends] [--spacing] [--case] [--arabic-writing] "
+        "[--seconds N] EXPECTED_FILE PROGRAM [ARGUMENT...]\n", stderr);
   exit(TROUBLE);
 }
 
@@ -148,6 +149,10 @@ int main(int argc, char **argv) {
   int seconds = USUAL_SECONDS, first = 1;
   for (; first + 1 < argc; first++) {
     if (strcmp(argv[first], "--arabic-digits") == 0) allowances.arabic_indic_digits = true;
+    else if (strcmp(argv[first], "--line-ends") == 0) allowances.line_ends = true;
+    else if (strcmp(argv[first], "--spacing") == 0) allowances.spacing = true;
+    else if (strcmp(argv[first], "--case") == 0) allowances.letter_case = true;
+    else if (strcmp(argv[first], "--arabic-writing") == 0) allowances.arabic_writing = true;
     else if (strcmp(argv[first], "--seconds") == 0) seconds = parse_seconds(argv[++first]);
     else break;
   }

@@ -102,7 +102,32 @@ echo 1 > "$expected"
 echo 'Passed.' | check 0 --seconds 3600 --arabic-digits "$expected" echo ١
 echo 'Passed.' | check 0 --arabic-digits --seconds 1 "$expected" echo ١
 
-usage='usage: runner [--arabic-digits] [--seconds N] EXPECTED_FILE PROGRAM [ARGUMENT...]'
+printf 'Hi\nBye\n' > "$expected"
+echo 'Passed.' | check 0 --case --seconds 5 --line-ends "$expected" printf 'HI \nbye'
+check 1 --line-ends "$expected" printf 'HI \nbye' <<END
+Line 1, column 2: misspelled, "HI" should be "Hi"
+Line 2, column 1: misspelled, "bye" should be "Bye"
+Not passed.
+END
+check 1 --line-ends "$expected" sh -c 'printf Hi; while :; do printf "%100s" ""; done' <<END
+Line 1: too many spaces or marks
+Stopped: the output is far too long.
+Not passed.
+END
+
+# Each option allows its own difference, and no other option does.
+echo 'a أ 1' > "$expected"
+all='--arabic-writing --case --spacing --arabic-digits --line-ends'
+for pair in '--arabic-writing=a ا 1' '--case=A أ 1' '--spacing=a  أ 1' '--arabic-digits=a أ ١' \
+    '--line-ends=a أ 1 '; do
+  option=${pair%%=*}
+  echo 'Passed.' | check 0 "$option" "$expected" echo "${pair#*=}"
+  "$runner" ${all%"$option"*} ${all#*"$option"} "$expected" echo "${pair#*=}" | grep -qx 'Not passed.'
+done
+echo 'Passed.' | check 0 $all "$expected" echo 'A  ا ١ '
+
+usage='usage: runner [--arabic-digits] [--line-ends] [--spacing] [--case] [--arabic-writing]'
+usage="$usage [--seconds N] EXPECTED_FILE PROGRAM [ARGUMENT...]"
 echo "$usage" | check 2 "$expected"
 echo "$usage" | check 2 --seconds
 echo "$usage" | check 2 --seconds 1 "$expected"
