@@ -70,6 +70,14 @@ static int menus_twice(char *piece, long n) { return n % 5 == 4 ? sprintf(piece,
 static int same_answers(char *piece, long n) { return n % 5 ? 0 : sprintf(piece, MENU "Added\n"); }
 static int stray_line(char *piece, long n) { return n == 1 ? sprintf(piece, "?\n") : same_answers(piece, n); }
 
+// These only print what's ignored if everything is allowed.
+static int spaces(char *piece, long n) { return sprintf(piece, n ? " \t" : "7 x"); }
+static int marks(char *piece, long n) { return (void)n, sprintf(piece, "\u064E\u200F"); }
+static int untidy(char *piece, long n) { return sprintf(piece, "7  X %ld =\t%ld\u200F \r\n", n, 7 * n); }
+static int untidy_wrong(char *piece, long n) { return sprintf(piece, "7  X %ld = %ld \r\n", n, 7 * n + 1); }
+
+static checker_Allowances allowances = {.arabic_indic_digits = true};
+
 // Makes a checker that expects this many pieces of a right program's output.
 static void begin(checker_Checker *checker, Program *right, long pieces) {
   char *text = malloc((size_t)pieces * PIECE_SIZE);
@@ -78,7 +86,6 @@ static void begin(checker_Checker *checker, Program *right, long pieces) {
   for (long n = 0; n < pieces; n++) size += (size_t)right(text + size, n);
 
   peak = 0;
-  checker_Allowances allowances = {.arabic_indic_digits = true};
   checker_Checker_new((checker_Bytes){(uint8_t *)text, size}, &allowances, checker_usual_spare_bytes,
                       checker);
   free(text);
@@ -170,4 +177,14 @@ int main(void) {
   expect(test_large("stray line", same_answers, stray_line, false) == 1, "stray line", "one hint");
   test_large_cut("large, same line", same_line);
   test_large_cut("large, counter", counter);
+
+  allowances.line_ends = allowances.spacing = allowances.letter_case = allowances.arabic_writing = true;
+  test_endless("allowed, same line", same_line, checker_Signal_repeating);
+  test_endless("allowed, tiny lines", tiny_lines, checker_Signal_too_long);
+  test_endless("spaces", spaces, checker_Signal_too_long);
+  test_endless("marks", marks, checker_Signal_too_long);
+  test_large("untidy", table, untidy, true);
+  expect(test_large("untidy and wrong", table, untidy_wrong, false) == LARGE, "untidy", "a hint for each");
+  test_large_cut("large, spaces", spaces);
+  test_large_cut("large, marks", marks);
 }
