@@ -75,8 +75,10 @@ pub spec fn Allowances.plain(self, symbol: Symbol) -> Symbol {
 }
 
 // Returns what a character counts as, given the last one that counted, or none if it's ignored.
-pub fn Allowances.read(self, symbol: Symbol, previous: Symbol?) -> Symbol? {
+pub inline fn Allowances.read(self, symbol: Symbol, previous: Symbol?) -> Symbol? {
   claim result == if @ignores(symbol, previous) { none } else { some(@plain(symbol)) }
+
+  if symbol < 0x80 and not @spacing and not @letter_case { return symbol }
 
   match symbol {
     0x660..=0x669 if @arabic_indic_digits => '0' + symbol % 16
@@ -118,16 +120,20 @@ pub fn Allowances.normalize(self, line: [u8]) -> List<Symbol> {
 pub fn Allowances.normalize_start(self, start: [u8]) -> List<Symbol> {
   claim result == @counted(symbols_of(start))
 
-  var normal = List<Symbol>()
-  all = symbols(start)
-  normal.reserve(all.size)
-  for at, symbol in all {
-    invariant normal == @counted(all[..at])
+  var line = symbols(start), size = 0, previous: Symbol? = none
+  spec all = symbols_of(start)
+  for at in 0..line.size {
+    invariant 0 <= size <= at and line.size == all.size and line[at..] == all[at..]
+    invariant line[..size] == @counted(all[..at]) and previous == line[..size].last()
 
-    if @read(symbol, normal.last()) is some(plain) { normal.push(plain) }
+    plain = @read(line[at], previous) else continue
+    line[size] = plain
+    size += 1
+    previous = plain
   }
 
-  normal
+  line.truncate(size)
+  line
 }
 
 pub fn Allowances.trimmed_size(self, line: [Symbol]) -> Size {

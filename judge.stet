@@ -5,7 +5,7 @@ import ./allowances { Allowances }
 import ./lines {
   Line, ends_midline, finished_lines, keys, normal_forms, normal_lines, unfinished_line,
 }
-import ./symbols { Symbol, is_continuation, last_symbol, partial_size }
+import ./symbols { Symbol, last_symbol, partial_size }
 
 pub type Judge {
   pub readonly allowances: Allowances,
@@ -78,13 +78,13 @@ pub fn Judge.has_gone_wrong(self) -> Bool {
 type Attempt {
   last_bytes: [u8; 4] = [0; 4],
   progress: Progress = Progress {},
-  // The progress before the last byte that could begin a character.
+  // The progress before the last byte that could begin a longer character.
   before_character: Progress = Progress {},
 }
 
 fn Attempt.push(edit self, byte: u8, key: [Symbol], allowances: Allowances) {
   @last_bytes = [@last_bytes[1], @last_bytes[2], @last_bytes[3], byte]
-  if not is_continuation(byte) { @before_character = @progress }
+  if byte >= 0xC0 { @before_character = @progress }
 
   (symbol, size) = last_symbol(@last_bytes)
   if size > 1 { @progress = @before_character }

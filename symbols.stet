@@ -37,7 +37,7 @@ pub spec fn symbol_for(bytes: [u8]) -> Symbol {
 }
 
 // Returns the symbol that the text ends with, and its size in bytes.
-pub fn last_symbol(text: [u8]) -> (Symbol, Size) {
+pub inline fn last_symbol(text: [u8]) -> (Symbol, Size) {
   proved require text.size > 0
 
   claim result.1 == last_symbol_size(text) and result.0 == symbol_for(text[text.size - result.1..])
@@ -57,6 +57,9 @@ pub fn last_symbol(text: [u8]) -> (Symbol, Size) {
 pub fn symbols(text: [u8]) -> List<Symbol> {
   claim result == symbols_of(text)
 
+  // Most lines are ASCII, and this is several times as fast.
+  if text.is_ascii() { return text.map(byte => u32(byte)) }
+
   var found = List<Symbol>(), end = text.size
   found.reserve(text.size)
   while end > 0 {
@@ -72,15 +75,13 @@ pub fn symbols(text: [u8]) -> List<Symbol> {
   found
 }
 
-pub fn is_continuation(byte: u8) -> Bool { 0x80 <= byte < 0xC0 }
-
 // Returns how many bytes at the end of the text begin a character that hasn't ended.
 pub fn partial_size(text: [u8]) -> Size {
   claim result <= min(3, text.size)
 
   for size in 1..=min(3, text.size) {
     lead = text[text.size - size]
-    if is_continuation(lead) { continue }
+    if 0x80 <= lead < 0xC0 { continue }
 
     width = if lead < 0xC0 { 1 } else if lead < 0xE0 { 2 } else if lead < 0xF0 { 3 } else { 4 }
     return if size < width { size } else { 0 }

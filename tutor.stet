@@ -62,7 +62,9 @@ fn Tutor.push_byte(edit self, byte: u8) {
 
   proof lines_after_byte(@output, byte)
   if byte == '\n' {
-    @aligner.push(Line(replace(edit @unfinished, []), @allowances))
+    // Copying the line is faster than growing a new list for the next one.
+    @aligner.push(Line(copy @unfinished, @allowances))
+    @unfinished.clear()
   } else {
     @unfinished.push(byte)
   }
