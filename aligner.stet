@@ -32,6 +32,7 @@ pub type Aligner {
   claim @line_count() <= @printed.size
   claim every at, line in @held { line.key == @printed[@settled.printed + at] }
   claim every hint in @hints { is_fair(hint, @printed, keys(@expected)) }
+  claim every hint in @hints { hint.slip is not :too_many_ignored }
   // No wrong line is passed over without a hint.
   claim if @hints.is_empty() {
     @settled.printed == @settled.expected and @agrees_on(@settled.printed)
@@ -163,6 +164,7 @@ pub fn Aligner.finish(take self, newline_slip: Slip? = none) -> List<Hint> {
 
   claim before.hints.is_prefix_of(result)
   claim every hint in result { is_fair(hint, before.printed, keys(before.expected)) }
+  claim every hint in result { hint.slip is not :too_many_ignored }
   claim result.is_empty() == (before.printed == keys(before.expected) and newline_slip is none)
   claim every first: Size {
     if before.could_be_run(first, surplus)
@@ -227,7 +229,7 @@ pub fn Aligner.finish_at_cut_midline(take self, take line: Line, fragment: Fragm
   claim if result.any(hint => hint.slip is :too_many_ignored) {
     before.agrees_on(at)
       and at < before.expected.size
-      and fragment.could_become(before.expected[at].key)
+      and (key == before.expected[at].key or fragment.could_become(before.expected[at].key))
   }
 
   @settle_places()

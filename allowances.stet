@@ -1,7 +1,12 @@
 // The differences that a teacher may allow, and what it means for output to be correct.
 
-import ./lines { ends_midline, normal_lines }
-import ./symbols { Symbol, last_symbol, symbols, symbols_of }
+part proofs/allowances
+
+import ./lines { ends_midline, normal_lines, plain_lines_rejoin, same_lines_are_short }
+import ./symbols {
+  Symbol, last_symbol, last_symbol_is_written_back, last_symbol_size, symbol_for, symbols,
+  symbols_are_written_back, symbols_of, written, written_joins,
+}
 
 // Each of these applies to both texts.
 pub data Allowances {
@@ -166,11 +171,65 @@ pub fn Allowances.trim(self, take line: List<u8>) -> List<u8> {
   line
 }
 
+// Allowing more never makes correct output wrong.
+pub proof fn more_is_never_stricter(
+  fewer: Allowances,
+  more: Allowances,
+  output: [u8],
+  expected: [u8],
+) {
+  require more.include(fewer)
+  claim if fewer.is_correct(output, expected) { more.is_correct(output, expected) }
+
+  prove every text in [output, expected] {
+    every at, line in normal_lines(text, fewer) {
+      normal_lines(text, more)[at] == more.trimmed(more.counted(line))
+    }
+  } by {
+    normal_forms_compose(fewer, more, text.parts('\n')[at])
+  }
+}
+
+pub spec fn Allowances.include(self, other: Allowances) -> Bool {
+  (@arabic_indic_digits or not other.arabic_indic_digits)
+    and (@line_ends or not other.line_ends)
+    and (@spacing or not other.spacing)
+    and (@letter_case or not other.letter_case)
+    and (@arabic_writing or not other.arabic_writing)
+}
+
+// Whatever is allowed, a line that has a wrong, missing or extra digit is never right.
+pub proof fn wrong_digits_are_never_forgiven(
+  allowances: Allowances,
+  printed: [u8],
+  expected: [u8],
+) {
+  claim if allowances.normal_form(printed) == allowances.normal_form(expected) {
+    digits_in(symbols_of(printed)) == digits_in(symbols_of(expected))
+  }
+
+  counting_keeps_digits(allowances, symbols_of(printed))
+  counting_keeps_digits(allowances, symbols_of(expected))
+  trimming_keeps_digits(allowances, allowances.counted(symbols_of(printed)))
+  trimming_keeps_digits(allowances, allowances.counted(symbols_of(expected)))
+}
+
+// The values of a line's digits, of either kind.
+pub spec fn digits_in(line: [Symbol]) -> [Int] {
+  last = line.last() else return []
+  before = digits_in(line[..line.size - 1])
+  if last is '0'..='9' | 0x660..=0x669 { before + [Int(last) % 16] } else { before }
+}
+
 // Allowing digits doesn't let anything else through. Texts without them still have to be the same.
 pub proof fn only_digits_are_forgiven(allowances: Allowances, output: [u8], expected: [u8]) {
   require not allowances.go_beyond_digits()
-  require has_no_arabic_digit(output), has_no_arabic_digit(expected)
+  require not allowances.arabic_indic_digits
+    or (has_no_arabic_digit(output) and has_no_arabic_digit(expected))
   claim allowances.is_correct(output, expected) == (output == expected)
+
+  plain_lines_rejoin(output, allowances)
+  plain_lines_rejoin(expected, allowances)
 }
 
 pub spec fn has_no_arabic_digit(text: [u8]) -> Bool {
@@ -182,4 +241,6 @@ pub proof fn correct_output_is_short(allowances: Allowances, output: [u8], expec
   claim if allowances.is_correct(output, expected) and not allowances.ignore_characters() {
     output.size <= 2 * expected.size
   }
+
+  same_lines_are_short(allowances, output, expected)
 }

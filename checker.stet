@@ -8,7 +8,7 @@ must terminate
 import ./allowances { Allowances, correct_output_is_short }
 import ./gaps { is_missing_line, is_run }
 import ./hints { Hint, is_fair, misses_the_rest }
-import ./judge { Judge }
+import ./judge { Judge, is_hopeless, wrong_output_stays_wrong }
 import ./lines { fewer_lines_are_short, normal_lines, split_lines }
 import ./runaway { Signal, Watch }
 import ./runs { texts_of }
@@ -42,6 +42,7 @@ pub type Checker {
   // Neither the judge nor the tutor gets anything after the cut.
   claim @judge.output == @output[..@watch.admitted] and @tutor.output == @judge.output
   claim @watch.admitted <= 2 * @expected.size + @watch.spare_bytes + 1
+  claim if @watch.signal is :repeating { is_hopeless(@judge.output, @expected, @judge.allowances) }
 
 spec fn Checker.is_past_limit(self) -> Bool {
   @output.size > 2 * @expected.size + @watch.spare_bytes
@@ -96,6 +97,18 @@ export fn Checker.push(edit self, chunk: [u8]) -> Signal {
   if admitted > 0 { @tutor.push(chunk[..admitted]) }
 
   @output = proof_only(@output + chunk)
+
+  prove every rest: [u8] {
+    if @judge.allowances.is_correct(@output + rest, @expected) { @watch.signal is not :repeating }
+  } by {
+    prove @judge.output + (@output[@watch.admitted..] + rest) == @output + rest
+    wrong_output_stays_wrong(
+      @judge.allowances,
+      @judge.output,
+      @output[@watch.admitted..] + rest,
+      @expected,
+    )
+  }
 
   @watch.signal
 }
@@ -155,6 +168,11 @@ export fn Checker.finish(take self) -> Report {
     }
   }
 
+  // Nothing but ignored characters is blamed for taking output past its limit.
+  claim every hint in result.hints {
+    if hint.slip is :too_many_ignored { can_ignore and result.signal is not :keep_going }
+  }
+
   // The signal is the one that the last push gave, and output that was cut off never passes.
   claim result.signal == @watch.signal
   claim if result.passed { result.signal is :keep_going }
@@ -162,9 +180,14 @@ export fn Checker.finish(take self) -> Report {
   // The report keeps every hint that has been given.
   claim (old self).hints().is_prefix_of(result.hints)
 
-  // If there was a cut, the part that the judge has seen is already too long to be correct.
   proof {
-    correct_output_is_short(@judge.allowances, @judge.output, @expected)
+    prove @judge.output + @output[@watch.admitted..] == @output
+    wrong_output_stays_wrong(
+      @judge.allowances,
+      @judge.output,
+      @output[@watch.admitted..],
+      @expected,
+    )
     correct_output_is_short(@judge.allowances, @output, @expected)
   }
 

@@ -27,7 +27,9 @@ pub fn hints_before_cut_midline(gap: Gap, last: Fragment) -> List<Hint> {
 
   claim gap.spares_the_rest(result) and every hint in result { gap.bears_out(hint) }
   claim if result.is_empty() {
-    gap.begins_right(at) and at < gap.expected.size and last.could_become(gap.expected[at].key)
+    gap.begins_right(at)
+      and at < gap.expected.size
+      and (gap.matches_at(at, at) or last.could_become(gap.expected[at].key))
   }
 
   // Most endless output is nothing like the expected text, and needn't be searched twice.
@@ -48,7 +50,7 @@ pub fn hints_before_cut_midline(gap: Gap, last: Fragment) -> List<Hint> {
   if all is [.., _, hint]
       and hint.slip is :misspelled(_)
       and hint.output_line == gap.start.printed + gap.printed.size
-      and last.could_become(gap.printed[0].allowances.normalize(hint.expected)) {
+      and last.could_become(gap.expected[hint.expected_line - 1 - gap.start.expected].key) {
     _ = all.pop()
   }
 

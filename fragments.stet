@@ -1,7 +1,9 @@
 // The start of a line that a cut interrupted, perhaps partway through a character.
 
-import ./allowances { Allowances, arabic_symbols }
-import ./symbols { Symbol, partial_size, text_of }
+import ./allowances { Allowances, arabic_symbols, size_of_normal_form }
+import ./symbols {
+  Symbol, bytes_for, partial_size, partial_size_of, text_of, written, written_joins,
+}
 
 pub type Fragment {
   // What its whole characters count as, and how many of those would count if the line ended.
@@ -16,6 +18,31 @@ pub type Fragment {
   claim @size_if_ended <= @start.size
 
 pub fn Fragment.new(text: [u8], allowances: Allowances) -> Fragment {
+  // Only ignored characters can make it more than twice the size of a line that it could become.
+  claim every key: [Symbol] {
+    if result.could_become(key) and not allowances.ignore_characters() {
+      text.size <= 2 * written(key).size
+    }
+  } by {
+    size_of_normal_form(text[..text.size - partial_size_of(text)], allowances)
+    prove every reading in result.readings {
+      reading is some(symbol) and result.partial.size <= 2 * bytes_for(symbol).size
+    }
+
+    prove result.start.is_prefix_of(key)
+    rest = key[result.start.size..]
+    next = rest.first_items(result.partial.size)
+    prove key == result.start + rest and rest == next + rest[next.size..]
+    written_joins(result.start, rest)
+    written_joins(next, rest[next.size..])
+    if next.size > 0 {
+      prove next == [next[0]] + next[1..]
+      written_joins([next[0]], next[1..])
+    }
+
+    prove result.partial.size <= 2 * written(next).size
+  }
+
   end = text.size - partial_size(text)
   start = allowances.normalize_start(text[..end])
   partial = text[end..]

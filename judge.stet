@@ -1,11 +1,17 @@
 // Decides whether output is correct, a byte at a time and without keeping any of it. Hints are
 // worked out elsewhere, so no guess about a slip can change a verdict.
 
+part proofs/judge
+
 import ./allowances { Allowances }
 import ./lines {
-  Line, ends_midline, finished_lines, keys, normal_forms, normal_lines, unfinished_line,
+  Line, ends_midline, finished_lines, keys, last_normal_line, normal_forms, normal_lines,
+  normal_lines_after_byte, unfinished_ends_text, unfinished_line,
 }
-import ./symbols { Symbol, last_symbol, partial_size }
+import ./symbols {
+  Symbol, are_last_bytes, last_bytes_decide, last_symbol, partial_after_byte, partial_size,
+  partial_size_of, symbols_of, whole_symbols_of, whole_symbols_stay,
+}
 
 pub type Judge {
   pub readonly allowances: Allowances,
@@ -19,6 +25,37 @@ pub type Judge {
   // The two texts. Only proofs have these, so they take no memory.
   pub readonly expected: ProofOnly<List<u8>>,
   pub readonly output: ProofOnly<List<u8>> = proof_only([]),
+}
+  claim keys(@lines) == normal_lines(@expected, @allowances)
+  claim @is_expected_unfinished == ends_midline(@expected)
+    and @is_unfinished == ends_midline(@output)
+  claim (@right_lines is not none) == has_room(@output, @expected, @allowances)
+  claim if @right_lines is some(at) {
+    at == finished_lines(@output).size
+      and if at < @lines.size {
+        @attempt.follows(unfinished_line(@output), @lines[at].key, @allowances)
+      }
+  }
+
+// Whether the finished lines are right, and any unfinished one has an expected line to stand for.
+spec fn has_room(output: [u8], expected: [u8], allowances: Allowances) -> Bool {
+  printed = normal_forms(finished_lines(output), allowances)
+  wanted = normal_lines(expected, allowances)
+  printed.is_prefix_of(wanted) and (printed.size < wanted.size or not ends_midline(output))
+}
+
+// Whether the output has gone wrong, judging by its whole characters.
+pub spec fn is_hopeless(output: [u8], expected: [u8], allowances: Allowances) -> Bool {
+  if not has_room(output, expected, allowances) { return true }
+  key = normal_lines(expected, allowances).get(finished_lines(output).size)
+    else return not allowances.end_alike(output, expected)
+  departs(whole_symbols_of(unfinished_line(output)), key, allowances)
+}
+
+// Whether a line can neither go on to have this key, nor end with it.
+spec fn departs(line: [Symbol], key: [Symbol], allowances: Allowances) -> Bool {
+  counted = allowances.counted(line)
+  not counted.is_prefix_of(key) and allowances.trimmed(counted) != key
 }
 
 pub fn Judge.new(expected: [u8], take lines: Frozen<List<Line>>, allowances: Allowances) -> Judge {
@@ -41,6 +78,7 @@ pub fn Judge.push(edit self, byte: u8) {
   // The judge keeps none of the output.
   claim never allocates
 
+  proof normal_lines_after_byte(@output, byte, @allowances)
   if @right_lines is some(at) and @lines.get(at) is some(line) {
     if byte == '\n' {
       @right_lines = if @attempt.progress.completes(line.key) { at + 1 } else { none }
@@ -60,6 +98,7 @@ pub fn Judge.push(edit self, byte: u8) {
 pub fn Judge.passes(self) -> Bool {
   claim result == @allowances.is_correct(@output, @expected)
 
+  proof last_normal_line(@output, @allowances)
   at = @right_lines else return false
   if @is_unfinished != @is_expected_unfinished and not @allowances.line_ends { return false }
   if not @is_unfinished { return at == @lines.size }
@@ -68,8 +107,11 @@ pub fn Judge.passes(self) -> Bool {
 
 // Returns whether the output is wrong whatever comes next.
 pub fn Judge.has_gone_wrong(self) -> Bool {
+  claim result == is_hopeless(@output, @expected, @allowances)
+
   at = @right_lines else return true
   line = @lines.get(at) else return @is_expected_unfinished and not @allowances.line_ends
+  proof last_bytes_decide(unfinished_line(@output), @attempt.last_bytes)
   @attempt.has_gone_wrong(line.key)
 }
 
@@ -82,7 +124,22 @@ type Attempt {
   before_character: Progress = Progress {},
 }
 
+spec fn Attempt.follows(self, line: [u8], key: [Symbol], allowances: Allowances) -> Bool {
+  are_last_bytes(@last_bytes, line)
+    and @progress.follows(symbols_of(line), key, allowances)
+    and if partial_size_of(line) > 0 {
+      @before_character.follows(whole_symbols_of(line), key, allowances)
+    }
+}
+
 fn Attempt.push(edit self, byte: u8, key: [Symbol], allowances: Allowances) {
+  claim every line: [u8] {
+    if (old self).follows(line, key, allowances) { @follows(line + [byte], key, allowances) }
+  } by {
+    last_bytes_decide(line + [byte], @last_bytes)
+    partial_after_byte(line, byte)
+  }
+
   @last_bytes = [@last_bytes[1], @last_bytes[2], @last_bytes[3], byte]
   if byte >= 0xC0 { @before_character = @progress }
 
@@ -106,7 +163,26 @@ type Progress {
   previous: Symbol? = none,
 }
 
+spec fn Progress.follows(self, line: [Symbol], key: [Symbol], allowances: Allowances) -> Bool {
+  counted = allowances.counted(line)
+  is_match(@matched, counted, key)
+    and is_match(@matched_if_ended, allowances.trimmed(counted), key)
+    and @previous == counted.last()
+}
+
+spec fn is_match(matched: Size?, compared: [Symbol], key: [Symbol]) -> Bool {
+  if compared.is_prefix_of(key) {
+    matched is some(size) and size == compared.size
+  } else {
+    matched is none
+  }
+}
+
 fn Progress.push(edit self, symbol: Symbol, key: [Symbol], allowances: Allowances) {
+  claim every line: [Symbol] {
+    if (old self).follows(line, key, allowances) { @follows(line + [symbol], key, allowances) }
+  }
+
   plain = allowances.read(symbol, @previous) else return
   @previous = plain
   @matched = if @matched is some(at) and key.get(at) == plain { at + 1 } else { none }

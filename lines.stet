@@ -2,8 +2,8 @@
 
 part proofs/lines
 
-import ./allowances { Allowances }
-import ./symbols { Symbol, symbols, text_of }
+import ./allowances { Allowances, has_no_arabic_digit, plain_line_is_normal, size_of_normal_form }
+import ./symbols { Symbol, symbols, symbols_are_written_back, text_of, written }
 
 // A line without its newline, or any spaces that are ignored at its end. Two lines match if they
 // have the same key.

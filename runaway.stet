@@ -1,7 +1,7 @@
 // Decides when output should be cut off. Within the size limit, that's only once it has gone wrong,
 // so an exercise may itself ask for the same line a thousand times.
 
-import ./judge { Judge }
+import ./judge { Judge, is_hopeless }
 
 pub type Signal =
   // Keep reading the program's output.
@@ -29,6 +29,7 @@ pub type Watch {
   claim 0 <= @admitted <= @allotted + @spare_bytes + 1
   claim (@signal is :keep_going) or @admitted > @allotted
   claim (@signal is not :keep_going) or @admitted <= @allotted + @spare_bytes
+  claim (@signal is not :too_long) or @admitted > @allotted + @spare_bytes
   claim @block.size < block_size
 
 pub fn Watch.new(expected_size: Size, spare_bytes: u32) -> Watch {
@@ -46,6 +47,12 @@ pub fn Watch.admit(edit self, chunk: [u8], edit judge: Judge) -> Size {
   claim if @signal is :keep_going { result == chunk.size }
   claim if old @signal is not :keep_going { identical(self, old self) }
   claim @allotted == old @allotted and @spare_bytes == old @spare_bytes
+  claim judge.output == old judge.output + chunk[..result]
+  claim judge.expected == old judge.expected and judge.allowances == old judge.allowances
+  claim if result == 0 { identical(judge, old judge) and identical(self, old self) }
+  claim if @signal is :repeating and old @signal is :keep_going {
+    is_hopeless(judge.output, judge.expected, judge.allowances)
+  }
 
   for at, byte in chunk {
     if @signal is not :keep_going { return at }

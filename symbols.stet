@@ -1,5 +1,7 @@
 // Reads bytes as characters. A student's program can print any bytes at all.
 
+part proofs/symbols
+
 // A character's code point, or a number beyond those for a byte that's part of no character.
 pub type Symbol = u32 where it < first_stray + 256
 
@@ -33,6 +35,45 @@ pub spec fn symbol_for(bytes: [u8]) -> Symbol {
     [a, b, c] => u32(a % 16 * 4096 + b % 64 * 64 + c % 64)
     [a, b, c, d] => u32((a % 8 * 262_144 + b % 64 * 4096 + c % 64 * 64 + d % 64) % first_stray)
     else => 0
+  }
+}
+
+// The bytes that these symbols are written with.
+pub spec fn written(all: [Symbol]) -> [u8] {
+  last = all.last() else return []
+  written(all[..all.size - 1]) + bytes_for(last)
+}
+
+pub spec fn bytes_for(symbol: Symbol) -> [u8] {
+  claim 1 <= result.size <= 4
+
+  if symbol < 0xD800 or 0xDFFF < symbol < first_stray {
+    utf8_of(symbol)
+  } else {
+    [u8(symbol % 256)]
+  }
+}
+
+// How many bytes at the end of the text begin a character that hasn't ended.
+pub spec fn partial_size_of(text: [u8]) -> Int {
+  claim 0 <= result <= min(3, text.size)
+
+  end = text.size
+  if end >= 1 and text[end - 1] >= 0xC0 { return 1 }
+  if not is_continuation_byte(text, end - 1) { return 0 }
+  if end >= 2 and text[end - 2] >= 0xE0 { return 2 }
+  if end >= 3 and text[end - 3] >= 0xF0 and is_continuation_byte(text, end - 2) { 3 } else { 0 }
+}
+
+// The symbols before those bytes.
+pub spec fn whole_symbols_of(text: [u8]) -> [Symbol] {
+  symbols_of(text[..text.size - partial_size_of(text)])
+}
+
+// Whether these are the text's last four bytes, with zeros before them if it has fewer.
+pub spec fn are_last_bytes(last_bytes: [u8], text: [u8]) -> Bool {
+  last_bytes.size == 4 and every at in 0..4 {
+    last_bytes[at] == if text.size - 4 + at >= 0 { text[text.size - 4 + at] } else { 0 }
   }
 }
 
@@ -75,9 +116,8 @@ pub fn symbols(text: [u8]) -> List<Symbol> {
   found
 }
 
-// Returns how many bytes at the end of the text begin a character that hasn't ended.
 pub fn partial_size(text: [u8]) -> Size {
-  claim result <= min(3, text.size)
+  claim result == partial_size_of(text)
 
   for size in 1..=min(3, text.size) {
     lead = text[text.size - size]
@@ -90,10 +130,13 @@ pub fn partial_size(text: [u8]) -> Size {
   0
 }
 
-// Returns the bytes that these symbols are written with.
 pub fn text_of(all: [Symbol]) -> List<u8> {
+  claim result == written(all)
+
   var text = List<u8>()
-  for symbol in all {
+  for at, symbol in all {
+    invariant text == written(all[..at])
+
     if symbol >= 0x80 and Char.of(symbol) is some(character) {
       text.extend("{character}")
     } else {

@@ -1,7 +1,7 @@
 // Turns streamed output into hints, by gathering its bytes into lines for the aligner.
 
 import ./aligner { Aligner }
-import ./allowances { Allowances }
+import ./allowances { Allowances, size_of_normal_form }
 import ./fragments { Fragment }
 import ./gaps { is_run, most_lines }
 import ./hints { Hint, Slip, is_fair, misses_the_rest }
@@ -91,6 +91,10 @@ pub fn Tutor.finish(take self, was_cut_off: Bool) -> List<Hint> {
     every hint in result { not misses_the_rest(hint, texts.expected.size) }
   }
 
+  claim every hint in result {
+    if hint.slip is :too_many_ignored { was_cut_off and (old @allowances).ignore_characters() }
+  }
+
   claim every hint in result { is_fair(hint, texts.printed, texts.expected) }
   claim every start: Size {
     every first: Size {
@@ -104,6 +108,7 @@ pub fn Tutor.finish(take self, was_cut_off: Bool) -> List<Hint> {
     last_normal_line(@output, @allowances)
     same_lines_are_short(@allowances, @output, @expected)
     first_lines_are_short(@allowances, @output, @expected)
+    if not @allowances.ignore_characters() { size_of_normal_form(@unfinished, @allowances) }
   }
 
   is_unfinished = not @unfinished.is_empty()
