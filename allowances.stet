@@ -145,11 +145,7 @@ pub fn Allowances.trimmed_size(self, line: [Symbol]) -> Size {
   claim result <= line.size and line[..result] == @trimmed(line)
 
   var size = line.size
-  while size > 0 and @ignores_at_end(line[size - 1]) {
-    invariant size <= line.size and @trimmed(line[..size]) == @trimmed(line)
-
-    size -= 1
-  }
+  while size > 0 and @ignores_at_end(line[size - 1]) { size -= 1 }
 
   size
 }
@@ -208,10 +204,9 @@ pub proof fn wrong_digits_are_never_forgiven(
     digits_in(symbols_of(printed)) == digits_in(symbols_of(expected))
   }
 
+  // Each line has the digits of its normal form.
   counting_keeps_digits(allowances, symbols_of(printed))
   counting_keeps_digits(allowances, symbols_of(expected))
-  trimming_keeps_digits(allowances, allowances.counted(symbols_of(printed)))
-  trimming_keeps_digits(allowances, allowances.counted(symbols_of(expected)))
 }
 
 // The values of a line's digits, of either kind.
@@ -228,6 +223,7 @@ pub proof fn only_digits_are_forgiven(allowances: Allowances, output: [u8], expe
     or (has_no_arabic_digit(output) and has_no_arabic_digit(expected))
   claim allowances.is_correct(output, expected) == (output == expected)
 
+  // Each text can be put together again from its lines.
   plain_lines_rejoin(output, allowances)
   plain_lines_rejoin(expected, allowances)
 }

@@ -101,7 +101,6 @@ export fn Checker.push(edit self, chunk: [u8]) -> Signal {
   prove every rest: [u8] {
     if @judge.allowances.is_correct(@output + rest, @expected) { @watch.signal is not :repeating }
   } by {
-    prove @judge.output + (@output[@watch.admitted..] + rest) == @output + rest
     wrong_output_stays_wrong(
       @judge.allowances,
       @judge.output,
@@ -180,8 +179,8 @@ export fn Checker.finish(take self) -> Report {
   // The report keeps every hint that has been given.
   claim (old self).hints().is_prefix_of(result.hints)
 
+  // Output that was called repeating had already gone wrong.
   proof {
-    prove @judge.output + @output[@watch.admitted..] == @output
     wrong_output_stays_wrong(
       @judge.allowances,
       @judge.output,

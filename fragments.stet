@@ -29,7 +29,6 @@ pub fn Fragment.new(text: [u8], allowances: Allowances) -> Fragment {
       reading is some(symbol) and result.partial.size <= 2 * bytes_for(symbol).size
     }
 
-    prove result.start.is_prefix_of(key)
     rest = key[result.start.size..]
     next = rest.first_items(result.partial.size)
     prove key == result.start + rest and rest == next + rest[next.size..]

@@ -98,7 +98,6 @@ pub fn Judge.push(edit self, byte: u8) {
 pub fn Judge.passes(self) -> Bool {
   claim result == @allowances.is_correct(@output, @expected)
 
-  proof last_normal_line(@output, @allowances)
   at = @right_lines else return false
   if @is_unfinished != @is_expected_unfinished and not @allowances.line_ends { return false }
   if not @is_unfinished { return at == @lines.size }
@@ -111,7 +110,6 @@ pub fn Judge.has_gone_wrong(self) -> Bool {
 
   at = @right_lines else return true
   line = @lines.get(at) else return @is_expected_unfinished and not @allowances.line_ends
-  proof last_bytes_decide(unfinished_line(@output), @attempt.last_bytes)
   @attempt.has_gone_wrong(line.key)
 }
 

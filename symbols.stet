@@ -134,9 +134,7 @@ pub fn text_of(all: [Symbol]) -> List<u8> {
   claim result == written(all)
 
   var text = List<u8>()
-  for at, symbol in all {
-    invariant text == written(all[..at])
-
+  for symbol in all {
     if symbol >= 0x80 and Char.of(symbol) is some(character) {
       text.extend("{character}")
     } else {

@@ -17,9 +17,7 @@ pub proof fn wrong_output_stays_wrong(
   if rest.first() is some(byte) {
     hopeless_after_byte(allowances, output, byte, expected)
     wrong_output_stays_wrong(allowances, output + [byte], rest[1..], expected)
-    prove output + [byte] + rest[1..] == output + rest
   } else {
-    prove output + rest == output
     hopeless_is_wrong(allowances, output, expected)
   }
 }
@@ -30,8 +28,6 @@ proof fn hopeless_is_wrong(allowances: Allowances, output: [u8], expected: [u8])
 
   claim if is_hopeless(output, expected, allowances) { not allowances.is_correct(output, expected) }
 
-  last_normal_line(output, allowances)
-  unfinished_ends_text(output)
   if at < wanted.size {
     hopeless_line_stays(allowances, unfinished_line(output), [], wanted[at])
   }
@@ -63,10 +59,7 @@ proof fn hopeless_line_stays(allowances: Allowances, line: [u8], more: [u8], key
   whole_symbols_stay(line, longer)
   departure_stays(allowances, whole_symbols_of(line), symbols_of(longer), key)
   if more.size == 1 {
-    partial_after_byte(line, more[0])
-    prove longer == line + [more[0]]
     whole_symbols_stay(line, longer[..longer.size - partial_size_of(longer)])
-    departure_stays(allowances, whole_symbols_of(line), whole_symbols_of(longer), key)
   }
 }
 
@@ -77,7 +70,5 @@ proof fn departure_stays(allowances: Allowances, line: [Symbol], longer: [Symbol
 
   if longer.size > line.size {
     departure_stays(allowances, line, longer[..longer.size - 1], key)
-  } else {
-    prove line == longer
   }
 }

@@ -42,10 +42,7 @@ pub proof fn same_lines_are_short(allowances: Allowances, output: [u8], expected
     output.size <= 2 * expected.size
   }
 
-  if not allowances.ignore_characters() {
-    size_of_lines(output, allowances)
-    size_of_lines(expected, allowances)
-  }
+  if not allowances.ignore_characters() { size_of_lines(output, allowances) }
 }
 
 // So is output that has some of the first expected lines, and then no more than could be the next.
@@ -63,7 +60,6 @@ pub proof fn first_lines_are_short(allowances: Allowances, output: [u8], expecte
   if not allowances.ignore_characters()
       and printed.size < wanted.size
       and every at, line in printed { line == wanted[at] } {
-    prove printed == wanted[..printed.size]
     later_lines_add_bytes(wanted, printed.size)
     size_of_finished_lines(output, allowances)
     size_of_lines(expected, allowances)
@@ -126,7 +122,6 @@ proof fn size_of_lines(text: [u8], allowances: Allowances) {
   size_of_finished_lines(text, allowances)
   size_of_normal_form(unfinished_line(text), allowances)
   unfinished_ends_text(text)
-  last_normal_line(text, allowances)
 }
 
 proof fn size_of_finished_lines(text: [u8], allowances: Allowances) {
@@ -140,7 +135,6 @@ proof fn size_of_finished_lines(text: [u8], allowances: Allowances) {
 
   if text.last() is some(last) {
     shorter = text[..text.size - 1]
-    prove text == shorter + [last]
     size_of_finished_lines(shorter, allowances)
     normal_lines_after_byte(shorter, last, allowances)
     size_of_normal_form(unfinished_line(shorter), allowances)
@@ -155,7 +149,6 @@ pub proof fn plain_lines_rejoin(text: [u8], allowances: Allowances) {
     == if ends_midline(text) { text + ['\n'] } else { text }
 
   finished_and_unfinished(text, allowances)
-  unfinished_ends_text(text)
   plain_line_is_normal(unfinished_line(text), allowances)
   symbols_are_written_back(unfinished_line(text))
   last_normal_line(text, allowances)
@@ -170,10 +163,8 @@ proof fn finished_and_unfinished(text: [u8], allowances: Allowances) {
 
   if text.last() is some(last) {
     shorter = text[..text.size - 1]
-    prove text == shorter + [last]
     finished_and_unfinished(shorter, allowances)
     normal_lines_after_byte(shorter, last, allowances)
-    unfinished_ends_text(shorter)
     plain_line_is_normal(unfinished_line(shorter), allowances)
     symbols_are_written_back(unfinished_line(shorter))
   }
@@ -189,9 +180,7 @@ pub proof fn unfinished_ends_text(text: [u8]) {
 
   if text.last() is some(last) {
     shorter = text[..text.size - 1]
-    prove text == shorter + [last]
     unfinished_ends_text(shorter)
-    lines_after_byte(shorter, last)
   }
 }
 

@@ -40,10 +40,7 @@ pub proof fn whole_symbols_stay(text: [u8], longer: [u8]) {
   end = text.size - partial_size_of(text)
   if longer.size > end {
     start = longer.size - last_symbol_size(longer)
-    prove start >= end
     whole_symbols_stay(text, longer[..start])
-  } else {
-    prove longer == text[..end]
   }
 }
 
