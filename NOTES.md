@@ -23,12 +23,10 @@ None.
 - A line ends at LF. A CR is part of its line, and output needn't be valid UTF-8. Each invalid byte is
   a character of its own, so the two halves of a letter with a mark between them aren't that letter.
 - A line that has only ignored characters is still a line, even if it's the last and has no newline.
-- Lines that differ only in allowed ways are the same line, for every rule about hints.
 - In a run of spaces and tabs that counts as one space, the first counts and the rest are ignored.
 - If line ends are allowed, a hint's line loses every space, tab and CR after its last character that
   counts. Ignored marks among them stay.
 - Only U+0660 to U+0669 count as Arabic-Indic digits, and not the Persian U+06F0 to U+06F9.
-- Allowed digits work both ways, so the expected text may use either kind.
 - Consecutive missing lines are one hint, and so are consecutive extra ones.
 - Two lines are swapped if they're at most four apart and those between them are right. A line that
   has only moved is missing in one place and extra in another.

@@ -1,8 +1,8 @@
 # Beginner Output Checker
 A library for C that compares a student program's output with the expected text as it runs. It
 regains its place after a mistake, gives a located hint for each missing, extra, swapped or
-misspelled line, and signals when endless output should be cut off. A teacher can allow Arabic-Indic
-digits in place of Western ones. It uses no files and no network.
+misspelled line, and signals when endless output should be cut off. A teacher can allow differences
+in digits, line ends, spacing, case and Arabic writing. It uses no files and no network.
 
 ## Try it
 Build the library and the small runner in hosts/c/, and mark a sample student's program.
@@ -22,9 +22,30 @@ The runner exits with 0 for a pass, 1 for a failure, and 2 if it couldn't check.
 standard output.
 
 It stops a program that's still running after 10 seconds, and prints `Stopped: the program ran out of
-time.` `--seconds N`, before or after `--arabic-digits`, sets another limit, from 1 to 3600. If a signal
+time.` `--seconds N`, anywhere among the options, sets another limit, from 1 to 3600. If a signal
 that the runner didn't cause ends the program, it prints a line such as `The program crashed (signal
 11).` Either way, the output so far is checked as if it had ended there, and alone decides the verdict.
+
+## What a teacher can allow
+Each allowance is off unless you ask for it, applies to both texts, and combines with the others. The
+runner takes its options in any order, before the expected file.
+
+| Option, and field in C | What it allows | Exercises that it doesn't suit |
+|-|-|-|
+| `--arabic-digits`, `arabic_indic_digits` | The digits ٠ to ٩ equal 0 to 9. | Converting one kind of digit to the other. |
+| `--line-ends`, `line_ends` | Spaces, tabs and CRs at the end of a line are ignored, and it doesn't matter whether the last line has a newline. | Padding lines to a fixed width, trimming text, or leaving the cursor after a prompt. |
+| `--spacing`, `spacing` | Any run of spaces and tabs counts as one space, even at a line's start or end. That space still has to be there. | A pyramid of stars, columns that have to line up, or indenting. |
+| `--case`, `letter_case` | A to Z equal a to z. No other letter changes, so "é" isn't "É". | Changing a word's case, capitalizing names, or ciphers that keep case. |
+| `--arabic-writing`, `arabic_writing` | "أ", "إ" and "آ" equal "ا". The Arabic comma, semicolon, question mark and decimal mark equal `,`, `;`, `?` and `.`. The marks U+064B to U+0655, the tatweel and the invisible U+200E, U+200F and U+FEFF are ignored, before spaces are judged. "ة" and "ه" still differ, and so do "ى" and "ي". | Spelling the hamza, adding or removing vowel marks, or telling apart words that differ only in those. |
+
+Allowances work within lines. A line that's empty, or has only ignored characters, is still a line.
+
+Hints treat lines that differ only in allowed ways as the same. They quote lines as they were written,
+less any spaces, tabs and CRs that are ignored at their end, and a column includes ignored characters.
+
+Ignored characters count toward the size limit, which is twice the expected text's size plus 65,536
+bytes in the runner. Output past it fails. If nothing else is wrong, its hint is like `Line 1: too many
+spaces or marks`.
 
 ## Call it from C
 Compile this as you did runner.c. The header, dist/c/checker.h, describes each call and field.
@@ -61,19 +82,22 @@ int main(void) {
 ```
 - `checker_Checker_hints` gives the hints so far, while the program is still running.
 - Messages are in English. To word them in Arabic, use a hint's fields, which have the kind of slip,
-  the line number in each text, and the two lines.
+  the line number in each text, and the two lines. A misspelling has the printed line's column, and
+  `expected_column` has the expected line's, which ignored characters can make another number.
 - Lines that only look the same fail. So both quotes of a misspelled line spell out any combining mark
   or Arabic presentation form at the column, and the run of marks straight after it, as in `\u{0654}`.
   Marks elsewhere are quoted as they are, and so are other look-alike letters, such as a Persian "ک"
   for an Arabic "ك".
 - Output is cut off as `too_long` once it exceeds twice the expected text's size plus `spare_bytes`,
-  which is usually 65,536. If it's going round in a cycle, it's cut off sooner, as `repeating`.
+  which is usually 65,536. If it has gone wrong and is going round in a cycle, it's cut off sooner, as
+  `repeating`.
 
 ## How far to trust a hint
 - If the only slip is one run of 1 to 12 added or missing lines, there's exactly one hint, however
   much the expected lines repeat. It counts the whole run, and starts at the first line where the
   texts differ. Output that was cut off is exempt.
-- If the only slip is one wrong line or one swap, there's likewise exactly one hint.
+- If the only slip is one wrong line or one swap, there's likewise exactly one hint, unless ignored
+  characters get the output cut off.
 - Among distinct lines, slips with two or more right lines between them get their own hints. One right
   line is enough if lines were only left out, or only added, but otherwise that line may be blamed.
 - Among distinct lines, one printed line may stand in for 2 to 13 expected ones, or 2 to 13 printed
@@ -95,22 +119,28 @@ int main(void) {
 ## What's proved
 These are claimed in checker.stet, of the calls that a runner makes, for any expected text and any
 output, in any chunks:
-- Output passes exactly when it's the same as the expected text, byte for byte, apart from
-  Arabic-Indic digits if those are allowed.
+- Output passes exactly when it's within the size limit, and differs from the expected text only in
+  ways that were allowed. With nothing allowed, that means byte for byte. Only ignored characters can
+  take correct output past the limit.
+- Allowing more never fails output that passed, and no allowance passes a line that has a wrong,
+  missing or extra digit. These two, and "byte for byte", are claimed in allowances.stet.
 - A student who fails gets at least one hint, and one who passes gets none.
 - If output was cut off, no hint calls lines missing right up to the end of the expected text.
 - If the expected lines are distinct, leaving one out produces exactly one hint, which gives its
-  number. Lines that differ only in allowed digits aren't distinct.
-- Adding or leaving out one run of 1 to 12 lines produces exactly one hint, unless the added lines
-  get the output cut off. It says extra or missing, counts the whole run, and gives the number of the
-  first line where the texts differ. In this rule and the last, nothing else may be wrong, though the
-  last newline may differ if the slip ends the text.
+  number, unless ignored characters get the output cut off. Lines that differ only in allowed ways
+  aren't distinct.
+- Adding or leaving out one run of 1 to 12 lines produces exactly one hint, unless the added lines or
+  ignored characters get the output cut off. It says extra or missing, counts the whole run, and gives
+  the number of the first line where the texts differ. In this rule and the last, nothing else may be
+  wrong, though the last newline may differ if the slip ends the text.
 - In the report, the lines that a hint calls missing, extra, swapped or misspelled exist. A
   misspelled line differs from the expected one that it's paired with, and two swapped lines are each
   what was expected in the other's place.
+- The hint about too many spaces or marks is only given if output was cut off, and line ends, spacing
+  or Arabic writing is allowed. It names the line that the cut came in.
 - A hint, once given, is never changed or withdrawn, and the report begins with those hints.
-- Output that exceeds the limit above is always cut off. Output that could still turn out to be
-  correct never is.
+- Output that exceeds the limit above is always cut off. Within the limit, output that could still
+  turn out to be correct never is, and such output is never called repeating.
 - Once a push has signaled a cut, every later one gives the same signal. The report has the last
   push's signal, or `keep_going` if there was no push. Output that was cut off fails.
 - The parts that give the verdict and the hints get at most one byte more than that limit, and nothing
@@ -128,13 +158,13 @@ with a field out of range, aborts the process, unless the call is inside `checke
   gives the expected text.
 - That after a cut, lines are only missing before a later right one, and that an interrupted line is
   spared if it could have become the next.
-- The text that a hint quotes, its column and its wording, and the hint about a last newline.
+- The text that a hint quotes, its two columns and its wording, and the hint about a last newline.
+- That allowed differences don't change how alike two lines are.
 - That chunk sizes don't change the hints or the place of the cut.
 - How soon hints arrive, and how long a call takes.
-- Telling `repeating` from `too_long`, and that wrong output within the limit is cut off only if it
-  repeats.
-- The amount of memory. On a ten-line exercise, five kinds of endless output took from 13 KB to
-  3.3 MB. An exercise of 100,000 lines with every line wrong took 49 MB and 0.3 seconds.
+- That wrong output within the limit is cut off if it repeats, and only then.
+- The amount of memory. On a ten-line exercise, seven kinds of endless output took from 29 KB to
+  3.7 MB. An exercise of 100,000 lines with every line wrong took 56 MB and 0.3 seconds.
 - The runner.
 
 test/hosts.sh builds the library and runs the tests that call it from C.
