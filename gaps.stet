@@ -406,8 +406,8 @@ fn Gap.nearest_match_before_cut(self) -> Offset? {
 fn Gap.twin_of_first_line(self, anchors: Anchors) -> Offset? {
   proved require @can_be_numbered()
 
-  for line in [@printed.first(), @expected.first()] {
-    if line is some(first)
+  for side in [@printed, @expected] {
+    if side.first() is some(first)
         and anchors.find(first, self) is some(offset)
         and @cost_through(offset) < @cost_of_chance_match() {
       return offset
