@@ -53,7 +53,8 @@ None.
 - Repetition is looked for only past twice the expected text's size, in blocks of 2,048 bytes. A
   block repeats if it's a cycle of at most 512 bytes. That only cuts output off if it has gone wrong,
   which means that no more bytes could make it correct, however many there were room for. A character
-  isn't judged while its bytes are still arriving.
+  isn't judged while its bytes are still arriving. If such a block ends on the first byte past the size
+  limit, the signal is repeating.
 - Output that was cut off fails, and gets hints for what came before the cut. Lines are then only
   missing if they were skipped before a later right line.
 - A line that the cut interrupts gets no hint if it could still have become the next expected line,
