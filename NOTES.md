@@ -1,9 +1,14 @@
 # Notes
 
 ## Open questions
-None.
+- Should a student who prints endless empty lines be told so in other words? If they're allowed and
+  nothing else is wrong, the hint is the usual one for the size limit, `too many spaces or marks`. The
+  ticket gives no new wording, and a new kind of slip would be one more for callers to handle.
 
 ## Rules that must always hold
+If empty lines are allowed, all their bytes are ignored characters, and they aren't among the lines
+that these rules speak of.
+
 1. Correct output always passes if it's within the size limit, however it's cut into chunks. Only
    ignored characters can take it past that limit.
 2. A difference that the teacher hasn't allowed never passes.
@@ -18,11 +23,19 @@ None.
 8. A hint, once given, is never changed or withdrawn.
 9. A student whose output was cut off gets at least one hint, and isn't told that the rest is missing.
 10. Allowing more never fails output that passed.
+11. Allowing empty lines forgives nothing else, and never joins or splits lines.
+12. An empty line that's allowed is never called missing, extra, swapped or misspelled, or counted among
+    the lines that are.
 
 ## Other rules
 - A line ends at LF. A CR is part of its line, and output needn't be valid UTF-8. Each invalid byte is
   a character of its own, so the two halves of a letter with a mark between them aren't that letter.
-- A line that has only ignored characters is still a line, even if it's the last and has no newline.
+- A line that has only ignored characters is empty, even if it's the last and has no newline. Unless
+  empty lines are allowed, it's still a line.
+- A hint's line numbers include empty lines, in both texts, and so does a swap's distance, which is
+  counted in the output. Every other count of lines below leaves out those that are allowed.
+- Where empty lines are allowed, missing lines belong just before the next printed line that isn't
+  empty, or if there's none, just after the last. Extra lines are placed in the expected text likewise.
 - In a run of spaces and tabs that counts as one space, the first counts and the rest are ignored.
 - If line ends are allowed, a hint's line loses every space, tab and CR after its last character that
   counts. Ignored marks among them stay.
@@ -37,8 +50,8 @@ None.
 - A wrong line is misspelled if it resembles the expected one (60% of their first 160 bytes'
   characters, or all but their numbers), or if wrong lines stand in for expected ones one for one.
   Otherwise the one is extra and the other missing.
-- If anything but digits is allowed, those 160 bytes are counted with the allowed differences taken
-  out. Otherwise they're counted as written.
+- If anything but digits and empty lines is allowed, those 160 bytes are counted with the allowed
+  differences taken out. Otherwise they're counted as written.
 - The likest line is the one that shares the highest whole percentage of those characters. A cut
   doesn't count as the text's end, so a lone wrong line just before one gets a best guess.
 - A wrong last newline is a slip of its own, unless the last line is missing or extra, or a cut came
@@ -59,10 +72,12 @@ None.
   missing if they were skipped before a later right line.
 - A line that the cut interrupts gets no hint if it could still have become the next expected line,
   even from halfway through a character. Wrong lines just before it may be taken as extra, or as
-  standing in for expected ones one for one.
+  standing in for expected ones one for one. Nor does it get one if it could still have been an empty
+  line that's allowed.
 - Spaces that could only be ignored if the line ended there are wrong in a line that stops short. So
   endless spaces there are cut off as repeating, and the line is misspelled.
-- The hint about too many spaces or marks counts a newline as part of the line that it ends.
+- The hint about too many spaces or marks counts a newline as part of the line that it ends, and may
+  name an empty line.
 - A hint never says that it's a guess.
 - A message quotes at most 60 characters of a line, and spells out invalid bytes, control
   characters, characters that Unicode says are invisible, and every space but the ordinary one.
