@@ -184,7 +184,7 @@ pub fn Aligner.finish(take self, newline_slip: Slip? = none) -> List<Hint> {
 
 // Ends output that was cut off just after a newline, and returns all the hints.
 pub fn Aligner.finish_at_cut(take self, forbids_last_newline: Bool) -> List<Hint> {
-  proved require @has_caught_up() and @printed.size > 0
+  proved require @has_caught_up()
 
   spec before = old self
 
@@ -194,8 +194,8 @@ pub fn Aligner.finish_at_cut(take self, forbids_last_newline: Bool) -> List<Hint
       and not misses_the_rest(hint, before.expected.size)
   }
 
-  claim not result.is_empty()
-  claim if result.any(hint => hint.slip is :too_many_ignored) {
+  claim every hint in result { hint.slip is not :too_many_ignored }
+  claim if result.is_empty() {
     before.agrees_on(before.printed.size)
       and (before.printed.size < before.expected.size or not forbids_last_newline)
   }
@@ -208,7 +208,7 @@ pub fn Aligner.finish_at_cut(take self, forbids_last_newline: Bool) -> List<Hint
     @hints.push(hint_at_end(:extra_newline, end))
   }
 
-  hints_at_cut(@hints, @settled.printed + @held.size)
+  @hints
 }
 
 // Ends output that was cut off partway through this line, and returns all the hints.
@@ -225,8 +225,8 @@ pub fn Aligner.finish_at_cut_midline(take self, take line: Line, fragment: Fragm
       and not misses_the_rest(hint, before.expected.size)
   }
 
-  claim not result.is_empty()
-  claim if result.any(hint => hint.slip is :too_many_ignored) {
+  claim every hint in result { hint.slip is not :too_many_ignored }
+  claim if result.is_empty() {
     before.agrees_on(at)
       and at < before.expected.size
       and (key == before.expected[at].key or fragment.could_become(before.expected[at].key))
@@ -238,15 +238,10 @@ pub fn Aligner.finish_at_cut_midline(take self, take line: Line, fragment: Fragm
   @printed = proof_only(@printed + [line.key])
   @held.push(line)
   @hints.append(hints_before_cut_midline(@gap(), fragment))
-  hints_at_cut(@hints, @settled.printed + @held.size)
+  @hints
 }
 
-// If output has no slip, it was its ignored characters that got it cut off.
-fn hints_at_cut(take hints: List<Hint>, last_line: Size) -> List<Hint> {
-  if hints.is_empty() { [hint_at_end(:too_many_ignored, diagonal(last_line))] } else { hints }
-}
-
-fn hint_at_end(slip: Slip, end: Offset) -> Hint {
+pub fn hint_at_end(slip: Slip, end: Offset) -> Hint {
   Hint { slip, output_line: end.printed, expected_line: end.expected, printed: [], expected: [] }
 }
 

@@ -1,9 +1,9 @@
 // Turns streamed output into hints, by gathering its bytes into lines for the aligner.
 
-import ./aligner { Aligner }
+import ./aligner { Aligner, hint_at_end }
 import ./allowances { Allowances, size_of_normal_form }
 import ./fragments { Fragment }
-import ./gaps { is_run, most_lines }
+import ./gaps { diagonal, is_run, most_lines }
 import ./hints { Hint, Slip, is_fair, misses_the_rest }
 import ./lines {
   Line, ends_midline, finished_lines, first_lines_are_short, keys, last_normal_line,
@@ -15,6 +15,7 @@ pub type Tutor {
   pub readonly allowances: Allowances,
   aligner: Aligner,
   is_expected_unfinished: Bool,
+  newlines: Size = 0,
   // What has been printed since the last newline.
   unfinished: List<u8> = [],
   // All that it has been given. Only proofs have these, so they take no memory.
@@ -22,7 +23,8 @@ pub type Tutor {
   pub readonly output: ProofOnly<List<u8>> = proof_only([]),
 }
   claim @aligner.has_caught_up()
-  claim @aligner.printed.size + @unfinished.size <= @output.size <= most_lines
+  claim @newlines == finished_lines(@output).size
+  claim @newlines + @unfinished.size <= @output.size <= most_lines
   // The aligner has exactly the lines of the two texts, wherever the chunks ended.
   claim keys(@aligner.expected) == normal_lines(@expected, @allowances)
   claim @aligner.printed == normal_forms(finished_lines(@output), @allowances)
@@ -62,6 +64,8 @@ fn Tutor.push_byte(edit self, byte: u8) {
 
   proof lines_after_byte(@output, byte)
   if byte == '\n' {
+    @newlines += 1
+
     // Copying the line is faster than growing a new list for the next one.
     @aligner.push(Line(copy @unfinished, @allowances))
     @unfinished.clear()
@@ -112,15 +116,25 @@ pub fn Tutor.finish(take self, was_cut_off: Bool) -> List<Hint> {
   }
 
   is_unfinished = not @unfinished.is_empty()
-  if is_unfinished {
-    if was_cut_off {
+  if was_cut_off {
+    last_line = @newlines + if is_unfinished { 1 } else { 0 }
+    hints = if is_unfinished {
       fragment = Fragment(@unfinished, @allowances)
-      return @aligner.finish_at_cut_midline(Line(@unfinished, @allowances), fragment)
+      @aligner.finish_at_cut_midline(Line(@unfinished, @allowances), fragment)
+    } else {
+      @aligner.finish_at_cut(@is_expected_unfinished and not @allowances.line_ends)
     }
 
+    // If output has no slip, it was its ignored characters that got it cut off.
+    return if hints.is_empty() {
+      [hint_at_end(:too_many_ignored, diagonal(last_line))]
+    } else {
+      hints
+    }
+  }
+
+  if is_unfinished {
     @aligner.push(Line(replace(edit @unfinished, []), @allowances))
-  } else if was_cut_off {
-    return @aligner.finish_at_cut(@is_expected_unfinished and not @allowances.line_ends)
   }
 
   prove @aligner.printed == texts.printed and keys(@aligner.expected) == texts.expected
