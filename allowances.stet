@@ -2,7 +2,7 @@
 
 part proofs/allowances
 
-import ./lines { ends_midline, normal_lines, plain_lines_rejoin, same_lines_are_short }
+import ./lines { lacks_newline, normal_lines, plain_lines_rejoin, same_lines_are_short }
 import ./symbols {
   Symbol, last_symbol, last_symbol_is_written_back, last_symbol_size, symbol_for, symbols,
   symbols_are_written_back, symbols_of, written, written_joins,
@@ -22,13 +22,28 @@ pub data Allowances {
   // Whether أ, إ and آ equal ا, the Arabic comma, semicolon, question mark and decimal mark equal
   // the Western ones, and U+064B to U+0655, U+0640, U+200E, U+200F and U+FEFF are ignored.
   arabic_writing: Bool = false,
+  // Whether a line is ignored if it has no character that counts under the other allowances. A
+  // hint's line numbers still include such lines.
+  empty_lines: Bool = false,
 }
 
+// Whether more than digits may differ within a line.
 pub fn Allowances.go_beyond_digits(self) -> Bool {
   @line_ends or @spacing or @letter_case or @arabic_writing
 }
 
-pub spec fn Allowances.ignore_characters(self) -> Bool { @line_ends or @spacing or @arabic_writing }
+pub spec fn Allowances.ignore_characters(self) -> Bool {
+  @line_ends or @spacing or @arabic_writing or @empty_lines
+}
+
+// Whether a line with this normal form counts.
+pub spec fn Allowances.count_line(self, line: [Symbol]) -> Bool {
+  not @empty_lines or line.size > 0
+}
+
+pub spec fn Allowances.counted_lines(self, lines: [[Symbol]]) -> [[Symbol]] {
+  lines.filter(line => @count_line(line))
+}
 
 // Whether the output differs from the expected text only in ways that are allowed.
 pub spec fn Allowances.is_correct(self, output: [u8], expected: [u8]) -> Bool {
@@ -37,7 +52,7 @@ pub spec fn Allowances.is_correct(self, output: [u8], expected: [u8]) -> Bool {
 
 // Whether both texts have a last newline, or neither has, or it doesn't matter.
 pub spec fn Allowances.end_alike(self, output: [u8], expected: [u8]) -> Bool {
-  @line_ends or ends_midline(output) == ends_midline(expected)
+  @line_ends or lacks_newline(output, self) == lacks_newline(expected, self)
 }
 
 // A line's characters, with the allowed differences taken out.
@@ -192,6 +207,7 @@ pub spec fn Allowances.include(self, other: Allowances) -> Bool {
     and (@spacing or not other.spacing)
     and (@letter_case or not other.letter_case)
     and (@arabic_writing or not other.arabic_writing)
+    and (@empty_lines or not other.empty_lines)
 }
 
 // Whatever is allowed, a line that has a wrong, missing or extra digit is never right.
@@ -218,7 +234,7 @@ pub spec fn digits_in(line: [Symbol]) -> [Int] {
 
 // Allowing digits doesn't let anything else through. Texts without them still have to be the same.
 pub proof fn only_digits_are_forgiven(allowances: Allowances, output: [u8], expected: [u8]) {
-  require not allowances.go_beyond_digits()
+  require not allowances.go_beyond_digits() and not allowances.empty_lines
   require not allowances.arabic_indic_digits
     or (has_no_arabic_digit(output) and has_no_arabic_digit(expected))
   claim allowances.is_correct(output, expected) == (output == expected)

@@ -9,7 +9,7 @@ import ./allowances { Allowances, correct_output_is_short }
 import ./gaps { is_missing_line, is_run }
 import ./hints { Hint, is_fair, misses_the_rest }
 import ./judge { Judge, is_hopeless, wrong_output_stays_wrong }
-import ./lines { fewer_lines_are_short, normal_lines, split_lines }
+import ./lines { fewer_lines_are_short, lines_that_count, normal_lines }
 import ./runaway { Signal, Watch }
 import ./runs { texts_of }
 import ./tutor { Tutor }
@@ -55,7 +55,7 @@ export fn Checker.new(expected: [u8], allowances: Allowances, spare_bytes: u32) 
   claim result.watch.spare_bytes == spare_bytes and result.output.size == 0
   claim result.watch.signal is :keep_going
 
-  lines = Frozen.of(split_lines(expected, allowances))
+  lines = Frozen.of(lines_that_count(expected, allowances))
   Checker {
     judge: Judge.new(expected, lines, allowances),
     watch: Watch.new(expected.size, spare_bytes),

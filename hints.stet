@@ -8,7 +8,7 @@ pub type Slip =
   | missing(Size)
   // This many lines shouldn't have been printed. They came just before `expected_line`.
   | extra(Size)
-  // The line has changed places with the one that's this many lines further on.
+  // The line has changed places with the one that's this many lines further on in the output.
   | swapped(Size)
   // The line is in the right place, but is wrong from this column on. Columns count characters,
   // including ignored ones.
@@ -17,11 +17,13 @@ pub type Slip =
   | missing_newline
   // The last line shouldn't end with a newline, and does.
   | extra_newline
-  // No line is wrong, but ignored characters took the output past its size limit in this one.
+  // No line is wrong, but ignored characters took the output past its size limit in this one. They
+  // include any empty lines that are allowed.
   | too_many_ignored
 
-// Lines and columns count from 1. A hint about a newline or the size limit has neither line's
-// bytes.
+// Lines and columns count from 1. Empty lines that are allowed are included in line numbers and in
+// a swap's distance, but not in a count of missing or extra lines. A hint about a newline or the
+// size limit has neither line's bytes.
 pub data Hint {
   slip: Slip,
   output_line: Size,

@@ -5,8 +5,8 @@ part proofs/judge
 
 import ./allowances { Allowances }
 import ./lines {
-  Line, ends_midline, finished_lines, keys, last_normal_line, normal_forms, normal_lines,
-  normal_lines_after_byte, unfinished_ends_text, unfinished_line,
+  Line, ends_midline, finished_normal_lines, has_unfinished_line, keys, lacks_newline,
+  last_normal_line, normal_lines, normal_lines_after_byte, unfinished_ends_text, unfinished_line,
 }
 import ./symbols {
   Symbol, are_last_bytes, last_bytes_decide, last_symbol, partial_after_byte, partial_size,
@@ -17,9 +17,10 @@ pub type Judge {
   pub readonly allowances: Allowances,
   lines: Frozen<List<Line>>,
   is_expected_unfinished: Bool,
-  // How many lines have been finished, or none once the output has departed from them.
+  // How many lines that count have been finished, or none once the output has departed from them.
   right_lines: Size? = 0,
-  // How the output since the last newline compares with the next line.
+  // How the output since the last newline compares with the next line, or after the last, with an
+  // empty one.
   attempt: Attempt = Attempt {},
   is_unfinished: Bool = false,
   // The two texts. Only proofs have these, so they take no memory.
@@ -27,29 +28,31 @@ pub type Judge {
   pub readonly output: ProofOnly<List<u8>> = proof_only([]),
 }
   claim keys(@lines) == normal_lines(@expected, @allowances)
-  claim @is_expected_unfinished == ends_midline(@expected)
+  claim @is_expected_unfinished == lacks_newline(@expected, @allowances)
     and @is_unfinished == ends_midline(@output)
   claim (@right_lines is not none) == has_room(@output, @expected, @allowances)
   claim if @right_lines is some(at) {
-    at == finished_lines(@output).size
-      and if at < @lines.size {
-        @attempt.follows(unfinished_line(@output), @lines[at].key, @allowances)
-      }
+    at == finished_normal_lines(@output, @allowances).size
+      and @attempt.follows(unfinished_line(@output), keys(@lines).get(at) else [], @allowances)
   }
 
-// Whether the finished lines are right, and any unfinished one has an expected line to stand for.
+// Whether the finished lines are right, and any unfinished one has an expected line to stand for,
+// or may not need one.
 spec fn has_room(output: [u8], expected: [u8], allowances: Allowances) -> Bool {
-  printed = normal_forms(finished_lines(output), allowances)
+  printed = finished_normal_lines(output, allowances)
   wanted = normal_lines(expected, allowances)
-  printed.is_prefix_of(wanted) and (printed.size < wanted.size or not ends_midline(output))
+  printed.is_prefix_of(wanted)
+    and (printed.size < wanted.size or not ends_midline(output) or allowances.empty_lines)
 }
 
 // Whether the output has gone wrong, judging by its whole characters.
 pub spec fn is_hopeless(output: [u8], expected: [u8], allowances: Allowances) -> Bool {
   if not has_room(output, expected, allowances) { return true }
-  key = normal_lines(expected, allowances).get(finished_lines(output).size)
-    else return not allowances.end_alike(output, expected)
-  departs(whole_symbols_of(unfinished_line(output)), key, allowances)
+  line = whole_symbols_of(unfinished_line(output))
+  is_empty = not departs(line, [], allowances)
+  key = normal_lines(expected, allowances).get(finished_normal_lines(output, allowances).size)
+    else return not is_empty or (lacks_newline(expected, allowances) and not allowances.line_ends)
+  departs(line, key, allowances) and not (is_empty and allowances.empty_lines)
 }
 
 // Whether a line can neither go on to have this key, nor end with it.
@@ -66,7 +69,7 @@ pub fn Judge.new(expected: [u8], take lines: Frozen<List<Line>>, allowances: All
   Judge {
     allowances,
     lines,
-    is_expected_unfinished: not expected.is_empty() and not expected.ends_with("\n"),
+    is_expected_unfinished: has_unfinished_line(expected, allowances),
     expected: proof_only(expected),
   }
 }
@@ -79,12 +82,16 @@ pub fn Judge.push(edit self, byte: u8) {
   claim never allocates
 
   proof normal_lines_after_byte(@output, byte, @allowances)
-  if @right_lines is some(at) and @lines.get(at) is some(line) {
+  if @right_lines is some(at) and (at < @lines.size or @allowances.empty_lines) {
+    key: [Symbol] = if at < @lines.size { @lines[at].key } else { [] }
     if byte == '\n' {
-      @right_lines = if @attempt.progress.completes(line.key) { at + 1 } else { none }
+      if @attempt.progress.counts(@allowances) {
+        @right_lines = if @attempt.progress.completes(key) { at + 1 } else { none }
+      }
+
       @attempt = Attempt {}
     } else {
-      @attempt.push(byte, line.key, @allowances)
+      @attempt.push(byte, key, @allowances)
     }
   } else {
     @right_lines = none
@@ -99,8 +106,9 @@ pub fn Judge.passes(self) -> Bool {
   claim result == @allowances.is_correct(@output, @expected)
 
   at = @right_lines else return false
-  if @is_unfinished != @is_expected_unfinished and not @allowances.line_ends { return false }
-  if not @is_unfinished { return at == @lines.size }
+  is_unfinished = @is_unfinished and @attempt.progress.counts(@allowances)
+  if is_unfinished != @is_expected_unfinished and not @allowances.line_ends { return false }
+  if not is_unfinished { return at == @lines.size }
   at == @lines.size - 1 and @attempt.progress.completes(@lines[at].key)
 }
 
@@ -109,8 +117,10 @@ pub fn Judge.has_gone_wrong(self) -> Bool {
   claim result == is_hopeless(@output, @expected, @allowances)
 
   at = @right_lines else return true
-  line = @lines.get(at) else return @is_expected_unfinished and not @allowances.line_ends
-  @attempt.has_gone_wrong(line.key)
+  judged = @attempt.judged()
+  line = @lines.get(at)
+    else return not judged.is_empty or (@is_expected_unfinished and not @allowances.line_ends)
+  judged.matched is none and not judged.completes(line.key) and judged.counts(@allowances)
 }
 
 // Compares a line's bytes with a key. A character's first bytes are taken for stray ones, until its
@@ -146,9 +156,9 @@ fn Attempt.push(edit self, byte: u8, key: [Symbol], allowances: Allowances) {
   @progress.push(symbol, key, allowances)
 }
 
-fn Attempt.has_gone_wrong(self, key: [Symbol]) -> Bool {
-  judged = if partial_size(@last_bytes) > 0 { @before_character } else { @progress }
-  judged.matched is none and not judged.completes(key)
+// Returns the progress as far as the last whole character.
+fn Attempt.judged(self) -> Progress {
+  if partial_size(@last_bytes) > 0 { @before_character } else { @progress }
 }
 
 // Compares a line's characters with a key.
@@ -159,6 +169,8 @@ type Progress {
   matched_if_ended: Size? = 0,
   // The last character that counted.
   previous: Symbol? = none,
+  // Whether no character would count if the line ended here.
+  is_empty: Bool = true,
 }
 
 spec fn Progress.follows(self, line: [Symbol], key: [Symbol], allowances: Allowances) -> Bool {
@@ -166,6 +178,7 @@ spec fn Progress.follows(self, line: [Symbol], key: [Symbol], allowances: Allowa
   is_match(@matched, counted, key)
     and is_match(@matched_if_ended, allowances.trimmed(counted), key)
     and @previous == counted.last()
+    and @is_empty == (allowances.trimmed(counted).size == 0)
 }
 
 spec fn is_match(matched: Size?, compared: [Symbol], key: [Symbol]) -> Bool {
@@ -184,7 +197,15 @@ fn Progress.push(edit self, symbol: Symbol, key: [Symbol], allowances: Allowance
   plain = allowances.read(symbol, @previous) else return
   @previous = plain
   @matched = if @matched is some(at) and key.get(at) == plain { at + 1 } else { none }
-  if not allowances.ignores_at_end(plain) { @matched_if_ended = @matched }
+  if not allowances.ignores_at_end(plain) {
+    @matched_if_ended = @matched
+    @is_empty = false
+  }
+}
+
+// Returns whether the line counts if it ends here.
+fn Progress.counts(self, allowances: Allowances) -> Bool {
+  not allowances.empty_lines or not @is_empty
 }
 
 // Returns whether the line is right if it ends here.

@@ -15,6 +15,8 @@ pub fn Line.new(take text: List<u8>, allowances: Allowances) -> Line {
 
 pub fn Line.matches(self, other: Line) -> Bool { @key == other.key }
 
+pub fn Line.counts(self) -> Bool { not @allowances.empty_lines or not @key.is_empty() }
+
 // The lines of a text that have their newlines, though it isn't part of them.
 pub spec fn finished_lines(text: [u8]) -> [[u8]] {
   parts = text.parts('\n')
@@ -29,11 +31,36 @@ pub spec fn unfinished_line(text: [u8]) -> [u8] {
 
 pub spec fn ends_midline(text: [u8]) -> Bool { text.size > 0 and text[text.size - 1] != '\n' }
 
-// A text's lines, with the allowed differences taken out. A last line needs no newline, and a
+// Whether the last line that counts has no newline.
+pub spec fn lacks_newline(text: [u8], allowances: Allowances) -> Bool {
+  ends_midline(text) and allowances.count_line(allowances.normal_form(unfinished_line(text)))
+}
+
+pub fn has_unfinished_line(text: [u8], allowances: Allowances) -> Bool {
+  claim result == lacks_newline(text, allowances)
+
+  if text.is_empty() or text.ends_with("\n") { return false }
+  if not allowances.empty_lines { return true }
+
+  start = text.find_last('\n').map(newline => newline + 1) else 0
+  not allowances.normalize(text[start..]).is_empty()
+}
+
+// The normal form of each line, even one that doesn't count. A last line needs no newline, and a
 // newline at the end doesn't begin another.
-pub spec fn normal_lines(text: [u8], allowances: Allowances) -> [[Symbol]] {
+pub spec fn all_lines(text: [u8], allowances: Allowances) -> [[Symbol]] {
   lines = if ends_midline(text) { text.parts('\n') } else { finished_lines(text) }
   normal_forms(lines, allowances)
+}
+
+// A text's lines, with the allowed differences taken out.
+pub spec fn normal_lines(text: [u8], allowances: Allowances) -> [[Symbol]] {
+  allowances.counted_lines(all_lines(text, allowances))
+}
+
+// Those of them that have their newlines.
+pub spec fn finished_normal_lines(text: [u8], allowances: Allowances) -> [[Symbol]] {
+  allowances.counted_lines(normal_forms(finished_lines(text), allowances))
 }
 
 pub spec fn normal_forms(lines: [[u8]], allowances: Allowances) -> [[Symbol]] {
@@ -52,7 +79,7 @@ pub spec fn has_one_more_run(longer: [[Symbol]], shorter: [[Symbol]], start: Int
 pub spec fn keys(lines: [Line]) -> [[Symbol]] { lines.map(line => line.key) }
 
 pub fn split_lines(text: [u8], allowances: Allowances) -> List<Line> {
-  claim keys(result) == normal_lines(text, allowances)
+  claim keys(result) == all_lines(text, allowances)
 
   var lines = List<Line>()
   spec parts = text.parts('\n')
@@ -64,6 +91,14 @@ pub fn split_lines(text: [u8], allowances: Allowances) -> List<Line> {
   }
 
   if text.is_empty() or text.ends_with("\n") { _ = lines.pop() }
+  lines
+}
+
+pub fn lines_that_count(text: [u8], allowances: Allowances) -> List<Line> {
+  claim keys(result) == normal_lines(text, allowances)
+
+  var lines = split_lines(text, allowances)
+  if allowances.empty_lines { lines.retain(line => not line.key.is_empty()) }
   lines
 }
 

@@ -61,3 +61,9 @@ test "beyond digits, the 160 bytes are counted with the allowed differences take
   expect Line(printed.bytes, more).likeness(Line(expected.bytes, more)) == 100
   expect Line(printed.bytes, any_digits).likeness(Line(expected.bytes, any_digits)) == 66
 }
+
+test "allowing empty lines doesn't change how the 160 bytes are counted" {
+  more = Allowances { ..any_digits, empty_lines: true }
+  printed = Line(("٧".repeat(80) + "x".repeat(80)).into_bytes(), more)
+  expect printed.likeness(Line(("7".repeat(80) + "x".repeat(80)).into_bytes(), more)) == 66
+}

@@ -3,17 +3,21 @@
 import ./aligner { Aligner, hint_at_end }
 import ./allowances { Allowances, size_of_normal_form }
 import ./fragments { Fragment }
-import ./gaps { diagonal, is_run, most_lines }
+import ./gaps { Offset, is_run, most_lines }
 import ./hints { Hint, Slip, is_fair, misses_the_rest }
 import ./lines {
-  Line, ends_midline, finished_lines, first_lines_are_short, keys, last_normal_line,
-  lines_after_byte, normal_forms, normal_lines, same_lines_are_short, unfinished_line,
+  Line, ends_midline, finished_lines, finished_normal_lines, first_lines_are_short,
+  has_unfinished_line, keys, lacks_newline, last_normal_line, lines_after_byte, normal_forms,
+  normal_lines, same_lines_are_short, unfinished_line,
 }
+import ./numbering { Numbering }
 import ./runs { texts_of }
 
 pub type Tutor {
   pub readonly allowances: Allowances,
   aligner: Aligner,
+  // Unless empty lines are allowed, the aligner's own line numbers are right.
+  numbering: Numbering?,
   is_expected_unfinished: Bool,
   newlines: Size = 0,
   // What has been printed since the last newline.
@@ -27,9 +31,9 @@ pub type Tutor {
   claim @newlines + @unfinished.size <= @output.size <= most_lines
   // The aligner has exactly the lines of the two texts, wherever the chunks ended.
   claim keys(@aligner.expected) == normal_lines(@expected, @allowances)
-  claim @aligner.printed == normal_forms(finished_lines(@output), @allowances)
+  claim @aligner.printed == finished_normal_lines(@output, @allowances)
   claim @unfinished == unfinished_line(@output)
-  claim @is_expected_unfinished == ends_midline(@expected)
+  claim @is_expected_unfinished == lacks_newline(@expected, @allowances)
   claim @unfinished.is_empty() != ends_midline(@output)
 
 pub fn Tutor.new(expected: [u8], take lines: Frozen<List<Line>>, allowances: Allowances) -> Tutor {
@@ -40,7 +44,8 @@ pub fn Tutor.new(expected: [u8], take lines: Frozen<List<Line>>, allowances: All
   Tutor {
     allowances,
     aligner: Aligner(lines),
-    is_expected_unfinished: not expected.is_empty() and not expected.ends_with("\n"),
+    numbering: if allowances.empty_lines { Numbering(expected, allowances) } else { none },
+    is_expected_unfinished: has_unfinished_line(expected, allowances),
     expected: proof_only(expected),
   }
 }
@@ -67,8 +72,15 @@ fn Tutor.push_byte(edit self, byte: u8) {
     @newlines += 1
 
     // Copying the line is faster than growing a new list for the next one.
-    @aligner.push(Line(copy @unfinished, @allowances))
+    line = Line(copy @unfinished, @allowances)
     @unfinished.clear()
+    if line.counts() {
+      @aligner.push(line)
+      if edit @numbering is some(numbering) {
+        numbering.add_line(@newlines)
+        numbering.catch_up(@aligner.hints)
+      }
+    }
   } else {
     @unfinished.push(byte)
   }
@@ -77,7 +89,9 @@ fn Tutor.push_byte(edit self, byte: u8) {
 }
 
 // Returns the hints so far, which later output can only add to.
-pub fn Tutor.hints(self) -> [Hint] { @aligner.hints }
+pub fn Tutor.hints(self) -> [Hint] {
+  if @numbering is some(numbering) { numbering.hints } else { @aligner.hints }
+}
 
 // Ends the output, and returns all the hints.
 pub fn Tutor.finish(take self, was_cut_off: Bool) -> List<Hint> {
@@ -115,32 +129,49 @@ pub fn Tutor.finish(take self, was_cut_off: Bool) -> List<Hint> {
     if not @allowances.ignore_characters() { size_of_normal_form(@unfinished, @allowances) }
   }
 
-  is_unfinished = not @unfinished.is_empty()
-  if was_cut_off {
-    last_line = @newlines + if is_unfinished { 1 } else { 0 }
-    hints = if is_unfinished {
-      fragment = Fragment(@unfinished, @allowances)
-      @aligner.finish_at_cut_midline(Line(@unfinished, @allowances), fragment)
-    } else {
-      @aligner.finish_at_cut(@is_expected_unfinished and not @allowances.line_ends)
-    }
+  if was_cut_off { return @finish_at_cut() }
 
-    // If output has no slip, it was its ignored characters that got it cut off.
-    return if hints.is_empty() {
-      [hint_at_end(:too_many_ignored, diagonal(last_line))]
-    } else {
-      hints
-    }
-  }
-
+  is_midline = not @unfinished.is_empty()
+  line = Line(replace(edit @unfinished, []), @allowances)
+  is_unfinished = is_midline and line.counts()
   if is_unfinished {
-    @aligner.push(Line(replace(edit @unfinished, []), @allowances))
+    @aligner.push(line)
+    if edit @numbering is some(numbering) { numbering.add_line(@newlines + 1) }
   }
 
   prove @aligner.printed == texts.printed and keys(@aligner.expected) == texts.expected
 
-  if @allowances.line_ends { return @aligner.finish() }
-  @aligner.finish(newline_slip(@is_expected_unfinished, is_unfinished))
+  slip = if @allowances.line_ends {
+    none
+  } else {
+    newline_slip(@is_expected_unfinished, is_unfinished)
+  }
+
+  renumbered(@aligner.finish(slip), @numbering)
+}
+
+fn Tutor.finish_at_cut(take self) -> List<Hint> {
+  is_midline = not @unfinished.is_empty()
+  last_line = @newlines + if is_midline { 1 } else { 0 }
+  fragment = Fragment(@unfinished, @allowances)
+  hints = if is_midline and not (@allowances.empty_lines and fragment.could_become([])) {
+    if edit @numbering is some(numbering) { numbering.add_line(last_line) }
+    @aligner.finish_at_cut_midline(Line(@unfinished, @allowances), fragment)
+  } else {
+    @aligner.finish_at_cut(@is_expected_unfinished and not @allowances.line_ends)
+  }
+
+  if not hints.is_empty() { return renumbered(hints, @numbering) }
+
+  // If output has no slip, it was its ignored characters that got it cut off.
+  due = @numbering?.line_due_at(last_line) else last_line
+  [hint_at_end(:too_many_ignored, Offset { printed: last_line, expected: due })]
+}
+
+fn renumbered(take hints: List<Hint>, take numbering: Numbering?) -> List<Hint> {
+  var all = numbering else return hints
+  all.catch_up(hints)
+  all.hints
 }
 
 table newline_slip(is_expected_unfinished: Bool, is_unfinished: Bool) -> Slip? {

@@ -24,7 +24,7 @@ pub proof fn wrong_output_stays_wrong(
 
 proof fn hopeless_is_wrong(allowances: Allowances, output: [u8], expected: [u8]) {
   spec wanted = normal_lines(expected, allowances)
-  spec at = finished_lines(output).size
+  spec at = finished_normal_lines(output, allowances).size
 
   claim if is_hopeless(output, expected, allowances) { not allowances.is_correct(output, expected) }
 
@@ -35,7 +35,7 @@ proof fn hopeless_is_wrong(allowances: Allowances, output: [u8], expected: [u8])
 
 proof fn hopeless_after_byte(allowances: Allowances, output: [u8], byte: u8, expected: [u8]) {
   spec wanted = normal_lines(expected, allowances)
-  spec at = finished_lines(output).size
+  spec at = finished_normal_lines(output, allowances).size
 
   claim if is_hopeless(output, expected, allowances) {
     is_hopeless(output + [byte], expected, allowances)

@@ -204,3 +204,98 @@ test "endless marks get as far as the size limit, wherever that falls in their b
   expect endless("Hi\n", "Hi" + " ".repeat(start.size), " \u{200F}", both)
     == (:too_long, 65_543, "Line 1: too many spaces or marks")
 }
+
+const any_empty = Allowances { empty_lines: true }
+const empty_and_ends = Allowances { empty_lines: true, line_ends: true }
+const empty_and_arabic = Allowances { empty_lines: true, arabic_writing: true }
+
+test "a double-spaced table passes if empty lines are allowed, and with no other allowance" {
+  expect check(table_with("\n"), table_with("\n\n"), any_empty).passed
+
+  others = Allowances {
+    arabic_indic_digits: true,
+    line_ends: true,
+    spacing: true,
+    letter_case: true,
+    arabic_writing: true,
+  }
+
+  expect messages(table_with("\n"), table_with("\n\n"), others)
+    == List.filled_by(10, at => "Line {2 * at + 2}: extra line \"\"")
+}
+
+test "empty lines are ignored wherever they are, in both texts" {
+  expect check(
+    "\nMenu\n\n1. Add\n\n",
+    each("Menu\n1. Add\n", "Menu\n\n\n\n1. Add\n"),
+    any_empty,
+  ).passed
+  expect check("", "\n\n\n", any_empty).passed and check("\n\n\n", "", any_empty).passed
+  expect messages("", "x\n\n\n", any_empty) == [`Line 1: extra line "x"`]
+}
+
+test "a line of spaces or a lone CR is only empty if line ends are allowed" {
+  expect messages("Hi\nBye\n", "Hi\n  \nBye\n", Allowances {
+    ..any_empty,
+    spacing: each(false, true),
+  }) == [`Line 2: extra line "  "`]
+
+  expect check("Hi\nBye\n", "Hi\n  \nBye\n", empty_and_ends).passed
+  expect check("Hi\r\n\r\nBye\r\n", "Hi\nBye\n", empty_and_ends).passed
+  expect not check("Hi\r\n\r\nBye\r\n", each("Hi\nBye\n", "Hi\r\nBye\r\n"), any_empty).passed
+}
+
+test "a line of marks is only empty if Arabic writing is allowed" {
+  expect not check("Hi\nBye\n", "Hi\n\u{200F}\nBye\n", any_empty).passed
+  expect check("Hi\nBye\n", "Hi\n\u{200F}\nBye\n", empty_and_arabic).passed
+  expect not check("Hi\n", concat(["Hi\n", [0xE2, 0x80], each("", "\n")]), empty_and_arabic).passed
+}
+
+test "the newline that matters is that of the last line that isn't empty" {
+  expect messages("Hi\nBye\n\n", "Hi\nBye", any_empty) == ["Line 2: missing newline at the end"]
+  expect messages("Hi", "Hi\n\n", any_empty) == ["Line 1: extra newline at the end"]
+  expect check("Hi\nBye\n\n", "Hi\nBye", empty_and_ends).passed
+  expect check("Hi", "Hi\n\n", empty_and_ends).passed
+
+  // An empty line that's last needs no newline, and doesn't excuse the one before it.
+  expect check("Hi\n", "Hi\n\u{200F}", empty_and_arabic).passed
+  expect check("Hi\n\u{200F}", "Hi\n", empty_and_arabic).passed
+  expect messages("Hi", "Hi\n\u{200F}", empty_and_arabic) == ["Line 1: extra newline at the end"]
+  expect messages("Hi\n\u{200F}", "Hi", empty_and_arabic) == ["Line 1: missing newline at the end"]
+}
+
+test "allowing empty lines forgives no wrong line, and joins none" {
+  expect messages("Sum: 5\nDone\n", "Sum: 6\n\nDone\n", any_empty)
+    == [`Line 1, column 6: misspelled, "Sum: 6" should be "Sum: 5"`]
+  expect not check("Sum: 5\nDone\n", "Sum:\n\n 5\nDone\n", any_empty).passed
+  expect not check("Sum:\n\n 5\nDone\n", "Sum: 5\nDone\n", any_empty).passed
+}
+
+test "a hint's line numbers include empty lines, in each text" {
+  expected = "\n" + table_with("\n")
+  output = table_with("\n\n")
+  expect messages(expected, output.replace("7 x 4 = 28\n\n", ""), any_empty)
+    == [`Line 7: missing line "7 x 4 = 28" (line 5 of the expected text)`]
+  expect summary(check(expected, output.replace("28", "29"), any_empty).hints)
+    == "misspelled(10) 7/5"
+  expect summary(check(expected, output.replace("28\n", "28\n\n?\n"), any_empty).hints)
+    == "extra(1) 9/6"
+  expect summary(check(expected, output.trim(), any_empty).hints) == "missing_newline 19/11"
+}
+
+test "a run of missing or extra lines doesn't count the empty ones in it, and isn't split by them" {
+  expect messages("a\n\nb\n\n\nc\n\nd\n", "a\nd\n", any_empty)
+    == [`Line 2: 2 missing lines, starting with "b" (line 3 of the expected text)`]
+  expect messages("a\nd\n", "a\n\nb\n\n\nc\n\nd\n", any_empty)
+    == [`Line 3: 2 extra lines, starting with "b"`]
+}
+
+test "lines that are missing at the end belong just after the last that isn't empty" {
+  expect summary(check("a\n\nb\n", "\na\n\n\n", any_empty).hints) == "missing(1) 3/3"
+  expect summary(check("\na\n", "\n\n\n", any_empty).hints) == "missing(1) 1/2"
+}
+
+test "a swap names both printed lines, however many empty ones are between them" {
+  expect messages("a\n\nb\nc\nd\ne\n", "\ne\n\n\n\n\nb\n\nc\n\nd\n\na\n", any_empty)
+    == [`Line 2: swapped with line 13, so "e" comes before "a"`]
+}

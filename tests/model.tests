@@ -65,9 +65,24 @@ fn meaning(text: [u8], allowed: Allowances) -> List<List<List<u8>>> {
   lines_in(text).map(line => counted(line, allowed).map(one => one.bytes))
 }
 
+// Drops each empty line along with its newline, if they're allowed.
+fn without_empty_lines(text: [u8], allowed: Allowances) -> List<u8> {
+  var kept = List<u8>()
+  parts = text.split('\n').list()
+  for at, line in parts {
+    if allowed.empty_lines and counted(line, allowed).is_empty() { continue }
+    kept.extend(line)
+    if at < parts.size - 1 { kept.push('\n') }
+  }
+
+  kept
+}
+
 fn is_correct(expected: [u8], output: [u8], allowed: Allowances) -> Bool {
-  meaning(output, allowed) == meaning(expected, allowed)
-    and (allowed.line_ends or output.ends_with("\n") == expected.ends_with("\n"))
+  ours = without_empty_lines(output, allowed)
+  theirs = without_empty_lines(expected, allowed)
+  meaning(ours, allowed) == meaning(theirs, allowed)
+    and (allowed.line_ends or ours.ends_with("\n") == theirs.ends_with("\n"))
 }
 
 fn wrong_column(line: [u8], other: [u8], allowed: Allowances) -> Int {
@@ -124,6 +139,7 @@ fn mix(bits: Int) -> Allowances {
     spacing: bits & 4 != 0,
     letter_case: bits & 8 != 0,
     arabic_writing: bits & 16 != 0,
+    empty_lines: bits & 32 != 0,
   }
 }
 
@@ -144,11 +160,11 @@ test "output passes exactly when it's correct and within the limit, and allowing
 ) {
   (expected, output) = spell(pieces.first_items(12))
   fits = output.size <= 2 * expected.size + spare_bytes
-  reports = List.filled_by(32, bits => run(expected, output, mix(bits), spare_bytes))
+  reports = List.filled_by(64, bits => run(expected, output, mix(bits), spare_bytes))
   for bits, report in reports {
     expect report.passed == (fits and is_correct(expected, output, mix(bits)))
     expect report.passed == report.hints.is_empty()
-    for more in 0..32 { expect reports[bits | more].passed or not report.passed }
+    for more in 0..64 { expect reports[bits | more].passed or not report.passed }
   }
 }
 
@@ -188,7 +204,10 @@ test "the slips are those of the two texts with the allowed differences taken ou
   output = "{spell(third + second).1.utf8_lossy()}\n"
   if not allowed.go_beyond_digits() { return }
 
-  plain = run(plainly(expected, allowed), plainly(output, allowed), Allowances {})
+  plain = run(plainly(expected, allowed), plainly(output, allowed), Allowances {
+    empty_lines: allowed.empty_lines,
+  })
+
   expect run(expected, output, allowed).hints.map(without_column) == plain.hints.map(without_column)
 }
 
