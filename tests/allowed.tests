@@ -299,3 +299,42 @@ test "a swap names both printed lines, however many empty ones are between them"
   expect messages("a\n\nb\nc\nd\ne\n", "\ne\n\n\n\n\nb\n\nc\n\nd\n\na\n", any_empty)
     == [`Line 2: swapped with line 13, so "e" comes before "a"`]
 }
+
+test "empty lines count toward the size limit" {
+  expect check("Hi\nBye\n", "Hi{"\n".repeat(65_544)}Bye\n", any_empty).passed
+  expect messages("Hi\nBye\n", "Hi{"\n".repeat(65_545)}Bye\n", any_empty)
+    == ["Line 65546: too many spaces or marks"]
+}
+
+test "endless empty lines that could still be right are only cut off at the size limit" {
+  start = each("", "Hi\n", "Hi\nBye\n")
+  line = start.count("\n") + 65_551 - start.size
+  expect endless("Hi\nBye\n", start, "\n", any_empty)
+    == (:too_long, 65_551, "Line {line}: too many spaces or marks")
+  expect endless("", "", "\n", any_empty)
+    == (:too_long, 65_537, "Line 65537: too many spaces or marks")
+}
+
+test "an endless line that could still be empty isn't blamed, wherever the cut falls in its bytes" {
+  start = each("\n\n\n", "Hi\n\n\n", "Hi\nBye\n\n") + "\u{640}".repeat(each(0..3))
+  allowed = Allowances { ..empty_and_arabic, line_ends: true }
+  expect endless("Hi\nBye\n", start, each(" ", "\u{200F}"), allowed)
+    == (:too_long, 65_551, "Line 4: too many spaces or marks")
+}
+
+test "endless empty lines are cut off as repeating once the output has gone wrong" {
+  expect endless("Hi\nBye\n", "\nHi!", "\n", any_empty)
+    == (:repeating, 2062, `Line 2, column 3: misspelled, "Hi!" should be "Hi"`)
+  expect endless("Hi", "\nHi\n", each("\n", "\u{200F}"), empty_and_arabic)
+    == (:repeating, 2052, "Line 2: extra newline at the end")
+  expect endless("Hi\n", "Hi\n", "\nho\n", any_empty)
+    == (:repeating, 2054, `Line 3: 513 extra lines, starting with "ho"`)
+}
+
+test "the hint about the size limit gives the expected line that was due" {
+  (ending, hint) =
+    each(("", "100/2"), ("a", "101/2"), ("a\n", "101/2"), ("a\n\n", "102/4"), ("a\nb\n\n", "103/5"))
+  var checker = Checker.new("\na\n\nb\n\n", any_empty, u32(100 + ending.size - 15))
+  expect checker.push("\n".repeat(100) + ending) == :too_long
+  expect summary(checker.finish().hints) == "too_many_ignored {hint}"
+}

@@ -244,3 +244,30 @@ test "endless ignored characters are called repeating exactly when the line is a
   expect run(expected, start, roomy).signal
     == if could_be_correct { :keep_going } else { :repeating }
 }
+
+test "no hint blames or counts an empty line that's allowed, wherever the output ends or is cut off" (
+  first: List<Piece>,
+  second: List<Piece>,
+  others: Allowances,
+  padding: u8,
+  spare_bytes: u8,
+) {
+  allowed = Allowances { ..others, empty_lines: true }
+  expected = spell(first).0
+  output = concat(["\n".repeat(padding), spell(first + second).1])
+  printed = meaning(output.first_items(2 * expected.size + spare_bytes + 1), allowed)
+  wanted = meaning(expected, allowed)
+  for hint in run(expected, output, allowed, spare_bytes).hints {
+    ours = printed[hint.output_line - 1..]
+    theirs = wanted[hint.expected_line - 1..]
+    match hint.slip {
+      :missing(count) => expect theirs[0].size > 0 and count <= theirs.count(line => line.size > 0)
+      :extra(count) => expect ours[0].size > 0 and count <= ours.count(line => line.size > 0)
+      :swapped(distance) =>
+        expect ours[0].size > 0 and theirs[0].size > 0 and ours[distance] == theirs[0]
+      :misspelled(_) | :missing_newline | :extra_newline =>
+        expect ours[0].size > 0 and theirs[0].size > 0
+      :too_many_ignored => expect ours.size == 1
+    }
+  }
+}

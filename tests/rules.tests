@@ -128,6 +128,66 @@ test "following the hints gives the expected text, whatever the chunks" (
   expect report == run(text_of(expected), text_of(output), exact, 10_000)
 }
 
+type Spacer = Int where 0 <= it <= 3
+
+const spacers: List<Text> = ["", "\n", " \r\n\u{200F}\n", "\n\n\n\n\n"]
+
+// Puts empty lines around these. Returns the text, the number of each line in it, and then the
+// number after the last.
+fn spaced_out(lines: [Text], gaps: [Spacer]) -> (Text, List<Size>) {
+  var text = "", numbers = List<Size>()
+  for at, line in lines {
+    text.add("{spacers[gaps[at % gaps.size]]}{line}\n")
+    numbers.push(text.count("\n"))
+  }
+
+  numbers.push(text.count("\n") + 1)
+  (text + spacers[gaps[0]], numbers)
+}
+
+test "empty lines that are allowed change nothing in the hints but their line numbers" (
+  text: [Word; 30],
+  size: Position,
+  mistakes: List<Mistake>,
+  expected_gaps: [Spacer; 7],
+  output_gaps: [Spacer; 7],
+  chunk_size: ChunkSize,
+) {
+  lines = text.first_items(size).map(word => words[word])
+  wanted = lines.filter(line => not line.is_empty())
+  printed = with_mistakes(lines, mistakes).filter(line => not line.is_empty())
+  (expected, theirs) = spaced_out(wanted, expected_gaps)
+  (output, ours) = spaced_out(printed, output_gaps)
+
+  others = Allowances { line_ends: true, arabic_writing: true }
+  report = run(expected, output, Allowances { ..others, empty_lines: true }, chunk_size)
+
+  // Empty lines take room, so they can get wrong output cut off that otherwise wouldn't be.
+  if report.signal == :repeating {
+    expect printed != wanted and output.size >= 2 * expected.size + 2048
+    return
+  }
+
+  var plain = run(text_of(wanted), text_of(printed), others, 10_000)
+  for edit hint in plain.hints {
+    at = hint.output_line - 1
+    if hint.slip is :swapped(distance) { hint.slip = :swapped(ours[at + distance] - ours[at]) }
+    hint.output_line = ours[at]
+    hint.expected_line = theirs[hint.expected_line - 1]
+  }
+
+  expect report == plain
+}
+
+test "a hint among empty lines comes while the program is running, with its final number" {
+  rows = table_rows(40)
+  output = text_of(with_mistakes(rows, [:drop(3)]).first_items(19)).replace("\n", "\n\n")
+  var checker = Checker.new(text_of(rows), Allowances { empty_lines: true }, usual_spare_bytes)
+  _ = checker.push(output)
+  expect summary(checker.hints()) == "missing(1) 7/4"
+  expect summary(checker.finish().hints) == "missing(1) 7/4, missing(20) 38/21"
+}
+
 test "any bytes give the same report whatever the chunks" (
   expected: [u8],
   output: [u8],
