@@ -76,6 +76,11 @@ static int marks(char *piece, long n) { return (void)n, sprintf(piece, "\u064E\u
 static int untidy(char *piece, long n) { return sprintf(piece, "7  X %ld =\t%ld\u200F \r\n", n, 7 * n); }
 static int untidy_wrong(char *piece, long n) { return sprintf(piece, "7  X %ld = %ld \r\n", n, 7 * n + 1); }
 
+static int newlines(char *piece, long n) { return (void)n, sprintf(piece, "\n"); }
+static int double_spaced(char *piece, long n) { return sprintf(piece, "7 x %ld = %ld\n\n", n, 7 * n); }
+static int spaced_wrong(char *piece, long n) { return sprintf(piece, "7 x %ld = %ld\n\n", n, 7 * n + 1); }
+static int spaced_missing(char *piece, long n) { return n % 10 ? double_spaced(piece, n) : 0; }
+
 static checker_Allowances allowances = {.arabic_indic_digits = true};
 
 // Makes a checker that expects this many pieces of a right program's output.
@@ -187,4 +192,14 @@ int main(void) {
   expect(test_large("untidy and wrong", table, untidy_wrong, false) == LARGE, "untidy", "a hint for each");
   test_large_cut("large, spaces", spaces);
   test_large_cut("large, marks", marks);
+
+  allowances = (checker_Allowances){.empty_lines = true};
+  test_endless("empty lines", newlines, checker_Signal_too_long);
+  test_endless("empty and tiny lines", tiny_lines, checker_Signal_too_long);
+  test_large("double-spaced", table, double_spaced, true);
+  test_large("single-spaced", double_spaced, table, true);
+  expect(test_large("spaced and wrong", table, spaced_wrong, false) == LARGE, "spaced", "a hint for each");
+  expect(test_large("spaced and missing", double_spaced, spaced_missing, false) == LARGE / 10, "spaced",
+         "a hint for each gap");
+  test_large_cut("large, empty lines", newlines);
 }

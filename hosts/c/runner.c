@@ -24,7 +24,7 @@ static pid_t student;
 
 static void die_of_usage(void) {
   fputs("usage: runner [--arabic-digits] [--line-ends] [--spacing] [--case] [--arabic-writing] "
-        "[--seconds N] EXPECTED_FILE PROGRAM [ARGUMENT...]\n", stderr);
+        "[--empty-lines] [--seconds N] EXPECTED_FILE PROGRAM [ARGUMENT...]\n", stderr);
   exit(TROUBLE);
 }
 
@@ -153,6 +153,7 @@ int main(int argc, char **argv) {
     else if (strcmp(argv[first], "--spacing") == 0) allowances.spacing = true;
     else if (strcmp(argv[first], "--case") == 0) allowances.letter_case = true;
     else if (strcmp(argv[first], "--arabic-writing") == 0) allowances.arabic_writing = true;
+    else if (strcmp(argv[first], "--empty-lines") == 0) allowances.empty_lines = true;
     else if (strcmp(argv[first], "--seconds") == 0) seconds = parse_seconds(argv[++first]);
     else break;
   }

@@ -115,11 +115,28 @@ Stopped: the output is far too long.
 Not passed.
 END
 
+echo 'Passed.' | check 0 --empty-lines --seconds 5 --case "$expected" printf 'HI\n\nbye\n\n'
+check 1 --case "$expected" printf 'HI\n\nbye\n\n' <<END
+Line 2: extra line ""
+Line 4: extra line ""
+Not passed.
+END
+check 1 --empty-lines "$expected" printf '\nBye\n\nHi\n' <<END
+Line 2: swapped with line 4, so "Bye" comes before "Hi"
+Not passed.
+END
+check 1 --empty-lines "$expected" yes '' <<END
+Line 65551: too many spaces or marks
+Stopped: the output is far too long.
+Not passed.
+END
+
 # Each option allows its own difference, and no other option does.
 echo 'a أ 1' > "$expected"
-all='--arabic-writing --case --spacing --arabic-digits --line-ends'
+all='--arabic-writing --case --empty-lines --spacing --arabic-digits --line-ends'
 for pair in '--arabic-writing=a ا 1' '--case=A أ 1' '--spacing=a  أ 1' '--arabic-digits=a أ ١' \
-    '--line-ends=a أ 1 '; do
+    '--line-ends=a أ 1 ' '--empty-lines=a أ 1
+'; do
   option=${pair%%=*}
   echo 'Passed.' | check 0 "$option" "$expected" echo "${pair#*=}"
   "$runner" ${all%"$option"*} ${all#*"$option"} "$expected" echo "${pair#*=}" | grep -qx 'Not passed.'
@@ -127,7 +144,7 @@ done
 echo 'Passed.' | check 0 $all "$expected" echo 'A  ا ١ '
 
 usage='usage: runner [--arabic-digits] [--line-ends] [--spacing] [--case] [--arabic-writing]'
-usage="$usage [--seconds N] EXPECTED_FILE PROGRAM [ARGUMENT...]"
+usage="$usage [--empty-lines] [--seconds N] EXPECTED_FILE PROGRAM [ARGUMENT...]"
 echo "$usage" | check 2 "$expected"
 echo "$usage" | check 2 --seconds
 echo "$usage" | check 2 --seconds 1 "$expected"
