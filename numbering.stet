@@ -3,7 +3,6 @@
 
 import ./allowances { Allowances }
 import ./hints { Hint, Slip }
-import ./lines { split_lines }
 
 pub type Numbering {
   // The number of each line that counts, in each text.
@@ -13,9 +12,10 @@ pub type Numbering {
 }
 
 pub fn Numbering.new(expected: [u8], allowances: Allowances) -> Numbering {
-  var numbers = List<Size>()
-  for at, line in split_lines(expected, allowances) {
-    if line.counts() { numbers.push(at + 1) }
+  var numbers = List<Size>(), number = 0
+  for line in expected.split('\n') {
+    number += 1
+    if not allowances.normalize(line).is_empty() { numbers.push(number) }
   }
 
   Numbering { expected: numbers }
