@@ -44,9 +44,12 @@ pub spec fn Aligner.agrees_on(self, lines: Int) -> Bool {
     and every at in 0..lines { @printed[at] == @expected[at].key }
 }
 
-// Whether no hint so far calls the last expected line missing, since it may yet be printed.
+// Whether no hint so far calls the last expected line missing, since it may yet be printed, or
+// points at a line that's still to come, whose number can't be known yet.
 spec fn Aligner.spares_the_rest(self) -> Bool {
-  every hint in @hints { not misses_the_rest(hint, @expected.size) }
+  every hint in @hints {
+    not misses_the_rest(hint, @expected.size) and 1 <= hint.output_line <= @line_count()
+  }
 }
 
 // What's true between pushes. It isn't a claim on the type, since `settle` reads lines again.

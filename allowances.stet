@@ -2,7 +2,11 @@
 
 part proofs/allowances
 
-import ./lines { lacks_newline, normal_lines, plain_lines_rejoin, same_lines_are_short }
+import ./lines {
+  all_lines, ends_midline, finished_lines, finished_normal_lines, lacks_newline, last_normal_line,
+  normal_forms, normal_lines, unfinished_ends_text, unfinished_line, plain_lines_rejoin,
+  same_lines_are_short,
+}
 import ./symbols {
   Symbol, last_symbol, last_symbol_is_written_back, last_symbol_size, symbol_for, symbols,
   symbols_are_written_back, symbols_of, written, written_joins,
@@ -42,7 +46,14 @@ pub spec fn Allowances.count_line(self, line: [Symbol]) -> Bool {
 }
 
 pub spec fn Allowances.counted_lines(self, lines: [[Symbol]]) -> [[Symbol]] {
+  claim result.size <= lines.size and if not @empty_lines { result == lines }
+
   lines.filter(line => @count_line(line))
+}
+
+// How many of the first few lines count.
+pub spec fn Allowances.counted_before(self, lines: [[Symbol]], end: Int) -> Int {
+  @counted_lines(lines[..end.clamp(0, lines.size)]).size
 }
 
 // Whether the output differs from the expected text only in ways that are allowed.
@@ -192,13 +203,9 @@ pub proof fn more_is_never_stricter(
   require more.include(fewer)
   claim if fewer.is_correct(output, expected) { more.is_correct(output, expected) }
 
-  prove every text in [output, expected] {
-    every at, line in normal_lines(text, fewer) {
-      normal_lines(text, more)[at] == more.trimmed(more.counted(line))
-    }
-  } by {
-    normal_forms_compose(fewer, more, text.parts('\n')[at])
-  }
+  // What each text means under more allowances follows from what it means under fewer.
+  texts_compose(fewer, more, output)
+  texts_compose(fewer, more, expected)
 }
 
 pub spec fn Allowances.include(self, other: Allowances) -> Bool {
@@ -242,6 +249,35 @@ pub proof fn only_digits_are_forgiven(allowances: Allowances, output: [u8], expe
   // Each text can be put together again from its lines.
   plain_lines_rejoin(output, allowances)
   plain_lines_rejoin(expected, allowances)
+}
+
+// Allowing empty lines doesn't let anything else through. The other lines have to be the same, byte
+// for byte and in order, and the last of them has to have a newline in both texts or in neither.
+pub proof fn only_empty_lines_are_forgiven(output: [u8], expected: [u8]) {
+  spec allowances = Allowances { empty_lines: true }
+
+  claim allowances.is_correct(output, expected)
+    == (with_bytes(output.parts('\n')) == with_bytes(expected.parts('\n'))
+      and ends_midline(output) == ends_midline(expected))
+
+  // Each text's normal lines are those lines' characters, which give back their bytes.
+  text_has_plain_lines(output, allowances)
+  text_has_plain_lines(expected, allowances)
+}
+
+spec fn with_bytes(lines: [[u8]]) -> [[u8]] { lines.filter(line => line.size > 0) }
+
+// Whatever else is allowed, it doesn't let a line with a character that counts be added or left
+// out.
+pub proof fn other_lines_are_never_forgiven(
+  allowances: Allowances,
+  output: [u8],
+  expected: [u8],
+  line: [Symbol],
+) {
+  claim if allowances.is_correct(output, expected) and line.size > 0 {
+    all_lines(output, allowances).count_of(line) == all_lines(expected, allowances).count_of(line)
+  }
 }
 
 pub spec fn has_no_arabic_digit(text: [u8]) -> Bool {

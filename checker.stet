@@ -7,9 +7,10 @@ must terminate
 
 import ./allowances { Allowances, correct_output_is_short }
 import ./gaps { is_missing_line, is_run }
-import ./hints { Hint, is_fair, misses_the_rest }
+import ./hints { Hint }
 import ./judge { Judge, is_hopeless, wrong_output_stays_wrong }
-import ./lines { fewer_lines_are_short, lines_that_count, normal_lines }
+import ./lines { all_lines, fewer_lines_are_short, lines_that_count }
+import ./numbering { is_fair_as_written, misses_the_rest_as_written }
 import ./runaway { Signal, Watch }
 import ./runs { texts_of }
 import ./tutor { Tutor }
@@ -120,6 +121,7 @@ export fn Checker.hints(self) -> [Hint] { @tutor.hints() }
 export fn Checker.finish(take self) -> Report {
   spec texts = texts_of(old @output, old @expected, old @judge.allowances)
   spec is_correct = (old @judge.allowances).is_correct(old @output, old @expected)
+  spec wanted = all_lines(old @expected, old @judge.allowances)
   spec can_ignore = (old @judge.allowances).ignore_characters()
 
   // Correct output always passes if it's within the size limit, and nothing else does.
@@ -131,20 +133,33 @@ export fn Checker.finish(take self) -> Report {
   // A student who fails gets at least one hint, and one who passes gets none.
   claim result.hints.is_empty() == result.passed
 
-  // No student is sent to a line that isn't there, or told to respell one that's right.
+  // No student is sent to a line that isn't there, or to an empty one that's allowed, or told to
+  // respell one that's right.
   claim every hint in result.hints {
-    is_fair(hint, normal_lines(@output[..@watch.admitted], @judge.allowances), texts.expected)
+    is_fair_as_written(
+      hint,
+      all_lines(@output[..@watch.admitted], @judge.allowances),
+      wanted,
+      @judge.allowances,
+    )
   }
 
   // A student whose output was cut off isn't told that the rest is missing.
   claim if result.signal is not :keep_going {
-    every hint in result.hints { not misses_the_rest(hint, texts.expected.size) }
+    every hint in result.hints {
+      not misses_the_rest_as_written(hint, wanted, @judge.allowances)
+    }
   }
 
   // One missing line among distinct lines is one hint, which points at that line.
   claim every gone: Size {
     if texts.lack_one_distinct_line(gone) and (result.signal is :keep_going or not can_ignore) {
-      result.hints.size == 1 and is_missing_line(result.hints[0], gone, gone)
+      result.hints.size == 1
+        and is_missing_line(
+          result.hints[0],
+          texts.printed_before(gone),
+          texts.expected_before(gone),
+        )
     }
   }
 
@@ -155,7 +170,13 @@ export fn Checker.finish(take self) -> Report {
       if result.signal is :keep_going
           and texts.differ_by_run(start)
           and texts.first_differ_at(first) {
-        result.hints.size == 1 and is_run(result.hints[0], texts.surplus(), first, first)
+        result.hints.size == 1
+          and is_run(
+            result.hints[0],
+            texts.surplus(),
+            texts.printed_before(first),
+            texts.expected_before(first),
+          )
       }
     }
   }

@@ -42,6 +42,9 @@ pub fn Fragment.new(text: [u8], allowances: Allowances) -> Fragment {
     prove result.partial.size <= 2 * written(next).size
   }
 
+  // Unless it could become an empty line, it has a character that counts.
+  claim result.could_become([]) or allowances.normal_form(text).size > 0
+
   end = text.size - partial_size(text)
   start = allowances.normalize_start(text[..end])
   partial = text[end..]

@@ -35,7 +35,10 @@ pub fn Gap.hints(self) -> List<Hint> {
       and is_run(result[0], @printed.size - @expected.size, @start.printed, @start.expected)
   }
 
-  claim if @follows_match(@size()) { @spares_the_rest(result) }
+  claim if @follows_match(@size()) {
+    @spares_the_rest(result)
+      and every hint in result { hint.output_line <= @start.printed + @printed.size }
+  }
 
   (hints, rest) = @without_matching_tail().pair_up(is_cut_off: false)
   hints + rest.unpaired_hints()

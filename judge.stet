@@ -84,6 +84,7 @@ pub fn Judge.push(edit self, byte: u8) {
   proof normal_lines_after_byte(@output, byte, @allowances)
   if @right_lines is some(at) and (at < @lines.size or @allowances.empty_lines) {
     key: [Symbol] = if at < @lines.size { @lines[at].key } else { [] }
+    prove key == (keys(@lines).get(at) else [])
     if byte == '\n' {
       if @attempt.progress.counts(@allowances) {
         @right_lines = if @attempt.progress.completes(key) { at + 1 } else { none }

@@ -42,6 +42,7 @@ pub fn has_unfinished_line(text: [u8], allowances: Allowances) -> Bool {
   if text.is_empty() or text.ends_with("\n") { return false }
   if not allowances.empty_lines { return true }
 
+  proof unfinished_ends_text(text)
   start = text.find_last('\n').map(newline => newline + 1) else 0
   not allowances.normalize(text[start..]).is_empty()
 }

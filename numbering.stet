@@ -1,35 +1,175 @@
 // The aligner never sees an empty line that's allowed, so its hints count only the other lines.
 // This gives them the numbers that a student sees, which include empty lines.
 
+part proofs/numbering
+
 import ./allowances { Allowances }
-import ./hints { Hint, Slip }
+import ./gaps { most_lines }
+import ./hints { Hint, Slip, is_fair, misses_the_rest }
+import ./lines { all_lines, finished_lines, normal_forms, unfinished_ends_text, unfinished_line }
+import ./symbols { Symbol }
 
 pub type Numbering {
   // The number of each line that counts, in each text.
-  expected: List<Size>,
-  printed: List<Size> = [],
+  pub readonly expected: List<Size>,
+  pub readonly printed: List<Size> = [],
   pub readonly hints: List<Hint> = [],
+}
+  claim are_in_order(@expected, most_lines) and are_in_order(@printed, most_lines)
+
+pub spec fn are_in_order(numbers: [Int], last: Int) -> Bool {
+  (every number in numbers { 1 <= number <= last }) and every a in 0..numbers.size {
+    every b in a..numbers.size { numbers[a] <= numbers[b] }
+  }
+}
+
+// The numbers of the lines that count.
+pub spec fn line_numbers(lines: [[Symbol]], allowances: Allowances) -> [Int] {
+  claim result.size == allowances.counted_lines(lines).size and are_in_order(result, lines.size)
+  claim if not allowances.empty_lines {
+    every at, number in result { number == at + 1 }
+  }
+
+  last = lines.last() else return []
+  before = line_numbers(lines[..lines.size - 1], allowances)
+  if allowances.count_line(last) { before + [lines.size] } else { before }
+}
+
+// How many lines were written before the one that counts at this position, or if it's past the
+// last of those, up to that last one.
+pub spec fn lines_before(at: Int, numbers: [Int]) -> Int {
+  if 0 <= at < numbers.size { numbers[at] - 1 } else { numbers.last() else 0 }
+}
+
+// Whether the hint is the plain one, which counts only the lines that have these numbers.
+pub spec fn is_renumbered(hint: Hint, plain: Hint, printed: [Int], expected: [Int]) -> Bool {
+  hint.output_line == lines_before(plain.output_line - 1, printed) + 1
+    and hint.expected_line == lines_before(plain.expected_line - 1, expected) + 1
+    and if plain.slip is :swapped(apart) {
+      hint.slip is :swapped(distance)
+        and hint.output_line + distance == lines_before(plain.output_line - 1 + apart, printed) + 1
+    } else {
+      hint.slip == plain.slip
+    }
+}
+
+// Whether its hints are the first of these, renumbered.
+pub spec fn Numbering.follows(self, plain: [Hint]) -> Bool {
+  @hints.size <= plain.size
+    and every at, hint in @hints { is_renumbered(hint, plain[at], @printed, @expected) }
+}
+
+// Whether both lines of any swap are among this many.
+pub spec fn swaps_within(hint: Hint, lines: Int) -> Bool {
+  if hint.slip is :swapped(distance) { 1 <= hint.output_line <= lines - distance }
+}
+
+// Says what `is_fair` does, of all the lines that were written. A line that doesn't count is never
+// blamed, or counted among those that are.
+pub spec fn is_fair_as_written(
+  hint: Hint,
+  printed: [[Symbol]],
+  expected: [[Symbol]],
+  allowances: Allowances,
+) -> Bool {
+  ours = hint.output_line - 1
+  theirs = hint.expected_line - 1
+  if hint.slip is :missing_newline | :extra_newline { return true }
+  if not (0 <= ours <= printed.size and 0 <= theirs <= expected.size) { return false }
+
+  is_printed = ours < printed.size and allowances.count_line(printed[ours])
+  is_expected = theirs < expected.size and allowances.count_line(expected[theirs])
+  match hint.slip {
+    :missing(count) => is_expected and 1 <= count <= counted_from(theirs, expected, allowances)
+    :extra(count) => is_printed and 1 <= count <= counted_from(ours, printed, allowances)
+    :swapped(distance) => {
+      apart = allowances.counted_before(printed, ours + distance)
+        - allowances.counted_before(printed, ours)
+      other =
+        allowances.counted_lines(expected).get(allowances.counted_before(expected, theirs) + apart)
+      is_printed
+        and is_expected
+        and ours + distance < printed.size
+        and printed[ours] != expected[theirs]
+        and (other is some(line) and printed[ours] == line)
+        and printed[ours + distance] == expected[theirs]
+    }
+    :misspelled(_) => is_printed and is_expected and printed[ours] != expected[theirs]
+    :missing_newline | :extra_newline => true
+    :too_many_ignored => ours == printed.size - 1
+  }
+}
+
+// Whether the hint calls lines missing right up to the last one that counts.
+pub spec fn misses_the_rest_as_written(
+  hint: Hint,
+  expected: [[Symbol]],
+  allowances: Allowances,
+) -> Bool {
+  hint.slip is :missing(count)
+    and count >= counted_from(hint.expected_line - 1, expected, allowances)
+}
+
+spec fn counted_from(start: Int, lines: [[Symbol]], allowances: Allowances) -> Int {
+  allowances.counted_lines(lines).size - allowances.counted_before(lines, start)
 }
 
 pub fn Numbering.new(expected: [u8], allowances: Allowances) -> Numbering {
+  proved require allowances.empty_lines
+
+  claim result.expected == line_numbers(all_lines(expected, allowances), allowances)
+  claim result.printed.is_empty() and result.hints.is_empty()
+
   var numbers = List<Size>(), number = 0
+  spec parts = expected.parts('\n')
+  spec lines = normal_forms(parts, allowances)
   for line in expected.split('\n') {
+    invariant 0 <= number <= parts.size and _rest.remaining() == parts[number..]
+    invariant numbers == line_numbers(lines[..number], allowances)
+
     number += 1
     if not allowances.normalize(line).is_empty() { numbers.push(number) }
   }
 
+  proof unfinished_ends_text(expected)
+  prove lines[..number] == lines
+  prove lines[..lines.size - 1] == normal_forms(finished_lines(expected), allowances)
   Numbering { expected: numbers }
 }
 
 // Notes the number of a printed line that counts.
-pub fn Numbering.add_line(edit self, number: Size) { @printed.push(number) }
+pub fn Numbering.add_line(edit self, number: Size) {
+  proved require 1 <= number <= most_lines and are_in_order(@printed, number)
+
+  claim @printed == old @printed + [number] and @expected == old @expected and @hints == old @hints
+
+  // It changes no number in a hint about the earlier lines.
+  claim every plain: [Hint] {
+    if (old self).follows(plain) and every hint in plain {
+      1 <= hint.output_line <= old @printed.size and swaps_within(hint, old @printed.size)
+    } {
+      @follows(plain)
+    }
+  }
+
+  @printed.push(number)
+}
 
 // Takes all the aligner's hints, and renumbers those that are new.
 pub fn Numbering.catch_up(edit self, hints: [Hint]) {
+  proved require @follows(hints) and every hint in hints { swaps_within(hint, @printed.size) }
+
+  claim @follows(hints) and @hints.size == hints.size and (old @hints).is_prefix_of(@hints)
+  claim @printed == old @printed and @expected == old @expected
+
   for hint in hints[@hints.size..] { @hints.push(@renumber(hint)) }
 }
 
 fn Numbering.renumber(self, hint: Hint) -> Hint {
+  proved require swaps_within(hint, @printed.size)
+
+  claim is_renumbered(result, hint, @printed, @expected)
+
   output_line = number_of(hint.output_line, @printed)
   slip: Slip = if hint.slip is :swapped(distance) {
     :swapped(number_of(hint.output_line + distance, @printed) - output_line)
@@ -42,10 +182,16 @@ fn Numbering.renumber(self, hint: Hint) -> Hint {
 
 // Returns the number of the expected line that was due at the output's last line, if none is wrong.
 pub fn Numbering.line_due_at(self, last_line: Size) -> Size {
+  claim 1 <= result <= (@expected.last() else 0) + 1
+
   number_of(@printed.size + if @printed.last() == last_line { 0 } else { 1 }, @expected)
 }
 
 // Returns the number of the nth line that counts. If there are fewer, it's the one after the last.
-fn number_of(nth: Size, numbers: [Size]) -> Size {
+fn number_of(nth: Int, numbers: [Size]) -> Size {
+  proved require nth >= 0 and are_in_order(numbers, most_lines)
+
+  claim result == lines_before(nth - 1, numbers) + 1
+
   numbers.get(nth - 1) else (numbers.last() else 0) + 1
 }

@@ -2,19 +2,34 @@
 // and use none of the code's limits or helpers.
 
 import ./allowances { Allowances }
-import ./lines { has_one_more_run, normal_lines }
+import ./lines { all_lines, has_one_more_run, normal_lines }
+import ./numbering { line_numbers, lines_before }
 import ./symbols { Symbol }
 
-// The lines of the two texts, with the allowed differences taken out.
-pub spec data Texts { printed: List<List<Symbol>>, expected: List<List<Symbol>>, end_alike: Bool }
+// The lines of the two texts, with the allowed differences taken out, and the number that each had
+// as it was written.
+pub spec data Texts {
+  printed: List<List<Symbol>>,
+  expected: List<List<Symbol>>,
+  end_alike: Bool,
+  printed_numbers: List<Int>,
+  expected_numbers: List<Int>,
+}
 
 pub spec fn texts_of(output: [u8], expected: [u8], allowances: Allowances) -> Texts {
   Texts {
     printed: normal_lines(output, allowances),
     expected: normal_lines(expected, allowances),
     end_alike: allowances.end_alike(output, expected),
+    printed_numbers: line_numbers(all_lines(output, allowances), allowances),
+    expected_numbers: line_numbers(all_lines(expected, allowances), allowances),
   }
 }
+
+// How many lines of each text were written before this position, including empty ones.
+pub spec fn Texts.printed_before(self, at: Int) -> Int { lines_before(at, @printed_numbers) }
+
+pub spec fn Texts.expected_before(self, at: Int) -> Int { lines_before(at, @expected_numbers) }
 
 // How many lines too many were printed. It's negative if there were too few.
 pub spec fn Texts.surplus(self) -> Int { @printed.size - @expected.size }
@@ -48,6 +63,11 @@ pub proof fn conditions_can_be_met() {
   spec any_digits = Allowances { arabic_indic_digits: true }
   spec doubled = texts_of("a\na\nb\n", "a\nb\n", any_digits)
 
+  spec spaced = texts_of("\na\n\n\nc\n", "a\n\nb\nc\n", Allowances { empty_lines: true })
+
+  claim spaced.lack_one_distinct_line(1)
+    and spaced.printed_before(1) == 4
+    and spaced.expected_before(1) == 2
   claim texts_of("١\nc", "1\nb\nc", any_digits).lack_one_distinct_line(1)
   claim doubled.differ_by_run(0) and doubled.first_differ_at(1)
 }

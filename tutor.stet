@@ -4,14 +4,18 @@ import ./aligner { Aligner, hint_at_end }
 import ./allowances { Allowances, size_of_normal_form }
 import ./fragments { Fragment }
 import ./gaps { Offset, is_run, most_lines }
-import ./hints { Hint, Slip, is_fair, misses_the_rest }
+import ./hints { Hint, Slip }
 import ./lines {
-  Line, ends_midline, finished_lines, finished_normal_lines, first_lines_are_short,
-  has_unfinished_line, keys, lacks_newline, last_normal_line, lines_after_byte, normal_forms,
-  normal_lines, same_lines_are_short, unfinished_line,
+  Line, all_lines, ends_midline, finished_lines, finished_normal_lines, first_lines_are_short,
+  has_unfinished_line, keys, lacks_newline, last_normal_line, lines_after_byte,
+  normal_lines_after_byte, normal_forms, normal_lines, same_lines_are_short, unfinished_line,
 }
-import ./numbering { Numbering }
+import ./numbering {
+  Numbering, fair_hints_stay_fair, is_fair_as_written, is_renumbered, line_numbers,
+  misses_the_rest_as_written, one_more_line, renumbering_is_fair, swaps_within,
+}
 import ./runs { texts_of }
+import ./symbols { written }
 
 pub type Tutor {
   pub readonly allowances: Allowances,
@@ -35,6 +39,14 @@ pub type Tutor {
   claim @unfinished == unfinished_line(@output)
   claim @is_expected_unfinished == lacks_newline(@expected, @allowances)
   claim @unfinished.is_empty() != ends_midline(@output)
+  claim (@numbering is not none) == @allowances.empty_lines
+  claim if @numbering is some(numbering) {
+    numbering.expected == line_numbers(all_lines(@expected, @allowances), @allowances)
+      and numbering.printed
+        == line_numbers(normal_forms(finished_lines(@output), @allowances), @allowances)
+      and numbering.hints.size == @aligner.hints.size
+      and numbering.follows(@aligner.hints)
+  }
 
 pub fn Tutor.new(expected: [u8], take lines: Frozen<List<Line>>, allowances: Allowances) -> Tutor {
   proved require keys(lines) == normal_lines(expected, allowances)
@@ -67,7 +79,16 @@ fn Tutor.push_byte(edit self, byte: u8) {
   claim @expected == old @expected and @allowances == old @allowances
   claim (old self).hints().is_prefix_of(@hints())
 
-  proof lines_after_byte(@output, byte)
+  proof {
+    lines_after_byte(@output, byte)
+    normal_lines_after_byte(@output, byte, @allowances)
+    one_more_line(
+      normal_forms(finished_lines(@output), @allowances),
+      @allowances.normal_form(@unfinished),
+      @allowances,
+    )
+  }
+
   if byte == '\n' {
     @newlines += 1
 
@@ -75,9 +96,11 @@ fn Tutor.push_byte(edit self, byte: u8) {
     line = Line(copy @unfinished, @allowances)
     @unfinished.clear()
     if line.counts() {
+      spec earlier = @aligner.hints
       @aligner.push(line)
       if edit @numbering is some(numbering) {
         numbering.add_line(@newlines)
+        prove numbering.follows(earlier)
         numbering.catch_up(@aligner.hints)
       }
     }
@@ -98,6 +121,8 @@ pub fn Tutor.finish(take self, was_cut_off: Bool) -> List<Hint> {
   proved require if was_cut_off { @output.size > 2 * @expected.size }
 
   spec texts = texts_of(old @output, old @expected, old @allowances)
+  spec printed = all_lines(old @output, old @allowances)
+  spec wanted = all_lines(old @expected, old @allowances)
 
   claim (old self).hints().is_prefix_of(result)
   claim if not was_cut_off {
@@ -106,30 +131,40 @@ pub fn Tutor.finish(take self, was_cut_off: Bool) -> List<Hint> {
 
   claim if was_cut_off { not result.is_empty() }
   claim if was_cut_off {
-    every hint in result { not misses_the_rest(hint, texts.expected.size) }
+    every hint in result {
+      not misses_the_rest_as_written(hint, wanted, old @allowances)
+    }
   }
 
   claim every hint in result {
     if hint.slip is :too_many_ignored { was_cut_off and (old @allowances).ignore_characters() }
   }
 
-  claim every hint in result { is_fair(hint, texts.printed, texts.expected) }
+  claim every hint in result { is_fair_as_written(hint, printed, wanted, old @allowances) }
   claim every start: Size {
     every first: Size {
       if not was_cut_off and texts.differ_by_run(start) and texts.first_differ_at(first) {
-        result.size == 1 and is_run(result[0], texts.surplus(), first, first)
+        result.size == 1
+          and is_run(
+            result[0],
+            texts.surplus(),
+            texts.printed_before(first),
+            texts.expected_before(first),
+          )
       }
     }
   }
 
+  if was_cut_off { return @finish_at_cut() }
+
   proof {
     last_normal_line(@output, @allowances)
-    same_lines_are_short(@allowances, @output, @expected)
-    first_lines_are_short(@allowances, @output, @expected)
-    if not @allowances.ignore_characters() { size_of_normal_form(@unfinished, @allowances) }
+    one_more_line(
+      normal_forms(finished_lines(@output), @allowances),
+      @allowances.normal_form(@unfinished),
+      @allowances,
+    )
   }
-
-  if was_cut_off { return @finish_at_cut() }
 
   is_midline = not @unfinished.is_empty()
   line = Line(replace(edit @unfinished, []), @allowances)
@@ -147,28 +182,104 @@ pub fn Tutor.finish(take self, was_cut_off: Bool) -> List<Hint> {
     newline_slip(@is_expected_unfinished, is_unfinished)
   }
 
-  renumbered(@aligner.finish(slip), @numbering)
+  prove if @numbering is some(numbering) {
+    numbering.printed == texts.printed_numbers and numbering.follows((old self).aligner.hints)
+  }
+
+  plain = @aligner.finish(slip)
+  spec before = plain
+  hints = renumbered(plain, @numbering)
+  proof renumbering_is_fair(hints, before, printed, wanted, old @allowances)
+  hints
 }
 
 fn Tutor.finish_at_cut(take self) -> List<Hint> {
+  proved require @output.size > 2 * @expected.size
+
+  spec finished = normal_forms(finished_lines(old @output), old @allowances)
+  spec last = (old @allowances).normal_form(old @unfinished)
+  spec printed = all_lines(old @output, old @allowances)
+  spec wanted = all_lines(old @expected, old @allowances)
+
+  claim (old self).hints().is_prefix_of(result) and not result.is_empty()
+  claim every hint in result {
+    is_fair_as_written(hint, printed, wanted, old @allowances)
+      and not misses_the_rest_as_written(hint, wanted, old @allowances)
+      and if hint.slip is :too_many_ignored { (old @allowances).ignore_characters() }
+  }
+
+  proof {
+    last_normal_line(@output, @allowances)
+    one_more_line(finished, last, @allowances)
+    same_lines_are_short(@allowances, @output, @expected)
+    first_lines_are_short(@allowances, @output, @expected)
+    if not @allowances.ignore_characters() { size_of_normal_form(@unfinished, @allowances) }
+  }
+
   is_midline = not @unfinished.is_empty()
   last_line = @newlines + if is_midline { 1 } else { 0 }
   fragment = Fragment(@unfinished, @allowances)
-  hints = if is_midline and not (@allowances.empty_lines and fragment.could_become([])) {
+  does_line_count = is_midline and not (@allowances.empty_lines and fragment.could_become([]))
+  plain = if does_line_count {
     if edit @numbering is some(numbering) { numbering.add_line(last_line) }
     @aligner.finish_at_cut_midline(Line(@unfinished, @allowances), fragment)
   } else {
     @aligner.finish_at_cut(@is_expected_unfinished and not @allowances.line_ends)
   }
 
-  if not hints.is_empty() { return renumbered(hints, @numbering) }
-
   // If output has no slip, it was its ignored characters that got it cut off.
-  due = @numbering?.line_due_at(last_line) else last_line
-  [hint_at_end(:too_many_ignored, Offset { printed: last_line, expected: due })]
+  if plain.is_empty() {
+    prove (old @allowances).ignore_characters() by {
+      if not (old @allowances).ignore_characters() {
+        prove finished == (old self).aligner.printed and wanted == keys((old self).aligner.expected)
+        prove finished.size <= wanted.size and every at, line in finished { line == wanted[at] }
+        if finished.size < wanted.size {
+          prove (old @unfinished).size == 0
+            or last == wanted[finished.size]
+            or fragment.could_become(wanted[finished.size])
+          prove (old @unfinished).size <= 2 * written(wanted[finished.size]).size
+        } else {
+          prove printed == wanted
+        }
+      }
+    }
+
+    due = @numbering?.line_due_at(last_line) else last_line
+    return [hint_at_end(:too_many_ignored, Offset { printed: last_line, expected: due })]
+  }
+
+  spec before = plain
+  hints = renumbered(plain, @numbering)
+  proof renumbering_is_fair(
+    hints,
+    before,
+    if does_line_count { printed } else { finished },
+    wanted,
+    old @allowances,
+  )
+  prove every hint in hints { is_fair_as_written(hint, printed, wanted, old @allowances) } by {
+    if is_midline and not does_line_count {
+      fair_hints_stay_fair(hint, finished, last, wanted, old @allowances)
+    }
+  }
+
+  hints
 }
 
 fn renumbered(take hints: List<Hint>, take numbering: Numbering?) -> List<Hint> {
+  proved require if numbering is some(all) {
+    all.follows(hints) and every hint in hints { swaps_within(hint, all.printed.size) }
+  }
+
+  claim result.size == (old hints).size
+  claim if old numbering is some(all) {
+    all.hints.is_prefix_of(result) and every at, hint in result {
+      is_renumbered(hint, (old hints)[at], all.printed, all.expected)
+    }
+  } else {
+    result == old hints
+  }
+
   var all = numbering else return hints
   all.catch_up(hints)
   all.hints

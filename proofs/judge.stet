@@ -28,6 +28,9 @@ proof fn hopeless_is_wrong(allowances: Allowances, output: [u8], expected: [u8])
 
   claim if is_hopeless(output, expected, allowances) { not allowances.is_correct(output, expected) }
 
+  last_normal_line(output, allowances)
+  unfinished_ends_text(output)
+  hopeless_line_stays(allowances, unfinished_line(output), [], [])
   if at < wanted.size {
     hopeless_line_stays(allowances, unfinished_line(output), [], wanted[at])
   }
@@ -42,6 +45,8 @@ proof fn hopeless_after_byte(allowances: Allowances, output: [u8], byte: u8, exp
   }
 
   normal_lines_after_byte(output, byte, allowances)
+  hopeless_line_stays(allowances, unfinished_line(output), [], [])
+  hopeless_line_stays(allowances, unfinished_line(output), [byte], [])
   if at < wanted.size {
     hopeless_line_stays(allowances, unfinished_line(output), [], wanted[at])
     hopeless_line_stays(allowances, unfinished_line(output), [byte], wanted[at])

@@ -22,13 +22,20 @@ pub proof fn normal_lines_after_byte(text: [u8], byte: u8, allowances: Allowance
   spec longer = text + [byte]
   spec before = normal_forms(finished_lines(text), allowances)
   spec after = normal_forms(finished_lines(longer), allowances)
+  spec line = allowances.normal_form(unfinished_line(text))
 
   claim if byte == '\n' {
-    after == before + [allowances.normal_form(unfinished_line(text))]
-      and unfinished_line(longer).size == 0
+    after == before + [line] and unfinished_line(longer).size == 0
   } else {
     after == before and unfinished_line(longer) == unfinished_line(text) + [byte]
   }
+
+  claim finished_normal_lines(longer, allowances)
+    == if byte == '\n' and allowances.count_line(line) {
+      finished_normal_lines(text, allowances) + [line]
+    } else {
+      finished_normal_lines(text, allowances)
+    }
 
   lines_after_byte(text, byte)
 }
@@ -143,7 +150,7 @@ proof fn size_of_finished_lines(text: [u8], allowances: Allowances) {
 
 // Splitting a text that has no allowed difference loses nothing but whether it had a last newline.
 pub proof fn plain_lines_rejoin(text: [u8], allowances: Allowances) {
-  require not allowances.go_beyond_digits()
+  require not allowances.go_beyond_digits() and not allowances.empty_lines
   require has_no_arabic_digit(text) or not allowances.arabic_indic_digits
   claim with_newlines(normal_lines(text, allowances))
     == if ends_midline(text) { text + ['\n'] } else { text }
@@ -177,17 +184,27 @@ pub proof fn unfinished_ends_text(text: [u8]) {
 
   claim last_line.size <= text.size and last_line == text[text.size - last_line.size..]
   claim ends_midline(text) == (last_line.size > 0)
+  claim not last_line.has('\n')
+    and (last_line.size == text.size or text[text.size - last_line.size - 1] == '\n')
 
   if text.last() is some(last) {
     shorter = text[..text.size - 1]
     unfinished_ends_text(shorter)
+    lines_after_byte(shorter, last)
   }
 }
 
 pub proof fn last_normal_line(text: [u8], allowances: Allowances) {
+  spec line = allowances.normal_form(unfinished_line(text))
+
   claim if ends_midline(text) {
-    normal_lines(text, allowances)
-      == normal_forms(finished_lines(text), allowances)
-        + [allowances.normal_form(unfinished_line(text))]
+    all_lines(text, allowances) == normal_forms(finished_lines(text), allowances) + [line]
   }
+
+  claim normal_lines(text, allowances)
+    == if lacks_newline(text, allowances) {
+      finished_normal_lines(text, allowances) + [line]
+    } else {
+      finished_normal_lines(text, allowances)
+    }
 }
