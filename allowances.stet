@@ -3,9 +3,8 @@
 part proofs/allowances
 
 import ./lines {
-  all_lines, ends_midline, finished_lines, finished_normal_lines, lacks_newline, last_normal_line,
-  normal_forms, normal_lines, unfinished_ends_text, unfinished_line, plain_lines_rejoin,
-  same_lines_are_short,
+  all_lines, ends_midline, finished_lines, lacks_newline, last_normal_line, normal_forms,
+  normal_lines, unfinished_ends_text, unfinished_line, plain_lines_rejoin, same_lines_are_short,
 }
 import ./symbols {
   Symbol, last_symbol, last_symbol_is_written_back, last_symbol_size, symbol_for, symbols,

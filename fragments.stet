@@ -34,12 +34,7 @@ pub fn Fragment.new(text: [u8], allowances: Allowances) -> Fragment {
     prove key == result.start + rest and rest == next + rest[next.size..]
     written_joins(result.start, rest)
     written_joins(next, rest[next.size..])
-    if next.size > 0 {
-      prove next == [next[0]] + next[1..]
-      written_joins([next[0]], next[1..])
-    }
-
-    prove result.partial.size <= 2 * written(next).size
+    if next.size > 0 { written_joins([next[0]], next[1..]) }
   }
 
   // Unless it could become an empty line, it has a character that counts.

@@ -92,7 +92,11 @@ pub fn Judge.push(edit self, byte: u8) {
 
       @attempt = Attempt {}
     } else {
+      prove @attempt.follows(unfinished_line(@output), key, @allowances)
       @attempt.push(byte, key, @allowances)
+
+      // Without these two steps, the proof needs the longer search.
+      prove @attempt.follows(unfinished_line(@output) + [byte], key, @allowances)
     }
   } else {
     @right_lines = none

@@ -132,7 +132,6 @@ pub fn Numbering.new(expected: [u8], allowances: Allowances) -> Numbering {
   }
 
   proof unfinished_ends_text(expected)
-  prove lines[..number] == lines
   prove lines[..lines.size - 1] == normal_forms(finished_lines(expected), allowances)
   Numbering { expected: numbers }
 }

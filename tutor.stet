@@ -7,15 +7,14 @@ import ./gaps { Offset, is_run, most_lines }
 import ./hints { Hint, Slip }
 import ./lines {
   Line, all_lines, ends_midline, finished_lines, finished_normal_lines, first_lines_are_short,
-  has_unfinished_line, keys, lacks_newline, last_normal_line, lines_after_byte,
-  normal_lines_after_byte, normal_forms, normal_lines, same_lines_are_short, unfinished_line,
+  has_unfinished_line, keys, lacks_newline, last_normal_line, normal_lines_after_byte, normal_forms,
+  normal_lines, same_lines_are_short, unfinished_line,
 }
 import ./numbering {
-  Numbering, fair_hints_stay_fair, is_fair_as_written, is_renumbered, line_numbers,
-  misses_the_rest_as_written, one_more_line, renumbering_is_fair, swaps_within,
+  Numbering, is_fair_as_written, is_renumbered, line_numbers, misses_the_rest_as_written,
+  one_more_line, renumbering_is_fair, swaps_within,
 }
 import ./runs { texts_of }
-import ./symbols { written }
 
 pub type Tutor {
   pub readonly allowances: Allowances,
@@ -79,16 +78,7 @@ fn Tutor.push_byte(edit self, byte: u8) {
   claim @expected == old @expected and @allowances == old @allowances
   claim (old self).hints().is_prefix_of(@hints())
 
-  proof {
-    lines_after_byte(@output, byte)
-    normal_lines_after_byte(@output, byte, @allowances)
-    one_more_line(
-      normal_forms(finished_lines(@output), @allowances),
-      @allowances.normal_form(@unfinished),
-      @allowances,
-    )
-  }
-
+  proof normal_lines_after_byte(@output, byte, @allowances)
   if byte == '\n' {
     @newlines += 1
 
@@ -96,11 +86,9 @@ fn Tutor.push_byte(edit self, byte: u8) {
     line = Line(copy @unfinished, @allowances)
     @unfinished.clear()
     if line.counts() {
-      spec earlier = @aligner.hints
       @aligner.push(line)
       if edit @numbering is some(numbering) {
         numbering.add_line(@newlines)
-        prove numbering.follows(earlier)
         numbering.catch_up(@aligner.hints)
       }
     }
@@ -233,14 +221,6 @@ fn Tutor.finish_at_cut(take self) -> List<Hint> {
       if not (old @allowances).ignore_characters() {
         prove finished == (old self).aligner.printed and wanted == keys((old self).aligner.expected)
         prove finished.size <= wanted.size and every at, line in finished { line == wanted[at] }
-        if finished.size < wanted.size {
-          prove (old @unfinished).size == 0
-            or last == wanted[finished.size]
-            or fragment.could_become(wanted[finished.size])
-          prove (old @unfinished).size <= 2 * written(wanted[finished.size]).size
-        } else {
-          prove printed == wanted
-        }
       }
     }
 
@@ -257,11 +237,6 @@ fn Tutor.finish_at_cut(take self) -> List<Hint> {
     wanted,
     old @allowances,
   )
-  prove every hint in hints { is_fair_as_written(hint, printed, wanted, old @allowances) } by {
-    if is_midline and not does_line_count {
-      fair_hints_stay_fair(hint, finished, last, wanted, old @allowances)
-    }
-  }
 
   hints
 }

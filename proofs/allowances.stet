@@ -93,9 +93,6 @@ proof fn text_has_plain_lines(text: [u8], allowances: Allowances) {
   lines_are_plain(text.parts('\n'), allowances)
   unfinished_ends_text(text)
   plain_line_is_normal(unfinished_line(text), allowances)
-  prove normal_forms(text.parts('\n'), allowances)
-    == normal_forms(finished_lines(text), allowances)
-      + [allowances.normal_form(unfinished_line(text))]
   prove every line in lines { written(symbols_of(line)) == line } by {
     symbols_are_written_back(line)
   }
@@ -111,7 +108,6 @@ proof fn lines_are_plain(lines: [[u8]], allowances: Allowances) {
     shorter = lines[..lines.size - 1]
     lines_are_plain(shorter, allowances)
     plain_line_is_normal(last, allowances)
-    prove lines == shorter + [last]
     prove normal_forms(lines, allowances) == normal_forms(shorter, allowances) + [symbols_of(last)]
   }
 }

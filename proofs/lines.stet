@@ -158,7 +158,6 @@ pub proof fn plain_lines_rejoin(text: [u8], allowances: Allowances) {
   finished_and_unfinished(text, allowances)
   plain_line_is_normal(unfinished_line(text), allowances)
   symbols_are_written_back(unfinished_line(text))
-  last_normal_line(text, allowances)
 }
 
 proof fn finished_and_unfinished(text: [u8], allowances: Allowances) {
@@ -190,7 +189,6 @@ pub proof fn unfinished_ends_text(text: [u8]) {
   if text.last() is some(last) {
     shorter = text[..text.size - 1]
     unfinished_ends_text(shorter)
-    lines_after_byte(shorter, last)
   }
 }
 

@@ -18,11 +18,7 @@ proof fn numbers_find_lines(lines: [[Symbol]], allowances: Allowances, at: Int) 
 
   if lines.last() is some(last) {
     shorter = lines[..lines.size - 1]
-    one_more_line(shorter, last, allowances)
-    prove lines == shorter + [last]
     if at <= allowances.counted_lines(shorter).size { numbers_find_lines(shorter, allowances, at) }
-    prove if start < lines.size { lines[..start] == shorter[..start] }
-    prove lines[..lines.size] == lines
   }
 }
 
@@ -101,27 +97,10 @@ proof fn renumbered_hint_is_fair(
   claim if plain.slip is :missing(_) | :extra(_) { is_renumbered(hint, plain, ours, theirs) }
 
   if plain.slip is not :missing_newline | :extra_newline {
-    prove is_renumbered(hint, plain, ours, theirs)
     numbers_find_lines(printed, allowances, plain.output_line - 1)
     numbers_find_lines(expected, allowances, plain.expected_line - 1)
     if plain.slip is :swapped(distance) {
       numbers_find_lines(printed, allowances, plain.output_line - 1 + distance)
     }
   }
-}
-
-// A later line takes nothing away from a hint about the earlier ones.
-pub proof fn fair_hints_stay_fair(
-  hint: Hint,
-  printed: [[Symbol]],
-  line: [Symbol],
-  expected: [[Symbol]],
-  allowances: Allowances,
-) {
-  require is_fair_as_written(hint, printed, expected, allowances)
-  require hint.slip is not :too_many_ignored
-  claim is_fair_as_written(hint, printed + [line], expected, allowances)
-
-  one_more_line(printed, line, allowances)
-  prove every at in 0..=printed.size { (printed + [line])[..at] == printed[..at] }
 }
