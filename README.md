@@ -2,7 +2,7 @@
 A library for C that compares a student program's output with the expected text as it runs. It
 regains its place after a mistake, gives a located hint for each missing, extra, swapped or
 misspelled line, and signals when endless output should be cut off. A teacher can allow differences
-in digits, line ends, spacing, case and Arabic writing. It uses no files and no network.
+in digits, line ends, spacing, case, Arabic writing and empty lines. It uses no files and no network.
 
 ## Try it
 Build the library and the small runner in hosts/c/, and mark a sample student's program.
@@ -37,15 +37,21 @@ runner takes its options in any order, before the expected file.
 | `--spacing`, `spacing` | Any run of spaces and tabs counts as one space, even at a line's start or end. That space still has to be there. | A pyramid of stars, columns that have to line up, or indenting. |
 | `--case`, `letter_case` | A to Z equal a to z. No other letter changes, so "é" isn't "É". | Changing a word's case, capitalizing names, or ciphers that keep case. |
 | `--arabic-writing`, `arabic_writing` | "أ", "إ" and "آ" equal "ا". The Arabic comma, semicolon, question mark and decimal mark equal `,`, `;`, `?` and `.`. The marks U+064B to U+0655, the tatweel and the invisible U+200E, U+200F and U+FEFF are ignored, before spaces are judged. "ة" and "ه" still differ, and so do "ى" and "ي". | Spelling the hamza, adding or removing vowel marks, or telling apart words that differ only in those. |
+| `--empty-lines`, `empty_lines` | Empty lines are ignored wherever they are, however many there are. Lines are never joined or split. | A gap between paragraphs, double spacing, removing empty lines from a text, or a shape that has an empty row. |
 
-Allowances work within lines. A line that's empty, or has only ignored characters, is still a line.
+A line is empty if it has no character that counts. So a line of spaces, or a lone CR, is only empty if
+line ends are allowed, and one with only U+200F if Arabic writing is. Unless empty lines are allowed,
+it's still a line. Unless line ends are allowed, it matters whether the last line that counts has its
+newline.
 
 Hints treat lines that differ only in allowed ways as the same. They quote lines as they were written,
 less any spaces, tabs and CRs that are ignored at their end, and a column includes ignored characters.
+Likewise, line numbers include empty lines that are allowed, so they're the ones that an editor shows.
+But no hint calls such a line wrong, or counts it among those that are missing or extra.
 
-Ignored characters count toward the size limit, which is twice the expected text's size plus 65,536
-bytes in the runner. Output past it fails. If nothing else is wrong, its hint is like `Line 1: too many
-spaces or marks`.
+Ignored characters, which include empty lines that are allowed, count toward the size limit. That's
+twice the expected text's size plus 65,536 bytes in the runner. Output past it fails. If nothing else is
+wrong, its hint is like `Line 1: too many spaces or marks`, even if it had too many empty lines.
 
 ## Call it from C
 Compile this as you did runner.c. The header, dist/c/checker.h, describes each call and field.
@@ -93,6 +99,7 @@ int main(void) {
   `repeating`.
 
 ## How far to trust a hint
+Empty lines that are allowed aren't among the lines that are counted here, or in the next section.
 - If the only slip is one run of 1 to 12 added or missing lines, there's exactly one hint, however
   much the expected lines repeat. It counts the whole run, and starts at the first line where the
   texts differ. Output that was cut off is exempt.
@@ -123,7 +130,10 @@ output, in any chunks:
   ways that were allowed. With nothing allowed, that means byte for byte. Only ignored characters can
   take correct output past the limit.
 - Allowing more never fails output that passed, and no allowance passes a line that has a wrong,
-  missing or extra digit. These two, and "byte for byte", are claimed in allowances.stet.
+  missing or extra digit.
+- Allowing empty lines never lets another line be added or left out. If nothing else is allowed, the
+  other lines have to be the same, byte for byte and in order, and so does the newline after the last.
+  This rule, the last and "byte for byte" are claimed in allowances.stet.
 - A student who fails gets at least one hint, and one who passes gets none.
 - If output was cut off, no hint calls lines missing right up to the end of the expected text.
 - If the expected lines are distinct, leaving one out produces exactly one hint, which gives its
@@ -135,9 +145,10 @@ output, in any chunks:
   wrong, though the last newline may differ if the slip ends the text.
 - In the report, the lines that a hint calls missing, extra, swapped or misspelled exist. A
   misspelled line differs from the expected one that it's paired with, and two swapped lines are each
-  what was expected in the other's place.
-- The hint about too many spaces or marks is only given if output was cut off, and line ends, spacing
-  or Arabic writing is allowed. It names the line that the cut came in.
+  what was expected in the other's place. None of them is an empty line that's allowed, though their
+  numbers include those.
+- The hint about too many spaces or marks is only given if output was cut off, and line ends, spacing,
+  Arabic writing or empty lines are allowed. It names the line that the cut came in.
 - A hint, once given, is never changed or withdrawn, and the report begins with those hints.
 - Output that exceeds the limit above is always cut off. Within the limit, output that could still
   turn out to be correct never is, and such output is never called repeating.
@@ -157,13 +168,15 @@ with a field out of range, aborts the process, unless the call is inside `checke
   whether they spare the right lines, which line a wrong one is paired with, and that following them
   gives the expected text.
 - That after a cut, lines are only missing before a later right one, and that an interrupted line is
-  spared if it could have become the next.
+  spared if it could have become the next, or an empty one that's allowed.
 - The text that a hint quotes, its two columns and its wording, and the hint about a last newline.
 - That allowed differences don't change how alike two lines are.
+- That empty lines that are allowed change nothing in the hints but their line numbers, unless they get
+  the output cut off.
 - That chunk sizes don't change the hints or the place of the cut.
 - How soon hints arrive, and how long a call takes.
 - That wrong output within the limit is cut off if it repeats, and only then.
-- The amount of memory. On a ten-line exercise, seven kinds of endless output took from 29 KB to
+- The amount of memory. On a ten-line exercise, eight kinds of endless output took from 5 KB to
   3.7 MB. An exercise of 100,000 lines with every line wrong took 56 MB and 0.3 seconds.
 - The runner.
 
