@@ -99,7 +99,7 @@ int main(void) {
   `repeating`.
 
 ## How far to trust a hint
-Empty lines that are allowed aren't among the lines that are counted here, or in the next section.
+Empty lines that are allowed aren't among the lines that are counted here.
 - If the only slip is one run of 1 to 12 added or missing lines, there's exactly one hint, however
   much the expected lines repeat. It counts the whole run, and starts at the first line where the
   texts differ. Output that was cut off is exempt.
@@ -124,8 +124,10 @@ Empty lines that are allowed aren't among the lines that are counted here, or in
   repeating lines a hint may have to wait for the end.
 
 ## What's proved
-These are claimed in checker.stet, of the calls that a runner makes, for any expected text and any
-output, in any chunks:
+These hold for any expected text and any output, in any chunks. The claims are in checker.stet and
+allowances.stet.
+
+**The verdict**
 - Output passes exactly when it's within the size limit, and differs from the expected text only in
   ways that were allowed. With nothing allowed, that means byte for byte. Only ignored characters can
   take correct output past the limit.
@@ -133,31 +135,39 @@ output, in any chunks:
   missing or extra digit.
 - Allowing empty lines never lets another line be added or left out. If nothing else is allowed, the
   other lines have to be the same, byte for byte and in order, and so does the newline after the last.
-  This rule, the last and "byte for byte" are claimed in allowances.stet.
+
+**Hints.** That a hint blames the line where the student really slipped is only proved for one missing
+line or one short run, as below. For other slips it's only tested, and REVIEWS.md has cases where right
+lines are blamed. Empty lines that are allowed aren't counted as lines here, except in line numbers.
 - A student who fails gets at least one hint, and one who passes gets none.
-- If output was cut off, no hint calls lines missing right up to the end of the expected text.
-- If the expected lines are distinct, leaving one out produces exactly one hint, which gives its
-  number, unless ignored characters get the output cut off. Lines that differ only in allowed ways
-  aren't distinct.
-- Adding or leaving out one run of 1 to 12 lines produces exactly one hint, unless the added lines or
-  ignored characters get the output cut off. It says extra or missing, counts the whole run, and gives
-  the number of the first line where the texts differ. In this rule and the last, nothing else may be
-  wrong, though the last newline may differ if the slip ends the text.
-- In the report, the lines that a hint calls missing, extra, swapped or misspelled exist. A
+- If the only slip is one missing line, and the expected lines all differ, there's exactly one hint,
+  which gives that line's number. Lines that differ only in allowed ways count as the same. Output that
+  ignored characters get cut off is exempt.
+- If the only slip is one run of 1 to 12 added or missing lines, there's exactly one hint. It says extra
+  or missing, counts the whole run, and gives the number of the first line where the texts differ.
+  Output that the added lines or ignored characters get cut off is exempt.
+- A wrong last newline is a second slip, so those two rules don't cover it, unless the added or missing
+  lines end the text.
+- A line that's called missing is in the expected text, and one that's called extra was printed. A
   misspelled line differs from the expected one that it's paired with, and two swapped lines are each
-  what was expected in the other's place. None of them is an empty line that's allowed, though their
-  numbers include those.
+  what was expected in the other's place. None of them is an empty line that's allowed.
+- If output was cut off, no hint calls lines missing right up to the end of the expected text.
 - The hint about too many spaces or marks is only given if output was cut off, and line ends, spacing,
-  Arabic writing or empty lines are allowed. It names the line that the cut came in.
+  Arabic writing or empty lines are allowed. It names the line that the cut came in. That nothing else
+  was wrong is only tested.
 - A hint, once given, is never changed or withdrawn, and the report begins with those hints.
-- Output that exceeds the limit above is always cut off. Within the limit, output that could still
-  turn out to be correct never is, and such output is never called repeating.
+
+**Cutting off.** The library signals a cut, and it's up to the runner to stop the program.
+- Output past the size limit is always cut off, and output that was cut off fails.
+- Output that could still turn out to be correct is never called repeating, and is never cut off
+  within the limit.
 - Once a push has signaled a cut, every later one gives the same signal. The report has the last
-  push's signal, or `keep_going` if there was no push. Output that was cut off fails.
-- The parts that give the verdict and the hints get at most one byte more than that limit, and nothing
-  in the checker changes after the cut, or for an empty chunk. So endless output can't make memory
-  keep growing, even if the runner ignores the signal.
-- Every call ends, and no index, sum or division in the library can fail.
+  push's signal, or `keep_going` if there was no push.
+- The checker takes in at most one byte past the limit, and nothing in it changes after a cut, or for
+  an empty chunk. So endless output can't make memory keep growing, even if the runner ignores the
+  signal.
+
+Every call ends, and no index, sum or division in the library can fail.
 
 The proofs are of the Stet source, and stop at the C interface. They suppose that the caller keeps to
 checker.h, and that there's enough memory. Running out of it, or passing `checker_Hint_message` a hint
