@@ -72,3 +72,69 @@ README.md or NOTES.md allows each of these, but they could hurt a student or a t
   digits fail too, with every allowance on. The student may see no difference.
 - **Should lines that are five or more apart count as swapped?** Exchanging rows 2 and 7 gets two
   misspellings. README.md promises one hint for one swap, and only NOTES.md gives the limit of four.
+
+## 2027-01-07, second review, of cbec3de
+The code is the same as in the review above, so its bugs are still open. I looked where it didn't, and
+found three more. Two are in the runner, and one is a misleading hint. The first can fail correct output.
+
+### What I tried
+- Hints with known answers, which were all right: 1.5 million single wrong lines and swaps among repeating
+  lines, 400,000 texts that mix a line standing in for 2 to 13 others with runs and swaps, and 71,000 with
+  doubled menus, with or without borders and empty lines.
+- 600,000 texts with a moved block, many with debugging lines too. That found bug 2.
+- 775,000 random pairs, with any allowances and often with 0 to 5 spare bytes. Both columns, the order of
+  the hints, and the hints about a last newline or too many spaces all agreed with a model.
+- Every Unicode character in a message, and about 40 beginners' slips, such as a loop that's off by one.
+- 25 shapes that might be slow, such as long lines that begin alike. Time grew in step with size, and the
+  worst took 1.5 seconds for 8 MB.
+- From C: four threads, null pointers with no bytes, and dropping an unfinished checker. Valgrind found no
+  fault or leak.
+- The runner when it's paused, read slowly or limited to 8 MB, and with programs that start others.
+
+### Bugs, worst first
+`upto16` and `upto30000` hold what `seq 16` and `seq 30000` print.
+
+1. **Time that the runner spends paused is charged to the program, so correct output can fail.** It takes
+   more output than a pipe holds, which is 64 KB here.
+   - Input: `runner upto30000 python3 -c 'import time; time.sleep(1); [print(i) for i in range(1,30001)]'`.
+     Press Ctrl-Z in the first second, wait 11 seconds, and type `fg`.
+   - Right: `Passed.`, as it is with no pause. Correct output always passes, and the program was only
+     waiting for the runner to read it.
+   - Got: `Line 13684: 16317 missing lines`, `Stopped: the program ran out of time.` and exit code 1.
+   - Reading the hints slowly, as in a pager, does the same. This program needs 0.3 seconds, and only
+     adds a space to every tenth line: `runner upto30000 python3 -c 'for i in range(1,30001): print(i if
+     i%10 else f"{i} ")' | { sleep 11; tail -3; }`. All five runs said that it ran out of time, and three
+     called thousands of lines missing. A C program that prints the same was fast enough to escape.
+2. **A debugging line shortly before a moved block gets the lines that didn't move blamed.** No line
+   repeats in either text.
+   - Input: `runner upto16 sh -c 'echo debug; seq 3; seq 13 16; seq 4 12'`
+   - Right: "debug" is extra, and the four lines from "13" are extra in one place and missing in another,
+     which is what it says without "debug". Three right lines lie between the slips, so by README.md each
+     gets its own hints. NOTES.md trusts matching lines "unless more are in another order", and nine are.
+   - Got: the hint about "debug", `Line 5: 9 missing lines, starting with "4"` and `Line 9: 9 extra lines,
+     starting with "4"`. Following those does mend the output, but they point at the wrong part.
+   - More debugging makes it worse. With `seq 60` expected, `yes debug | head -30; seq 3; seq 57 60; seq 4
+     56` gets 53 right lines called both missing and extra.
+3. **The runner says that it stopped a program that's still running, if that was started by `timeout`.**
+   - Input: `runner --seconds 1 upto16 sh -c 'echo 7 | timeout 5 sh -c "while :; do :; done"'`, as from a
+     script that gives the student's program its input.
+   - Right: the loop ends after one second. It holds the output open, and NOTES.md says that the runner
+     "stops those processes with it".
+   - Got: `Stopped: the program ran out of time.`, but `ps` showed the loop still running after the runner
+     had ended. So does the program in `runner --seconds 1 upto16 runner upto16 sleep 30`, and there
+     no time limit is left to end it.
+
+### For the owner to decide
+- **How old are the laptops?** The x86-64 library that README.md's command builds uses SSE4.1
+  instructions without checking for them, even on a short ASCII line. So it should crash on a processor
+  that lacks them, such as an early Core 2 or Atom. I saw that in the machine code, and had no such
+  processor to try. Stet also has no 32-bit target. README.md mentions neither.
+- **Should the runner shield the marking from the program?** The program gets the runner's input, error
+  stream and files, and README.md doesn't warn of it.
+  - In `while read student; do runner …; done < class`, a program that reads all its input swallows the
+    list, and the later students are never marked.
+  - Endless debugging on standard error isn't cut off. `yes debug >&2` wrote 2 GB in one second, so a
+    saved log could fill the disk.
+  - A program can overwrite the expected file, and correct output then fails for the next student.
+- **Should Arabic writing cover "ؤ" and "ئ"?** With it on, "و" followed by U+0654 fails for "ؤ", which
+  looks the same, and passes for a plain "و". That's as README.md says, but "أ" passes typed either way.
