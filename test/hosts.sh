@@ -10,6 +10,7 @@ compile() {
 
 compile runner
 sh hosts/c/runner_test.sh dist/runner
+sh hosts/c/disturbed_test.sh dist/runner
 
 compile load_test
 dist/load_test

@@ -1,0 +1,26 @@
+#!/bin/sh
+# Tests that what's done to the runner that's given as $1 doesn't change its verdict.
+set -eu
+runner=$1
+folder=$(mktemp -d)
+trap 'rm -r "$folder"' EXIT
+
+table=$folder/table
+empty=$folder/empty
+for n in $(seq 10); do echo "7 x $n = $((7 * n))"; done > "$table"
+: > "$empty"
+
+# Runs the runner with the redirections in $2, and compares its exit code with $1.
+exits_with() {
+  wanted=$1 streams=$2
+  shift 2
+  status=0
+  eval 'timeout 60 "$runner" "$@"' "$streams" || status=$?
+  [ "$status" = "$wanted" ] || { echo "exit code $status, and not $wanted: $* $streams"; exit 1; }
+}
+
+for streams in '>&-' '>&- <&-' '>&- 2>&-' '>&- <&- 2>&-'; do
+  exits_with 0 "$streams" "$table" cat "$table"
+  exits_with 1 "$streams" "$table" sed 4d "$table"
+  exits_with 1 "$streams" "$empty" echo wrong
+done
