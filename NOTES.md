@@ -85,5 +85,7 @@ that these rules speak of.
   nearer to the column.
 - The runner counts a program as still running while a process that it started holds its output open,
   and stops those processes with it. Ending the runner, as by Ctrl-C, stops them too.
+- If the reader of the runner's output has gone, a hint that comes while the program is running ends
+  the runner by SIGPIPE. Otherwise its exit code still gives the verdict.
 - The runner gives at most one reason for an end. A cut comes before a crash, and a crash before running
   out of time. An exit code is never a crash.

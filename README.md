@@ -19,7 +19,7 @@ Line 12, column 2: misspelled, "Dne" should be "Done"
 Not passed.
 ```
 The runner exits with 0 for a pass, 1 for a failure, and 2 if it couldn't check. It marks only
-standard output.
+standard output. If any of its own standard streams is closed, it uses /dev/null in that one's place.
 
 It stops a program that's still running after 10 seconds, and prints `Stopped: the program ran out of
 time.` `--seconds N`, anywhere among the options, sets another limit, from 1 to 3600. If a signal

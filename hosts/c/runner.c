@@ -3,6 +3,7 @@
 // output passes, 1 if it doesn't, and 2 if it couldn't be checked.
 #define _GNU_SOURCE  // For POSIX_SPAWN_SETSID
 #include <errno.h>
+#include <fcntl.h>
 #include <poll.h>
 #include <signal.h>
 #include <spawn.h>
@@ -63,8 +64,17 @@ static void stop_both(int number) {
   raise(number);
 }
 
+// Opens /dev/null as each standard stream that's closed. Otherwise the program's pipe would take that
+// stream's number, and a program that used the stream would get an error.
+static void fill_closed_streams(void) {
+  for (int stream = STDIN_FILENO; stream <= STDERR_FILENO; stream++) {
+    if (fcntl(stream, F_GETFD) < 0 && open("/dev/null", O_RDWR) < 0) die("/dev/null", errno);
+  }
+}
+
 // Starts the program, and returns a pipe from its standard output.
 static int launch(char **command) {
+  fill_closed_streams();
   int ends[2];
   if (pipe(ends) != 0) die("pipe", errno);
 
@@ -179,6 +189,9 @@ int main(int argc, char **argv) {
     waitpid(student, NULL, 0);
   }
   close(output);
+
+  // The program is over, so the exit code can give the verdict even if nobody reads the rest.
+  signal(SIGPIPE, SIG_IGN);
 
   checker_Report report = checker_Checker_finish((checker_CheckerTaken){&checker});
   show_new_hints(report.hints.data, report.hints.size, &shown);
