@@ -50,3 +50,48 @@ mkfifo "$folder/pipe"
 unread='8<> "$folder/pipe" > "$folder/pipe" 8<&-'
 exits_with 0 "$unread" "$table" cat "$table"
 exits_with 1 "$unread" "$table" sed 4d "$table"
+
+numbers=$folder/numbers
+seq 30000 > "$numbers"
+
+# The tests below mostly sleep, so they run side by side. Each one that fails says why in this file.
+trouble=$folder/trouble
+: > "$trouble"
+
+# Runs the command in the background, and compares what it prints with $1.
+prints() {
+  wanted=$1
+  shift
+  { printed=$("$@" 2>&1) || :; [ "$printed" = "$wanted" ] || echo "$*: $printed" >> "$trouble"; } &
+}
+
+# Runs the runner, pauses it for three seconds after half a second, and prints its exit code too.
+paused() {
+  "$runner" "$@" < /dev/null &
+  sleep 0.5
+  kill -STOP $!
+  sleep 3
+  kill -CONT $!
+  wait $! && echo 0 || echo $?
+}
+
+# This writes a line at a time, so the runner often finds nothing to read.
+count='n=0; while [ $((n += 1)) -le 30000 ]; do echo $n; done'
+prints 'Passed.
+0' paused --seconds 2 "$numbers" sh -c "sleep 1; $count"
+prints 'Line 1: 30000 missing lines, starting with "1" (line 1 of the expected text)
+Stopped: the program ran out of time.
+Not passed.
+1' paused --seconds 2 "$numbers" sleep 30
+
+# Runs the runner, and reads nothing for three seconds. Prints the count of lines, and the last two.
+read_slowly() {
+  timeout 60 "$runner" "$@" < /dev/null | { sleep 3; awk '{ a = b; b = $0 } END { print NR, a, b }'; }
+}
+
+untidy='n=0; while [ $((n += 1)) -le 30000 ]; do case $n in *0) echo "$n ";; *) echo $n;; esac; done'
+last_hint='Line 30000, column 6: misspelled, "30000 " should be "30000"'
+prints "3001 $last_hint Not passed." read_slowly --seconds 2 "$numbers" sh -c "$untidy"
+
+wait
+diff -u /dev/null "$trouble"
