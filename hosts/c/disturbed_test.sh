@@ -93,5 +93,31 @@ untidy='n=0; while [ $((n += 1)) -le 30000 ]; do case $n in *0) echo "$n ";; *) 
 last_hint='Line 30000, column 6: misspelled, "30000 " should be "30000"'
 prints "3001 $last_hint Not passed." read_slowly --seconds 2 "$numbers" sh -c "$untidy"
 
+# The program pauses the runner itself, so the pause can come at any stage. It's longer than the
+# limit, whether it's all at once or in short pieces, and the program has its own time left after it.
+stop='kill -STOP $PPID; sleep 1.5; kill -CONT $PPID'
+stutter='for n in $(seq 30); do kill -STOP $PPID; sleep 0.05; kill -CONT $PPID; sleep 0.001; done'
+timed() { timeout 20 "$runner" --seconds 1 "$@" < /dev/null; }
+for pause in "$stop" "$stutter"; do
+  for program in "$pause; sleep 0.1; seq 30000" "seq 9; $pause; sleep 0.1; seq 10 30000" \
+      "seq 30000; $pause; sleep 0.1" "seq 30000; exec >&-; $pause; sleep 0.1"; do
+    prints 'Passed.' timed "$numbers" sh -c "$program"
+    prints 'Stopped: the program ran out of time.
+Passed.' timed "$numbers" sh -c "$program; sleep 30"
+  done
+done
+
+# The time before a pause still counts after it, and resuming a runner that isn't paused gains nothing.
+for program in "sleep 0.7; $stop; sleep 0.7" 'while kill -CONT $PPID; do sleep 0.005; done'; do
+  prints 'Stopped: the program ran out of time.
+Passed.' timed "$empty" sh -c "$program"
+done
+
+# Likewise, the program has its time left after a slow reader, and no more.
+untidy='seq 30000 | sed "s/0$/0 /"'
+prints "3001 $last_hint Not passed." read_slowly --seconds 2 "$numbers" sh -c "$untidy; sleep 0.5"
+prints '3002 Stopped: the program ran out of time. Not passed.' \
+  read_slowly --seconds 1 "$numbers" sh -c "$untidy; sleep 30"
+
 wait
 diff -u /dev/null "$trouble"
