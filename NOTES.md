@@ -26,6 +26,9 @@ that these rules speak of.
 11. Allowing empty lines forgives nothing else, and never joins or splits lines.
 12. An empty line that's allowed is never called missing, extra, swapped or misspelled, or counted among
     the lines that are.
+13. Closing the runner's streams, pausing it or reading its hints slowly never fails correct output,
+    or passes wrong output.
+14. A program that never ends is stopped.
 
 ## Other rules
 - A line ends at LF. A CR is part of its line, and output needn't be valid UTF-8. Each invalid byte is
@@ -85,6 +88,8 @@ that these rules speak of.
   nearer to the column.
 - The runner counts a program as still running while a process that it started holds its output open,
   and stops those processes with it. Ending the runner, as by Ctrl-C, stops them too.
+- Pausing the runner doesn't pause the program, which can't be stopped until the runner goes on. A pause
+  costs the program a millisecond at most.
 - If the reader of the runner's output has gone, a hint that comes while the program is running ends
   the runner by SIGPIPE. Otherwise its exit code still gives the verdict.
 - The runner gives at most one reason for an end. A cut comes before a crash, and a crash before running

@@ -25,6 +25,7 @@ It stops a program that's still running after 10 seconds, and prints `Stopped: t
 time.` `--seconds N`, anywhere among the options, sets another limit, from 1 to 3600. If a signal
 that the runner didn't cause ends the program, it prints a line such as `The program crashed (signal
 11).` Either way, the output so far is checked as if it had ended there, and alone decides the verdict.
+Time that the runner spends paused, or waiting for its hints to be read, doesn't count toward the limit.
 
 ## What a teacher can allow
 Each allowance is off unless you ask for it, applies to both texts, and combines with the others. The

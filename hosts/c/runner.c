@@ -119,19 +119,44 @@ static int64_t now_ms(void) {
   return (int64_t)now.tv_sec * 1000 + now.tv_nsec / 1000000;
 }
 
-// Waits for more output or for its end, and returns false if the deadline comes first.
-static bool can_read_by(int output, int64_t deadline) {
-  int64_t left = deadline - now_ms();
-  int ready = poll(&(struct pollfd){.fd = output, .events = POLLIN}, 1, left > 0 ? (int)left : 0);
-  if (ready < 0) die("waiting for the program's output", errno);
-  return ready > 0;
+// The program's time is charged in laps. The runner can't tell when a pause began, so it never waits
+// for more than a tick, and a lap that had a pause in it counts as one tick at most. It knows of a
+// pause by SIGCONT, or else by the lap's length, since a debugger or a frozen container sends none.
+enum { TICK_MS = 1, LONGEST_LAP_MS = 250 };
+static int64_t ms_left, lap_start;
+static volatile sig_atomic_t was_resumed;
+
+static void note_resumption(int number) { (void)number, was_resumed = true; }
+
+static void start_clock(int seconds) {
+  signal(SIGCONT, note_resumption);
+  ms_left = 1000 * seconds;
+  lap_start = now_ms();
+}
+
+static void charge_lap(void) {
+  int64_t lap = now_ms() - lap_start;
+  lap_start += lap;
+  bool was_paused = was_resumed || lap > LONGEST_LAP_MS;
+  was_resumed = false;
+  ms_left -= was_paused && lap > TICK_MS ? TICK_MS : lap;
+}
+
+// Waits for more output or for its end, and returns false if the program's time runs out first.
+static bool can_read_in_time(int output) {
+  for (;;) {
+    charge_lap();
+    int ready = poll(&(struct pollfd){.fd = output, .events = POLLIN}, 1, ms_left > 0 ? TICK_MS : 0);
+    if (ready < 0 && errno != EINTR) die("waiting for the program's output", errno);
+    if (ready > 0 || ms_left <= 0) return ready > 0;
+  }
 }
 
 typedef enum { OUTPUT_ENDED, CUT_OFF, OUT_OF_TIME } Outcome;
 
 // Pushes the program's output into the checker, and prints the hints that it gives.
-static Outcome check_output(int output, int64_t deadline, checker_Checker *checker, size_t *shown) {
-  while (can_read_by(output, deadline)) {
+static Outcome check_output(int output, checker_Checker *checker, size_t *shown) {
+  while (can_read_in_time(output)) {
     uint8_t chunk[4096];
     ssize_t size = read(output, chunk, sizeof chunk);
     if (size == 0) return OUTPUT_ENDED;
@@ -139,17 +164,22 @@ static Outcome check_output(int output, int64_t deadline, checker_Checker *check
 
     checker_Signal signal = checker_Checker_push(checker, (checker_Bytes){chunk, (size_t)size});
     if (signal != checker_Signal_keep_going) return CUT_OFF;
+
+    // Printing is in no lap, since it may have to wait for the reader.
+    charge_lap();
     checker_HintSlice hints = checker_Checker_hints(checker);
     show_new_hints(hints.data, hints.size, shown);
+    lap_start = now_ms();
   }
   return OUT_OF_TIME;
 }
 
-// Waits for the program to end, and returns false if the deadline comes first.
-static bool ends_by(int64_t deadline, int *status) {
+// Waits for the program to end, and returns false if its time runs out first.
+static bool ends_in_time(int *status) {
   while (waitpid(student, status, WNOHANG) == 0) {
-    if (now_ms() >= deadline) return false;
-    nanosleep(&(struct timespec){.tv_nsec = 1000000}, NULL);
+    if (ms_left <= 0) return false;
+    nanosleep(&(struct timespec){.tv_nsec = TICK_MS * 1000000}, NULL);
+    charge_lap();
   }
   return true;
 }
@@ -177,13 +207,13 @@ int main(int argc, char **argv) {
   free(expected);
 
   int output = launch(argv + first + 1);
-  int64_t deadline = now_ms() + 1000 * seconds;
+  start_clock(seconds);
   size_t shown = 0;
-  Outcome outcome = check_output(output, deadline, &checker, &shown);
+  Outcome outcome = check_output(output, &checker, &shown);
 
   // The status is only taken before the runner stops anything, so a signal in it is a crash.
   int ending = 0;
-  if (outcome != CUT_OFF && !ends_by(deadline, &ending)) outcome = OUT_OF_TIME;
+  if (outcome != CUT_OFF && !ends_in_time(&ending)) outcome = OUT_OF_TIME;
   if (outcome != OUTPUT_ENDED) {
     stop_student();
     waitpid(student, NULL, 0);
