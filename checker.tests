@@ -257,6 +257,15 @@ test "of lines that are equally like a wrong one, the earliest is its partner" {
   ]
 }
 
+test "a wrong line that equals another expected one is misspelled, even with a second slip" {
+  week = session("Sunday Monday Tuesday Wednesday Thursday Friday Saturday")
+  (day, column) = each(("Thursday", 2), ("Wednesday", 1))
+  expect messages_of(check(week, session("Sunday Monday {day} Wednesday Thursday Saturday"))) == [
+    "Line 3, column {column}: misspelled, \"{day}\" should be \"Tuesday\"",
+    `Line 6: missing line "Friday" (line 6 of the expected text)`,
+  ]
+}
+
 // Also checks that the line fails.
 fn message_for(expected: Str, printed: Str) -> Text {
   report = check("{expected}\n", "{printed}\n")
