@@ -3,6 +3,7 @@
 
 import /checker { Checker }
 import /helpers { exact, summary }
+import /hints { Hint }
 import /lines { Line }
 
 type RunSize = Int where 1 <= it <= 30
@@ -119,11 +120,13 @@ fn Attempt.stand_in(edit self, stretch: StandIn) {
   @add_unpaired(others[at + 1..], are_others_printed)
 }
 
-fn Attempt.check(self) {
+fn Attempt.hints_given(self) -> List<Hint> {
   var checker = Checker.new(@expected.join(""), exact, spare_bytes: u32.max_value())
   expect checker.push(@output.join("")) == :keep_going
-  expect summary(checker.finish().hints) == @hints.join(", ")
+  checker.finish().hints
 }
+
+fn Attempt.check(self) { expect summary(@hints_given()) == @hints.join(", ") }
 
 test "among distinct lines, slips with two or more right lines between them get their own hints" (
   first: Mistake,
@@ -139,6 +142,60 @@ test "among distinct lines, slips with two or more right lines between them get 
 
   attempt.print_right(ending else 0)
   attempt.check()
+}
+
+type FewRightLines = Int where 2 <= it <= 4
+
+test "among distinct lines, a wrong line is one misspelling whichever expected line it equals" (
+  before: (Mistake, FewRightLines)?,
+  after: (FewRightLines, Mistake)?,
+  ending: FewRightLines?,
+) {
+  var attempt = Attempt {}
+  if before is some((mistake, right_lines)) {
+    attempt.make(mistake)
+    attempt.print_right(right_lines)
+  }
+
+  (ours, theirs, hint) = (attempt.output.size, attempt.expected.size, attempt.hints.size)
+  attempt.make(:misspell(1))
+  if after is some((right_lines, mistake)) {
+    attempt.print_right(right_lines)
+    attempt.make(mistake)
+  }
+
+  attempt.print_right(ending else 0)
+  due = attempt.expected[theirs]
+  for other in attempt.expected.filter(line => line != due) {
+    column = other.bytes.common_prefix(due.bytes).size + 1
+    attempt.output[ours] = other
+    attempt.hints[hint] = "misspelled({column}) {ours + 1}/{theirs + 1}"
+    attempt.check()
+  }
+}
+
+type Shift = Int where -8 <= it <= 8
+
+// Two such lines can make a swap, which is one hint fewer.
+test "several wrong lines that equal expected ones need no more hints than any others" (
+  slips: List<(Shift, FewRightLines, (Mistake, FewRightLines)?)>,
+) {
+  var attempt = Attempt {}, copies = List<(Size, Int)>()
+  for (shift, right_lines, other) in slips {
+    copies.push((attempt.output.size, attempt.expected.size + shift))
+    attempt.make(:misspell(1))
+    attempt.print_right(right_lines)
+    if other is some((mistake, more_right_lines)) {
+      attempt.make(mistake)
+      attempt.print_right(more_right_lines)
+    }
+  }
+
+  for (ours, theirs) in copies {
+    attempt.output[ours] = attempt.expected[theirs.floor_mod(attempt.expected.size)]
+  }
+
+  expect attempt.hints_given().size <= attempt.hints.size
 }
 
 type FewLines = Int where 1 <= it <= 3
