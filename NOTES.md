@@ -50,6 +50,8 @@ that these rules speak of.
   once in that stretch. Two of those in a run of matching lines are trusted, unless more are in another
   order. One alone may be taken to match by chance, if it has extra lines on one side and missing ones
   on the other.
+- A line that was printed more than once there still counts, if one of its places fits best. Best is
+  beside another right line, and worst is standing in for another line among right ones.
 - A wrong line is misspelled if it resembles the expected one (60% of their first 160 bytes'
   characters, or all but their numbers), or if wrong lines stand in for expected ones one for one.
   Otherwise the one is extra and the other missing.

@@ -7,26 +7,21 @@ import ./symbols { Symbol }
 
 // The places here count from the start of each text, so they hold for any part of the gap.
 pub type Anchors {
-  // The place of each line that the gap has just once on each side, in the order that it was
-  // printed.
+  // The place of each line that the gap expects just once, and that was printed once or fits best
+  // in just one place. They're in the order that they were printed.
   twins: Map<List<Symbol>, Offset>,
   // The places of lines that are surely right, in order. One twin may match by chance, but not two.
   firm: List<Offset>,
 }
 
+// How well the lines around a printed one bear out its match with an expected one, worst first.
+type Fit = stands_in_for_another | alone | beside_a_match
+
 pub fn Anchors.new(gap: Gap) -> Anchors {
   proved require gap.can_be_numbered()
 
   var twins = Map<List<Symbol>, Offset>()
-  expected = sole_positions(gap.expected)
-  for key, position in sole_positions(gap.printed) {
-    if position is some(ours) and expected.get(key) is some(some(theirs)) {
-      twins[key] = Offset {
-        printed: gap.start.printed + ours,
-        expected: gap.start.expected + theirs,
-      }
-    }
-  }
+  for at in best_matches(gap) { twins[gap.printed[at.printed].key] = gap.after(at).start }
 
   Anchors { firm: firm_places(gap, longest_chain(twins.values())), twins }
 }
@@ -57,6 +52,55 @@ fn sole_positions(lines: [Line]) -> Map<[Symbol], Size?> {
   }
 
   positions
+}
+
+// Pairs each printed line with the expected one that it equals, if there's just one.
+fn matches_in(printed: [Line], positions: Map<[Symbol], Size?>) -> List<Offset> {
+  var matches = List<Offset>()
+  for ours, line in printed {
+    if positions.get(line.key) is some(some(theirs)) {
+      matches.push(Offset { printed: ours, expected: theirs })
+    }
+  }
+
+  matches
+}
+
+// Of each expected line's matches, keeps the one that fits best, or none in a tie.
+fn best_matches(gap: Gap) -> List<Offset> {
+  positions = sole_positions(gap.expected)
+  matches = matches_in(gap.printed, positions)
+  var best = Map<Size, (Int, Offset?)>()
+  for at in matches {
+    fit = Int(fit_of(at, gap, positions))
+    best_fit = best.get(at.expected)?.0 else -1
+    if fit >= best_fit {
+      best[at.expected] = (fit, if fit > best_fit { at } else { none })
+    }
+  }
+
+  matches.filter(at => best.get(at.expected)?.1 == at)
+}
+
+fn fit_of(at: Offset, gap: Gap, positions: Map<[Symbol], Size?>) -> Fit {
+  if gap.follows_match(at) or gap.matches_at(at.printed + 1, at.expected + 1) {
+    return :beside_a_match
+  }
+
+  // It stands in for the line that was due if the two on each side are right, as far as there are
+  // any.
+  var due = 0
+  if gap.printed.get(at.printed - 1) is some(previous) {
+    some(some(position)) = positions.get(previous.key) else return :alone
+    due = position + 1
+  }
+
+  for ours in max(at.printed - 2, 0)..min(at.printed + 3, gap.printed.size) {
+    theirs = Size.of(due + ours - at.printed) else return :alone
+    if ours != at.printed and not gap.matches_at(ours, theirs) { return :alone }
+  }
+
+  :stands_in_for_another
 }
 
 // Returns as many of the places as can be kept if their expected lines are to be in order too.
