@@ -236,6 +236,20 @@ test "after a cut, a last newline is only extra if the last line was reached" {
   expect slips_before_cut("a\nb\nc", "a\nb\nc\n") == "extra(1) 1/1, extra_newline 4/3"
 }
 
+test "a program that skips rows and starts again is told of the gap and the extra lines" {
+  (row, missing, printed) = each((8, 5, 5), (9, 6, 4))
+  once = rows(1, 2) + rows(row, 10)
+  gap =
+    "Line 3: {missing} missing lines, starting with \"7 x 3 = 21\" (line 3 of the expected text)"
+  expect messages_of(check(rows(1, 10), once + once))
+    == [gap, "Line {printed + 1}: {printed} extra lines, starting with \"7 x 1 = 7\""]
+
+  endless = check(rows(1, 10), once.repeat(1000))
+  expect endless.signal == :repeating and endless.hints.size == 2
+  expect endless.hints[0].message() == gap
+  expect endless.hints[1].slip is :extra(_) and endless.hints[1].output_line == printed + 1
+}
+
 test "a wrong line is paired with the likest of the missing lines beside it" {
   expect messages_of(check(rows(1, 10), "7 x 3 = 22\n" + rows(4, 10))) == [
     `Line 1: 2 missing lines, starting with "7 x 1 = 7" (line 1 of the expected text)`,
