@@ -257,3 +257,40 @@ test "among distinct lines, a cut adds no hint and changes none" (
   attempt.print_right(last_right_lines)
   attempt.check_cut_off(ending, unreached)
 }
+
+// Returns the hints, and how many lines had begun before any cut.
+fn until_cut(expected: Str, output: Str, spare_bytes: u32) -> (List<Hint>, Int) {
+  var checker = Checker.new(expected, exact, spare_bytes), size = 1
+  while checker.push([output[size - 1]]) == :keep_going and size < output.size { size += 1 }
+
+  (checker.finish().hints, output[..size - 1].count("\n") + 1)
+}
+
+type Passes = Int where 2 <= it <= 6
+
+test "a program that leaves out runs and then starts again gets just one more hint" (
+  start: RunSize?,
+  runs: [(RunSize, RightLines); 3],
+  count: FewLines,
+  passes: Passes,
+  few_spare_bytes: u8,
+) {
+  var attempt = Attempt {}
+  attempt.print_right(start else 0)
+  for (size, right_lines) in runs.first_items(count) {
+    attempt.make(:leave_out(size))
+    attempt.print_right(right_lines)
+  }
+
+  once = attempt.output.join("")
+  endless = once.repeat(10_000 / once.size)
+  (output, spare_bytes) = each(
+    (once.repeat(passes), u32.max_value()),
+    (endless, u32.max_value()),
+    (endless, u32(few_spare_bytes)),
+  )
+
+  (hints, lines) = until_cut(attempt.expected.join(""), output, spare_bytes)
+  attempt.expect_hint("extra({lines - attempt.output.size})")
+  expect summary(hints) == attempt.hints.join(", ")
+}
