@@ -52,6 +52,9 @@ that these rules speak of.
   on the other.
 - A line that was printed more than once there still counts, if one of its places fits best. Best is
   beside another right line, and worst is standing in for another line among right ones.
+- If a program with a slip goes over two or more right lines again, and gets no further, they're right
+  the first time and extra the second. That's only looked for once it has printed more lines since the
+  slip than before it, and not if one run of extra lines explains it all.
 - A wrong line is misspelled if it resembles the expected one (60% of their first 160 bytes'
   characters, or all but their numbers), or if wrong lines stand in for expected ones one for one.
   Otherwise the one is extra and the other missing.

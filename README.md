@@ -110,6 +110,9 @@ Empty lines that are allowed aren't among the lines that are counted here.
   line is enough if lines were only left out, or only added, but otherwise that line may be blamed.
   Such a slip may be a wrong line that equals another expected line. It's still one misspelling, unless
   another reading needs no more hints.
+- Among distinct lines, a program may leave out one run, with two or more right lines after it, and
+  then print the same again, once or for ever. It gets two hints. One is for the missing run, and the
+  other for the extra lines from where it started again.
 - Among distinct lines, one printed line may stand in for 2 to 13 expected ones, or 2 to 13 printed
   lines for one expected, with none of them right. If each end of that stretch has two or more right
   lines, or the text's start or end, the lone line is paired with the likest of those that it

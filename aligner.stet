@@ -1,6 +1,7 @@
 // Follows the output through the expected lines. After a slip it holds lines back until it has
 // regained its place, and then has them explained.
 
+import ./anchors { first_time_through }
 import ./cuts { hints_before_cut, hints_before_cut_midline }
 import ./fragments { Fragment }
 import ./gaps { Gap, Offset, diagonal, is_run, lookahead, most_lines }
@@ -127,7 +128,7 @@ fn Aligner.advance(edit self, take line: Line) {
   while @places?.winner(@gap()) is some(place) {
     decreases @held.size
 
-    @settle(place)
+    @settle(first_time_through(@gap(), place) else place)
   }
 }
 
@@ -279,10 +280,12 @@ fn Aligner.settle_places(edit self) {
     identical(self, before) or @has_settled_run(before, before.held.size, surplus)
   }
 
-  while @places is some(places) {
+  loop {
     decreases @held.size
 
-    @settle(places.best(@gap()))
+    best = @places?.best(@gap())
+    place = first_time_through(@gap(), best else @gap().size()) else best else break
+    @settle(place)
   }
 }
 

@@ -1,7 +1,7 @@
 // Finds the right lines in a gap, however far they are from where the lookahead would seek them.
 // They only guide the search for pairs, so a hint is borne out whatever is found here.
 
-import ./gaps { Gap, Offset }
+import ./gaps { Gap, Offset, diagonal }
 import ./lines { Line }
 import ./symbols { Symbol }
 
@@ -38,6 +38,38 @@ pub fn Anchors.stretch(self, gap: Gap) -> Gap {
 // Returns where the gap has this line on both sides, if it's one of the twins.
 pub fn Anchors.find(self, line: Line, gap: Gap) -> Offset? {
   gap.offset_of(try @twins.get(line.key))
+}
+
+// If the output only got to this place by going over right lines again, and had stopped at the
+// furthest of them before it did, returns where that was. Otherwise the lines would be taken as
+// right the second time, and be blamed the first.
+pub fn first_time_through(gap: Gap, place: Offset) -> Offset? {
+  proved require gap.contains(place)
+
+  claim if result is some(end) { gap.follows_match(end) }
+  claim if gap.before(place).is_one_run() { result is none }
+
+  // A program that has started again has printed the lines before the gap once more. Asking for as
+  // many keeps this search rare, which matters since it takes in all the expected lines.
+  if place.printed <= gap.start.printed { return none }
+
+  slips = gap.before(place).without_matching_tail()
+  if slips.printed.is_empty() or slips.expected.is_empty() { return none }
+
+  var seen = Set<Size>(), last_new = diagonal(0), furthest = 0, has_started_again = false
+  matches = matches_in(gap.printed[..place.printed], sole_positions(gap.expected))
+  for index, at in matches {
+    // One line may match by chance, but not two in a row.
+    previous = matches.get(index - 1) else continue
+    if at.printed != previous.printed + 1 or at.expected != previous.expected + 1 { continue }
+
+    has_started_again = not seen.add(at.expected)
+    if not has_started_again { last_new = at }
+    furthest = max(furthest, at.expected)
+  }
+
+  if not has_started_again or last_new.expected < furthest { return none }
+  gap.after_matches(last_new)
 }
 
 // Maps each line to its position, or to none if it has several.

@@ -150,7 +150,7 @@ pub spec fn Gap.is_right_until(self, rest: Gap) -> Bool {
   lines == @expected.size - rest.expected.size and @begins_right(lines)
 }
 
-spec fn Gap.is_one_run(self) -> Bool {
+pub spec fn Gap.is_one_run(self) -> Bool {
   @printed.size != @expected.size and @fits_run(@printed.size - @expected.size)
 }
 

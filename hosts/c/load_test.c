@@ -60,6 +60,12 @@ static int all_wrong(char *piece, long n) { return sprintf(piece, "7 x %ld = %ld
 static int lone_wrong(char *piece, long n) {
   return n % 15 < 2 ? table(piece, n) : n % 15 == 5 ? all_wrong(piece, n) : 0;
 }
+static int next_row(char *piece, long n) { return table(piece, n % 3 ? n : n + 1); }
+static int starts_again(char *piece, long n) {
+  long row = n % (LARGE / 10);
+  return table(piece, row < 2 ? row : LARGE - LARGE / 10 + row);
+}
+static int gaps_twice(char *piece, long n) { return n % 10 < 6 ? 0 : table(piece, LARGE / 2 + n % (LARGE / 2)); }
 static int backward(char *piece, long n) { return table(piece, LARGE - 1 - n); }
 
 #define MENU "1. Add\n2. List\n3. Quit\nChoice:\n"
@@ -177,6 +183,10 @@ int main(void) {
   expect(test_large("all wrong", table, all_wrong, false) == LARGE, "all wrong", "a hint for each");
   expect(test_large("lone wrong lines", table, lone_wrong, false) == (LARGE / 15 + 1) * 3,
          "lone wrong lines", "three hints for each");
+  expect(test_large("next row", table, next_row, false) == LARGE / 3 + 1, "next row", "a hint for each");
+  expect(test_large("starts again", table, starts_again, false) == 2, "starts again", "two hints");
+  expect(test_large("gaps twice", table, gaps_twice, false) == LARGE / 20 + 1, "gaps twice",
+         "a hint for each gap, and one more");
   expect(test_large("menus twice", menus, menus_twice, false) == LARGE / 5, "menus twice",
          "a hint for each");
   expect(test_large("stray line", same_answers, stray_line, false) == 1, "stray line", "one hint");
