@@ -315,6 +315,21 @@ test "endless empty lines that could still be right are only cut off at the size
     == (:too_long, 65_537, "Line 65537: too many spaces or marks")
 }
 
+test "endless empty lines are called that, at the line where they began" {
+  table_text = table_with("\n")
+  start = table_text.cut_text("7 x 4").0
+  expect endless(table_text, start, "\n", any_empty)
+    == (:too_long, 65_757, "Line 4: too many empty lines")
+  expect endless(table_text, table_text, "\n", any_empty)
+    == (:too_long, 65_757, "Line 11: too many empty lines")
+  expect endless(table_text, start, " \n", empty_and_ends)
+    == (:too_long, 65_757, "Line 4: too many empty lines")
+  expect endless(table_text, start + "\n".repeat(99), " ", empty_and_ends)
+    == (:too_long, 65_757, "Line 103: too many spaces or marks")
+  expect endless(table_text, start + "\n".repeat(100), " ", empty_and_ends)
+    == (:too_long, 65_757, "Line 4: too many empty lines")
+}
+
 test "an endless line that could still be empty isn't blamed, wherever the cut falls in its bytes" {
   start = each("\n\n\n", "Hi\n\n\n", "Hi\nBye\n\n") + "\u{640}".repeat(each(0..3))
   allowed = Allowances { ..empty_and_arabic, line_ends: true }
