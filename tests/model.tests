@@ -271,3 +271,30 @@ test "no hint blames or counts an empty line that's allowed, wherever the output
     }
   }
 }
+
+type EmptyLines = Int where 97 <= it <= 102
+
+test "the hint about the size limit blames empty lines exactly when 100 come just before the cut" (
+  first: List<Piece>,
+  count: EmptyLines,
+  second: List<Piece>,
+  others: Allowances,
+) {
+  allowed = Allowances { ..others, empty_lines: true }
+  start = spell(first.first_items(4)).1 + ['\n']
+  rest = spell(second.first_items(4)).1
+  output = concat([start, "\n".repeat(count), rest])
+  expected = concat([start, rest])
+  for size in output.size - rest.size - 2..=output.size {
+    lines = meaning(output[..size], allowed)
+    empty = lines[..lines.size - 1].reversed().find_where(line => line.size > 0) else lines.size - 1
+    wanted = if empty >= 100 {
+      "Line {lines.size - empty}: too many empty lines"
+    } else {
+      "Line {lines.size}: too many spaces or marks"
+    }
+
+    report = run(expected, output, allowed, u32(size - 2 * expected.size - 1))
+    expect report.hints.map(hint => hint.message()) == [wanted]
+  }
+}
