@@ -1,9 +1,7 @@
 # Notes
 
 ## Open questions
-- Should a student who prints endless empty lines be told so in other words? If they're allowed and
-  nothing else is wrong, the hint is the usual one for the size limit, `too many spaces or marks`. The
-  ticket gives no new wording, and a new kind of slip would be one more for callers to handle.
+None.
 
 ## Rules that must always hold
 If empty lines are allowed, all their bytes are ignored characters, and they aren't among the lines
@@ -84,8 +82,8 @@ that these rules speak of.
   line that's allowed.
 - Spaces that could only be ignored if the line ended there are wrong in a line that stops short. So
   endless spaces there are cut off as repeating, and the line is misspelled.
-- The hint about too many spaces or marks counts a newline as part of the line that it ends, and may
-  name an empty line.
+- A hint about the size limit counts a newline as part of the line that it ends, and may name an empty
+  line. Its expected line is the one that was due.
 - A hint never says that it's a guess.
 - A message quotes at most 60 characters of a line, and spells out invalid bytes, control
   characters, characters that Unicode says are invisible, and every space but the ordinary one.

@@ -52,7 +52,9 @@ But no hint calls such a line wrong, or counts it among those that are missing o
 
 Ignored characters, which include empty lines that are allowed, count toward the size limit. That's
 twice the expected text's size plus 65,536 bytes in the runner. Output past it fails. If nothing else is
-wrong, its hint is like `Line 1: too many spaces or marks`, even if it had too many empty lines.
+wrong, its hint is like `Line 1: too many spaces or marks`, and names the line that the cut came in.
+But if the 100 lines before that one are all empty lines that are allowed, it's like `Line 4: too many
+empty lines`, and names the first line of that whole run. That's a kind of slip of its own.
 
 ## Call it from C
 Compile this as you did runner.c. The header, dist/c/checker.h, describes each call and field.

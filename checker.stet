@@ -190,7 +190,7 @@ export fn Checker.finish(take self) -> Report {
 
   // Nothing but ignored characters is blamed for taking output past its limit.
   claim every hint in result.hints {
-    if hint.slip is :too_many_ignored { can_ignore and result.signal is not :keep_going }
+    if hint.slip.is_about_size() { can_ignore and result.signal is not :keep_going }
   }
 
   // The signal is the one that the last push gave, and output that was cut off never passes.

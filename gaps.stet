@@ -114,7 +114,7 @@ pub spec fn Gap.bears_out(self, hint: Hint) -> Bool {
     :misspelled(_) => ours < @printed.size
       and theirs < @expected.size
       and @printed[ours].key != @expected[theirs].key
-    :missing_newline | :extra_newline | :too_many_ignored => false
+    :missing_newline | :extra_newline | :too_many_ignored | :too_many_empty_lines => false
   }
 }
 

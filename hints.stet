@@ -20,6 +20,11 @@ pub type Slip =
   // No line is wrong, but ignored characters took the output past its size limit in this one. They
   // include any empty lines that are allowed.
   | too_many_ignored
+  // The same, if 100 or more empty lines that are allowed came just before the line that the cut
+  // came in. This is the first of them.
+  | too_many_empty_lines
+
+pub spec fn Slip.is_about_size(self) -> Bool { self is :too_many_ignored | :too_many_empty_lines }
 
 // Lines and columns count from 1. Empty lines that are allowed are included in line numbers and in
 // a swap's distance, but not in a count of missing or extra lines. A hint about a newline or the
@@ -54,6 +59,8 @@ pub spec fn is_fair(hint: Hint, printed: [[Symbol]], expected: [[Symbol]]) -> Bo
       ours < printed.size and theirs < expected.size and printed[ours] != expected[theirs]
     :missing_newline | :extra_newline => true
     :too_many_ignored => ours == printed.size - 1
+    // These lines are only the ones that count.
+    :too_many_empty_lines => false
   }
 }
 
@@ -84,6 +91,7 @@ export fn Hint.message(self) -> Text {
     :missing_newline => "{line}: missing newline at the end"
     :extra_newline => "{line}: extra newline at the end"
     :too_many_ignored => "{line}: too many spaces or marks"
+    :too_many_empty_lines => "{line}: too many empty lines"
   }
 }
 

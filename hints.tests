@@ -17,6 +17,7 @@ test "each slip is named and located" {
   expect message(:missing_newline) == "Line 3: missing newline at the end"
   expect message(:extra_newline) == "Line 3: extra newline at the end"
   expect message(:too_many_ignored) == "Line 3: too many spaces or marks"
+  expect message(:too_many_empty_lines) == "Line 3: too many empty lines"
 }
 
 test "Arabic is shown as it is, and what can't be seen is spelled out" {

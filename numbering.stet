@@ -96,8 +96,19 @@ pub spec fn is_fair_as_written(
     }
     :misspelled(_) => is_printed and is_expected and printed[ours] != expected[theirs]
     :missing_newline | :extra_newline => true
-    :too_many_ignored => ours == printed.size - 1
+    :too_many_ignored =>
+      ours == printed.size - 1 and not are_empty(printed, ours - 100, ours, allowances)
+    :too_many_empty_lines => ours + 100 < printed.size
+      and are_empty(printed, ours, printed.size - 1, allowances)
+      and not are_empty(printed, ours - 1, ours, allowances)
   }
+}
+
+// Whether there's a line at each of these positions, and it's an empty one that's allowed.
+pub spec fn are_empty(lines: [[Symbol]], start: Int, end: Int, allowances: Allowances) -> Bool {
+  0 <= start
+    and end <= lines.size
+    and every at in start..end { not allowances.count_line(lines[at]) }
 }
 
 // Whether the hint calls lines missing right up to the last one that counts.
@@ -184,6 +195,13 @@ pub fn Numbering.line_due_at(self, last_line: Size) -> Size {
   claim 1 <= result <= (@expected.last() else 0) + 1
 
   number_of(@printed.size + if @printed.last() == last_line { 0 } else { 1 }, @expected)
+}
+
+// Returns the number of the first of the empty lines just before the output's last line, or its own
+// if there are none.
+pub fn Numbering.first_empty_line_before(self, last_line: Size) -> Size {
+  counted = @printed.size - if @printed.last() == last_line { 1 } else { 0 }
+  (@printed.get(counted - 1) else 0) + 1
 }
 
 // Returns the number of the nth line that counts. If there are fewer, it's the one after the last.

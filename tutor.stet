@@ -16,6 +16,9 @@ import ./numbering {
 }
 import ./runs { texts_of }
 
+// It takes this many empty lines just before a cut for them to be blamed for it.
+const many_empty_lines = 100
+
 pub type Tutor {
   pub readonly allowances: Allowances,
   aligner: Aligner,
@@ -125,7 +128,7 @@ pub fn Tutor.finish(take self, was_cut_off: Bool) -> List<Hint> {
   }
 
   claim every hint in result {
-    if hint.slip is :too_many_ignored { was_cut_off and (old @allowances).ignore_characters() }
+    if hint.slip.is_about_size() { was_cut_off and (old @allowances).ignore_characters() }
   }
 
   claim every hint in result { is_fair_as_written(hint, printed, wanted, old @allowances) }
@@ -193,7 +196,7 @@ fn Tutor.finish_at_cut(take self) -> List<Hint> {
   claim every hint in result {
     is_fair_as_written(hint, printed, wanted, old @allowances)
       and not misses_the_rest_as_written(hint, wanted, old @allowances)
-      and if hint.slip is :too_many_ignored { (old @allowances).ignore_characters() }
+      and if hint.slip.is_about_size() { (old @allowances).ignore_characters() }
   }
 
   proof {
@@ -225,6 +228,11 @@ fn Tutor.finish_at_cut(take self) -> List<Hint> {
     }
 
     due = @numbering?.line_due_at(last_line) else last_line
+    first_empty = @numbering?.first_empty_line_before(last_line) else last_line
+    if last_line - first_empty >= many_empty_lines {
+      return [hint_at_end(:too_many_empty_lines, Offset { printed: first_empty, expected: due })]
+    }
+
     return [hint_at_end(:too_many_ignored, Offset { printed: last_line, expected: due })]
   }
 

@@ -303,16 +303,15 @@ test "a swap names both printed lines, however many empty ones are between them"
 test "empty lines count toward the size limit" {
   expect check("Hi\nBye\n", "Hi{"\n".repeat(65_544)}Bye\n", any_empty).passed
   expect messages("Hi\nBye\n", "Hi{"\n".repeat(65_545)}Bye\n", any_empty)
-    == ["Line 65546: too many spaces or marks"]
+    == ["Line 2: too many empty lines"]
 }
 
 test "endless empty lines that could still be right are only cut off at the size limit" {
   start = each("", "Hi\n", "Hi\nBye\n")
-  line = start.count("\n") + 65_551 - start.size
+  line = start.count("\n") + 1
   expect endless("Hi\nBye\n", start, "\n", any_empty)
-    == (:too_long, 65_551, "Line {line}: too many spaces or marks")
-  expect endless("", "", "\n", any_empty)
-    == (:too_long, 65_537, "Line 65537: too many spaces or marks")
+    == (:too_long, 65_551, "Line {line}: too many empty lines")
+  expect endless("", "", "\n", any_empty) == (:too_long, 65_537, "Line 1: too many empty lines")
 }
 
 test "endless empty lines are called that, at the line where they began" {
@@ -347,9 +346,16 @@ test "endless empty lines are cut off as repeating once the output has gone wron
 }
 
 test "the hint about the size limit gives the expected line that was due" {
-  (ending, hint) =
-    each(("", "100/2"), ("a", "101/2"), ("a\n", "101/2"), ("a\n\n", "102/4"), ("a\nb\n\n", "103/5"))
+  (ending, hint) = each(
+    ("", "too_many_ignored 100/2"),
+    ("a", "too_many_empty_lines 1/2"),
+    ("a\n", "too_many_empty_lines 1/2"),
+    ("a\n\n", "too_many_ignored 102/4"),
+    ("a\nb\n\n", "too_many_ignored 103/5"),
+    ("a\n" + "\n".repeat(101), "too_many_empty_lines 102/4"),
+  )
+
   var checker = Checker.new("\na\n\nb\n\n", any_empty, u32(100 + ending.size - 15))
   expect checker.push("\n".repeat(100) + ending) == :too_long
-  expect summary(checker.finish().hints) == "too_many_ignored {hint}"
+  expect summary(checker.finish().hints) == hint
 }

@@ -268,6 +268,8 @@ test "no hint blames or counts an empty line that's allowed, wherever the output
       :misspelled(_) | :missing_newline | :extra_newline =>
         expect ours[0].size > 0 and theirs[0].size > 0
       :too_many_ignored => expect ours.size == 1
+      :too_many_empty_lines =>
+        expect ours.size > 100 and ours[..ours.size - 1].all(line => line.is_empty())
     }
   }
 }

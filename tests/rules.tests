@@ -56,7 +56,7 @@ test "every small output passes if it's correct, and otherwise gets a hint" {
 
       report = run(expected, output, allowances, 1, spare_bytes)
       expect report.passed == is_correct and report.hints.is_empty() == is_correct
-      expect not report.hints.any(hint => hint.slip is :too_many_ignored)
+      expect not report.hints.any(hint => hint.slip is :too_many_ignored | :too_many_empty_lines)
     }
   }
 }
@@ -107,7 +107,7 @@ fn corrected(take output: List<List<u8>>, expected: [List<u8>], hints: [Hint]) -
       :swapped(distance) => output.swap(at, at + distance)
       :misspelled(_) => output[at] = expected[from]
       :missing_newline | :extra_newline => panic("every line here has its newline")
-      :too_many_ignored => panic("nothing here is ignored")
+      :too_many_ignored | :too_many_empty_lines => panic("nothing here is ignored")
     }
   }
 

@@ -5,6 +5,12 @@
 #include <time.h>
 #include "checker.h"
 
+// Callers may have stored these numbers, so a new kind of slip goes last.
+_Static_assert(checker_Slip_missing == 0 && checker_Slip_extra == 1 && checker_Slip_swapped == 2 &&
+               checker_Slip_misspelled == 3 && checker_Slip_missing_newline == 4 &&
+               checker_Slip_extra_newline == 5 && checker_Slip_too_many_ignored == 6 &&
+               checker_Slip_too_many_empty_lines == 7, "each kind of slip keeps its number");
+
 static void expect(bool is_true, const char *test, const char *what) {
   if (is_true) return;
   printf("FAILED: %s: %s\n", test, what);

@@ -126,7 +126,7 @@ Line 2: swapped with line 4, so "Bye" comes before "Hi"
 Not passed.
 END
 check 1 --empty-lines "$expected" yes '' <<END
-Line 65551: too many spaces or marks
+Line 1: too many empty lines
 Stopped: the output is far too long.
 Not passed.
 END
