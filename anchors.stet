@@ -56,20 +56,21 @@ pub fn first_time_through(gap: Gap, place: Offset) -> Offset? {
   slips = gap.before(place).without_matching_tail()
   if slips.printed.is_empty() or slips.expected.is_empty() { return none }
 
-  var seen = Set<Size>(), last_new = diagonal(0), furthest = 0, has_started_again = false
+  var seen = Set<Size>(), last_new: Offset? = none, furthest = 0, has_started_again = false
   matches = matches_in(gap.printed[..place.printed], sole_positions(gap.expected))
   for index, at in matches {
+    invariant if last_new is some(last) { gap.follows_match(last) }
+
     // One line may match by chance, but not two in a row.
-    previous = matches.get(index - 1) else continue
-    if at.printed != previous.printed + 1 or at.expected != previous.expected + 1 { continue }
+    if matches.get(index - 1)?.printed != at.printed - 1 or not gap.follows_match(at) { continue }
 
     has_started_again = not seen.add(at.expected)
     if not has_started_again { last_new = at }
     furthest = max(furthest, at.expected)
   }
 
-  if not has_started_again or last_new.expected < furthest { return none }
-  gap.after_matches(last_new)
+  last = try last_new
+  if has_started_again and last.expected == furthest { gap.after_matches(last) } else { none }
 }
 
 // Maps each line to its position, or to none if it has several.
@@ -88,6 +89,10 @@ fn sole_positions(lines: [Line]) -> Map<[Symbol], Size?> {
 
 // Pairs each printed line with the expected one that it equals, if there's just one.
 fn matches_in(printed: [Line], positions: Map<[Symbol], Size?>) -> List<Offset> {
+  claim every at in result {
+    at.printed < printed.size and positions.get(printed[at.printed].key) == some(some(at.expected))
+  }
+
   var matches = List<Offset>()
   for ours, line in printed {
     if positions.get(line.key) is some(some(theirs)) {
@@ -100,6 +105,10 @@ fn matches_in(printed: [Line], positions: Map<[Symbol], Size?>) -> List<Offset> 
 
 // Of each expected line's matches, keeps the one that fits best, or none in a tie.
 fn best_matches(gap: Gap) -> List<Offset> {
+  claim every at in result {
+    at.printed < gap.printed.size and at.expected < gap.expected.size
+  }
+
   positions = sole_positions(gap.expected)
   matches = matches_in(gap.printed, positions)
   var best = Map<Size, (Int, Offset?)>()
@@ -115,6 +124,8 @@ fn best_matches(gap: Gap) -> List<Offset> {
 }
 
 fn fit_of(at: Offset, gap: Gap, positions: Map<[Symbol], Size?>) -> Fit {
+  proved require at.printed < gap.printed.size and at.expected < gap.expected.size
+
   if gap.follows_match(at) or gap.matches_at(at.printed + 1, at.expected + 1) {
     return :beside_a_match
   }

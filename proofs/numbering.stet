@@ -22,6 +22,20 @@ proof fn numbers_find_lines(lines: [[Symbol]], allowances: Allowances, at: Int) 
   }
 }
 
+// The empty lines that end a text begin just after the last line that counts.
+pub proof fn empty_lines_follow_last_number(lines: [[Symbol]], allowances: Allowances) {
+  spec start = line_numbers(lines, allowances).last() else 0
+
+  decreases lines.size
+
+  claim are_empty(lines, start, lines.size, allowances)
+  claim start == 0 or allowances.count_line(lines[start - 1])
+
+  if lines.size > 0 {
+    empty_lines_follow_last_number(lines[..lines.size - 1], allowances)
+  }
+}
+
 pub proof fn one_more_line(lines: [[Symbol]], line: [Symbol], allowances: Allowances) {
   spec numbers = line_numbers(lines, allowances)
   spec counted = allowances.counted_lines(lines)
