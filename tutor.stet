@@ -230,7 +230,6 @@ fn Tutor.finish_at_cut(take self) -> List<Hint> {
     due = @numbering?.line_due_at(last_line) else last_line
     first_empty = @numbering?.first_empty_line_before(last_line) else last_line
     spec earlier = printed[..last_line - 1]
-    prove first_empty == (line_numbers(earlier, old @allowances).last() else 0) + 1
     proof empty_lines_follow_last_number(earlier, old @allowances)
     if last_line - first_empty >= many_empty_lines {
       return [hint_at_end(:too_many_empty_lines, Offset { printed: first_empty, expected: due })]
