@@ -280,6 +280,14 @@ test "a wrong line that equals another expected one is misspelled, even with a s
   ]
 }
 
+test "a wrong line is misspelled even if the right lines after it are printed twice" {
+  output = rows(1, 1) + rows(1, 1) + rows(3, 4) + rows(3, 10)
+  expect messages_of(check(rows(1, 10), output)) == [
+    `Line 2, column 5: misspelled, "7 x 1 = 7" should be "7 x 2 = 14"`,
+    `Line 5: 2 extra lines, starting with "7 x 3 = 21"`,
+  ]
+}
+
 // Also checks that the line fails.
 fn message_for(expected: Str, printed: Str) -> Text {
   report = check("{expected}\n", "{printed}\n")
