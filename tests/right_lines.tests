@@ -198,6 +198,25 @@ test "several wrong lines that equal expected ones need no more hints than any o
   expect attempt.hints_given().size <= attempt.hints.size
 }
 
+test "right lines that follow a slip and are printed twice are extra the second time" (
+  start: RunSize?,
+  mistake: Mistake,
+  block: RightLines,
+  ending: RunSize?,
+) {
+  // Added lines and the first copy would be one run, which is one hint.
+  if mistake is :add(_) { return }
+
+  var attempt = Attempt {}
+  attempt.print_right(start else 0)
+  attempt.make(mistake)
+  attempt.print_right(block)
+  attempt.expect_hint("extra({block})")
+  attempt.output.append(copy attempt.output.last_items(block))
+  attempt.print_right(ending else 0)
+  attempt.check()
+}
+
 type FewLines = Int where 1 <= it <= 3
 
 test "if lines are only left out, or only added, even one right line between them isn't blamed" (
