@@ -53,6 +53,8 @@ that these rules speak of.
 - If a program with a slip goes over two or more right lines again, and gets no further, they're right
   the first time and extra the second. That's only looked for once it has printed more lines since the
   slip than before it, and not if one run of extra lines explains it all.
+- Likewise, two or more right lines that come straight after a slip, and are printed twice in a row, are
+  extra the second time.
 - A wrong line is misspelled if it resembles the expected one (60% of their first 160 bytes'
   characters, or all but their numbers), or if wrong lines stand in for expected ones one for one.
   Otherwise the one is extra and the other missing.
