@@ -77,7 +77,7 @@ that these rules speak of.
   isn't judged while its bytes are still arriving. If such a block ends on the first byte past the size
   limit, the signal is repeating.
 - Output that was cut off fails, and gets hints for what came before the cut. Lines are then only
-  missing if they were skipped before a later right line.
+  missing if they were skipped before a later right line, which may be the piece that the cut left.
 - A line that the cut interrupts gets no hint if it could still have become the next expected line,
   even from halfway through a character. Wrong lines just before it may be taken as extra, or as
   standing in for expected ones one for one. Nor does it get one if it could still have been an empty
@@ -92,9 +92,10 @@ that these rules speak of.
 - If the marks after a misspelling's column would fall past those 60 characters, the quote begins
   nearer to the column.
 - The runner counts a program as still running while a process that it started holds its output open,
-  and stops those processes with it. Ending the runner, as by Ctrl-C, stops them too.
+  and stops those processes with it, if they're still in its process group. Ending the runner, as by
+  Ctrl-C, stops them too.
 - Pausing the runner doesn't pause the program, which can't be stopped until the runner goes on. A pause
-  costs the program a millisecond at most.
+  costs the program about a millisecond.
 - If the reader of the runner's output has gone, a hint that comes while the program is running ends
   the runner by SIGPIPE. Otherwise its exit code still gives the verdict.
 - The runner gives at most one reason for an end. A cut comes before a crash, and a crash before running

@@ -27,6 +27,17 @@ that the runner didn't cause ends the program, it prints a line such as `The pro
 11).` Either way, the output so far is checked as if it had ended there, and alone decides the verdict.
 Time that the runner spends paused, or waiting for its hints to be read, doesn't count toward the limit.
 
+The runner has some limits.
+- What a program still had in its own buffer when it crashed or was stopped was never printed, so those
+  lines are called missing.
+- It stops the program's process group. A process that has left that group, as one that's started by
+  `timeout` or by another runner may have, keeps running.
+- The program shares the runner's standard input, standard error and files. So it can use up a script's
+  input, fill a log or overwrite the expected file. Time that the program itself spends waiting for its
+  standard error to be read does count toward the limit.
+
+The library needs a 64-bit processor, and on x86-64 one that has SSE4.1.
+
 ## What a teacher can allow
 Each allowance is off unless you ask for it, applies to both texts, and combines with the others. The
 runner takes its options in any order, before the expected file.
@@ -107,11 +118,16 @@ Empty lines that are allowed aren't among the lines that are counted here.
   much the expected lines repeat. It counts the whole run, and starts at the first line where the
   texts differ. Output that was cut off is exempt.
 - If the only slip is one wrong line or one swap, there's likewise exactly one hint, unless ignored
-  characters get the output cut off.
+  characters get the output cut off. Among repeating lines, so can a very long wrong line, and the line
+  that the cut interrupts may then get a second hint. Two lines only count as swapped if they're at
+  most four apart.
 - Among distinct lines, slips with two or more right lines between them get their own hints. One right
   line is enough if lines were only left out, or only added, but otherwise that line may be blamed.
   Such a slip may be a wrong line that equals another expected line. It's still one misspelling, unless
   another reading needs no more hints.
+- That has two limits. If a block has moved and there's another slip shortly before it, the lines that it
+  moved past may be called missing and extra in its place, however many they are. And extra lines that
+  are copies of expected ones may be taken for the right ones, so that lines near them are blamed.
 - Among distinct lines, a program may leave out one run, with two or more right lines after it, and
   then print the same again, once or for ever. It gets two hints. One is for the missing run, and the
   other for the extra lines from where it started again.
@@ -126,7 +142,8 @@ Empty lines that are allowed aren't among the lines that are counted here.
   each, if the menu has 3 to 12 lines and the answers differ.
 - If output is cut off, the lines that the program never got to aren't called missing, though those
   that it skipped before later right ones are. A line that the cut interrupts isn't blamed if it could
-  still have become the next expected line.
+  still have become the next expected line, except as above. If the piece of it that was printed equals
+  a later expected line, it may be taken for that one, and the lines before that called missing.
 - Among distinct lines, the hint for one missing, extra or misspelled line, or one swap, has come
   once 16 right lines have followed it. After a long run of slips it can take more, and among
   repeating lines a hint may have to wait for the end.
@@ -145,8 +162,8 @@ allowances.stet.
   other lines have to be the same, byte for byte and in order, and so does the newline after the last.
 
 **Hints.** That a hint blames the line where the student really slipped is only proved for one missing
-line or one short run, as below. For other slips it's only tested, and REVIEWS.md has cases where right
-lines are blamed. Empty lines that are allowed aren't counted as lines here, except in line numbers.
+line or one short run, as below. For other slips it's only tested, and right lines can be blamed, as the
+last section says. Empty lines that are allowed aren't counted as lines here, except in line numbers.
 - A student who fails gets at least one hint, and one who passes gets none.
 - If the only slip is one missing line, and the expected lines all differ, there's exactly one hint,
   which gives that line's number. Lines that differ only in allowed ways count as the same. Output that
@@ -160,9 +177,10 @@ lines are blamed. Empty lines that are allowed aren't counted as lines here, exc
   misspelled line differs from the expected one that it's paired with, and two swapped lines are each
   what was expected in the other's place. None of them is an empty line that's allowed.
 - If output was cut off, no hint calls lines missing right up to the end of the expected text.
-- The hint about too many spaces or marks is only given if output was cut off, and line ends, spacing,
-  Arabic writing or empty lines are allowed. It names the line that the cut came in. That nothing else
-  was wrong is only tested.
+- A hint about the size limit is only given if output was cut off, and line ends, spacing, Arabic
+  writing or empty lines are allowed. It says too many empty lines exactly when the 100 lines before the
+  one that the cut came in are all empty lines that are allowed, and then names the first of that whole
+  run. Otherwise it names the line that the cut came in. That nothing else was wrong is only tested.
 - A hint, once given, is never changed or withdrawn, and the report begins with those hints.
 
 **Cutting off.** The library signals a cut, and it's up to the runner to stop the program.
@@ -182,11 +200,11 @@ checker.h, and that there's enough memory. Running out of it, or passing `checke
 with a field out of range, aborts the process, unless the call is inside `checker_TRY`.
 
 ## What's only tested
-- Which hints any other slips get, such as one wrong line, one swap or several slips. That includes
-  whether they spare the right lines, which line a wrong one is paired with, and that following them
-  gives the expected text.
-- That after a cut, lines are only missing before a later right one, and that an interrupted line is
-  spared if it could have become the next, or an empty one that's allowed.
+- Which hints any other slips get, such as one wrong line, one swap, several slips or starting again.
+  That includes whether they spare the right lines, which line a wrong one is paired with, and that
+  following them gives the expected text.
+- That after a cut, lines are only missing before a later one that matches, and that an interrupted
+  line is spared if it could have become the next, or an empty one that's allowed.
 - The text that a hint quotes, its two columns and its wording, and the hint about a last newline.
 - That allowed differences don't change how alike two lines are.
 - That empty lines that are allowed change nothing in the hints but their line numbers, unless they get
@@ -196,6 +214,6 @@ with a field out of range, aborts the process, unless the call is inside `checke
 - That wrong output within the limit is cut off if it repeats, and only then.
 - The amount of memory. On a ten-line exercise, eight kinds of endless output took from 5 KB to
   3.7 MB. An exercise of 100,000 lines with every line wrong took 56 MB and 0.3 seconds.
-- The runner.
+- The runner, including that closed streams, pauses and slow readers don't change its verdict.
 
 test/hosts.sh builds the library and runs the tests that call it from C.

@@ -1,4 +1,7 @@
 # Reviews
+Nothing below is still open. Bugs 1 to 3 of the first review and bug 1 of the second are fixed, and endless
+empty lines have their own hint. The owner settled the rest as the program behaves, and README.md gives
+the limits.
 
 ## 2027-01-07, of a74808d
 I built the library and the runner as README.md says, and called the library from a throwaway caller.
