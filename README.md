@@ -118,9 +118,9 @@ Empty lines that are allowed aren't among the lines that are counted here.
   much the expected lines repeat. It counts the whole run, and starts at the first line where the
   texts differ. Output that was cut off is exempt.
 - If the only slip is one wrong line or one swap, there's likewise exactly one hint, unless ignored
-  characters get the output cut off. Among repeating lines, so can a very long wrong line, and the line
-  that the cut interrupts may then get a second hint. Two lines only count as swapped if they're at
-  most four apart.
+  characters get the output cut off. Among repeating lines, if the wrong line is so long that a later
+  one is cut off, that one may get a second hint. Two lines only count as swapped if they're at most
+  four apart.
 - Among distinct lines, slips with two or more right lines between them get their own hints. One right
   line is enough if lines were only left out, or only added, but otherwise that line may be blamed.
   Such a slip may be a wrong line that equals another expected line. It's still one misspelling, unless
