@@ -172,6 +172,15 @@ test "lines that a program never got to print aren't missing" {
   expect messages_of(report) == [`Line 1: 418 extra lines, starting with "here"`]
 }
 
+test "a block that repeats and ends on the first byte past the limit is called repeating" {
+  (spare_bytes, signal, cut) = each((u32(2046), Signal.too_long, 2053), (2047, :repeating, 2054))
+  output = "again\n".repeat(1000)
+  var checker = Checker.new("Hi\n", exact, spare_bytes)
+  expect checker.push(output[..cut - 1]) == :keep_going
+  expect checker.push(output[cut - 1..cut]) == signal
+  expect messages_of(checker.finish()) == [`Line 1: 343 extra lines, starting with "again"`]
+}
+
 test "a line that was skipped before the cut is still missing" {
   expect messages_of(check(rows(1, 10), rows(1, 1) + rows(3, 6) + "here\n".repeat(900))) == [
     `Line 2: missing line "7 x 2 = 14" (line 2 of the expected text)`,

@@ -173,6 +173,20 @@ test "other Arabic letters still differ, and a column includes ignored marks" {
   expect columns("\u{FEFF}ab", "a\u{640}\u{640}", any_arabic) == (2, 3)
 }
 
+test "a Persian kaf fails whatever is allowed, and is quoted as it is" {
+  all = Allowances {
+    arabic_indic_digits: true,
+    line_ends: true,
+    spacing: true,
+    letter_case: true,
+    arabic_writing: true,
+    empty_lines: true,
+  }
+
+  expect messages("\u{643}تاب\n", "\u{6A9}تاب\n", all)
+    == ["Line 1, column 1: misspelled, \"\u{6A9}تاب\" should be \"\u{643}تاب\""]
+}
+
 test "each quote spells out the marks at its own column" {
   expect messages("با\u{64E}\n", "ب\u{64E}\u{640}ت\u{650}\n", any_arabic)
     == ["Line 1, column 4: misspelled, \"ب\u{64E}\u{640}ت\\u\{0650}\" should be \"با\\u\{064e}\""]
@@ -298,6 +312,26 @@ test "lines that are missing at the end belong just after the last that isn't em
 test "a swap names both printed lines, however many empty ones are between them" {
   expect messages("a\n\nb\nc\nd\ne\n", "\ne\n\n\n\n\nb\n\nc\n\nd\n\na\n", any_empty)
     == [`Line 2: swapped with line 13, so "e" comes before "a"`]
+}
+
+const empty_and_case = Allowances { empty_lines: true, letter_case: true }
+
+test "a program that starts again gets its two hints, whatever its case and its empty lines" {
+  lines = table_with("\n").replace("x", "X").lines()
+  once = [1, 2, 8, 9, 10].map(row => "{lines[row - 1]}\n\n").join("")
+  expect messages(table_with("\n"), once + once, empty_and_case) == [
+    `Line 5: 5 missing lines, starting with "7 x 3 = 21" (line 3 of the expected text)`,
+    `Line 11: 5 extra lines, starting with "7 X 1 = 7"`,
+  ]
+}
+
+test "a wrong line that's allowed to equal another expected one is misspelled" {
+  week = "\nSunday\nMonday\nTuesday\nWednesday\nThursday\nFriday\nSaturday\n"
+  output = "Sunday\n\nMonday\n\nTHURSDAY\n\nWednesday\n\nThursday\n\nSaturday\n\n"
+  expect messages(week, output, empty_and_case) == [
+    `Line 5, column 2: misspelled, "THURSDAY" should be "Tuesday"`,
+    `Line 11: missing line "Friday" (line 7 of the expected text)`,
+  ]
 }
 
 test "empty lines count toward the size limit" {

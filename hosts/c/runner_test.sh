@@ -68,6 +68,17 @@ done
 echo 'Passed.' | check 0 "$expected" sh -c 'echo Hi; echo Bye; exit 139'
 echo 'Passed.' | check 0 --seconds 5 "$expected" sh -c 'echo Hi; sleep 1; echo Bye; exec >&-; sleep 1'
 
+# There's one reason for an end. A crash comes before running out of time, and a cut before a crash.
+check 0 --seconds 1 "$expected" sh -c 'echo Hi; echo Bye; sleep 5 & ulimit -c 0; kill -11 $$' <<END
+The program crashed (signal 11).
+Passed.
+END
+check 1 "$expected" sh -c 'yes again & ulimit -c 0; kill -11 $$' <<END
+Line 1: 344 extra lines, starting with "again"
+Stopped: the output keeps repeating.
+Not passed.
+END
+
 # Fails unless the command, and all that it starts, ends after $1 seconds and less than three more.
 takes() {
   least=$1
@@ -142,6 +153,21 @@ for pair in '--arabic-writing=a ا 1' '--case=A أ 1' '--spacing=a  أ 1' '--ara
   "$runner" ${all%"$option"*} ${all#*"$option"} "$expected" echo "${pair#*=}" | grep -qx 'Not passed.'
 done
 echo 'Passed.' | check 0 $all "$expected" echo 'A  ا ١ '
+
+# An option after the program's name belongs to the program.
+echo --CASE > "$folder/option"
+check 1 "$folder/option" printf '%s\n' --case <<END
+Line 1, column 3: misspelled, "--case" should be "--CASE"
+Not passed.
+END
+
+# A zero byte doesn't end the expected text, the output or a hint.
+printf 'a\000b\n' > "$folder/zero_byte"
+echo 'Passed.' | check 0 "$folder/zero_byte" printf 'a\000b\n'
+check 1 "$folder/zero_byte" printf 'a\000c\n' <<'END'
+Line 1, column 3: misspelled, "a\u{0000}c" should be "a\u{0000}b"
+Not passed.
+END
 
 usage='usage: runner [--arabic-digits] [--line-ends] [--spacing] [--case] [--arabic-writing]'
 usage="$usage [--empty-lines] [--seconds N] EXPECTED_FILE PROGRAM [ARGUMENT...]"
