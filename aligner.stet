@@ -4,9 +4,9 @@
 import ./anchors { first_time_through }
 import ./cuts { hints_before_cut, hints_before_cut_midline }
 import ./fragments { Fragment }
-import ./gaps { Gap, Offset, diagonal, is_run, lookahead, most_lines }
-import ./hints { Hint, Slip, is_fair, misses_the_rest }
-import ./lines { Line, keys }
+import ./gaps { Gap, Offset, lookahead }
+import ./hints { Hint, Slip, is_fair, is_run, misses_the_rest }
+import ./lines { Line, keys, most_lines }
 import ./places { Places, is_short_run }
 import ./symbols { Symbol }
 

@@ -6,8 +6,7 @@ must not panic
 must terminate
 
 import ./allowances { Allowances, correct_output_is_short }
-import ./gaps { is_missing_line, is_run }
-import ./hints { Hint }
+import ./hints { Hint, is_missing_line, is_run }
 import ./judge { Judge, is_hopeless, wrong_output_stays_wrong }
 import ./lines { all_lines, fewer_lines_are_short, lines_that_count }
 import ./numbering { is_fair_as_written, misses_the_rest_as_written }

@@ -1,8 +1,8 @@
 // Names the slips in a stretch of output that differs from the expected lines.
 
 import ./anchors { Anchors }
-import ./hints { Hint, Slip, misses_the_rest }
-import ./lines { Line }
+import ./hints { Hint, Slip, is_run, misses_the_rest }
+import ./lines { Line, most_lines }
 
 // How many lines ahead the checker looks for its place.
 pub const lookahead = 4
@@ -10,9 +10,6 @@ pub const lookahead = 4
 // A lone wrong line is weighed against up to this many that it stands in for, or that stand in for
 // it.
 const most_candidates = 13
-
-// Output is cut off long before it has so many lines that their numbers wouldn't fit in a Size.
-pub const most_lines = Size.largest() - 1
 
 // A number of lines in each of the two texts.
 pub data Offset { printed: Size, expected: Size }
@@ -152,23 +149,6 @@ pub spec fn Gap.is_right_until(self, rest: Gap) -> Bool {
 
 pub spec fn Gap.is_one_run(self) -> Bool {
   @printed.size != @expected.size and @fits_run(@printed.size - @expected.size)
-}
-
-// Whether the hint says that one line is missing, after this many lines of each text.
-pub spec fn is_missing_line(hint: Hint, printed: Int, expected: Int) -> Bool {
-  hint.slip is :missing(1)
-    and hint.output_line == printed + 1
-    and hint.expected_line == expected + 1
-}
-
-// Whether the hint says that `surplus` lines are extra, or if that's negative, that as many are
-// missing, after this many lines of each text.
-pub spec fn is_run(hint: Hint, surplus: Int, printed: Int, expected: Int) -> Bool {
-  hint.output_line == printed + 1 and hint.expected_line == expected + 1 and match hint.slip {
-    :extra(count) => surplus > 0 and count == surplus
-    :missing(count) => surplus < 0 and count == -surplus
-    else => false
-  }
 }
 
 pub fn diagonal(lines: Size) -> Offset { Offset { printed: lines, expected: lines } }

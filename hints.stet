@@ -69,6 +69,23 @@ pub spec fn misses_the_rest(hint: Hint, expected_lines: Int) -> Bool {
   hint.slip is :missing(count) and hint.expected_line + count > expected_lines
 }
 
+// Whether the hint says that one line is missing, after this many lines of each text.
+pub spec fn is_missing_line(hint: Hint, printed: Int, expected: Int) -> Bool {
+  hint.slip is :missing(1)
+    and hint.output_line == printed + 1
+    and hint.expected_line == expected + 1
+}
+
+// Whether the hint says that `surplus` lines are extra, or if that's negative, that as many are
+// missing, after this many lines of each text.
+pub spec fn is_run(hint: Hint, surplus: Int, printed: Int, expected: Int) -> Bool {
+  hint.output_line == printed + 1 and hint.expected_line == expected + 1 and match hint.slip {
+    :extra(count) => surplus > 0 and count == surplus
+    :missing(count) => surplus < 0 and count == -surplus
+    else => false
+  }
+}
+
 // Words the hint in English, as one line that's safe to send to a terminal.
 export fn Hint.message(self) -> Text {
   column: Size? = if @slip is :misspelled(wrong) { wrong } else { none }

@@ -5,6 +5,9 @@ part proofs/lines
 import ./allowances { Allowances, has_no_arabic_digit, plain_line_is_normal, size_of_normal_form }
 import ./symbols { Symbol, symbols, symbols_are_written_back, text_of, written }
 
+// Output is cut off long before it has so many lines that their numbers wouldn't fit in a Size.
+pub const most_lines = Size.largest() - 1
+
 // A line without its newline, or any spaces that are ignored at its end. Two lines match if they
 // have the same key.
 pub data Line { text: List<u8>, key: List<Symbol>, allowances: Allowances }

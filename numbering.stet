@@ -4,9 +4,10 @@
 part proofs/numbering
 
 import ./allowances { Allowances }
-import ./gaps { most_lines }
 import ./hints { Hint, Slip, is_fair, misses_the_rest }
-import ./lines { all_lines, finished_lines, normal_forms, unfinished_ends_text, unfinished_line }
+import ./lines {
+  all_lines, finished_lines, most_lines, normal_forms, unfinished_ends_text, unfinished_line,
+}
 import ./symbols { Symbol }
 
 pub type Numbering {

@@ -3,12 +3,12 @@
 import ./aligner { Aligner, hint_at_end }
 import ./allowances { Allowances, size_of_normal_form }
 import ./fragments { Fragment }
-import ./gaps { Offset, is_run, most_lines }
-import ./hints { Hint, Slip }
+import ./gaps { Offset }
+import ./hints { Hint, Slip, is_run }
 import ./lines {
   Line, all_lines, ends_midline, finished_lines, finished_normal_lines, first_lines_are_short,
-  has_unfinished_line, keys, lacks_newline, last_normal_line, normal_lines_after_byte, normal_forms,
-  normal_lines, same_lines_are_short, unfinished_line,
+  has_unfinished_line, keys, lacks_newline, last_normal_line, most_lines, normal_lines_after_byte,
+  normal_forms, normal_lines, same_lines_are_short, unfinished_line,
 }
 import ./numbering {
   Numbering, empty_lines_follow_last_number, is_fair_as_written, is_renumbered, line_numbers,
