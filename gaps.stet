@@ -3,22 +3,16 @@
 import ./anchors { Anchors }
 import ./hints { Hint, Slip, is_run, misses_the_rest }
 import ./lines { Line, most_lines }
+import ./pairs { find_pair }
 
 // How many lines ahead the checker looks for its place.
 pub const lookahead = 4
-
-// A lone wrong line is weighed against up to this many that it stands in for, or that stand in for
-// it.
-const most_candidates = 13
 
 // A number of lines in each of the two texts.
 pub data Offset { printed: Size, expected: Size }
 
 // Some printed lines, the expected lines that they stand in for, and how many lines come before.
 pub data Gap { printed: [Line], expected: [Line], start: Offset }
-
-// How the first printed line of a gap corresponds to the first expected one.
-type Pairing = same | swapped(Size) | misspelled
 
 // Returns the gap's slips, in order.
 pub fn Gap.hints(self) -> List<Hint> {
@@ -55,7 +49,7 @@ pub fn Gap.pair_up(self, is_cut_off: Bool) -> (List<Hint>, Gap) {
 
   var hints = List<Hint>(), rest = self
   anchors = Anchors(self)
-  while rest.find_pair(anchors, is_cut_off) is some((offset, pairing)) {
+  while find_pair(rest, anchors, is_cut_off) is some((offset, pairing)) {
     invariant rest.is_end_of(self) and every hint in hints { @bears_out(hint) }
     invariant @spares_the_rest(hints)
     invariant if hints.is_empty() { @is_right_until(rest) }
@@ -234,65 +228,6 @@ pub fn Gap.without_matching_tail(self) -> Gap {
   @before(Offset { printed, expected })
 }
 
-// Finds the first printed line that corresponds to an expected one. It heads for the nearest match,
-// or else for the next firm anchor or the gap's end, by skipping lines on whichever side has
-// further to go. A cut isn't an end to head for.
-fn Gap.find_pair(self, anchors: Anchors, is_cut_off: Bool) -> (Offset, Pairing)? {
-  proved require @can_be_numbered()
-
-  claim if result is some((offset, pairing)) {
-    reach = if pairing is :swapped(distance) { distance } else { 0 }
-    offset.printed + reach < @printed.size and offset.expected + reach < @expected.size
-  }
-
-  claim if result is some((offset, pairing)) {
-    (@printed[offset.printed].key == @expected[offset.expected].key) == (pairing is :same)
-  }
-
-  claim if result is some((offset, :swapped(distance))) {
-    @printed[offset.printed].key == @expected[offset.expected + distance].key
-      and @printed[offset.printed + distance].key == @expected[offset.expected].key
-  }
-
-  var at = diagonal(0)
-  while at.printed < @printed.size and at.expected < @expected.size {
-    rest = @after(at)
-    if rest.matches_at(0, 0) { return (at, :same) }
-
-    // Don't step through a run that's all missing or all extra, since it may match by chance.
-    stretch = anchors.stretch(rest)
-    if stretch.printed.is_empty() != stretch.expected.is_empty() {
-      at.printed += stretch.printed.size
-      at.expected += stretch.expected.size
-      continue
-    }
-
-    if rest.swap_distance() is some(distance) { return (at, :swapped(distance)) }
-
-    ends_at_cut = is_cut_off and stretch.size() == rest.size()
-    if at == diagonal(0) and not ends_at_cut and @likest_pair(stretch.size()) is some(offset) {
-      return (offset, :misspelled)
-    }
-
-    goal = if ends_at_cut {
-      rest.nearest_match_before_cut()
-        else rest.twin_of_first_line(anchors)
-        else rest.goal_before_cut(anchors, is_first_line: at.printed == 0)
-    } else {
-      rest.nearest_match(stretch)
-        else stretch.twin_of_first_line(anchors)
-        else stretch.match_in_step_with_end()
-        else stretch.size()
-    }
-
-    if rest.before(goal).begins_with_misspelling() { return (at, :misspelled) }
-    if goal.printed >= goal.expected { at.printed += 1 }
-    if goal.expected >= goal.printed { at.expected += 1 }
-  }
-
-  none
-}
-
 // Finds the line that the first has changed places with, if the lines between them are right.
 pub fn Gap.swap_distance(self) -> Size? {
   claim if result is some(distance) { @matches_at(0, distance) and @matches_at(distance, 0) }
@@ -303,155 +238,6 @@ pub fn Gap.swap_distance(self) -> Size? {
   }
 
   none
-}
-
-// If the gap begins with a stretch of one line on one side and a few on the other, of which none is
-// right or swapped, finds the likest of those that resemble the lone line.
-fn Gap.likest_pair(self, stretch: Offset) -> Offset? {
-  proved require @contains(stretch) and @can_be_numbered()
-
-  claim if result is some(pair) {
-    pair.printed < stretch.printed
-      and pair.expected < stretch.expected
-      and not @matches_at(pair.printed, pair.expected)
-  }
-
-  candidates = max(stretch.printed, stretch.expected)
-  if min(stretch.printed, stretch.expected) != 1 or not (2 <= candidates <= most_candidates) {
-    return none
-  }
-
-  var best: Offset? = none, best_likeness = -1
-  for at in 0..candidates {
-    pair = if stretch.printed == 1 {
-      Offset { printed: 0, expected: at }
-    } else {
-      Offset { printed: at, expected: 0 }
-    }
-
-    rest = @after(pair)
-    if rest.matches_at(0, 0) or rest.swap_distance() is not none { return none }
-
-    // A tie goes to the earliest.
-    likeness = rest.printed[0].likeness(rest.expected[0])
-    if likeness > best_likeness and rest.printed[0].resembles(rest.expected[0]) {
-      (best, best_likeness) = (pair, likeness)
-    }
-  }
-
-  best
-}
-
-// Finds the match or the swap, within the lookahead, that leaves the fewest lines of the stretch
-// wrong. A swap may reach past the stretch, since the lines between its two can be anchors.
-fn Gap.nearest_match(self, stretch: Gap) -> Offset? {
-  proved require @can_be_numbered() and stretch.can_be_numbered() and @contains(stretch.size())
-
-  var best: Offset? = none, best_cost = stretch.cost_of_chance_match()
-  for printed in 0..=min(lookahead, stretch.printed.size) {
-    for expected in 0..=min(lookahead, stretch.expected.size) {
-      offset = Offset { printed, expected }
-      rest = @after(offset)
-      if not rest.matches_at(0, 0) and rest.swap_distance() is none { continue }
-
-      cost = stretch.cost_through(offset)
-      if cost < best_cost { (best, best_cost) = (offset, cost) }
-    }
-  }
-
-  best
-}
-
-// A cut gives no end to be in step with. So of the nearest matches and swaps, this finds the one
-// that explains the most lines.
-fn Gap.nearest_match_before_cut(self) -> Offset? {
-  proved require @can_be_numbered()
-
-  var best: Offset? = none, most_explained = 0
-  for distance in 1..=lookahead {
-    for printed in 0..=min(distance, @printed.size) {
-      for expected in 0..=min(distance, @expected.size) {
-        offset = Offset { printed, expected }
-        rest = @after(offset)
-        swapped = rest.swap_distance().map(apart => apart + 1) else 0
-        explained = rest.after_matches(diagonal(swapped)).printed
-        if explained > most_explained { (best, most_explained) = (offset, explained) }
-      }
-    }
-
-    if best is not none { break }
-  }
-
-  best
-}
-
-// Looks beyond the lookahead for the first line of either side, which may be right after all.
-fn Gap.twin_of_first_line(self, anchors: Anchors) -> Offset? {
-  proved require @can_be_numbered()
-
-  for side in [@printed, @expected] {
-    if side.first() is some(first)
-        and anchors.find(first, self) is some(offset)
-        and @cost_through(offset) < @cost_of_chance_match() {
-      return offset
-    }
-  }
-
-  none
-}
-
-// How many lines are wrong, at the least, if the first match is at this offset.
-fn Gap.cost_through(self, offset: Offset) -> Int {
-  proved require @contains(offset) and @can_be_numbered()
-
-  max(offset.printed, offset.expected) + @after(offset).imbalance()
-}
-
-// Lines that match by chance, such as blank ones, are known by putting the rest far out of step.
-fn Gap.cost_of_chance_match(self) -> Int { lookahead + 1 + @imbalance() }
-
-// Supposes that the whole imbalance is one long run of missing or extra lines, and looks for a
-// match just after it.
-fn Gap.match_in_step_with_end(self) -> Offset? {
-  shorter = min(@printed.size, @expected.size)
-  for skipped in 0..min(lookahead + 1, shorter) {
-    printed = @printed.size - shorter + skipped
-    expected = @expected.size - shorter + skipped
-    if @matches_at(printed, expected) { return Offset { printed, expected } }
-  }
-
-  none
-}
-
-// Before a cut, a twin is trusted if only missing or only extra lines lead to it, and otherwise no
-// expected line is skipped.
-fn Gap.goal_before_cut(self, anchors: Anchors, is_first_line: Bool) -> Offset {
-  proved require @printed.size > 0 and @expected.size > 0
-
-  if is_first_line
-      and (anchors.find(@expected[0], self) else anchors.find(@printed[0], self)) is some(twin) {
-    return twin
-  }
-
-  Offset { printed: @printed.size, expected: 1 }
-}
-
-// How many lines have to be missing or extra, at the least.
-fn Gap.imbalance(self) -> Int { (@printed.size - @expected.size).abs() }
-
-// If one side has a line to spare, its second line may be the better partner.
-fn Gap.begins_with_misspelling(self) -> Bool {
-  printed = @printed.first() else return false
-  expected = @expected.first() else return false
-  if not printed.resembles(expected) { return false }
-
-  if @printed.size > @expected.size {
-    printed.likeness(expected) >= @printed[1].likeness(expected)
-  } else if @expected.size > @printed.size {
-    printed.likeness(expected) >= printed.likeness(@expected[1])
-  } else {
-    true
-  }
 }
 
 // Explains lines that bear no resemblance to the expected ones. They only count as attempts at
