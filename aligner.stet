@@ -8,6 +8,7 @@ import ./gaps { Gap, Offset, lookahead }
 import ./hints { Hint, Slip, is_fair, is_run, misses_the_rest }
 import ./lines { Line, keys, most_lines }
 import ./places { Places, is_short_run }
+import ./slips { hints_in }
 import ./symbols { Symbol }
 
 pub type Aligner {
@@ -350,7 +351,7 @@ fn Aligner.settle(edit self, place: Offset) {
     @has_settled_run(old self, place.printed, surplus)
   }
 
-  @hints.append(@gap().before(place).hints())
+  @hints.append(hints_in(@gap().before(place)))
   @settled.printed += place.printed
   @settled.expected += place.expected
   later = @held.split_off(place.printed)

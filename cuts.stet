@@ -4,17 +4,18 @@
 import ./fragments { Fragment }
 import ./gaps { Gap, Offset }
 import ./hints { Hint }
+import ./slips { bears_out, pair_up, spares_the_rest, unpaired_hints }
 
 // Returns the slips, and whether the last printed line stands for the last expected one.
 pub fn hints_before_cut(gap: Gap) -> (List<Hint>, Bool) {
   proved require gap.can_be_numbered()
 
-  claim gap.spares_the_rest(result.0) and every hint in result.0 { gap.bears_out(hint) }
+  claim spares_the_rest(gap, result.0) and every hint in result.0 { bears_out(gap, hint) }
   claim if result.0.is_empty() {
     gap.begins_right(gap.printed.size) and result.1 == (gap.printed.size == gap.expected.size)
   }
 
-  (hints, rest) = gap.pair_up(is_cut_off: true)
+  (hints, rest) = pair_up(gap, is_cut_off: true)
   ends_in_step = rest.printed.size == rest.expected.size
   (hints + hints_for(rest, if ends_in_step { rest.expected.size } else { 0 }), ends_in_step)
 }
@@ -25,7 +26,7 @@ pub fn hints_before_cut_midline(gap: Gap, last: Fragment) -> List<Hint> {
 
   spec at = gap.printed.size - 1
 
-  claim gap.spares_the_rest(result) and every hint in result { gap.bears_out(hint) }
+  claim spares_the_rest(gap, result) and every hint in result { bears_out(gap, hint) }
   claim if result.is_empty() {
     gap.begins_right(at)
       and at < gap.expected.size
@@ -36,7 +37,7 @@ pub fn hints_before_cut_midline(gap: Gap, last: Fragment) -> List<Hint> {
   if not gap.expected.any(line => last.could_become(line.key)) { return hints_before_cut(gap).0 }
 
   finished = gap.before(Offset { printed: gap.printed.size - 1, expected: gap.expected.size })
-  (hints, rest) = finished.pair_up(is_cut_off: true)
+  (hints, rest) = pair_up(finished, is_cut_off: true)
 
   // The lines just before it that have no partner are extra, or else stand in one for one.
   for passed in [0, rest.printed.size] {
@@ -62,5 +63,5 @@ pub fn hints_before_cut_midline(gap: Gap, last: Fragment) -> List<Hint> {
 fn hints_for(rest: Gap, passed: Size) -> List<Hint> {
   proved require rest.can_be_numbered() and passed <= rest.expected.size
 
-  rest.before(Offset { printed: rest.printed.size, expected: passed }).unpaired_hints()
+  unpaired_hints(rest.before(Offset { printed: rest.printed.size, expected: passed }))
 }

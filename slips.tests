@@ -1,9 +1,8 @@
 import ./helpers { lines_of, summary }
 
 fn slips(expected: Str, printed: Str) -> Text {
-  summary(
-    Gap { printed: lines_of(printed), expected: lines_of(expected), start: diagonal(0) }.hints()
-  )
+  gap = Gap { printed: lines_of(printed), expected: lines_of(expected), start: diagonal(0) }
+  summary(hints_in(gap))
 }
 
 test "a run of missing or extra lines is one hint" {
@@ -106,7 +105,7 @@ test "a hint holds the lines that it's about" {
     start: Offset { printed: 10, expected: 20 },
   }
 
-  expect gap.hints() == [
+  expect hints_in(gap) == [
     Hint { slip: :extra(2), output_line: 11, expected_line: 21, printed: "x".bytes, expected: [] },
     Hint {
       slip: :missing(4),
