@@ -1,7 +1,8 @@
 // Searches a gap for the printed lines that correspond to expected ones, rightly spelled or not.
 
 import ./anchors { Anchors }
-import ./gaps { Gap, Offset, diagonal, lookahead }
+import ./gaps { Gap, Offset, diagonal }
+import ./goals { Stretch }
 
 // A lone wrong line is weighed against up to this many that it stands in for, or that stand in for
 // it.
@@ -10,9 +11,10 @@ const most_candidates = 13
 // How the first printed line of a gap corresponds to the first expected one.
 pub type Pairing = same | swapped(Size) | misspelled
 
-// Finds the first printed line that corresponds to an expected one. It heads for the nearest match,
-// or else for the next firm anchor or the gap's end, by skipping lines on whichever side has
-// further to go. A cut isn't an end to head for.
+// Finds the first printed line that corresponds to an expected one. Each step tries the surest
+// reading first, which is a match, then a run that ends at a firm anchor, then a swap, and then the
+// likest partner for a lone line. Failing those, it guesses where the next right lines are, and
+// heads there by skipping a line on whichever side has further to go.
 pub fn find_pair(gap: Gap, anchors: Anchors, is_cut_off: Bool) -> (Offset, Pairing)? {
   proved require gap.can_be_numbered()
 
@@ -36,31 +38,21 @@ pub fn find_pair(gap: Gap, anchors: Anchors, is_cut_off: Bool) -> (Offset, Pairi
     if rest.matches_at(0, 0) { return (at, :same) }
 
     // Don't step through a run that's all missing or all extra, since it may match by chance.
-    stretch = anchors.stretch(rest)
-    if stretch.printed.is_empty() != stretch.expected.is_empty() {
-      at.printed += stretch.printed.size
-      at.expected += stretch.expected.size
+    lines = anchors.stretch(rest)
+    if lines.printed.is_empty() != lines.expected.is_empty() {
+      at.printed += lines.printed.size
+      at.expected += lines.expected.size
       continue
     }
 
     if rest.swap_distance() is some(distance) { return (at, :swapped(distance)) }
 
-    ends_at_cut = is_cut_off and stretch.size() == rest.size()
-    if at == diagonal(0) and not ends_at_cut and likest_pair(gap, stretch.size()) is some(offset) {
+    ends_at_cut = is_cut_off and lines.size() == rest.size()
+    if at == diagonal(0) and not ends_at_cut and likest_pair(gap, lines.size()) is some(offset) {
       return (offset, :misspelled)
     }
 
-    goal = if ends_at_cut {
-      nearest_match_before_cut(rest)
-        else twin_of_first_line(rest, anchors)
-        else goal_before_cut(rest, anchors, is_first_line: at.printed == 0)
-    } else {
-      nearest_match(rest, stretch)
-        else twin_of_first_line(stretch, anchors)
-        else match_in_step_with_end(stretch)
-        else stretch.size()
-    }
-
+    goal = Stretch { lines, rest, ends_at_cut, is_at_first_line: at.printed == 0 }.goal(anchors)
     if begins_with_misspelling(rest.before(goal)) { return (at, :misspelled) }
     if goal.printed >= goal.expected { at.printed += 1 }
     if goal.expected >= goal.printed { at.expected += 1 }
@@ -105,106 +97,6 @@ fn likest_pair(gap: Gap, stretch: Offset) -> Offset? {
 
   best
 }
-
-// Finds the match or the swap, within the lookahead, that leaves the fewest lines of the stretch
-// wrong. A swap may reach past the stretch, since the lines between its two can be anchors.
-fn nearest_match(gap: Gap, stretch: Gap) -> Offset? {
-  proved require gap.can_be_numbered()
-    and stretch.can_be_numbered()
-    and gap.contains(stretch.size())
-
-  var best: Offset? = none, best_cost = cost_of_chance_match(stretch)
-  for printed in 0..=min(lookahead, stretch.printed.size) {
-    for expected in 0..=min(lookahead, stretch.expected.size) {
-      offset = Offset { printed, expected }
-      rest = gap.after(offset)
-      if not rest.matches_at(0, 0) and rest.swap_distance() is none { continue }
-
-      cost = cost_through(stretch, offset)
-      if cost < best_cost { (best, best_cost) = (offset, cost) }
-    }
-  }
-
-  best
-}
-
-// A cut gives no end to be in step with. So of the nearest matches and swaps, this finds the one
-// that explains the most lines.
-fn nearest_match_before_cut(gap: Gap) -> Offset? {
-  proved require gap.can_be_numbered()
-
-  var best: Offset? = none, most_explained = 0
-  for distance in 1..=lookahead {
-    for printed in 0..=min(distance, gap.printed.size) {
-      for expected in 0..=min(distance, gap.expected.size) {
-        offset = Offset { printed, expected }
-        rest = gap.after(offset)
-        swapped = rest.swap_distance().map(apart => apart + 1) else 0
-        explained = rest.after_matches(diagonal(swapped)).printed
-        if explained > most_explained { (best, most_explained) = (offset, explained) }
-      }
-    }
-
-    if best is not none { break }
-  }
-
-  best
-}
-
-// Looks beyond the lookahead for the first line of either side, which may be right after all.
-fn twin_of_first_line(gap: Gap, anchors: Anchors) -> Offset? {
-  proved require gap.can_be_numbered()
-
-  for side in [gap.printed, gap.expected] {
-    if side.first() is some(first)
-        and anchors.find(first, gap) is some(offset)
-        and cost_through(gap, offset) < cost_of_chance_match(gap) {
-      return offset
-    }
-  }
-
-  none
-}
-
-// How many lines are wrong, at the least, if the first match is at this offset.
-fn cost_through(gap: Gap, offset: Offset) -> Int {
-  proved require gap.contains(offset) and gap.can_be_numbered()
-
-  max(offset.printed, offset.expected) + imbalance(gap.after(offset))
-}
-
-// Lines that match by chance, such as blank ones, are known by putting the rest far out of step.
-fn cost_of_chance_match(gap: Gap) -> Int { lookahead + 1 + imbalance(gap) }
-
-// Supposes that the whole imbalance is one long run of missing or extra lines, and looks for a
-// match just after it.
-fn match_in_step_with_end(gap: Gap) -> Offset? {
-  shorter = min(gap.printed.size, gap.expected.size)
-  for skipped in 0..min(lookahead + 1, shorter) {
-    printed = gap.printed.size - shorter + skipped
-    expected = gap.expected.size - shorter + skipped
-    if gap.matches_at(printed, expected) { return Offset { printed, expected } }
-  }
-
-  none
-}
-
-// Before a cut, a twin is trusted if only missing or only extra lines lead to it, and otherwise no
-// expected line is skipped.
-fn goal_before_cut(gap: Gap, anchors: Anchors, is_first_line: Bool) -> Offset {
-  proved require gap.printed.size > 0 and gap.expected.size > 0
-
-  if is_first_line
-      and (anchors.find(gap.expected[0], gap) else anchors.find(gap.printed[0], gap))
-        is some(twin) {
-    return twin
-  }
-
-  Offset { printed: gap.printed.size, expected: 1 }
-}
-
-// How many lines have to be missing or extra, at the least.
-fn imbalance(gap: Gap) -> Int { (gap.printed.size - gap.expected.size).abs() }
 
 // If one side has a line to spare, its second line may be the better partner.
 fn begins_with_misspelling(gap: Gap) -> Bool {
