@@ -1,15 +1,4 @@
-import ./helpers { any_digits, exact, summary }
-
-fn check(
-  expected: [u8],
-  output: [u8],
-  allowances: Allowances = exact,
-  chunk_size: Size = 4096,
-) -> Report {
-  var checker = Checker.new(expected, allowances, usual_spare_bytes)
-  for chunk in output.chunks(chunk_size) { _ = checker.push(chunk) }
-  checker.finish()
-}
+import ./helpers { any_digits, check, exact, messages, messages_in, slips, summary }
 
 test "correct output passes, in chunks of any size" {
   text = each("", "\n", "one\ntwo\n", "no newline", "المجموع: ٤٢\n")
@@ -50,8 +39,6 @@ test "a cut is final, and the output fails" {
   report = checker.finish()
   expect not report.passed and report.signal == :repeating
 }
-
-fn slips(expected: Str, output: Str) -> Text { summary(check(expected, output).hints) }
 
 test slips {
   "a\nb\n", "a\nb"    => "missing_newline 2/2"
@@ -106,47 +93,47 @@ fn session(words: Str) -> Text {
 const short_session = "MENU Added MENU Sara MENU Bye"
 
 // Also checks that the output fails, and that chunks of every size give the same report.
-fn messages(output: Str, expected: Str = short_session) -> List<Text> {
+fn session_messages(output: Str, expected: Str = short_session) -> List<Text> {
   report = check(session(expected), session(output))
   expect not report.passed
-  for chunk_size in 1..session(output).size {
+  for chunk_size in 2..session(output).size {
     expect check(session(expected), session(output), exact, chunk_size) == report
   }
 
-  report.hints.map(hint => hint.message())
+  messages_in(report)
 }
 
 test "a menu that's printed twice is one run of extra lines" {
-  expect messages("MENU MENU Added MENU Sara MENU Bye")
+  expect session_messages("MENU MENU Added MENU Sara MENU Bye")
     == [`Line 5: 4 extra lines, starting with "1. Add"`]
 }
 
 test "a line that's printed twice is extra the second time" {
   report = check(session(short_session), "1. Add\n" + session(short_session), exact, each(1..150))
   expect not report.passed
-  expect report.hints.map(hint => hint.message()) == [`Line 2: extra line "1. Add"`]
+  expect messages_in(report) == [`Line 2: extra line "1. Add"`]
 }
 
 test "an extra answer and its menu are one run" {
-  expect messages("MENU Added MENU Invalid MENU Sara MENU Bye")
+  expect session_messages("MENU Added MENU Invalid MENU Sara MENU Bye")
     == [`Line 10: 5 extra lines, starting with "Invalid"`]
 }
 
 test "two menus that are each printed twice are two runs" {
-  expect messages("MENU Added MENU MENU Sara MENU MENU Bye") == [
+  expect session_messages("MENU Added MENU MENU Sara MENU MENU Bye") == [
     `Line 10: 4 extra lines, starting with "1. Add"`,
     `Line 19: 4 extra lines, starting with "1. Add"`,
   ]
 }
 
 test "a missing answer between two menus is one missing line" {
-  expect messages("MENU MENU Sara MENU Bye")
+  expect session_messages("MENU MENU Sara MENU Bye")
     == [`Line 5: missing line "Added" (line 5 of the expected text)`]
 }
 
 test "two missing answers and the menu between them are one run" {
   expected = "MENU Added MENU Sara MENU Removed MENU Empty MENU Bye"
-  expect messages("MENU MENU Removed MENU Empty MENU Bye", expected)
+  expect session_messages("MENU MENU Removed MENU Empty MENU Bye", expected)
     == [`Line 5: 6 missing lines, starting with "Added" (line 5 of the expected text)`]
 }
 
@@ -163,13 +150,11 @@ fn rows(first: Int, last: Int) -> Text {
   text
 }
 
-fn messages_of(report: Report) -> List<Text> { report.hints.map(hint => hint.message()) }
-
 test "lines that a program never got to print aren't missing" {
   expected = "Sum: 5\nMean: 2\nDone\n"
   report = check(expected, "here\n".repeat(500) + expected)
   expect report.signal == :repeating and not report.passed
-  expect messages_of(report) == [`Line 1: 418 extra lines, starting with "here"`]
+  expect messages_in(report) == [`Line 1: 418 extra lines, starting with "here"`]
 }
 
 test "a block that repeats and ends on the first byte past the limit is called repeating" {
@@ -178,11 +163,11 @@ test "a block that repeats and ends on the first byte past the limit is called r
   var checker = Checker.new("Hi\n", exact, spare_bytes)
   expect checker.push(output[..cut - 1]) == :keep_going
   expect checker.push(output[cut - 1..cut]) == signal
-  expect messages_of(checker.finish()) == [`Line 1: 343 extra lines, starting with "again"`]
+  expect messages_in(checker.finish()) == [`Line 1: 343 extra lines, starting with "again"`]
 }
 
 test "a line that was skipped before the cut is still missing" {
-  expect messages_of(check(rows(1, 10), rows(1, 1) + rows(3, 6) + "here\n".repeat(900))) == [
+  expect messages(rows(1, 10), rows(1, 1) + rows(3, 6) + "here\n".repeat(900)) == [
     `Line 2: missing line "7 x 2 = 14" (line 2 of the expected text)`,
     `Line 6: 443 extra lines, starting with "here"`,
   ]
@@ -250,7 +235,7 @@ test "a program that skips rows and starts again is told of the gap and the extr
   once = rows(1, 2) + rows(row, 10)
   gap =
     "Line 3: {missing} missing lines, starting with \"7 x 3 = 21\" (line 3 of the expected text)"
-  expect messages_of(check(rows(1, 10), once + once))
+  expect messages(rows(1, 10), once + once)
     == [gap, "Line {printed + 1}: {printed} extra lines, starting with \"7 x 1 = 7\""]
 
   endless = check(rows(1, 10), once.repeat(1000))
@@ -260,21 +245,21 @@ test "a program that skips rows and starts again is told of the gap and the extr
 }
 
 test "a wrong line is paired with the likest of the missing lines beside it" {
-  expect messages_of(check(rows(1, 10), "7 x 3 = 22\n" + rows(4, 10))) == [
+  expect messages(rows(1, 10), "7 x 3 = 22\n" + rows(4, 10)) == [
     `Line 1: 2 missing lines, starting with "7 x 1 = 7" (line 1 of the expected text)`,
     `Line 1, column 10: misspelled, "7 x 3 = 22" should be "7 x 3 = 21"`,
   ]
 }
 
 test "an expected line is paired with the likest of the lines printed in its place" {
-  expect messages_of(check(rows(4, 10), rows(1, 3) + "7 x 4 = 27\n" + rows(5, 10))) == [
+  expect messages(rows(4, 10), rows(1, 3) + "7 x 4 = 27\n" + rows(5, 10)) == [
     `Line 1: 3 extra lines, starting with "7 x 1 = 7"`,
     `Line 4, column 10: misspelled, "7 x 4 = 27" should be "7 x 4 = 28"`,
   ]
 }
 
 test "of lines that are equally like a wrong one, the earliest is its partner" {
-  expect messages_of(check("Item A\nItem B\nItem C\n", "Item X\n")) == [
+  expect messages("Item A\nItem B\nItem C\n", "Item X\n") == [
     `Line 1, column 6: misspelled, "Item X" should be "Item A"`,
     `Line 2: 2 missing lines, starting with "Item B" (line 2 of the expected text)`,
   ]
@@ -283,7 +268,7 @@ test "of lines that are equally like a wrong one, the earliest is its partner" {
 test "a wrong line that equals another expected one is misspelled, even with a second slip" {
   week = session("Sunday Monday Tuesday Wednesday Thursday Friday Saturday")
   (day, column) = each(("Thursday", 2), ("Wednesday", 1))
-  expect messages_of(check(week, session("Sunday Monday {day} Wednesday Thursday Saturday"))) == [
+  expect messages(week, session("Sunday Monday {day} Wednesday Thursday Saturday")) == [
     "Line 3, column {column}: misspelled, \"{day}\" should be \"Tuesday\"",
     `Line 6: missing line "Friday" (line 6 of the expected text)`,
   ]
@@ -291,7 +276,7 @@ test "a wrong line that equals another expected one is misspelled, even with a s
 
 test "a wrong line is misspelled even if the right lines after it are printed twice" {
   output = rows(1, 1) + rows(1, 1) + rows(3, 4) + rows(3, 10)
-  expect messages_of(check(rows(1, 10), output)) == [
+  expect messages(rows(1, 10), output) == [
     `Line 2, column 5: misspelled, "7 x 1 = 7" should be "7 x 2 = 14"`,
     `Line 5: 2 extra lines, starting with "7 x 3 = 21"`,
   ]
@@ -301,7 +286,7 @@ test "a wrong line is misspelled even if the right lines after it are printed tw
 fn message_for(expected: Str, printed: Str) -> Text {
   report = check("{expected}\n", "{printed}\n")
   expect not report.passed
-  messages_of(report).join("\n")
+  messages_in(report).join("\n")
 }
 
 test "lines that look the same fail, and the message shows how they differ" {

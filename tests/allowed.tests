@@ -1,8 +1,8 @@
 // Tries each allowance beyond digits on examples, through the calls that a runner makes.
 
 import /allowances { Allowances }
-import /checker { Checker, Report, usual_spare_bytes }
-import /helpers { summary }
+import /checker { Checker }
+import /helpers { any_digits, check, exact, messages, messages_in, size_until_cut, slips, summary }
 import /runaway { Signal }
 
 const any_ends = Allowances { line_ends: true }
@@ -10,24 +10,9 @@ const any_spacing = Allowances { spacing: true }
 const any_case = Allowances { letter_case: true }
 const any_arabic = Allowances { arabic_writing: true }
 
-// Also checks that one byte at a time gives the same report.
-fn check(expected: [u8], output: [u8], allowances: Allowances) -> Report {
-  var whole = Checker.new(expected, allowances, usual_spare_bytes), piecemeal = whole
-  _ = whole.push(output)
-  for byte in output { _ = piecemeal.push([byte]) }
-
-  report = whole.finish()
-  expect piecemeal.finish() == report and report.passed == report.hints.is_empty()
-  report
-}
-
-fn messages(expected: [u8], output: [u8], allowances: Allowances) -> List<Text> {
-  check(expected, output, allowances).hints.map(hint => hint.message())
-}
-
 test "case lets A to Z equal a to z, and no other letters" {
   expect check("Hello, World!\n", "hello, WORLD!\n", any_case).passed
-  expect not check("Hello, World!\n", "hello, WORLD!\n", Allowances {}).passed
+  expect not check("Hello, World!\n", "hello, WORLD!\n", exact).passed
   expect not check("É\n", "é\n", any_case).passed
   expect messages("Hello, World!\n", "hello, word!\n", any_case)
     == [`Line 1, column 11: misspelled, "hello, word!" should be "Hello, World!"`]
@@ -65,20 +50,17 @@ test "each line is quoted around its own column" {
 }
 
 test "ignored spaces don't make a line less like its partner" {
-  hints = check("Name\nTotal is ten\n", "Total{" ".repeat(200)}is tin\n", any_spacing).hints
-  expect summary(hints) == "missing(1) 1/1, misspelled(210) 1/2"
+  expect slips("Name\nTotal is ten\n", "Total{" ".repeat(200)}is tin\n", any_spacing)
+    == "missing(1) 1/1, misspelled(210) 1/2"
 }
 
 // Prints the start and then the cycle for ever. Returns the signal, the byte that it came at and
 // the messages.
 fn endless(expected: Str, start: Str, cycle: Str, allowances: Allowances) -> (Signal, Int, Text) {
-  output = (start + cycle.repeat(80_000 / cycle.size)).into_bytes()
-  var checker = Checker.new(expected, allowances, usual_spare_bytes), whole = checker, size = 1
-  while checker.push([output[size - 1]]) == :keep_going { size += 1 }
-
-  report = checker.finish()
-  expect whole.push(output) == report.signal and whole.finish() == report and not report.passed
-  (report.signal, size, report.hints.map(hint => hint.message()).join("\n"))
+  output = start + cycle.repeat(80_000 / cycle.size)
+  report = check(expected, output, allowances)
+  expect not report.passed
+  (report.signal, size_until_cut(expected, output, allowances), messages_in(report).join("\n"))
 }
 
 test "endless spaces that could still be right are only cut off at the size limit" {
@@ -152,7 +134,7 @@ test "spaces at a line's end count toward the size limit" {
 }
 
 test "with line ends allowed, wrong output that repeats is cut off as soon as without" {
-  expect endless(table_with("\n"), table_with("\n"), "here\n", each(any_ends, Allowances {}))
+  expect endless(table_with("\n"), table_with("\n"), "here\n", each(any_ends, exact))
     == (:repeating, 2268, `Line 11: 432 extra lines, starting with "here"`)
   expect endless("Hi there\n", "Hi", " ", any_ends)
     == (:repeating, 2066, `Line 1, column 3: misspelled, "Hi" should be "Hi there"`)
@@ -164,7 +146,7 @@ test "Arabic writing combines with digits" {
   output = "اهلا, المعدل ٣٫٥\n"
   expect check(expected, output, Allowances { ..any_arabic, arabic_indic_digits: true }).passed
   expect not check(expected, output, any_arabic).passed
-  expect not check(expected, output, Allowances { arabic_indic_digits: true }).passed
+  expect not check(expected, output, any_digits).passed
 }
 
 test "other Arabic letters still differ, and a column includes ignored marks" {
@@ -290,11 +272,9 @@ test "a hint's line numbers include empty lines, in each text" {
   output = table_with("\n\n")
   expect messages(expected, output.replace("7 x 4 = 28\n\n", ""), any_empty)
     == [`Line 7: missing line "7 x 4 = 28" (line 5 of the expected text)`]
-  expect summary(check(expected, output.replace("28", "29"), any_empty).hints)
-    == "misspelled(10) 7/5"
-  expect summary(check(expected, output.replace("28\n", "28\n\n?\n"), any_empty).hints)
-    == "extra(1) 9/6"
-  expect summary(check(expected, output.trim(), any_empty).hints) == "missing_newline 19/11"
+  expect slips(expected, output.replace("28", "29"), any_empty) == "misspelled(10) 7/5"
+  expect slips(expected, output.replace("28\n", "28\n\n?\n"), any_empty) == "extra(1) 9/6"
+  expect slips(expected, output.trim(), any_empty) == "missing_newline 19/11"
 }
 
 test "a run of missing or extra lines doesn't count the empty ones in it, and isn't split by them" {
@@ -305,8 +285,8 @@ test "a run of missing or extra lines doesn't count the empty ones in it, and is
 }
 
 test "lines that are missing at the end belong just after the last that isn't empty" {
-  expect summary(check("a\n\nb\n", "\na\n\n\n", any_empty).hints) == "missing(1) 3/3"
-  expect summary(check("\na\n", "\n\n\n", any_empty).hints) == "missing(1) 1/2"
+  expect slips("a\n\nb\n", "\na\n\n\n", any_empty) == "missing(1) 3/3"
+  expect slips("\na\n", "\n\n\n", any_empty) == "missing(1) 1/2"
 }
 
 test "a swap names both printed lines, however many empty ones are between them" {

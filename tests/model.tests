@@ -1,7 +1,7 @@
 // Tries every mix of allowances against a slow model, which is written from the teacher's rules.
 
 import /allowances { Allowances }
-import /checker { Checker, Report, usual_spare_bytes }
+import /helpers { check, messages_in }
 import /hints { Hint, Slip }
 
 // A character or a stray byte, and its column as it was written.
@@ -143,16 +143,8 @@ fn mix(bits: Int) -> Allowances {
   }
 }
 
-fn run(
-  expected: [u8],
-  output: [u8],
-  allowed: Allowances,
-  spare_bytes: u32 = usual_spare_bytes,
-) -> Report {
-  var checker = Checker.new(expected, allowed, spare_bytes)
-  for chunk in output.chunks(3) { _ = checker.push(chunk) }
-  checker.finish()
-}
+// Chunks of this size end both between characters and inside them.
+const chunk_size = 3
 
 test "output passes exactly when it's correct and within the limit, and allowing more never fails it" (
   pieces: List<Piece>,
@@ -160,17 +152,16 @@ test "output passes exactly when it's correct and within the limit, and allowing
 ) {
   (expected, output) = spell(pieces.first_items(12))
   fits = output.size <= 2 * expected.size + spare_bytes
-  reports = List.filled_by(64, bits => run(expected, output, mix(bits), spare_bytes))
+  reports = List.filled_by(64, bits => check(expected, output, mix(bits), chunk_size, spare_bytes))
   for bits, report in reports {
     expect report.passed == (fits and is_correct(expected, output, mix(bits)))
-    expect report.passed == report.hints.is_empty()
     for more in 0..64 { expect reports[bits | more].passed or not report.passed }
   }
 }
 
 test "a misspelling's columns are the model's" (pieces: List<Piece>, allowed: Allowances) {
   (expected, output) = spell(pieces)
-  for hint in run(expected, output, allowed).hints {
+  for hint in check(expected, output, allowed, chunk_size).hints {
     :misspelled(column) = hint.slip else continue
     printed = lines_in(output)[hint.output_line - 1]
     wanted = lines_in(expected)[hint.expected_line - 1]
@@ -204,11 +195,10 @@ test "the slips are those of the two texts with the allowed differences taken ou
   output = "{spell(third + second).1.utf8_lossy()}\n"
   if not allowed.go_beyond_digits() { return }
 
-  plain = run(plainly(expected, allowed), plainly(output, allowed), Allowances {
-    empty_lines: allowed.empty_lines,
-  })
-
-  expect run(expected, output, allowed).hints.map(without_column) == plain.hints.map(without_column)
+  only_empty_lines = Allowances { empty_lines: allowed.empty_lines }
+  plain = check(plainly(expected, allowed), plainly(output, allowed), only_empty_lines, chunk_size)
+  expect check(expected, output, allowed, chunk_size).hints.map(without_column)
+    == plain.hints.map(without_column)
 }
 
 test "correct output isn't blamed for any line, at whichever byte it's cut off" (
@@ -223,7 +213,7 @@ test "correct output isn't blamed for any line, at whichever byte it's cut off" 
   text = concat(["\n", expected])
   for size in 0..=output.size {
     padded = concat([" ".repeat(2 * text.size), "\n", output[..size]])
-    [hint] = run(text, padded, roomy, u32(size)).hints else panic("not one hint")
+    [hint] = check(text, padded, roomy, chunk_size, u32(size)).hints else panic("not one hint")
     expect hint.slip == :too_many_ignored and hint.output_line == lines_in(padded).size
   }
 }
@@ -241,7 +231,7 @@ test "endless ignored characters are called repeating exactly when the line is a
     is_correct(expected, concat([output, "\u{200F}", expected[at..]]), roomy)
   }
 
-  expect run(expected, start, roomy).signal
+  expect check(expected, start, roomy, chunk_size).signal
     == if could_be_correct { :keep_going } else { :repeating }
 }
 
@@ -257,7 +247,7 @@ test "no hint blames or counts an empty line that's allowed, wherever the output
   output = concat(["\n".repeat(padding), spell(first + second).1])
   printed = meaning(output.first_items(2 * expected.size + spare_bytes + 1), allowed)
   wanted = meaning(expected, allowed)
-  for hint in run(expected, output, allowed, spare_bytes).hints {
+  for hint in check(expected, output, allowed, chunk_size, spare_bytes).hints {
     ours = printed[hint.output_line - 1..]
     theirs = wanted[hint.expected_line - 1..]
     match hint.slip {
@@ -296,7 +286,7 @@ test "the hint about the size limit blames empty lines exactly when 100 come jus
       "Line {lines.size}: too many spaces or marks"
     }
 
-    report = run(expected, output, allowed, u32(size - 2 * expected.size - 1))
-    expect report.hints.map(hint => hint.message()) == [wanted]
+    report = check(expected, output, allowed, chunk_size, u32(size - 2 * expected.size - 1))
+    expect messages_in(report) == [wanted]
   }
 }

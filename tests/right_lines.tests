@@ -2,7 +2,7 @@
 // through the calls that a runner makes.
 
 import /checker { Checker }
-import /helpers { exact, summary }
+import /helpers { check, exact, size_until_cut, summary }
 import /hints { Hint }
 import /lines { Line }
 
@@ -120,10 +120,13 @@ fn Attempt.stand_in(edit self, stretch: StandIn) {
   @add_unpaired(others[at + 1..], are_others_printed)
 }
 
+// These texts are long and have many hints, which `check` compares after every chunk.
+const chunk_size = 100
+
 fn Attempt.hints_given(self) -> List<Hint> {
-  var checker = Checker.new(@expected.join(""), exact, spare_bytes: u32.max_value())
-  expect checker.push(@output.join("")) == :keep_going
-  checker.finish().hints
+  report = check(@expected.join(""), @output.join(""), exact, chunk_size, u32.max_value())
+  expect report.signal == :keep_going
+  report.hints
 }
 
 fn Attempt.check(self) { expect summary(@hints_given()) == @hints.join(", ") }
@@ -277,14 +280,6 @@ test "among distinct lines, a cut adds no hint and changes none" (
   attempt.check_cut_off(ending, unreached)
 }
 
-// Returns the hints, and how many lines had begun before any cut.
-fn until_cut(expected: Str, output: Str, spare_bytes: u32) -> (List<Hint>, Int) {
-  var checker = Checker.new(expected, exact, spare_bytes), size = 1
-  while checker.push([output[size - 1]]) == :keep_going and size < output.size { size += 1 }
-
-  (checker.finish().hints, output[..size - 1].count("\n") + 1)
-}
-
 type Passes = Int where 2 <= it <= 6
 
 test "a program that leaves out runs and then starts again gets just one more hint" (
@@ -309,7 +304,9 @@ test "a program that leaves out runs and then starts again gets just one more hi
     (endless, u32(few_spare_bytes)),
   )
 
-  (hints, lines) = until_cut(attempt.expected.join(""), output, spare_bytes)
+  expected = attempt.expected.join("")
+  lines = output[..size_until_cut(expected, output, exact, spare_bytes) - 1].count("\n") + 1
   attempt.expect_hint("extra({lines - attempt.output.size})")
-  expect summary(hints) == attempt.hints.join(", ")
+  expect summary(check(expected, output, exact, chunk_size, spare_bytes).hints)
+    == attempt.hints.join(", ")
 }

@@ -1,34 +1,11 @@
 // Tries the rules in NOTES.md on generated texts, through the calls that a runner makes.
 
 import /allowances { Allowances }
-import /checker { Checker, Report, usual_spare_bytes }
-import /helpers { any_digits, exact, summary }
+import /checker { Checker, usual_spare_bytes }
+import /helpers { any_digits, check, exact, summary }
 import /hints { Hint }
-import /runaway { Signal }
 
 type ChunkSize = Int where 1 <= it <= 9
-
-// Also checks that a hint or a cut is never changed or withdrawn once it has been given.
-fn run(
-  expected: [u8],
-  output: [u8],
-  allowances: Allowances,
-  chunk_size: Size,
-  spare_bytes: u32 = usual_spare_bytes,
-) -> Report {
-  var checker = Checker.new(expected, allowances, spare_bytes), given = List<Hint>()
-  var signal = Signal.keep_going
-  for chunk in output.chunks(chunk_size) {
-    earlier = replace(edit signal, checker.push(chunk))
-    expect earlier == :keep_going or earlier == signal
-    expect checker.hints().starts_with(given)
-    given = copy checker.hints()
-  }
-
-  report = checker.finish()
-  expect report.hints.starts_with(given) and report.signal == signal
-  report
-}
 
 // Few pieces, so that texts often nearly match. The last two bytes make a digit if they meet.
 const pieces: List<List<u8>> = ["\n".bytes, "1".bytes, "١".bytes, [0xD9], [0xA1]]
@@ -54,8 +31,8 @@ test "every small output passes if it's correct, and otherwise gets a hint" {
         output == expected
       }
 
-      report = run(expected, output, allowances, 1, spare_bytes)
-      expect report.passed == is_correct and report.hints.is_empty() == is_correct
+      report = check(expected, output, allowances, 1, spare_bytes)
+      expect report.passed == is_correct
       expect not report.hints.any(hint => hint.slip is :too_many_ignored | :too_many_empty_lines)
     }
   }
@@ -122,10 +99,9 @@ test "following the hints gives the expected text, whatever the chunks" (
 ) {
   expected = text.first_items(size).map(word => words[word])
   output = with_mistakes(expected, mistakes)
-  report = run(text_of(expected), text_of(output), exact, chunk_size)
+  report = check(text_of(expected), text_of(output), exact, chunk_size)
   expect corrected(bytes_of(output), bytes_of(expected), report.hints) == bytes_of(expected)
-  expect report.hints.is_empty() == report.passed and report.passed == (output == expected)
-  expect report == run(text_of(expected), text_of(output), exact, 10_000)
+  expect report.passed == (output == expected)
 }
 
 type Spacer = Int where 0 <= it <= 3
@@ -160,7 +136,7 @@ test "empty lines that are allowed change nothing in the hints but their line nu
   (output, ours) = spaced_out(printed, output_gaps)
 
   others = Allowances { line_ends: true, arabic_writing: true }
-  report = run(expected, output, Allowances { ..others, empty_lines: true }, chunk_size)
+  report = check(expected, output, Allowances { ..others, empty_lines: true }, chunk_size)
 
   // Empty lines take room, so they can get wrong output cut off that otherwise wouldn't be.
   if report.signal == :repeating {
@@ -168,7 +144,7 @@ test "empty lines that are allowed change nothing in the hints but their line nu
     return
   }
 
-  var plain = run(text_of(wanted), text_of(printed), others, 10_000)
+  var plain = check(text_of(wanted), text_of(printed), others)
   for edit hint in plain.hints {
     at = hint.output_line - 1
     if hint.slip is :swapped(distance) { hint.slip = :swapped(ours[at + distance] - ours[at]) }
@@ -195,9 +171,8 @@ test "any bytes give the same report whatever the chunks" (
   chunk_size: ChunkSize,
   spare_bytes: u8,
 ) {
-  report = run(expected, output, allowances, chunk_size, spare_bytes)
-  expect report == run(expected, output, allowances, 10_000, spare_bytes)
-  expect report.hints.is_empty() == report.passed
+  expect check(expected, output, allowances, chunk_size, spare_bytes)
+    == check(expected, output, allowances, 10_000, spare_bytes)
 }
 
 // Returns whether the hint calls this line of the output extra or misspelled.
@@ -223,7 +198,7 @@ test "wherever output is cut off, its hints mend what was printed and ask for no
     + "\n"
     + text_of(with_mistakes(expected, mistakes).first_items(lines_before_loop))
     + text_of(cycle.map(word => words[word])).repeat(400)
-  report = run(text_of(expected), whole, exact, 7, spare_bytes)
+  report = check(text_of(expected), whole, exact, 7, spare_bytes)
   expect report.signal == :too_long and not report.hints.is_empty()
 
   output = whole.bytes[..2 * text_of(expected).size + spare_bytes + 1]
@@ -252,7 +227,7 @@ test "wherever output is cut off, its hints mend what was printed and ask for no
 fn table_rows(count: Int) -> List<Text> { List.filled_by(count, at => "7 x {at} = {7 * at}") }
 
 fn slips(expected: [Text], output: [Text]) -> Text {
-  summary(run(text_of(expected), text_of(output), exact, 5).hints)
+  summary(check(text_of(expected), text_of(output), exact, 5).hints)
 }
 
 test "one slip among distinct lines is one hint, of the right kind and in the right place" {
@@ -276,7 +251,7 @@ test "two slips among distinct lines are no more than two hints" {
     for a in [Mistake.drop(first), :insert(first, 1), :change(first, 1)] {
       for b in [Mistake.drop(second), :insert(second, 2), :change(second, 2)] {
         output = with_mistakes(expected, [a, b])
-        expect run(text_of(expected), text_of(output), exact, 50).hints.size <= 2
+        expect check(text_of(expected), text_of(output), exact, 50).hints.size <= 2
       }
     }
   }
@@ -287,6 +262,6 @@ test "one missing line is one hint with blank lines, allowed digits or no last n
   gone = each(0..8)
   ending = each("\n", "")
   output = with_mistakes(expected, [:drop(gone)]).join("\n").replace("4", "٤") + ending
-  report = run(expected.join("\n") + ending, output, any_digits, 1)
+  report = check(expected.join("\n") + ending, output, any_digits, 1)
   expect summary(report.hints) == "missing(1) {gone + 1}/{gone + 1}"
 }

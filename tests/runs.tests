@@ -1,14 +1,12 @@
 // Tries the rules that one run of up to 12 added or missing lines is one hint, and so is one wrong
 // line or one swap, on texts whose lines repeat, through the calls that a runner makes.
 
-import /checker { Checker, usual_spare_bytes }
-import /helpers { any_digits, summary }
+import /checker { Checker }
+import /helpers { any_digits, check, summary }
 
 // Each character is a line, and a space is a blank one. The output has its 1s in Arabic-Indic.
 fn slips(expected: Str, output: Str) -> Text {
-  var checker = Checker.new(text_of(expected), any_digits, usual_spare_bytes)
-  _ = checker.push(text_of(output).replace("1", "١"))
-  summary(checker.finish().hints)
+  summary(check(text_of(expected), text_of(output).replace("1", "١"), any_digits).hints)
 }
 
 fn text_of(lines: Str) -> Text {
