@@ -1,4 +1,7 @@
-import ./helpers { any_digits, check, exact, messages, messages_in, slips, summary }
+import ./helpers {
+  any_digits, check, check_cut_off, exact, messages, messages_in, padding, size_until_cut, slips,
+  summary,
+}
 
 test "correct output passes, in chunks of any size" {
   text = each("", "\n", "one\ntwo\n", "no newline", "المجموع: ٤٢\n")
@@ -25,9 +28,7 @@ test "half a digit at the end is a difference" {
 }
 
 test "an exercise may ask for repetition, even in digits that double its size" {
-  var checker = Checker.new("7".repeat(5000), any_digits, 0)
-  expect checker.push("٧".repeat(5000)) == :keep_going
-  expect checker.finish().passed
+  expect check("7".repeat(5000), "٧".repeat(5000), any_digits, spare_bytes: 0).passed
 }
 
 test "a cut is final, and the output fails" {
@@ -80,9 +81,8 @@ test "a loop that never ends is one run of extra lines" {
 test "a line that was cut off isn't blamed for its newline" {
   expect slips("ha\n", "ha".repeat(5000)) == "misspelled(3) 1/1"
 
-  var checker = Checker.new("ha\n", exact, 0)
-  expect checker.push("hahahaha") == :too_long
-  expect summary(checker.finish().hints) == "misspelled(3) 1/1"
+  report = check("ha\n", "hahahaha", spare_bytes: 0)
+  expect report.signal == :too_long and summary(report.hints) == "misspelled(3) 1/1"
 }
 
 // Makes a line of each word, but four of MENU.
@@ -160,10 +160,11 @@ test "lines that a program never got to print aren't missing" {
 test "a block that repeats and ends on the first byte past the limit is called repeating" {
   (spare_bytes, signal, cut) = each((u32(2046), Signal.too_long, 2053), (2047, :repeating, 2054))
   output = "again\n".repeat(1000)
-  var checker = Checker.new("Hi\n", exact, spare_bytes)
-  expect checker.push(output[..cut - 1]) == :keep_going
-  expect checker.push(output[cut - 1..cut]) == signal
-  expect messages_in(checker.finish()) == [`Line 1: 343 extra lines, starting with "again"`]
+  expect size_until_cut("Hi\n", output, exact, spare_bytes) == cut
+
+  report = check("Hi\n", output, spare_bytes: spare_bytes)
+  expect report.signal == signal
+  expect messages_in(report) == [`Line 1: 343 extra lines, starting with "again"`]
 }
 
 test "a line that was skipped before the cut is still missing" {
@@ -174,16 +175,17 @@ test "a line that was skipped before the cut is still missing" {
 }
 
 test "a right line that the cut interrupts isn't blamed" {
-  var checker = Checker.new(rows(1, 10), exact, 0)
-  expect checker.push("x".repeat(each(172, 175)) + "\n" + rows(1, 10)) == :too_long
-  expect summary(checker.finish().hints) == "extra(1) 1/1"
+  expected = rows(1, 10)
+  output = "x".repeat(each(172, 175)) + "\n" + expected
+  report = check(expected, output, spare_bytes: 0)
+  expect report.signal == :too_long and summary(report.hints) == "extra(1) 1/1"
 }
 
 // Puts a long extra line first, so that the cut comes at the output's last byte.
 fn slips_before_cut(expected: Str, output: [u8], allowances: Allowances = exact) -> Text {
-  var checker = Checker.new(expected, allowances, u32(output.size))
-  expect checker.push(concat(["x".repeat(2 * expected.size), "\n", output])) == :too_long
-  summary(checker.finish().hints)
+  report = check_cut_off(expected, concat([padding(expected), "\n", output]), allowances)
+  expect report.signal == :too_long
+  summary(report.hints)
 }
 
 test "an interrupted line is spared at any byte, even inside a letter or an allowed digit" {

@@ -36,6 +36,24 @@ pub fn check(
   report
 }
 
+// Checks output whose size limit is set so that the cut comes at its last byte, and then pushes the
+// rest too. The output has to be over twice the expected text's size, which `padding` can see to.
+pub fn check_cut_off(
+  expected: [u8],
+  output: [u8],
+  allowances: Allowances = exact,
+  chunk_size: Size = 1,
+  rest: [u8] = [],
+) -> Report {
+  spare_bytes = u32(output.size - 2 * expected.size - 1)
+  report = check(expected, concat([output, rest]), allowances, chunk_size, spare_bytes)
+  expect report.signal != :keep_going
+  report
+}
+
+// Repeats one byte until it has used up all the room that output has before its spare bytes.
+pub fn padding(expected: [u8], filler: Str = "x") -> Text { filler.repeat(2 * expected.size) }
+
 // Returns how many bytes of the output can be pushed before a cut, including the one that it comes
 // at.
 pub fn size_until_cut(

@@ -1,8 +1,9 @@
 // Tries each allowance beyond digits on examples, through the calls that a runner makes.
 
 import /allowances { Allowances }
-import /checker { Checker }
-import /helpers { any_digits, check, exact, messages, messages_in, size_until_cut, slips, summary }
+import /helpers {
+  any_digits, check, check_cut_off, exact, messages, messages_in, size_until_cut, slips, summary,
+}
 import /runaway { Signal }
 
 const any_ends = Allowances { line_ends: true }
@@ -369,7 +370,6 @@ test "the hint about the size limit gives the expected line that was due" {
     ("a\n" + "\n".repeat(101), "too_many_empty_lines 102/4"),
   )
 
-  var checker = Checker.new("\na\n\nb\n\n", any_empty, u32(100 + ending.size - 15))
-  expect checker.push("\n".repeat(100) + ending) == :too_long
-  expect summary(checker.finish().hints) == hint
+  report = check_cut_off("\na\n\nb\n\n", "\n".repeat(100) + ending, any_empty)
+  expect report.signal == :too_long and summary(report.hints) == hint
 }

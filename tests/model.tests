@@ -1,7 +1,7 @@
 // Tries every mix of allowances against a slow model, which is written from the teacher's rules.
 
 import /allowances { Allowances }
-import /helpers { check, messages_in }
+import /helpers { check, check_cut_off, messages_in, padding }
 import /hints { Hint, Slip }
 
 // A character or a stray byte, and its column as it was written.
@@ -212,8 +212,8 @@ test "correct output isn't blamed for any line, at whichever byte it's cut off" 
   roomy = Allowances { ..allowed, line_ends: true }
   text = concat(["\n", expected])
   for size in 0..=output.size {
-    padded = concat([" ".repeat(2 * text.size), "\n", output[..size]])
-    [hint] = check(text, padded, roomy, chunk_size, u32(size)).hints else panic("not one hint")
+    padded = concat([padding(text, " "), "\n", output[..size]])
+    [hint] = check_cut_off(text, padded, roomy, chunk_size).hints else panic("not one hint")
     expect hint.slip == :too_many_ignored and hint.output_line == lines_in(padded).size
   }
 }
@@ -239,12 +239,12 @@ test "no hint blames or counts an empty line that's allowed, wherever the output
   first: List<Piece>,
   second: List<Piece>,
   others: Allowances,
-  padding: u8,
+  leading_lines: u8,
   spare_bytes: u8,
 ) {
   allowed = Allowances { ..others, empty_lines: true }
   expected = spell(first).0
-  output = concat(["\n".repeat(padding), spell(first + second).1])
+  output = concat(["\n".repeat(leading_lines), spell(first + second).1])
   printed = meaning(output.first_items(2 * expected.size + spare_bytes + 1), allowed)
   wanted = meaning(expected, allowed)
   for hint in check(expected, output, allowed, chunk_size, spare_bytes).hints {
@@ -286,7 +286,7 @@ test "the hint about the size limit blames empty lines exactly when 100 come jus
       "Line {lines.size}: too many spaces or marks"
     }
 
-    report = check(expected, output, allowed, chunk_size, u32(size - 2 * expected.size - 1))
+    report = check_cut_off(expected, output[..size], allowed, chunk_size, rest: output[size..])
     expect messages_in(report) == [wanted]
   }
 }

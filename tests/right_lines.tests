@@ -1,8 +1,7 @@
 // Tries the rules that right lines aren't blamed, and that a wrong one is paired with the likest,
 // through the calls that a runner makes.
 
-import /checker { Checker }
-import /helpers { check, exact, size_until_cut, summary }
+import /helpers { check, check_cut_off, exact, padding, size_until_cut, summary }
 import /hints { Hint }
 import /lines { Line }
 
@@ -257,10 +256,8 @@ fn Attempt.check_cut_off(edit self, ending: Ending, unreached: Int) {
 
   // The first line is made long enough for the cut to come at the last byte.
   expected = @expected.join("")
-  output = "x".repeat(2 * expected.size) + @output.join("") + last
-  var checker = Checker.new(expected, exact, u32(output.size - 2 * expected.size - 1))
-  expect checker.push(output) != :keep_going
-  expect summary(checker.finish().hints) == @hints.join(", ")
+  output = padding(expected) + @output.join("") + last
+  expect summary(check_cut_off(expected, output, exact, chunk_size).hints) == @hints.join(", ")
 }
 
 test "among distinct lines, a cut adds no hint and changes none" (

@@ -1,8 +1,7 @@
 // Tries the rules that one run of up to 12 added or missing lines is one hint, and so is one wrong
 // line or one swap, on texts whose lines repeat, through the calls that a runner makes.
 
-import /checker { Checker }
-import /helpers { any_digits, check, summary }
+import /helpers { any_digits, check, check_cut_off, padding, summary }
 
 // Each character is a line, and a space is a blank one. The output has its 1s in Arabic-Indic.
 fn slips(expected: Str, output: Str) -> Text {
@@ -118,8 +117,8 @@ test "a long extra line is one hint wherever the cut falls in the repeating line
   expected = start + rest
   line = joined(before).size + 1
   for size in 0..=rest.size {
-    var checker = Checker.new(expected, any_digits, u32(start.size + size))
-    expect checker.push("{start}{"x".repeat(2 * expected.size)}\n{rest}") != :keep_going
-    expect summary(checker.finish().hints) == "extra(1) {line}/{line}"
+    output = "{start}{padding(expected)}\n{rest[..size]}"
+    expect summary(check_cut_off(expected, output, any_digits, rest: rest[size..]).hints)
+      == "extra(1) {line}/{line}"
   }
 }
