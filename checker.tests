@@ -1,6 +1,6 @@
 import ./helpers {
-  any_digits, check, check_cut_off, exact, messages, messages_in, padding, size_until_cut, slips,
-  summary,
+  any_digits, check, check_cut_off, exact, messages, messages_in, padding, rows, size_until_cut,
+  slips, summary,
 }
 
 test "correct output passes, in chunks of any size" {
@@ -141,13 +141,6 @@ test "one wrong answer among menus is one hint, even if it's the next answer" {
   menu = "1. Add\n2. List\n3. Quit\n"
   rest = "{menu}Empty\n{menu}Added\n{menu}Bye\n"
   expect slips("{menu}Added\n{rest}", "{menu}Empty\n{rest}") == "misspelled(1) 4/4"
-}
-
-// Returns these rows of the seven times table.
-fn rows(first: Int, last: Int) -> Text {
-  var text = ""
-  for number in first..=last { text.add("7 x {number} = {7 * number}\n") }
-  text
 }
 
 test "lines that a program never got to print aren't missing" {

@@ -80,6 +80,13 @@ pub fn messages(expected: [u8], output: [u8], allowances: Allowances = exact) ->
 
 pub fn messages_in(report: Report) -> List<Text> { report.hints.map(hint => hint.message()) }
 
+// Returns these rows of the seven times table, each followed by the ending.
+pub fn rows(first: Int, last: Int, ending: Str = "\n") -> Text {
+  var text = ""
+  for number in first..=last { text.add("7 x {number} = {7 * number}{ending}") }
+  text
+}
+
 // Makes a line of each word.
 pub fn lines_of(words: Str) -> List<Line> { words.words().map(word => Line(word.bytes, exact)) }
 

@@ -2,7 +2,8 @@
 
 import /allowances { Allowances }
 import /helpers {
-  any_digits, check, check_cut_off, exact, messages, messages_in, size_until_cut, slips, summary,
+  any_digits, check, check_cut_off, exact, messages, messages_in, rows, size_until_cut, slips,
+  summary,
 }
 import /runaway { Signal }
 
@@ -91,35 +92,30 @@ test "correct output passes at the size limit, and fails one byte past it" {
     == ["Line 1: too many spaces or marks"]
 }
 
-// Returns the seven times table, with this after each row.
-fn table_with(ending: Str) -> Text {
-  List.filled_by(10, at => "7 x {at + 1} = {7 * (at + 1)}{ending}").join("")
-}
-
 test "line ends may have spaces, tabs and CRs, and the last newline is optional" {
-  output = table_with(" \n").trim_suffix("\n")
-  expect check(table_with("\r\n"), output, any_ends).passed
-  expect check(output, table_with("\t\r \n"), any_ends).passed
+  output = rows(1, 10, " \n").trim_suffix("\n")
+  expect check(rows(1, 10, "\r\n"), output, any_ends).passed
+  expect check(output, rows(1, 10, "\t\r \n"), any_ends).passed
   others = Allowances { ..any_arabic, arabic_indic_digits: true, spacing: true, letter_case: true }
-  expect not check(table_with("\r\n"), output, others).passed
+  expect not check(rows(1, 10, "\r\n"), output, others).passed
   expect columns("a b", "a  b", any_ends) == (3, 3) and columns("a", " a", any_ends) == (1, 1)
 }
 
 test "a line that's empty or has only spaces is still a line" {
-  expect messages(table_with("\r\n"), table_with("\n") + each("\n", " \r\n", " "), any_ends)
+  expect messages(rows(1, 10, "\r\n"), rows(1, 10) + each("\n", " \r\n", " "), any_ends)
     == [`Line 11: extra line ""`]
   expect check("a\n\n", "a\n ", any_ends).passed
   expect not check("", each("\n", " "), any_ends).passed
 }
 
 test "a hint leaves out the spaces that are ignored at a line's end" {
-  expect messages(table_with("\r\n"), table_with("\n").replace("21", "2   "), any_ends)
+  expect messages(rows(1, 10, "\r\n"), rows(1, 10).replace("21", "2   "), any_ends)
     == [`Line 3, column 10: misspelled, "7 x 3 = 2" should be "7 x 3 = 21"`]
 }
 
 test "lines that differ only in allowed ways are the same line for hints" {
-  output = table_with("  \n").replace("7 x 4 = 28  \n", "").replace("x", "X")
-  expect messages(table_with("\n"), output, Allowances { line_ends: true, letter_case: true })
+  output = rows(1, 10, "  \n").replace("7 x 4 = 28  \n", "").replace("x", "X")
+  expect messages(rows(1, 10), output, Allowances { line_ends: true, letter_case: true })
     == [`Line 4: missing line "7 x 4 = 28" (line 4 of the expected text)`]
 }
 
@@ -135,7 +131,7 @@ test "spaces at a line's end count toward the size limit" {
 }
 
 test "with line ends allowed, wrong output that repeats is cut off as soon as without" {
-  expect endless(table_with("\n"), table_with("\n"), "here\n", each(any_ends, exact))
+  expect endless(rows(1, 10), rows(1, 10), "here\n", each(any_ends, exact))
     == (:repeating, 2268, `Line 11: 432 extra lines, starting with "here"`)
   expect endless("Hi there\n", "Hi", " ", any_ends)
     == (:repeating, 2066, `Line 1, column 3: misspelled, "Hi" should be "Hi there"`)
@@ -207,7 +203,7 @@ const empty_and_ends = Allowances { empty_lines: true, line_ends: true }
 const empty_and_arabic = Allowances { empty_lines: true, arabic_writing: true }
 
 test "a double-spaced table passes if empty lines are allowed, and with no other allowance" {
-  expect check(table_with("\n"), table_with("\n\n"), any_empty).passed
+  expect check(rows(1, 10), rows(1, 10, "\n\n"), any_empty).passed
 
   others = Allowances {
     arabic_indic_digits: true,
@@ -217,7 +213,7 @@ test "a double-spaced table passes if empty lines are allowed, and with no other
     arabic_writing: true,
   }
 
-  expect messages(table_with("\n"), table_with("\n\n"), others)
+  expect messages(rows(1, 10), rows(1, 10, "\n\n"), others)
     == List.filled_by(10, at => "Line {2 * at + 2}: extra line \"\"")
 }
 
@@ -269,8 +265,8 @@ test "allowing empty lines forgives no wrong line, and joins none" {
 }
 
 test "a hint's line numbers include empty lines, in each text" {
-  expected = "\n" + table_with("\n")
-  output = table_with("\n\n")
+  expected = "\n" + rows(1, 10)
+  output = rows(1, 10, "\n\n")
   expect messages(expected, output.replace("7 x 4 = 28\n\n", ""), any_empty)
     == [`Line 7: missing line "7 x 4 = 28" (line 5 of the expected text)`]
   expect slips(expected, output.replace("28", "29"), any_empty) == "misspelled(10) 7/5"
@@ -298,9 +294,8 @@ test "a swap names both printed lines, however many empty ones are between them"
 const empty_and_case = Allowances { empty_lines: true, letter_case: true }
 
 test "a program that starts again gets its two hints, whatever its case and its empty lines" {
-  lines = table_with("\n").replace("x", "X").lines()
-  once = [1, 2, 8, 9, 10].map(row => "{lines[row - 1]}\n\n").join("")
-  expect messages(table_with("\n"), once + once, empty_and_case) == [
+  once = (rows(1, 2, "\n\n") + rows(8, 10, "\n\n")).replace("x", "X")
+  expect messages(rows(1, 10), once + once, empty_and_case) == [
     `Line 5: 5 missing lines, starting with "7 x 3 = 21" (line 3 of the expected text)`,
     `Line 11: 5 extra lines, starting with "7 X 1 = 7"`,
   ]
@@ -330,8 +325,8 @@ test "endless empty lines that could still be right are only cut off at the size
 }
 
 test "endless empty lines are called that, at the line where they began" {
-  table_text = table_with("\n")
-  start = table_text.cut_text("7 x 4").0
+  table_text = rows(1, 10)
+  start = rows(1, 3)
   expect endless(table_text, start, "\n", any_empty)
     == (:too_long, 65_757, "Line 4: too many empty lines")
   expect endless(table_text, table_text, "\n", any_empty)

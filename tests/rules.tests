@@ -2,7 +2,7 @@
 
 import /allowances { Allowances }
 import /checker { Checker, usual_spare_bytes }
-import /helpers { any_digits, check, exact, summary }
+import /helpers { any_digits, check, exact, rows, summary }
 import /hints { Hint }
 
 type ChunkSize = Int where 1 <= it <= 9
@@ -63,7 +63,7 @@ fn with_mistakes(take lines: List<Text>, mistakes: [Mistake]) -> List<Text> {
   lines
 }
 
-fn text_of(lines: [Text]) -> Text { lines.map(line => "{line}\n").join("") }
+fn with_newlines(lines: [Text]) -> Text { lines.map(line => "{line}\n").join("") }
 
 fn bytes_of(lines: [Text]) -> List<List<u8>> { lines.map(line => copy line.bytes) }
 
@@ -99,7 +99,7 @@ test "following the hints gives the expected text, whatever the chunks" (
 ) {
   expected = text.first_items(size).map(word => words[word])
   output = with_mistakes(expected, mistakes)
-  report = check(text_of(expected), text_of(output), exact, chunk_size)
+  report = check(with_newlines(expected), with_newlines(output), exact, chunk_size)
   expect corrected(bytes_of(output), bytes_of(expected), report.hints) == bytes_of(expected)
   expect report.passed == (output == expected)
 }
@@ -144,7 +144,7 @@ test "empty lines that are allowed change nothing in the hints but their line nu
     return
   }
 
-  var plain = check(text_of(wanted), text_of(printed), others)
+  var plain = check(with_newlines(wanted), with_newlines(printed), others)
   for edit hint in plain.hints {
     at = hint.output_line - 1
     if hint.slip is :swapped(distance) { hint.slip = :swapped(ours[at + distance] - ours[at]) }
@@ -156,9 +156,8 @@ test "empty lines that are allowed change nothing in the hints but their line nu
 }
 
 test "a hint among empty lines comes while the program is running, with its final number" {
-  rows = table_rows(40)
-  output = text_of(with_mistakes(rows, [:drop(3)]).first_items(19)).replace("\n", "\n\n")
-  var checker = Checker.new(text_of(rows), Allowances { empty_lines: true }, usual_spare_bytes)
+  output = rows(1, 3, "\n\n") + rows(5, 20, "\n\n")
+  var checker = Checker.new(rows(1, 40), Allowances { empty_lines: true }, usual_spare_bytes)
   _ = checker.push(output)
   expect summary(checker.hints()) == "missing(1) 7/4"
   expect summary(checker.finish().hints) == "missing(1) 7/4, missing(20) 38/21"
@@ -196,18 +195,18 @@ test "wherever output is cut off, its hints mend what was printed and ask for no
   expected = text.first_items(size).map(word => words[word])
   whole = "x".repeat(padding)
     + "\n"
-    + text_of(with_mistakes(expected, mistakes).first_items(lines_before_loop))
-    + text_of(cycle.map(word => words[word])).repeat(400)
-  report = check(text_of(expected), whole, exact, 7, spare_bytes)
+    + with_newlines(with_mistakes(expected, mistakes).first_items(lines_before_loop))
+    + with_newlines(cycle.map(word => words[word])).repeat(400)
+  report = check(with_newlines(expected), whole, exact, 7, spare_bytes)
   expect report.signal == :too_long and not report.hints.is_empty()
 
-  output = whole.bytes[..2 * text_of(expected).size + spare_bytes + 1]
+  output = whole.bytes[..2 * with_newlines(expected).size + spare_bytes + 1]
   var printed = output.split('\n').map(line => copy line)
   if output.ends_with("\n") { _ = printed.pop() }
 
   lines = bytes_of(expected)
   mended = corrected(printed, lines, report.hints).join("\n".bytes)
-  expect text_of(expected).bytes.starts_with(mended)
+  expect with_newlines(expected).bytes.starts_with(mended)
 
   for hint in report.hints {
     // Lines are only missing if a later one is right.
@@ -224,34 +223,32 @@ test "wherever output is cut off, its hints mend what was printed and ask for no
   }
 }
 
-fn table_rows(count: Int) -> List<Text> { List.filled_by(count, at => "7 x {at} = {7 * at}") }
-
-fn slips(expected: [Text], output: [Text]) -> Text {
-  summary(check(text_of(expected), text_of(output), exact, 5).hints)
+// Returns the hints for the first rows of the times table, when it's printed with these mistakes.
+fn hints_for_table(size: Int, mistakes: [Mistake]) -> List<Hint> {
+  expected = rows(1, size)
+  printed = with_mistakes(expected.lines().map(line => copy line), mistakes)
+  check(expected, with_newlines(printed), exact, 5).hints
 }
 
 test "one slip among distinct lines is one hint, of the right kind and in the right place" {
-  expected = table_rows(each(1..=12))
-  for at in 0..expected.size {
+  size = each(1..=12)
+  for at in 0..size {
     place = "{at + 1}/{at + 1}"
-    expect slips(expected, with_mistakes(expected, [:drop(at)])) == "missing(1) {place}"
-    expect slips(expected, with_mistakes(expected, [:insert(at, 1)])) == "extra(1) {place}"
-    expect slips(expected, with_mistakes(expected, [:change(at, 1)])) == "misspelled(1) {place}"
-    for other in at + 1..min(at + 5, expected.size) {
-      expect slips(expected, with_mistakes(expected, [:swap(at, other)]))
-        == "swapped({other - at}) {place}"
+    expect summary(hints_for_table(size, [:drop(at)])) == "missing(1) {place}"
+    expect summary(hints_for_table(size, [:insert(at, 1)])) == "extra(1) {place}"
+    expect summary(hints_for_table(size, [:change(at, 1)])) == "misspelled(1) {place}"
+    for other in at + 1..min(at + 5, size) {
+      expect summary(hints_for_table(size, [:swap(at, other)])) == "swapped({other - at}) {place}"
     }
   }
 }
 
 test "two slips among distinct lines are no more than two hints" {
-  expected = table_rows(14)
   first = each(0..12)
   for second in 0..12 {
     for a in [Mistake.drop(first), :insert(first, 1), :change(first, 1)] {
       for b in [Mistake.drop(second), :insert(second, 2), :change(second, 2)] {
-        output = with_mistakes(expected, [a, b])
-        expect check(text_of(expected), text_of(output), exact, 50).hints.size <= 2
+        expect hints_for_table(14, [a, b]).size <= 2
       }
     }
   }

@@ -1,14 +1,14 @@
 // Tries the rules that one run of up to 12 added or missing lines is one hint, and so is one wrong
 // line or one swap, on texts whose lines repeat, through the calls that a runner makes.
 
-import /helpers { any_digits, check, check_cut_off, padding, summary }
+import /helpers { any_digits, check_cut_off, padding, slips, summary }
 
 // Each character is a line, and a space is a blank one. The output has its 1s in Arabic-Indic.
-fn slips(expected: Str, output: Str) -> Text {
-  summary(check(text_of(expected), text_of(output).replace("1", "١"), any_digits).hints)
+fn slips_of_characters(expected: Str, output: Str) -> Text {
+  slips(one_per_line(expected), one_per_line(output).replace("1", "١"), any_digits)
 }
 
-fn text_of(lines: Str) -> Text {
+fn one_per_line(lines: Str) -> Text {
   lines.char_list().map(line => "{line}\n").join("").replace(" ", "")
 }
 
@@ -16,8 +16,8 @@ fn text_of(lines: Str) -> Text {
 fn expect_one_hint(shorter: Str, longer: Str) {
   count = longer.size - shorter.size
   line = shorter.bytes.common_prefix(longer.bytes).size + 1
-  expect slips(shorter, longer) == "extra({count}) {line}/{line}"
-  expect slips(longer, shorter) == "missing({count}) {line}/{line}"
+  expect slips_of_characters(shorter, longer) == "extra({count}) {line}/{line}"
+  expect slips_of_characters(longer, shorter) == "missing({count}) {line}/{line}"
 }
 
 test "any run that's left out of a repeating text, or printed twice, is one hint" {
@@ -75,7 +75,7 @@ test "each menu of three or more lines that's printed twice is a hint of its own
     output.add(answer)
   }
 
-  expect slips(expected, output) == hints.join(", ")
+  expect slips_of_characters(expected, output) == hints.join(", ")
 }
 
 // Tries each other line of the text in this line's place, and each swap with a line near enough.
@@ -83,14 +83,18 @@ fn expect_one_hint_in_place(text: Str, at: Size) {
   place = "{at + 1}/{at + 1}"
   for other in Set.of(text.char_list()) {
     output = "{text[..at]}{other}{text[at + 1..]}"
-    if output != text { expect slips(text, output) == "misspelled(1) {place}" }
+    if output != text {
+      expect slips_of_characters(text, output) == "misspelled(1) {place}"
+    }
   }
 
   for distance in 1..min(5, text.size - at) {
     var lines = text.char_list()
     lines.swap(at, at + distance)
     output = lines.map(line => "{line}").join("")
-    if output != text { expect slips(text, output) == "swapped({distance}) {place}" }
+    if output != text {
+      expect slips_of_characters(text, output) == "swapped({distance}) {place}"
+    }
   }
 }
 
@@ -112,8 +116,8 @@ test "a long extra line is one hint wherever the cut falls in the repeating line
   before: List<Piece>,
   after: [Piece; 4],
 ) {
-  start = text_of(joined(before))
-  rest = text_of(joined(after))
+  start = one_per_line(joined(before))
+  rest = one_per_line(joined(after))
   expected = start + rest
   line = joined(before).size + 1
   for size in 0..=rest.size {
