@@ -1,13 +1,13 @@
 // Follows the output through the expected lines. After a slip it holds lines back until it has
 // regained its place, and then has them explained.
 
-import ./anchors { first_time_through }
 import ./cuts { hints_before_cut, hints_before_cut_midline }
 import ./fragments { Fragment }
 import ./gaps { Gap, Offset, lookahead }
 import ./hints { Hint, Slip, is_fair, is_run, misses_the_rest }
 import ./lines { Line, keys, most_lines }
 import ./places { Places, is_short_run }
+import ./restarts { first_time_through }
 import ./slips { hints_in }
 import ./symbols { Symbol }
 
