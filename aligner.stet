@@ -126,11 +126,24 @@ fn Aligner.advance(edit self, take line: Line) {
 
   @printed = proof_only(@printed + [line.key])
   @read(line)
-  while @places?.winner(@gap()) is some(place) {
+  while @regained_place(has_ended: false) is some(place) {
     decreases @held.size
 
-    @settle(first_time_through(@gap(), place) else place)
+    @settle(place)
   }
+}
+
+// Returns a place that the held lines can be explained up to. Until the output has ended, there's
+// none while another place may yet prove right.
+fn Aligner.regained_place(self, has_ended: Bool) -> Offset? {
+  gap = @gap()
+  if @places is some(places) {
+    place = if has_ended { places.best(gap) } else { try places.winner(gap) }
+    return first_time_through(gap, place) else place
+  }
+
+  // The program may have gone over right lines again, even if no place was found among them.
+  if has_ended { first_time_through(gap, gap.size()) } else { none }
 }
 
 // How many lines have been read.
@@ -281,11 +294,9 @@ fn Aligner.settle_places(edit self) {
     identical(self, before) or @has_settled_run(before, before.held.size, surplus)
   }
 
-  loop {
+  while @regained_place(has_ended: true) is some(place) {
     decreases @held.size
 
-    best = @places?.best(@gap())
-    place = first_time_through(@gap(), best else @gap().size()) else best else break
     @settle(place)
   }
 }
