@@ -15,8 +15,17 @@ pub type Anchors {
   firm: List<Offset>,
 }
 
-// How well the lines around a printed one bear out its match with an expected one, worst first.
+// How well the lines around a printed one bear out its match with an expected one.
 type Fit = stands_in_for_another | alone | beside_a_match
+
+table beats(fit: Fit, other: Fit) -> Bool {
+  :beside_a_match | :alone or :stands_in_for_another => true
+  :alone          | :stands_in_for_another           => true
+  _               | _                                => false
+}
+
+// The best fit among an expected line's matches, and the match that has it, or none in a tie.
+data BestMatch { fit: Fit, at: Offset? }
 
 pub fn Anchors.new(gap: Gap) -> Anchors {
   proved require gap.can_be_numbered()
@@ -49,16 +58,18 @@ fn best_matches(gap: Gap) -> List<Offset> {
 
   positions = sole_positions(gap.expected)
   matches = matches_in(gap.printed, positions)
-  var best = Map<Size, (Int, Offset?)>()
+  var best = Map<Size, BestMatch>()
   for at in matches {
-    fit = Int(fit_of(at, gap, positions))
-    best_fit = best.get(at.expected)?.0 else -1
-    if fit >= best_fit {
-      best[at.expected] = (fit, if fit > best_fit { at } else { none })
+    fit = fit_of(at, gap, positions)
+    edit so_far = best.get_or_insert(at.expected, BestMatch { fit, at })
+    if beats(fit, so_far.fit) {
+      so_far = BestMatch { fit, at }
+    } else if fit == so_far.fit and so_far.at != at {
+      so_far.at = none
     }
   }
 
-  matches.filter(at => best.get(at.expected)?.1 == at)
+  matches.filter(at => best.get(at.expected)?.at == at)
 }
 
 fn fit_of(at: Offset, gap: Gap, positions: Map<[Symbol], Size?>) -> Fit {
