@@ -5,7 +5,7 @@ part proofs/judge
 
 import ./allowances { Allowances }
 import ./lines {
-  Line, ends_midline, finished_normal_lines, has_unfinished_line, keys, lacks_newline,
+  Line, ends_midline, finished_normal_lines, keys, lacks_last_newline, lacks_newline,
   last_normal_line, normal_lines, normal_lines_after_byte, unfinished_ends_text, unfinished_line,
 }
 import ./symbols {
@@ -16,20 +16,20 @@ import ./symbols {
 pub type Judge {
   pub readonly allowances: Allowances,
   lines: Frozen<List<Line>>,
-  is_expected_unfinished: Bool,
+  expected_lacks_newline: Bool,
   // How many lines that count have been finished, or none once the output has departed from them.
   right_lines: Size? = 0,
   // How the output since the last newline compares with the next line, or after the last, with an
   // empty one.
   attempt: Attempt = Attempt {},
-  is_unfinished: Bool = false,
+  is_midline: Bool = false,
   // The two texts. Only proofs have these, so they take no memory.
   pub readonly expected: ProofOnly<List<u8>>,
   pub readonly output: ProofOnly<List<u8>> = proof_only([]),
 }
   claim keys(@lines) == normal_lines(@expected, @allowances)
-  claim @is_expected_unfinished == lacks_newline(@expected, @allowances)
-    and @is_unfinished == ends_midline(@output)
+  claim @expected_lacks_newline == lacks_newline(@expected, @allowances)
+    and @is_midline == ends_midline(@output)
   claim (@right_lines is not none) == has_room(@output, @expected, @allowances)
   claim if @right_lines is some(at) {
     at == finished_normal_lines(@output, @allowances).size
@@ -69,7 +69,7 @@ pub fn Judge.new(expected: [u8], take lines: Frozen<List<Line>>, allowances: All
   Judge {
     allowances,
     lines,
-    is_expected_unfinished: has_unfinished_line(expected, allowances),
+    expected_lacks_newline: lacks_last_newline(expected, allowances),
     expected: proof_only(expected),
   }
 }
@@ -102,7 +102,7 @@ pub fn Judge.push(edit self, byte: u8) {
     @right_lines = none
   }
 
-  @is_unfinished = byte != '\n'
+  @is_midline = byte != '\n'
   @output = proof_only(@output + [byte])
 }
 
@@ -111,9 +111,9 @@ pub fn Judge.passes(self) -> Bool {
   claim result == @allowances.is_correct(@output, @expected)
 
   at = @right_lines else return false
-  is_unfinished = @is_unfinished and @attempt.progress.counts(@allowances)
-  if is_unfinished != @is_expected_unfinished and not @allowances.line_ends { return false }
-  if not is_unfinished { return at == @lines.size }
+  output_lacks_newline = @is_midline and @attempt.progress.counts(@allowances)
+  if output_lacks_newline != @expected_lacks_newline and not @allowances.line_ends { return false }
+  if not output_lacks_newline { return at == @lines.size }
   at == @lines.size - 1 and @attempt.progress.completes(@lines[at].key)
 }
 
@@ -124,7 +124,7 @@ pub fn Judge.has_gone_wrong(self) -> Bool {
   at = @right_lines else return true
   judged = @attempt.judged()
   line = @lines.get(at)
-    else return not judged.is_empty or (@is_expected_unfinished and not @allowances.line_ends)
+    else return not judged.is_empty or (@expected_lacks_newline and not @allowances.line_ends)
   judged.matched is none and not judged.completes(line.key) and judged.counts(@allowances)
 }
 

@@ -39,7 +39,8 @@ pub spec fn lacks_newline(text: [u8], allowances: Allowances) -> Bool {
   ends_midline(text) and allowances.count_line(allowances.normal_form(unfinished_line(text)))
 }
 
-pub fn has_unfinished_line(text: [u8], allowances: Allowances) -> Bool {
+// Works out `lacks_newline`, which is only for claims.
+pub fn lacks_last_newline(text: [u8], allowances: Allowances) -> Bool {
   claim result == lacks_newline(text, allowances)
 
   if text.is_empty() or text.ends_with("\n") { return false }
@@ -84,6 +85,7 @@ pub spec fn keys(lines: [Line]) -> [[Symbol]] { lines.map(line => line.key) }
 
 pub fn split_lines(text: [u8], allowances: Allowances) -> List<Line> {
   claim keys(result) == all_lines(text, allowances)
+  claim every line in result { line.allowances == allowances }
 
   var lines = List<Line>()
   spec parts = text.parts('\n')
@@ -102,7 +104,7 @@ pub fn lines_that_count(text: [u8], allowances: Allowances) -> List<Line> {
   claim keys(result) == normal_lines(text, allowances)
 
   var lines = split_lines(text, allowances)
-  if allowances.empty_lines { lines.retain(line => not line.key.is_empty()) }
+  lines.retain(line => line.counts())
   lines
 }
 

@@ -6,8 +6,8 @@ import ./fragments { Fragment }
 import ./gaps { Offset }
 import ./hints { Hint, Slip, is_run }
 import ./lines {
-  Line, all_lines, ends_midline, finished_lines, finished_normal_lines, first_lines_are_short,
-  has_unfinished_line, keys, lacks_newline, last_normal_line, most_lines, normal_lines_after_byte,
+  Line, all_lines, ends_midline, finished_lines, finished_normal_lines, first_lines_are_short, keys,
+  lacks_last_newline, lacks_newline, last_normal_line, most_lines, normal_lines_after_byte,
   normal_forms, normal_lines, same_lines_are_short, unfinished_line,
 }
 import ./numbering {
@@ -24,7 +24,7 @@ pub type Tutor {
   aligner: Aligner,
   // Unless empty lines are allowed, the aligner's own line numbers are right.
   numbering: Numbering?,
-  is_expected_unfinished: Bool,
+  expected_lacks_newline: Bool,
   newlines: Size = 0,
   // What has been printed since the last newline.
   unfinished: List<u8> = [],
@@ -39,7 +39,7 @@ pub type Tutor {
   claim keys(@aligner.expected) == normal_lines(@expected, @allowances)
   claim @aligner.printed == finished_normal_lines(@output, @allowances)
   claim @unfinished == unfinished_line(@output)
-  claim @is_expected_unfinished == lacks_newline(@expected, @allowances)
+  claim @expected_lacks_newline == lacks_newline(@expected, @allowances)
   claim @unfinished.is_empty() != ends_midline(@output)
   claim (@numbering is not none) == @allowances.empty_lines
   claim if @numbering is some(numbering) {
@@ -59,7 +59,7 @@ pub fn Tutor.new(expected: [u8], take lines: Frozen<List<Line>>, allowances: All
     allowances,
     aligner: Aligner(lines),
     numbering: if allowances.empty_lines { Numbering(expected, allowances) } else { none },
-    is_expected_unfinished: has_unfinished_line(expected, allowances),
+    expected_lacks_newline: lacks_last_newline(expected, allowances),
     expected: proof_only(expected),
   }
 }
@@ -159,8 +159,8 @@ pub fn Tutor.finish(take self, was_cut_off: Bool) -> List<Hint> {
 
   is_midline = not @unfinished.is_empty()
   line = Line(replace(edit @unfinished, []), @allowances)
-  is_unfinished = is_midline and line.counts()
-  if is_unfinished {
+  output_lacks_newline = is_midline and line.counts()
+  if output_lacks_newline {
     @aligner.push(line)
     if edit @numbering is some(numbering) { numbering.add_line(@newlines + 1) }
   }
@@ -170,7 +170,7 @@ pub fn Tutor.finish(take self, was_cut_off: Bool) -> List<Hint> {
   slip = if @allowances.line_ends {
     none
   } else {
-    newline_slip(@is_expected_unfinished, is_unfinished)
+    newline_slip(@expected_lacks_newline, output_lacks_newline)
   }
 
   prove if @numbering is some(numbering) {
@@ -215,7 +215,7 @@ fn Tutor.finish_at_cut(take self) -> List<Hint> {
     if edit @numbering is some(numbering) { numbering.add_line(last_line) }
     @aligner.finish_at_cut_midline(Line(@unfinished, @allowances), fragment)
   } else {
-    @aligner.finish_at_cut(@is_expected_unfinished and not @allowances.line_ends)
+    @aligner.finish_at_cut(@expected_lacks_newline and not @allowances.line_ends)
   }
 
   // If output has no slip, it was its ignored characters that got it cut off.
@@ -270,7 +270,7 @@ fn renumbered(take hints: List<Hint>, take numbering: Numbering?) -> List<Hint> 
   all.hints
 }
 
-table newline_slip(is_expected_unfinished: Bool, is_unfinished: Bool) -> Slip? {
+table newline_slip(expected_lacks_newline: Bool, output_lacks_newline: Bool) -> Slip? {
   false | true  => :missing_newline
   true  | false => :extra_newline
   _     | _     => none
