@@ -11,8 +11,11 @@ import ./lines {
 import ./symbols { Symbol }
 
 pub type Numbering {
+  // Unless empty lines are allowed, the aligner's own numbers are right. The lists then stay empty,
+  // so that no line or hint is stored twice.
+  pub readonly is_needed: Bool,
   // The number of each line that counts, in each text.
-  pub readonly expected: List<Size>,
+  pub readonly expected: List<Size> = [],
   pub readonly printed: List<Size> = [],
   pub readonly hints: List<Hint> = [],
 }
@@ -54,10 +57,29 @@ pub spec fn is_renumbered(hint: Hint, plain: Hint, printed: [Int], expected: [In
     }
 }
 
+// Whether it has the numbers of these lines, if any are needed.
+pub spec fn Numbering.has_numbered(
+  self,
+  printed: [[Symbol]],
+  expected: [[Symbol]],
+  allowances: Allowances,
+) -> Bool {
+  @is_needed == allowances.empty_lines
+    and if @is_needed {
+      @printed == line_numbers(printed, allowances)
+        and @expected == line_numbers(expected, allowances)
+    }
+}
+
 // Whether its hints are the first of these, renumbered.
 pub spec fn Numbering.follows(self, plain: [Hint]) -> Bool {
   @hints.size <= plain.size
     and every at, hint in @hints { is_renumbered(hint, plain[at], @printed, @expected) }
+}
+
+// Whether it has renumbered all of these, if that's needed.
+pub spec fn Numbering.has_caught_up(self, plain: [Hint]) -> Bool {
+  @follows(plain) and @hints.size == if @is_needed { plain.size } else { 0 }
 }
 
 // Whether both lines of any swap are among this many.
@@ -127,10 +149,10 @@ spec fn counted_from(start: Int, lines: [[Symbol]], allowances: Allowances) -> I
 }
 
 pub fn Numbering.new(expected: [u8], allowances: Allowances) -> Numbering {
-  proved require allowances.empty_lines
+  claim result.has_numbered([], all_lines(expected, allowances), allowances)
+  claim result.hints.is_empty()
 
-  claim result.expected == line_numbers(all_lines(expected, allowances), allowances)
-  claim result.printed.is_empty() and result.hints.is_empty()
+  if not allowances.empty_lines { return Numbering { is_needed: false } }
 
   var numbers = List<Size>(), number = 0
   spec parts = expected.parts('\n')
@@ -145,14 +167,15 @@ pub fn Numbering.new(expected: [u8], allowances: Allowances) -> Numbering {
 
   proof unfinished_ends_text(expected)
   prove lines[..lines.size - 1] == normal_forms(finished_lines(expected), allowances)
-  Numbering { expected: numbers }
+  Numbering { is_needed: true, expected: numbers }
 }
 
 // Notes the number of a printed line that counts.
 pub fn Numbering.add_line(edit self, number: Size) {
-  proved require 1 <= number <= most_lines and are_in_order(@printed, number)
+  proved require 1 <= number <= most_lines and if @is_needed { are_in_order(@printed, number) }
 
-  claim @printed == old @printed + [number] and @expected == old @expected and @hints == old @hints
+  claim if @is_needed { @printed == old @printed + [number] }
+  claim @is_needed == old @is_needed and @expected == old @expected and @hints == old @hints
 
   // It changes no number in a hint about the earlier lines.
   claim every plain: [Hint] {
@@ -163,17 +186,49 @@ pub fn Numbering.add_line(edit self, number: Size) {
     }
   }
 
-  @printed.push(number)
+  if @is_needed { @printed.push(number) }
 }
 
 // Takes all the aligner's hints, and renumbers those that are new.
-pub fn Numbering.catch_up(edit self, hints: [Hint]) {
-  proved require @follows(hints) and every hint in hints { swaps_within(hint, @printed.size) }
+pub fn Numbering.catch_up(edit self, plain: [Hint]) {
+  proved require @can_renumber(plain)
 
-  claim @follows(hints) and @hints.size == hints.size and (old @hints).is_prefix_of(@hints)
-  claim @printed == old @printed and @expected == old @expected
+  claim if @is_needed { @has_caught_up(plain) } else { @hints == old @hints }
+  claim (old @hints).is_prefix_of(@hints)
+  claim @is_needed == old @is_needed and @printed == old @printed and @expected == old @expected
 
-  for hint in hints[@hints.size..] { @hints.push(@renumber(hint)) }
+  if not @is_needed { return }
+  for hint in plain[@hints.size..] { @hints.push(@renumber(hint)) }
+}
+
+// Returns the hints that it has caught up with, as a student should see them.
+pub fn Numbering.as_written(self, plain: [Hint]) -> [Hint] {
+  if @is_needed { @hints } else { plain }
+}
+
+// Takes the aligner's last list of hints, and returns it as a student should see it.
+pub fn Numbering.finish(take self, take plain: List<Hint>) -> List<Hint> {
+  proved require @can_renumber(plain)
+
+  spec before = old self
+
+  claim result.size == (old plain).size
+  claim if before.is_needed {
+    before.hints.is_prefix_of(result) and every at, hint in result {
+      is_renumbered(hint, (old plain)[at], before.printed, before.expected)
+    }
+  } else {
+    result == old plain
+  }
+
+  @catch_up(plain)
+  if @is_needed { @hints } else { plain }
+}
+
+spec fn Numbering.can_renumber(self, plain: [Hint]) -> Bool {
+  if @is_needed {
+    @follows(plain) and every hint in plain { swaps_within(hint, @printed.size) }
+  }
 }
 
 fn Numbering.renumber(self, hint: Hint) -> Hint {
@@ -193,14 +248,16 @@ fn Numbering.renumber(self, hint: Hint) -> Hint {
 
 // Returns the number of the expected line that was due at the output's last line, if none is wrong.
 pub fn Numbering.line_due_at(self, last_line: Size) -> Size {
-  claim 1 <= result <= (@expected.last() else 0) + 1
+  claim if @is_needed { 1 <= result <= (@expected.last() else 0) + 1 } else { result == last_line }
 
+  if not @is_needed { return last_line }
   number_of(@printed.size + if @printed.last() == last_line { 0 } else { 1 }, @expected)
 }
 
 // Returns the number of the first of the empty lines just before the output's last line, or its own
 // if there are none.
 pub fn Numbering.first_empty_line_before(self, last_line: Size) -> Size {
+  if not @is_needed { return last_line }
   counted = @printed.size - if @printed.last() == last_line { 1 } else { 0 }
   (@printed.get(counted - 1) else 0) + 1
 }

@@ -11,8 +11,8 @@ import ./lines {
   normal_forms, normal_lines, same_lines_are_short, unfinished_line,
 }
 import ./numbering {
-  Numbering, empty_lines_follow_last_number, is_fair_as_written, is_renumbered, line_numbers,
-  misses_the_rest_as_written, one_more_line, renumbering_is_fair, swaps_within,
+  Numbering, empty_lines_follow_last_number, is_fair_as_written, misses_the_rest_as_written,
+  one_more_line, renumbering_is_fair,
 }
 import ./runs { texts_of }
 
@@ -22,8 +22,7 @@ const many_empty_lines = 100
 pub type Tutor {
   pub readonly allowances: Allowances,
   aligner: Aligner,
-  // Unless empty lines are allowed, the aligner's own line numbers are right.
-  numbering: Numbering?,
+  numbering: Numbering,
   expected_lacks_newline: Bool,
   newlines: Size = 0,
   // What has been printed since the last newline.
@@ -41,14 +40,12 @@ pub type Tutor {
   claim @unfinished == unfinished_line(@output)
   claim @expected_lacks_newline == lacks_newline(@expected, @allowances)
   claim @unfinished.is_empty() != ends_midline(@output)
-  claim (@numbering is not none) == @allowances.empty_lines
-  claim if @numbering is some(numbering) {
-    numbering.expected == line_numbers(all_lines(@expected, @allowances), @allowances)
-      and numbering.printed
-        == line_numbers(normal_forms(finished_lines(@output), @allowances), @allowances)
-      and numbering.hints.size == @aligner.hints.size
-      and numbering.follows(@aligner.hints)
-  }
+  claim @numbering.has_numbered(
+    normal_forms(finished_lines(@output), @allowances),
+    all_lines(@expected, @allowances),
+    @allowances,
+  )
+  claim @numbering.has_caught_up(@aligner.hints)
 
 pub fn Tutor.new(expected: [u8], take lines: Frozen<List<Line>>, allowances: Allowances) -> Tutor {
   proved require keys(lines) == normal_lines(expected, allowances)
@@ -58,7 +55,7 @@ pub fn Tutor.new(expected: [u8], take lines: Frozen<List<Line>>, allowances: All
   Tutor {
     allowances,
     aligner: Aligner(lines),
-    numbering: if allowances.empty_lines { Numbering(expected, allowances) } else { none },
+    numbering: Numbering(expected, allowances),
     expected_lacks_newline: lacks_last_newline(expected, allowances),
     expected: proof_only(expected),
   }
@@ -90,10 +87,8 @@ fn Tutor.push_byte(edit self, byte: u8) {
     @unfinished.clear()
     if line.counts() {
       @aligner.push(line)
-      if edit @numbering is some(numbering) {
-        numbering.add_line(@newlines)
-        numbering.catch_up(@aligner.hints)
-      }
+      @numbering.add_line(@newlines)
+      @numbering.catch_up(@aligner.hints)
     }
   } else {
     @unfinished.push(byte)
@@ -103,9 +98,7 @@ fn Tutor.push_byte(edit self, byte: u8) {
 }
 
 // Returns the hints so far, which later output can only add to.
-pub fn Tutor.hints(self) -> [Hint] {
-  if @numbering is some(numbering) { numbering.hints } else { @aligner.hints }
-}
+pub fn Tutor.hints(self) -> [Hint] { @numbering.as_written(@aligner.hints) }
 
 // Ends the output, and returns all the hints.
 pub fn Tutor.finish(take self, was_cut_off: Bool) -> List<Hint> {
@@ -162,7 +155,7 @@ pub fn Tutor.finish(take self, was_cut_off: Bool) -> List<Hint> {
   output_lacks_newline = is_midline and line.counts()
   if output_lacks_newline {
     @aligner.push(line)
-    if edit @numbering is some(numbering) { numbering.add_line(@newlines + 1) }
+    @numbering.add_line(@newlines + 1)
   }
 
   prove @aligner.printed == texts.printed and keys(@aligner.expected) == texts.expected
@@ -173,13 +166,12 @@ pub fn Tutor.finish(take self, was_cut_off: Bool) -> List<Hint> {
     newline_slip(@expected_lacks_newline, output_lacks_newline)
   }
 
-  prove if @numbering is some(numbering) {
-    numbering.printed == texts.printed_numbers and numbering.follows((old self).aligner.hints)
-  }
+  prove @numbering.has_numbered(printed, wanted, @allowances)
+    and @numbering.follows((old self).aligner.hints)
 
   plain = @aligner.finish(slip)
   spec before = plain
-  hints = renumbered(plain, @numbering)
+  hints = @numbering.finish(plain)
   proof renumbering_is_fair(hints, before, printed, wanted, old @allowances)
   hints
 }
@@ -212,7 +204,7 @@ fn Tutor.finish_at_cut(take self) -> List<Hint> {
   fragment = Fragment(@unfinished, @allowances)
   does_line_count = is_midline and not (@allowances.empty_lines and fragment.could_become([]))
   plain = if does_line_count {
-    if edit @numbering is some(numbering) { numbering.add_line(last_line) }
+    @numbering.add_line(last_line)
     @aligner.finish_at_cut_midline(Line(@unfinished, @allowances), fragment)
   } else {
     @aligner.finish_at_cut(@expected_lacks_newline and not @allowances.line_ends)
@@ -227,8 +219,8 @@ fn Tutor.finish_at_cut(take self) -> List<Hint> {
       }
     }
 
-    due = @numbering?.line_due_at(last_line) else last_line
-    first_empty = @numbering?.first_empty_line_before(last_line) else last_line
+    due = @numbering.line_due_at(last_line)
+    first_empty = @numbering.first_empty_line_before(last_line)
     spec earlier = printed[..last_line - 1]
     proof empty_lines_follow_last_number(earlier, old @allowances)
     if last_line - first_empty >= many_empty_lines {
@@ -239,7 +231,7 @@ fn Tutor.finish_at_cut(take self) -> List<Hint> {
   }
 
   spec before = plain
-  hints = renumbered(plain, @numbering)
+  hints = @numbering.finish(plain)
   proof renumbering_is_fair(
     hints,
     before,
@@ -249,25 +241,6 @@ fn Tutor.finish_at_cut(take self) -> List<Hint> {
   )
 
   hints
-}
-
-fn renumbered(take hints: List<Hint>, take numbering: Numbering?) -> List<Hint> {
-  proved require if numbering is some(all) {
-    all.follows(hints) and every hint in hints { swaps_within(hint, all.printed.size) }
-  }
-
-  claim result.size == (old hints).size
-  claim if old numbering is some(all) {
-    all.hints.is_prefix_of(result) and every at, hint in result {
-      is_renumbered(hint, (old hints)[at], all.printed, all.expected)
-    }
-  } else {
-    result == old hints
-  }
-
-  var all = numbering else return hints
-  all.catch_up(hints)
-  all.hints
 }
 
 table newline_slip(expected_lacks_newline: Bool, output_lacks_newline: Bool) -> Slip? {
