@@ -194,7 +194,7 @@ pub fn Aligner.finish(take self, newline_slip: Slip? = none) -> List<Hint> {
   @settle_the_rest()
 
   if newline_slip is some(slip) and not @hints.any(hint => unpairs_last_line(hint, @settled)) {
-    @hints.push(hint_at_end(slip, @settled))
+    @hints.push(newline_hint(slip, @settled))
   }
 
   @hints
@@ -223,7 +223,7 @@ pub fn Aligner.finish_at_cut(take self, forbids_last_newline: Bool) -> List<Hint
   @hints.append(last_hints)
   if forbids_last_newline and ends_in_step {
     end = Offset { printed: @settled.printed + @held.size, expected: @expected.size }
-    @hints.push(hint_at_end(:extra_newline, end))
+    @hints.push(newline_hint(:extra_newline, end))
   }
 
   @hints
@@ -259,7 +259,8 @@ pub fn Aligner.finish_at_cut_midline(take self, take line: Line, fragment: Fragm
   @hints
 }
 
-pub fn hint_at_end(slip: Slip, end: Offset) -> Hint {
+// Returns a hint about the newline of the last line before this place.
+fn newline_hint(slip: Slip, end: Offset) -> Hint {
   Hint { slip, output_line: end.printed, expected_line: end.expected, printed: [], expected: [] }
 }
 

@@ -1,9 +1,8 @@
 // Turns streamed output into hints, by gathering its bytes into lines for the aligner.
 
-import ./aligner { Aligner, hint_at_end }
+import ./aligner { Aligner }
 import ./allowances { Allowances, size_of_normal_form }
 import ./fragments { Fragment }
-import ./gaps { Offset }
 import ./hints { Hint, Slip, is_run }
 import ./lines {
   Line, all_lines, ends_midline, finished_lines, finished_normal_lines, first_lines_are_short, keys,
@@ -15,9 +14,7 @@ import ./numbering {
   one_more_line, renumbering_is_fair,
 }
 import ./runs { texts_of }
-
-// It takes this many empty lines just before a cut for them to be blamed for it.
-const many_empty_lines = 100
+import ./size_hints { size_hint }
 
 pub type Tutor {
   pub readonly allowances: Allowances,
@@ -176,6 +173,7 @@ pub fn Tutor.finish(take self, was_cut_off: Bool) -> List<Hint> {
   hints
 }
 
+// Ends output that was cut off. If the aligner finds no slip in it, its size is blamed.
 fn Tutor.finish_at_cut(take self) -> List<Hint> {
   proved require @output.size > 2 * @expected.size
 
@@ -210,7 +208,6 @@ fn Tutor.finish_at_cut(take self) -> List<Hint> {
     @aligner.finish_at_cut(@expected_lacks_newline and not @allowances.line_ends)
   }
 
-  // If output has no slip, it was its ignored characters that got it cut off.
   if plain.is_empty() {
     prove (old @allowances).ignore_characters() by {
       if not (old @allowances).ignore_characters() {
@@ -219,15 +216,8 @@ fn Tutor.finish_at_cut(take self) -> List<Hint> {
       }
     }
 
-    due = @numbering.line_due_at(last_line)
-    first_empty = @numbering.first_empty_line_before(last_line)
-    spec earlier = printed[..last_line - 1]
-    proof empty_lines_follow_last_number(earlier, old @allowances)
-    if last_line - first_empty >= many_empty_lines {
-      return [hint_at_end(:too_many_empty_lines, Offset { printed: first_empty, expected: due })]
-    }
-
-    return [hint_at_end(:too_many_ignored, Offset { printed: last_line, expected: due })]
+    proof empty_lines_follow_last_number(printed[..last_line - 1], old @allowances)
+    return [size_hint(@numbering, last_line)]
   }
 
   spec before = plain
