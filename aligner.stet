@@ -34,7 +34,6 @@ pub type Aligner {
   claim @line_count() <= @printed.size
   claim every at, line in @held { line.key == @printed[@settled.printed + at] }
   claim every hint in @hints { is_fair(hint, @printed, keys(@expected)) }
-  claim every hint in @hints { not hint.slip.is_about_size() }
   // No wrong line is passed over without a hint.
   claim if @hints.is_empty() {
     @settled.printed == @settled.expected and @agrees_on(@settled.printed)
@@ -182,7 +181,6 @@ pub fn Aligner.finish(take self, newline_slip: Slip? = none) -> List<Hint> {
 
   claim before.hints.is_prefix_of(result)
   claim every hint in result { is_fair(hint, before.printed, keys(before.expected)) }
-  claim every hint in result { not hint.slip.is_about_size() }
   claim result.is_empty() == (before.printed == keys(before.expected) and newline_slip is none)
   claim every first: Size {
     if before.could_be_run(first, surplus)
@@ -212,7 +210,6 @@ pub fn Aligner.finish_at_cut(take self, forbids_last_newline: Bool) -> List<Hint
       and not misses_the_rest(hint, before.expected.size)
   }
 
-  claim every hint in result { not hint.slip.is_about_size() }
   claim if result.is_empty() {
     before.agrees_on(before.printed.size)
       and (before.printed.size < before.expected.size or not forbids_last_newline)
@@ -243,7 +240,6 @@ pub fn Aligner.finish_at_cut_midline(take self, take line: Line, fragment: Fragm
       and not misses_the_rest(hint, before.expected.size)
   }
 
-  claim every hint in result { not hint.slip.is_about_size() }
   claim if result.is_empty() {
     before.agrees_on(at)
       and at < before.expected.size

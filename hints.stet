@@ -41,14 +41,16 @@ pub data Hint {
   expected_column: Size = 0,
 }
 
-// Whether the lines that a hint blames exist, those that it calls swapped are each other's, and one
-// that it calls misspelled isn't right.
+// Whether the aligner may give this hint. The lines that it blames exist, those that it calls
+// swapped are each other's, and one that it calls misspelled isn't right.
 pub spec fn is_fair(hint: Hint, printed: [[Symbol]], expected: [[Symbol]]) -> Bool {
   ours = hint.output_line - 1
   theirs = hint.expected_line - 1
-  if hint.slip is :missing_newline | :extra_newline { return true }
-
-  0 <= ours <= printed.size and 0 <= theirs <= expected.size and match hint.slip {
+  match hint.slip {
+    :missing_newline | :extra_newline => true
+    // The aligner sees no ignored character, so it can't blame them.
+    :too_many_ignored | :too_many_empty_lines => false
+    _ if not (0 <= ours <= printed.size and 0 <= theirs <= expected.size) => false
     :missing(count) => 1 <= count <= expected.size - theirs
     :extra(count) => 1 <= count <= printed.size - ours
     :swapped(distance) => distance < min(printed.size - ours, expected.size - theirs)
@@ -57,10 +59,6 @@ pub spec fn is_fair(hint: Hint, printed: [[Symbol]], expected: [[Symbol]]) -> Bo
       and printed[ours + distance] == expected[theirs]
     :misspelled(_) =>
       ours < printed.size and theirs < expected.size and printed[ours] != expected[theirs]
-    :missing_newline | :extra_newline => true
-    :too_many_ignored => ours == printed.size - 1
-    // These lines are only the ones that count.
-    :too_many_empty_lines => false
   }
 }
 

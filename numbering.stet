@@ -88,7 +88,7 @@ pub spec fn swaps_within(hint: Hint, lines: Int) -> Bool {
 }
 
 // Says what `is_fair` does, of all the lines that were written. A line that doesn't count is never
-// blamed, or counted among those that are.
+// blamed, or counted among those that are. It also says which hint about the size limit is fair.
 pub spec fn is_fair_as_written(
   hint: Hint,
   printed: [[Symbol]],
@@ -97,12 +97,11 @@ pub spec fn is_fair_as_written(
 ) -> Bool {
   ours = hint.output_line - 1
   theirs = hint.expected_line - 1
-  if hint.slip is :missing_newline | :extra_newline { return true }
-  if not (0 <= ours <= printed.size and 0 <= theirs <= expected.size) { return false }
-
-  is_printed = ours < printed.size and allowances.count_line(printed[ours])
-  is_expected = theirs < expected.size and allowances.count_line(expected[theirs])
+  is_printed = 0 <= ours < printed.size and allowances.count_line(printed[ours])
+  is_expected = 0 <= theirs < expected.size and allowances.count_line(expected[theirs])
   match hint.slip {
+    :missing_newline | :extra_newline => true
+    _ if not (0 <= ours <= printed.size and 0 <= theirs <= expected.size) => false
     :missing(count) => is_expected and 1 <= count <= counted_from(theirs, expected, allowances)
     :extra(count) => is_printed and 1 <= count <= counted_from(ours, printed, allowances)
     :swapped(distance) => {
@@ -118,7 +117,6 @@ pub spec fn is_fair_as_written(
         and printed[ours + distance] == expected[theirs]
     }
     :misspelled(_) => is_printed and is_expected and printed[ours] != expected[theirs]
-    :missing_newline | :extra_newline => true
     :too_many_ignored =>
       ours == printed.size - 1 and not are_empty(printed, ours - 100, ours, allowances)
     :too_many_empty_lines => ours + 100 < printed.size

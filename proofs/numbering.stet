@@ -63,7 +63,6 @@ pub proof fn renumbering_is_fair(
 
   require every hint in plain {
     is_fair(hint, allowances.counted_lines(printed), allowances.counted_lines(expected))
-      and not hint.slip.is_about_size()
   }
 
   require hints.size == plain.size
@@ -75,7 +74,6 @@ pub proof fn renumbering_is_fair(
 
   claim every at, hint in hints {
     is_fair_as_written(hint, printed, expected, allowances)
-      and not hint.slip.is_about_size()
       and misses_the_rest_as_written(hint, expected, allowances)
         == misses_the_rest(plain[at], theirs.size)
       and if plain[at].slip is :missing(_) | :extra(_) {
@@ -97,14 +95,13 @@ proof fn renumbered_hint_is_fair(
   spec theirs = line_numbers(expected, allowances)
 
   require is_fair(plain, allowances.counted_lines(printed), allowances.counted_lines(expected))
-  require not plain.slip.is_about_size()
   require if allowances.empty_lines {
     is_renumbered(hint, plain, ours, theirs)
   } else {
     hint == plain
   }
 
-  claim is_fair_as_written(hint, printed, expected, allowances) and not hint.slip.is_about_size()
+  claim is_fair_as_written(hint, printed, expected, allowances)
   claim misses_the_rest_as_written(hint, expected, allowances)
     == misses_the_rest(plain, theirs.size)
   claim if plain.slip is :missing(_) | :extra(_) { is_renumbered(hint, plain, ours, theirs) }
