@@ -35,6 +35,31 @@ static int parse_seconds(const char *text) {
   return (int)seconds;
 }
 
+typedef struct {
+  checker_Allowances allowances;
+  int seconds;
+  const char *expected_path;
+  char **command;
+} Options;
+
+// The options end at the expected file, so any after it belong to the program.
+static Options parse_options(int argc, char **argv) {
+  checker_Allowances allowances = {0};
+  int seconds = USUAL_SECONDS, first = 1;
+  for (; first + 1 < argc; first++) {
+    if (strcmp(argv[first], "--arabic-digits") == 0) allowances.arabic_indic_digits = true;
+    else if (strcmp(argv[first], "--line-ends") == 0) allowances.line_ends = true;
+    else if (strcmp(argv[first], "--spacing") == 0) allowances.spacing = true;
+    else if (strcmp(argv[first], "--case") == 0) allowances.letter_case = true;
+    else if (strcmp(argv[first], "--arabic-writing") == 0) allowances.arabic_writing = true;
+    else if (strcmp(argv[first], "--empty-lines") == 0) allowances.empty_lines = true;
+    else if (strcmp(argv[first], "--seconds") == 0) seconds = parse_seconds(argv[++first]);
+    else break;
+  }
+  if (argc < first + 2) die_of_usage();
+  return (Options){allowances, seconds, .expected_path = argv[first], .command = argv + first + 1};
+}
+
 static void die(const char *what, int error) {
   fprintf(stderr, "runner: %s: %s\n", what, strerror(error));
   exit(TROUBLE);
@@ -62,6 +87,12 @@ static void stop_both(int number) {
   stop_student();
   signal(number, SIG_DFL);
   raise(number);
+}
+
+// Has this signal stop the program as well as the runner. If the runner was started with it ignored,
+// as by nohup, it stays ignored. signal() only tells that by replacing the handler, so it's put back.
+static void stop_both_on(int number) {
+  if (signal(number, stop_both) == SIG_IGN) signal(number, SIG_IGN);
 }
 
 // Opens /dev/null as each standard stream that's closed. Otherwise the program's pipe would take that
@@ -93,9 +124,7 @@ static int launch(char **command) {
 
   // Ctrl-C doesn't reach that session, so whatever ends the runner has to stop the program first.
   const int endings[] = {SIGHUP, SIGINT, SIGQUIT, SIGPIPE, SIGTERM};
-  for (size_t i = 0; i < sizeof endings / sizeof *endings; i++) {
-    if (signal(endings[i], stop_both) == SIG_IGN) signal(endings[i], SIG_IGN);
-  }
+  for (size_t i = 0; i < sizeof endings / sizeof *endings; i++) stop_both_on(endings[i]);
 
   posix_spawnattr_destroy(&attributes);
   posix_spawn_file_actions_destroy(&actions);
@@ -123,40 +152,47 @@ static int64_t now_ms(void) {
 // for more than a tick, and a lap that had a pause in it counts as one tick at most. It knows of a
 // pause by SIGCONT, or else by the lap's length, since a debugger or a frozen container sends none.
 enum { TICK_MS = 1, LONGEST_LAP_MS = 250 };
-static int64_t ms_left, lap_start;
+typedef struct { int64_t ms_left, lap_start; } Clock;
+
+// This isn't in the Clock, since a signal handler sets it.
 static volatile sig_atomic_t was_resumed;
 
 static void note_resumption(int number) { (void)number, was_resumed = true; }
 
-static void start_clock(int seconds) {
+static Clock start_clock(int seconds) {
   signal(SIGCONT, note_resumption);
-  ms_left = 1000 * seconds;
-  lap_start = now_ms();
+  return (Clock){.ms_left = 1000 * seconds, .lap_start = now_ms()};
 }
 
-static void charge_lap(void) {
-  int64_t lap = now_ms() - lap_start;
-  lap_start += lap;
+static void charge_lap(Clock *clock) {
+  int64_t lap = now_ms() - clock->lap_start;
+  clock->lap_start += lap;
   bool was_paused = was_resumed || lap > LONGEST_LAP_MS;
   was_resumed = false;
-  ms_left -= was_paused && lap > TICK_MS ? TICK_MS : lap;
+  clock->ms_left -= was_paused && lap > TICK_MS ? TICK_MS : lap;
 }
 
+// Ends a lap that the program isn't charged for.
+static void forgive_lap(Clock *clock) { clock->lap_start = now_ms(); }
+
+static bool has_time_left(const Clock *clock) { return clock->ms_left > 0; }
+
 // Waits for more output or for its end, and returns false if the program's time runs out first.
-static bool can_read_in_time(int output) {
+static bool can_read_in_time(int output, Clock *clock) {
   for (;;) {
-    charge_lap();
-    int ready = poll(&(struct pollfd){.fd = output, .events = POLLIN}, 1, ms_left > 0 ? TICK_MS : 0);
+    charge_lap(clock);
+    int wait_ms = has_time_left(clock) ? TICK_MS : 0;
+    int ready = poll(&(struct pollfd){.fd = output, .events = POLLIN}, 1, wait_ms);
     if (ready < 0 && errno != EINTR) die("waiting for the program's output", errno);
-    if (ready > 0 || ms_left <= 0) return ready > 0;
+    if (ready > 0 || !has_time_left(clock)) return ready > 0;
   }
 }
 
 typedef enum { OUTPUT_ENDED, CUT_OFF, OUT_OF_TIME } Outcome;
 
 // Pushes the program's output into the checker, and prints the hints that it gives.
-static Outcome check_output(int output, checker_Checker *checker, size_t *shown) {
-  while (can_read_in_time(output)) {
+static Outcome check_output(int output, Clock *clock, checker_Checker *checker, size_t *shown) {
+  while (can_read_in_time(output, clock)) {
     uint8_t chunk[4096];
     ssize_t size = read(output, chunk, sizeof chunk);
     if (size == 0) return OUTPUT_ENDED;
@@ -165,59 +201,66 @@ static Outcome check_output(int output, checker_Checker *checker, size_t *shown)
     checker_Signal signal = checker_Checker_push(checker, (checker_Bytes){chunk, (size_t)size});
     if (signal != checker_Signal_keep_going) return CUT_OFF;
 
-    // Printing is in no lap, since it may have to wait for the reader.
-    charge_lap();
+    // Printing has a lap of its own, since it may have to wait for the reader.
+    charge_lap(clock);
     checker_HintSlice hints = checker_Checker_hints(checker);
     show_new_hints(hints.data, hints.size, shown);
-    lap_start = now_ms();
+    forgive_lap(clock);
   }
   return OUT_OF_TIME;
 }
 
 // Waits for the program to end, and returns false if its time runs out first.
-static bool ends_in_time(int *status) {
+static bool ends_in_time(Clock *clock, int *status) {
   while (waitpid(student, status, WNOHANG) == 0) {
-    if (ms_left <= 0) return false;
+    if (!has_time_left(clock)) return false;
     nanosleep(&(struct timespec){.tv_nsec = TICK_MS * 1000000}, NULL);
-    charge_lap();
+    charge_lap(clock);
   }
   return true;
 }
 
-int main(int argc, char **argv) {
-  checker_Allowances allowances = {.arabic_indic_digits = false};
-  int seconds = USUAL_SECONDS, first = 1;
-  for (; first + 1 < argc; first++) {
-    if (strcmp(argv[first], "--arabic-digits") == 0) allowances.arabic_indic_digits = true;
-    else if (strcmp(argv[first], "--line-ends") == 0) allowances.line_ends = true;
-    else if (strcmp(argv[first], "--spacing") == 0) allowances.spacing = true;
-    else if (strcmp(argv[first], "--case") == 0) allowances.letter_case = true;
-    else if (strcmp(argv[first], "--arabic-writing") == 0) allowances.arabic_writing = true;
-    else if (strcmp(argv[first], "--empty-lines") == 0) allowances.empty_lines = true;
-    else if (strcmp(argv[first], "--seconds") == 0) seconds = parse_seconds(argv[++first]);
-    else break;
-  }
-  if (argc < first + 2) die_of_usage();
+typedef struct {
+  int crash_signal;  // This is 0 if it didn't crash.
+  bool ran_out_of_time;
+} Ending;
 
-  size_t expected_size;
-  uint8_t *expected = read_file(argv[first], &expected_size);
-  checker_Checker checker;
-  checker_Checker_new((checker_Bytes){expected, expected_size}, &allowances,
-                      checker_usual_spare_bytes, &checker);
-  free(expected);
-
-  int output = launch(argv + first + 1);
-  start_clock(seconds);
-  size_t shown = 0;
-  Outcome outcome = check_output(output, &checker, &shown);
-
+// Sees that the program is over, once its output has been read with this outcome.
+static Ending end_student(Outcome outcome, Clock *clock) {
   // The status is only taken before the runner stops anything, so a signal in it is a crash.
-  int ending = 0;
-  if (outcome != CUT_OFF && !ends_in_time(&ending)) outcome = OUT_OF_TIME;
+  int status = 0;
+  if (outcome != CUT_OFF && !ends_in_time(clock, &status)) outcome = OUT_OF_TIME;
   if (outcome != OUTPUT_ENDED) {
     stop_student();
     waitpid(student, NULL, 0);
   }
+  return (Ending){.crash_signal = WIFSIGNALED(status) ? WTERMSIG(status) : 0,
+                  .ran_out_of_time = outcome == OUT_OF_TIME};
+}
+
+static void show_verdict(const checker_Report *report, Ending ending) {
+  if (report->signal == checker_Signal_repeating) puts("Stopped: the output keeps repeating.");
+  if (report->signal == checker_Signal_too_long) puts("Stopped: the output is far too long.");
+  if (ending.crash_signal) printf("The program crashed (signal %d).\n", ending.crash_signal);
+  else if (ending.ran_out_of_time) puts("Stopped: the program ran out of time.");
+  puts(report->passed ? "Passed." : "Not passed.");
+}
+
+int main(int argc, char **argv) {
+  Options options = parse_options(argc, argv);
+
+  size_t expected_size;
+  uint8_t *expected = read_file(options.expected_path, &expected_size);
+  checker_Checker checker;
+  checker_Checker_new((checker_Bytes){expected, expected_size}, &options.allowances,
+                      checker_usual_spare_bytes, &checker);
+  free(expected);
+
+  int output = launch(options.command);
+  Clock clock = start_clock(options.seconds);
+  size_t shown = 0;
+  Outcome outcome = check_output(output, &clock, &checker, &shown);
+  Ending ending = end_student(outcome, &clock);
   close(output);
 
   // The program is over, so the exit code can give the verdict even if nobody reads the rest.
@@ -225,11 +268,7 @@ int main(int argc, char **argv) {
 
   checker_Report report = checker_Checker_finish((checker_CheckerTaken){&checker});
   show_new_hints(report.hints.data, report.hints.size, &shown);
-  if (report.signal == checker_Signal_repeating) puts("Stopped: the output keeps repeating.");
-  if (report.signal == checker_Signal_too_long) puts("Stopped: the output is far too long.");
-  if (WIFSIGNALED(ending)) printf("The program crashed (signal %d).\n", WTERMSIG(ending));
-  else if (outcome == OUT_OF_TIME) puts("Stopped: the program ran out of time.");
-  puts(report.passed ? "Passed." : "Not passed.");
+  show_verdict(&report, ending);
 
   int status = report.passed ? PASSED : FAILED;
   checker_drop_Report(&report);

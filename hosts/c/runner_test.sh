@@ -109,6 +109,9 @@ END
 # Stopping the runner stops the program too.
 takes 1 sh -c '"$0" "$1" sleep 30 & sleep 1; kill $!' "$runner" "$expected"
 
+# A signal that was ignored when the runner started, as by nohup, stops neither.
+(trap '' HUP; "$runner" "$expected" sh -c 'sleep 0.2; kill -HUP $PPID; echo Hi; echo Bye') | grep -qx 'Passed.'
+
 echo 1 > "$expected"
 echo 'Passed.' | check 0 --seconds 3600 --arabic-digits "$expected" echo ١
 echo 'Passed.' | check 0 --arabic-digits --seconds 1 "$expected" echo ١
