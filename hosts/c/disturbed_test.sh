@@ -19,12 +19,6 @@ exits_with() {
   [ "$status" = "$wanted" ] || { echo "exit code $status, and not $wanted: $* $streams"; exit 1; }
 }
 
-for streams in '>&-' '>&- <&-' '>&- 2>&-' '>&- <&- 2>&-'; do
-  exits_with 0 "$streams" "$table" cat "$table"
-  exits_with 1 "$streams" "$table" sed 4d "$table"
-  exits_with 1 "$streams" "$empty" echo wrong
-done
-
 # Whichever streams are closed, the verdict is the same, even for a program that uses the others.
 for input in '< /dev/null' '<&-'; do
   for output in '> /dev/null' '>&-'; do
