@@ -134,15 +134,15 @@ fn Aligner.advance(edit self, take line: Line) {
 
 // Returns a place that the held lines can be explained up to. Until the output has ended, there's
 // none while another place may yet prove right.
-fn Aligner.regained_place(self, has_ended: Bool) -> Offset? {
-  gap = @gap()
+inline fn Aligner.regained_place(self, has_ended: Bool) -> Offset? {
   if @places is some(places) {
+    gap = @gap()
     place = if has_ended { places.best(gap) } else { try places.winner(gap) }
     return first_time_through(gap, place) else place
   }
 
   // The program may have gone over right lines again, even if no place was found among them.
-  if has_ended { first_time_through(gap, gap.size()) } else { none }
+  if has_ended { first_time_through(@gap(), @gap().size()) } else { none }
 }
 
 // How many lines have been read.

@@ -19,7 +19,7 @@ pub data Stretch {
 // first supposes a few wrong lines, the second any number that leave the texts nearly in step, the
 // third one long run, and the last that no line is right. A new guess goes before the first that
 // supposes more than it does.
-pub fn Stretch.goal(self, anchors: Anchors) -> Offset {
+pub inline fn Stretch.goal(self, anchors: Anchors) -> Offset {
   proved require @can_be_searched()
 
   claim @rest.contains(result)

@@ -104,7 +104,9 @@ pub fn lines_that_count(text: [u8], allowances: Allowances) -> List<Line> {
   claim keys(result) == normal_lines(text, allowances)
 
   var lines = split_lines(text, allowances)
-  lines.retain(line => line.counts())
+
+  // Unless empty lines are allowed, every line counts, and a pass over them would only take time.
+  if allowances.empty_lines { lines.retain(line => line.counts()) }
   lines
 }
 

@@ -188,7 +188,7 @@ pub fn Numbering.add_line(edit self, number: Size) {
 }
 
 // Takes all the aligner's hints, and renumbers those that are new.
-pub fn Numbering.catch_up(edit self, plain: [Hint]) {
+pub inline fn Numbering.catch_up(edit self, plain: [Hint]) {
   proved require @can_renumber(plain)
 
   claim if @is_needed { @has_caught_up(plain) } else { @hints == old @hints }
