@@ -1,16 +1,26 @@
 # Beginner Output Checker
-A library for C that compares a student program's output with the expected text as it runs. It
-regains its place after a mistake, gives a located hint for each missing, extra, swapped or
-misspelled line, and signals when endless output should be cut off. A teacher can allow differences
-in digits, line ends, spacing, case, Arabic writing and empty lines. It uses no files and no network.
+This library marks programming exercises by what they print. It compares a student program's output
+with the expected text while the program runs, and says whether it passes. If it doesn't, the student
+gets a hint for each missing, extra, swapped or misspelled line, which says where that line is. The
+library also signals when endless output should be cut off.
 
-## Try it
-Build the library and the small runner in hosts/c/, and mark a sample student's program.
+A teacher can allow differences in digits, line ends, spacing, case, Arabic writing and empty lines.
+The library is called from C, and uses no files and no network. It needs a 64-bit processor, and on
+x86-64 one that has SSE4.1.
+
+## Mark a program
+The runner in hosts/c/ is a small program that launches a student's program and has the library mark
+it. Build them both, from this folder.
 ```sh
 stet release checker.stet --lib c -o dist/c
 cc -O2 -iquote dist/c hosts/c/runner.c dist/c/checker_rt.c dist/c/libchecker.a -pthread -o dist/runner
+```
+Give the runner any options, then the file with the expected text, and then the student's command. This
+marks a sample attempt at the seven times table, and accepts Arabic-Indic digits.
+```sh
 dist/runner --arabic-digits examples/times_table.txt sh examples/student.sh
 ```
+The attempt has four slips, so the runner prints this.
 ```text
 Line 2: missing line "7 x 1 = 7" (line 2 of the expected text)
 Line 6: swapped with line 7, so "7 x 7 = 49" comes before "7 x 6 = 42"
@@ -18,25 +28,8 @@ Line 8: extra line "debug"
 Line 12, column 2: misspelled, "Dne" should be "Done"
 Not passed.
 ```
-The runner exits with 0 for a pass, 1 for a failure, and 2 if it couldn't check. It marks only
-standard output. If any of its own standard streams is closed, it uses /dev/null in that one's place.
-
-It stops a program that's still running after 10 seconds, and prints `Stopped: the program ran out of
-time.` `--seconds N`, anywhere among the options, sets another limit, from 1 to 3600. If a signal
-that the runner didn't cause ends the program, it prints a line such as `The program crashed (signal
-11).` Either way, the output so far is checked as if it had ended there, and alone decides the verdict.
-Time that the runner spends paused, or waiting for its hints to be read, doesn't count toward the limit.
-
-The runner has some limits.
-- What a program still had in its own buffer when it crashed or was stopped was never printed, so those
-  lines are called missing.
-- It stops the program's process group. A process that has left that group, as one that's started by
-  `timeout` or by another runner may have, keeps running.
-- The program shares the runner's standard input, standard error and files. So it can use up a script's
-  input, fill a log or overwrite the expected file. Time that the program itself spends waiting for its
-  standard error to be read does count toward the limit.
-
-The library needs a 64-bit processor, and on x86-64 one that has SSE4.1.
+The runner marks only standard output. It exits with 0 for a pass, 1 for a failure, and 2 if it couldn't
+check.
 
 ## What a teacher can allow
 Each allowance is off unless you ask for it, applies to both texts, and combines with the others. The
@@ -61,14 +54,37 @@ less any spaces, tabs and CRs that are ignored at their end, and a column includ
 Likewise, line numbers include empty lines that are allowed, so they're the ones that an editor shows.
 But no hint calls such a line wrong, or counts it among those that are missing or extra.
 
-Ignored characters, which include empty lines that are allowed, count toward the size limit. That's
-twice the expected text's size plus 65,536 bytes in the runner. Output past it fails. If nothing else is
-wrong, its hint is like `Line 1: too many spaces or marks`, and names the line that the cut came in.
-But if the 100 lines before that one are all empty lines that are allowed, it's like `Line 4: too many
-empty lines`, and names the first line of that whole run. That's a kind of slip of its own.
+## When a program is stopped
+Output has a size limit, which in the runner is twice the expected text's size plus 65,536 bytes.
+Output past it is cut off, and fails. Output that has gone wrong and is going round in a cycle is cut
+off sooner.
+
+Ignored characters, which include empty lines that are allowed, count toward the size limit. If nothing
+else is wrong, the hint is like `Line 1: too many spaces or marks`, and names the line that the cut came
+in. But if the 100 lines before that one are all empty lines that are allowed, it's like `Line 4: too
+many empty lines`, and names the first line of that whole run. That's a kind of slip of its own.
+
+The runner also stops a program that's still running after 10 seconds, and prints `Stopped: the program
+ran out of time.` `--seconds N`, anywhere among the options, sets another limit, from 1 to 3600. If a
+signal that the runner didn't cause ends the program, it prints a line such as `The program crashed
+(signal 11).` Either way, the output so far is checked as if it had ended there, and alone decides the
+verdict.
+
+Time that the runner spends paused, or waiting for its hints to be read, doesn't count toward the limit.
+If any of its own standard streams is closed, it uses /dev/null in that one's place.
+
+The runner has some limits.
+- What a program still had in its own buffer when it crashed or was stopped was never printed, so those
+  lines are called missing.
+- It stops the program's process group. A process that has left that group, as one that's started by
+  `timeout` or by another runner may have, keeps running.
+- The program shares the runner's standard input, standard error and files. So it can use up a script's
+  input, fill a log or overwrite the expected file. Time that the program itself spends waiting for its
+  standard error to be read does count toward the limit.
 
 ## Call it from C
-Compile this as you did runner.c. The header, dist/c/checker.h, describes each call and field.
+To write a runner of your own, start from this, and compile it as you did runner.c. The header,
+dist/c/checker.h, describes each call and field.
 ```c
 #include <stdio.h>
 #include <string.h>
@@ -108,19 +124,17 @@ int main(void) {
   or Arabic presentation form at the column, and the run of marks straight after it, as in `\u{0654}`.
   Marks elsewhere are quoted as they are, and so are other look-alike letters, such as a Persian "ک"
   for an Arabic "ك".
-- Output is cut off as `too_long` once it exceeds twice the expected text's size plus `spare_bytes`,
-  which is usually 65,536. If it has gone wrong and is going round in a cycle, it's cut off sooner, as
-  `repeating`.
+- The size limit is twice the expected text's size plus `spare_bytes`, which is usually 65,536. The
+  signal is `too_long` for output that's past it, and `repeating` for a cycle that's cut off sooner.
 
 ## How far to trust a hint
-Empty lines that are allowed aren't among the lines that are counted here.
-- If the only slip is one run of 1 to 12 added or missing lines, there's exactly one hint, however
-  much the expected lines repeat. It counts the whole run, and starts at the first line where the
-  texts differ. Output that was cut off is exempt.
-- If the only slip is one wrong line or one swap, there's likewise exactly one hint, unless ignored
-  characters get the output cut off. Among repeating lines, if the wrong line is so long that a later
-  one is cut off, that one may get a second hint. Two lines only count as swapped if they're at most
-  four apart.
+One short run of added or missing lines gets the right hint, as "What's proved" says below. The rules
+here are for other slips, and are tested. Some hints are only a best guess, and a hint never says that
+it is one. Empty lines that are allowed aren't among the lines that are counted here.
+- If the only slip is one wrong line or one swap, there's exactly one hint, however much the expected
+  lines repeat, unless ignored characters get the output cut off. Among repeating lines, if the wrong
+  line is so long that a later one is cut off, that one may get a second hint. Two lines only count as
+  swapped if they're at most four apart.
 - Among distinct lines, slips with two or more right lines between them get their own hints. One right
   line is enough if lines were only left out, or only added, but otherwise that line may be blamed.
   Such a slip may be a wrong line that equals another expected line. It's still one misspelling, unless
@@ -137,9 +151,9 @@ Empty lines that are allowed aren't among the lines that are counted here.
   resembles, or the earliest in a tie. The others are missing or extra, with one hint for those before
   it and one for those after. In a longer stretch, or one with several lines on both sides, or with
   fewer right lines beside it, the pairing is a best guess.
-- With several slips or a longer run, hints among repeating lines are a best guess, and may blame
-  lines that are right. The common case of several menus that are each printed twice gets a hint for
-  each, if the menu has 3 to 12 lines and the answers differ.
+- With several slips or a run of more than 12 lines, hints among repeating lines are a best guess, and
+  may blame lines that are right. The common case of several menus that are each printed twice gets a
+  hint for each, if the menu has 3 to 12 lines and the answers differ.
 - If output is cut off, the lines that the program never got to aren't called missing, though those
   that it skipped before later right ones are. A line that the cut interrupts isn't blamed if it could
   still have become the next expected line, except as above. If the piece of it that was printed equals
@@ -162,15 +176,17 @@ allowances.stet.
   other lines have to be the same, byte for byte and in order, and so does the newline after the last.
 
 **Hints.** That a hint blames the line where the student really slipped is only proved for one missing
-line or one short run, as below. For other slips it's only tested, and right lines can be blamed, as the
-last section says. Empty lines that are allowed aren't counted as lines here, except in line numbers.
+line or one short run, as below. For other slips it's only tested, and right lines can be blamed, as
+"How far to trust a hint" says. Empty lines that are allowed aren't counted as lines here, except in
+line numbers.
 - A student who fails gets at least one hint, and one who passes gets none.
 - If the only slip is one missing line, and the expected lines all differ, there's exactly one hint,
   which gives that line's number. Lines that differ only in allowed ways count as the same. Output that
   ignored characters get cut off is exempt.
-- If the only slip is one run of 1 to 12 added or missing lines, there's exactly one hint. It says extra
-  or missing, counts the whole run, and gives the number of the first line where the texts differ.
-  Output that the added lines or ignored characters get cut off is exempt.
+- If the only slip is one run of 1 to 12 added or missing lines, there's exactly one hint, however much
+  the expected lines repeat. It says extra or missing, counts the whole run, and gives the number of the
+  first line where the texts differ. Output that the added lines or ignored characters get cut off is
+  exempt.
 - A wrong last newline is a second slip, so those two rules don't cover it, unless the added or missing
   lines end the text.
 - A line that's called missing is in the expected text, and one that's called extra was printed. A
@@ -200,20 +216,24 @@ checker.h, and that there's enough memory. Running out of it, or passing `checke
 with a field out of range, aborts the process, unless the call is inside `checker_TRY`.
 
 ## What's only tested
-- Which hints any other slips get, such as one wrong line, one swap, several slips or starting again.
-  That includes whether they spare the right lines, which line a wrong one is paired with, and that
-  following them gives the expected text.
-- That after a cut, lines are only missing before a later one that matches, and that an interrupted
-  line is spared if it could have become the next, or an empty one that's allowed.
-- The text that a hint quotes, its two columns and its wording, and the hint about a last newline.
-- That allowed differences don't change how alike two lines are.
-- That empty lines that are allowed change nothing in the hints but their line numbers, unless they get
-  the output cut off.
-- That chunk sizes don't change the hints or the place of the cut.
-- How soon hints arrive, and how long a call takes.
-- That wrong output within the limit is cut off if it repeats, and only then.
-- The amount of memory. On a ten-line exercise, eight kinds of endless output took from 5 KB to
-  3.7 MB. An exercise of 100,000 lines with every line wrong took 56 MB and 0.3 seconds.
-- The runner, including that closed streams, pauses and slow readers don't change its verdict.
+- The tests check which hints any other slips get, such as one wrong line, one swap, several slips or
+  starting again. That includes whether they spare the right lines, which line a wrong one is paired
+  with, and that following them gives the expected text.
+- After a cut, lines are only missing before a later one that matches. An interrupted line is spared if
+  it could have become the next, or an empty one that's allowed.
+- The tests check the text that a hint quotes, its two columns and its wording, and the hint about a
+  last newline.
+- Allowed differences don't change how alike two lines are.
+- Empty lines that are allowed change nothing in the hints but their line numbers, unless they get the
+  output cut off.
+- Chunk sizes don't change the hints or the place of the cut.
+- The tests check how soon hints arrive, and print how long large exercises take.
+- Wrong output within the limit is cut off if it repeats, and only then.
+- The amount of memory is only measured. On a ten-line exercise, the kinds of endless output that are
+  tested took from 5 KB to 3.7 MB. An exercise of 100,000 lines with every line wrong took 56 MB and
+  0.3 seconds.
+- Nothing is proved of the runner. Its tests include that closed streams, pauses and slow readers don't
+  change its verdict.
 
-test/hosts.sh builds the library and runs the tests that call it from C.
+`stet prove` proves the claims, and `stet test --scripts` runs the tests. Those include test/hosts.sh,
+which builds the library and calls it from C.
