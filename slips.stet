@@ -48,7 +48,11 @@ pub fn pair_up(gap: Gap, is_cut_off: Bool) -> (List<Hint>, Gap) {
   while find_pair(rest, anchors, is_cut_off) is some((offset, pairing)) {
     invariant rest.is_end_of(gap) and every hint in hints { bears_out(gap, hint) }
     invariant spares_the_rest(gap, hints)
+
+    // No wrong line is passed over without a hint.
     invariant if hints.is_empty() { gap.is_right_until(rest) }
+
+    // A gap with one side empty has no pair, so it stays whole and becomes one hint.
     invariant if gap.printed.is_empty() or gap.expected.is_empty() {
       hints.is_empty() and identical(rest, gap)
     }

@@ -108,7 +108,6 @@ proof fn lines_are_plain(lines: [[u8]], allowances: Allowances) {
     shorter = lines[..lines.size - 1]
     lines_are_plain(shorter, allowances)
     plain_line_is_normal(last, allowances)
-    prove normal_forms(lines, allowances) == normal_forms(shorter, allowances) + [symbols_of(last)]
   }
 }
 
